@@ -1,0 +1,28 @@
+# Notes
+
+## Open questions about the spec
+- **Does a limit include the hiker's own pack?** We take it that it does, so room is the limit less
+  the own pack. A hiker whose limit or own pack hasn't been entered is given nothing.
+- **May a lender know who carries their gear?** We take it that they must, to hand it over and get
+  it back. That tells them that the hiker had room for it, and "unplaced" tells them that nobody had.
+- **May the leader overrule the app?** We take it that they may move any item, within the limits.
+
+## Who may see and do what
+- **A visitor** can sign in or create an account, and sees nothing else.
+- **A newcomer** sees nothing of the school until a leader makes them a parent in a family.
+- **A parent** sees the trips, the gear lists, who lends what, and each family's names and phone
+  number. For their own families, they say who is coming, enter what the packs weigh, lend gear, see
+  the limits and the list of what to bring, carry and return, and tick off what has gone home.
+- **A leader** keeps the families, plans trips, lists the gear, sets limits and shares the gear out.
+  They see everything, and can do for any family what its parents can.
+- **An admin** is a leader who also gives out roles.
+
+## Rules that must always hold
+1. Nobody is given shared gear that takes them over their limit.
+2. The app places the heaviest item first, each with the hiker who has the most room left.
+3. Gear that doesn't fit is listed as unplaced. It's never dropped from the list.
+4. Two families can't both fill the last need for an item.
+5. Only a leader and a hiker's own parents see that hiker's limit, or what their own pack weighs.
+6. Only a leader changes the families, the trips and the gear lists, sets a limit, or hands out gear.
+7. Only its own family or a leader changes a pack or a loan.
+8. Once a trip has left, the app doesn't forget who has someone's gear until it's back home.
