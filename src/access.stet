@@ -2,7 +2,8 @@
 // test the user themselves.
 import server/backend { User }
 import ./roles { Role }
-import ./state { Family, State }
+import ./rows { Family }
+import ./state { State }
 
 // Everyone in the school may see every family. A newcomer sees none.
 pub fn families(db: State, user: User) -> List<(Text, Family)> {

@@ -1,26 +1,50 @@
-// What the server saves, and the rules that it follows. Rows are held in memory, and each change is
-// synced to a log on disk before the reply is sent.
+// What the server saves. Rows are held in memory, and each change is synced to a log on disk before
+// the reply is sent. rules.stet has what every change is held to.
+part rules
+
 import server/members
+import server/private_rows { Private }
 import server/saved_state
 import server/store
 import ./roles { Role }
+import ./rows { Family, Hiker, Item, Need, Pack, Trip }
 
 // A form shows the message that follows each `where`.
 pub type UserName = Text
   where not it.is_blank() and it.char_count() <= 100, "Enter a name of up to 100 characters."
 
-pub type Name = Text
-  where not it.is_blank() and it.char_count() <= 60, "Enter a name of up to 60 characters."
+// A trip's id and a hiker's.
+pub type PackKey = (Text, Text)
 
-pub type Phone = Text where it.char_count() <= 30, "Keep the number to 30 characters."
+pub data NeedIndexes { trip: store.Index<Text> }
 
-// A household that lends gear and sends hikers. An account may be a parent in several.
-pub data Family { name: Name, phone: Phone = "", parent_ids: List<Text> = [] }
+pub NeedIndexes is store.Indexes<Text, Need> {
+  fn add_keys(edit self, _id: Text, need: Need) { @trip.add(need.trip_id) }
+}
+
+pub data ItemIndexes { trip: store.Index<Text>, need: store.Index<Text> }
+
+pub ItemIndexes is store.Indexes<Text, Item> {
+  fn add_keys(edit self, _id: Text, item: Item) {
+    @trip.add(item.trip_id)
+    @need.add(item.need_id)
+  }
+}
 
 pub type State {
   // By user id. Show these to others, and not email addresses.
   pub names: store.Table<Text, UserName> = store.Table(),
   pub families: store.Table<Text, Family> = store.Table(),
+  pub hikers: store.Table<Text, Hiker> = store.Table(),
+  pub trips: store.Table<Text, Trip> = store.Table(),
+  pub needs: store.Table<Text, Need, store.InMemory, NeedIndexes> = store.Table(),
+  pub items: store.Table<Text, Item, store.InMemory, ItemIndexes> = store.Table(),
+
+  // Each pack is private to its hiker's family.
+  pub packs: store.Table<PackKey, Private<Pack>> = store.Table(),
+
+  // The grams of shared gear that each hiker has been given.
+  loads: store.Table<PackKey, Size> = store.Table(),
 }
 
 pub State is store.Tables
@@ -43,16 +67,75 @@ pub State is saved_state.Stored {
   keeps_jobs = true
   staff_role = Role.leader.rank()  // The lowest rank for an export that takes `Staff`.
 
-  // This runs after every change. If a rule is broken, nothing is saved.
+  // These run after every change, and if one is broken, nothing is saved. `stet prove` shows that
+  // no mutation breaks those that have a `proved require`.
   fn rules(before: State, after: State, edit tx: saved_state.Tx) {
-    State { names, families } = after
+    // A new table won't compile until it's listed here, as a reminder to give it rules.
+    State { names, families: _, hikers: _, trips: _, needs: _, items: _, packs: _, loads: _ } =
+      after
     is_leader = tx.role >= Role.leader.rank()
 
     only_own_name = names.all_changes(before.names, (member_id, _, _) => member_id == tx.user_id)
     tx.guard_rule("only a leader can set someone else's name", only_own_name or is_leader)
 
-    same_school = families.all_changes(before.families, (_, _, _) => false)
-    kept_school = tx.keeps_rule("only a leader changes the families", is_leader or same_school)
+    kept_school = tx.keeps_rule(
+      "only a leader changes the families, the trips and the gear lists",
+      is_leader or has_same_school(before, after),
+    )
     proved require kept_school
+
+    kept_packs = tx.keeps_rule(
+      "a parent changes only their own family's packs, and never a limit",
+      is_leader or edits_only_own_packs(before, after, tx.user_id),
+    )
+    proved require kept_packs
+
+    kept_loans = tx.keeps_rule(
+      "a parent changes only their own family's loans",
+      is_leader or edits_only_own_loans(before, after, tx.user_id),
+    )
+    proved require kept_loans
+
+    kept_carriers =
+      tx.keeps_rule("only a leader hands out gear", is_leader or hands_out_nothing(before, after))
+    proved require kept_carriers
+
+    kept_debts = tx.keeps_rule(
+      "gear that has left isn't forgotten until it's home",
+      remembers_what_is_owed(before, after, tx.now),
+    )
+    proved require kept_debts
+  }
+
+  fn invariants(before: State, after: State, edit checks: saved_state.Checks) {
+    kept_loads =
+      checks.keeps_rule("a load is the weight of the hiker's gear", loads_add_up(before, after))
+    proved require kept_loads
+
+    kept_limits =
+      checks.keeps_rule("no gear takes a hiker over their limit", is_within_limits(before, after))
+    proved require kept_limits
+
+    kept_needs = checks.keeps_rule("no more is lent than is needed", is_within_needs(before, after))
+    proved require kept_needs
   }
 }
+
+pub fn State.is_parent(self, user_id: Str, family_id: Str) -> Bool {
+  @families.get(family_id) is some(family) and family.parent_ids.has(user_id)
+}
+
+pub fn State.has_left(self, trip_id: Str, now: Moment) -> Bool {
+  @trips.get(trip_id) is some(trip) and trip.has_left(now)
+}
+
+// The rules have to look inside every pack, whoever is making the change.
+fn open_pack(stored: Private<Pack>) -> Pack {
+  stored.read(private_rows.read_as(stored.owner)) else panic("its owner can read it")
+}
+
+fn State.allowance(self, key: PackKey) -> Size {
+  open_pack(@packs.get(key) else return 0).allowance()
+}
+
+fn State.load(self, key: PackKey) -> Size { @loads.get(key) else 0 }

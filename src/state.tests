@@ -1,25 +1,118 @@
-// These tests break each rule in `State.rules` on purpose. The mutations never do, so nothing else
-// would notice if a rule were weakened or removed. The same works for a rule that you add.
+// These tests break each rule on purpose. The mutations never do, so nothing else would notice if a
+// rule were weakened or removed.
+import time
+import ./rows { Carrier }
 
-// Returns whether the rules let `user_id` make this edit, starting from a State in which Ann has
-// a family.
-fn is_allowed(user_id: Str, role: Int = 0, make_edit: fn(edit State)) -> Bool {
-  var before = State {}
-  before.families.insert("berg", Family { name: "Berg", parent_ids: ["ann"] })
-  var after = copy before, tx = saved_state.fake_tx(user_id, Moment.epoch(), role)
+const liv: PackKey = ("lake", "liv")
+const livs_pack = Pack { limit: 5000, own_grams: 3000 }
+
+const stove = Item {
+  trip_id: "lake",
+  need_id: "stoves",
+  lender_id: "berg",
+  grams: 2000,
+  carrier: Carrier { hiker_id: "liv", family_id: "ek" },
+}
+
+// Ann Berg has lent the only stove, and it takes Bo Ek's daughter Liv exactly to her limit.
+fn sample_state() -> State {
+  var db = State {}
+  db.families.insert("berg", Family { name: "Berg", parent_ids: ["ann"] })
+  db.families.insert("ek", Family { name: "Ek", parent_ids: ["bo"] })
+  db.hikers.insert("liv", Hiker { family_id: "ek", name: "Liv", age: :child })
+  db.trips.insert("lake", Trip { name: "Lake", starts_on: time.date(Moment.epoch()) })
+  db.needs.insert("stoves", Need { trip_id: "lake", name: "Stove", wanted: 1 })
+  db.items.insert("stove", stove)
+  db.packs.insert(liv, Private("ek", livs_pack))
+  db.loads.insert(liv, 2000)
+  db
+}
+
+// `later` is how long after the trip's first day began.
+fn is_allowed(user_id: Str, later: Duration = 0s, make_edit: fn(edit State)) -> Bool {
+  before = sample_state()
+  role = if user_id == "leader" { Role.leader } else { Role.parent }
+  var after = copy before, tx = saved_state.fake_tx(user_id, Moment.epoch() + later, role.rank())
   make_edit(edit after)
   saved_state.run_rules(before, after, edit tx)
-  tx.broken_rule is none  // It's an Error, whose text() is the rule's message, or else its name.
+  tx.broken_rule is none
+}
+
+fn force_pack(edit db: State, pack: Pack) { db.packs.put(liv, Private("ek", pack)) }
+
+fn force_stove(edit db: State, changed: Item?) {
+  db.items.remove("stove")
+  db.loads.remove(liv)
+  item = changed else return
+  db.items.put("stove", item)
+  if item.carrier is not none { db.loads.put(liv, item.grams) }
 }
 
 test "only a leader can set someone else's name" {
-  expect is_allowed("ann", current => current.names.put("ann", "Ann"))
-  expect not is_allowed("bo", current => current.names.put("ann", "Ann"))
-  expect is_allowed("bo", Role.leader.rank(), current => current.names.put("ann", "Ann"))
+  user = each("ann", "bo", "leader")
+  expect is_allowed(user, db => db.names.put("ann", "Ann")) == (user != "bo")
 }
 
-test "only a leader changes the families" {
-  taken_over = Family { name: "Berg", parent_ids: ["bo"] }
-  expect not is_allowed("bo", current => current.families.put("berg", taken_over))
-  expect is_allowed("bo", Role.leader.rank(), current => current.families.put("berg", taken_over))
+test "only a leader changes the families, the trips and the gear lists" {
+  user = each("bo", "leader")
+  tents = Need { trip_id: "lake", name: "Tent", wanted: 1 }
+  expect is_allowed(user, db => db.families.remove("berg")) == (user == "leader")
+  expect is_allowed(user, db => db.hikers.remove("liv")) == (user == "leader")
+  expect is_allowed(user, db => db.trips.remove("lake")) == (user == "leader")
+  expect is_allowed(user, db => db.needs.put("tents", tents)) == (user == "leader")
+}
+
+test "a parent changes only their own family's packs, and never a limit" {
+  user = each("ann", "bo", "leader")
+  (lighter, stronger) = (Pack { ..livs_pack, own_grams: 2500 }, Pack { ..livs_pack, limit: 6000 })
+  expect is_allowed(user, db => force_pack(edit db, lighter)) == (user != "ann")
+  expect is_allowed(user, db => force_pack(edit db, stronger)) == (user == "leader")
+  expect not is_allowed("bo", db => db.packs.put(liv, Private("berg", livs_pack)))
+}
+
+test "a parent changes only their own family's loans" {
+  user = each("ann", "bo", "cy")
+  (lighter, returned) = (Item { ..stove, grams: 1000 }, Item { ..stove, is_returned: true })
+  expect is_allowed(user, db => force_stove(edit db, none)) == (user == "ann")
+  expect is_allowed(user, db => force_stove(edit db, lighter)) == (user == "ann")
+  expect is_allowed(user, db => force_stove(edit db, returned)) == (user != "cy")
+  expect not is_allowed(user, db => force_stove(edit db, Item { ..stove, lender_id: "ek" }))
+}
+
+test "only a leader hands out gear" {
+  user = each("ann", "leader")
+  weightless = Item { ..stove, grams: 0, carrier: Carrier { hiker_id: "nils", family_id: "berg" } }
+  expect is_allowed(user, db => force_stove(edit db, weightless)) == (user == "leader")
+}
+
+test "gear that has left isn't forgotten until it's home" {
+  forgotten: Item? =
+    each(none, some(Item { ..stove, carrier: none }), some(Item { ..stove, lender_id: "ek" }))
+  expect is_allowed("leader", db => force_stove(edit db, forgotten))
+  expect not is_allowed("leader", 24h, db => force_stove(edit db, forgotten))
+
+  postponed = Trip { name: "Lake", starts_on: time.date(Moment.epoch() + 240h) }
+  expect not is_allowed("leader", 24h, db => db.trips.put("lake", postponed))
+}
+
+test "a load is the weight of the hiker's gear" {
+  expect not is_allowed("leader", db => db.loads.put(liv, 0))
+}
+
+test "no gear takes a hiker over their limit" {
+  expect not is_allowed("leader", db => force_stove(edit db, Item { ..stove, grams: 2001 }))
+  expect not is_allowed("leader", db => db.packs.remove(liv))
+  pack = each(
+    Pack { ..livs_pack, limit: 4999 },
+    Pack { ..livs_pack, limit: none },
+    Pack { ..livs_pack, own_grams: 3001 },
+    Pack { ..livs_pack, own_grams: none },
+    Pack { ..livs_pack, is_coming: false },
+  )
+  expect not is_allowed("leader", db => force_pack(edit db, pack))
+}
+
+test "no more is lent than is needed" {
+  expect not is_allowed("leader", db => db.items.put("another", Item { ..stove, carrier: none }))
+  expect not is_allowed("leader", db => db.needs.remove("stoves"))
 }

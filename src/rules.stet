@@ -1,0 +1,86 @@
+// The tests behind State.rules and State.invariants. Each compares the State before a change with
+// the State after it.
+part of state
+
+// ## What a parent has to leave alone
+
+fn has_same_school(before: State, after: State) -> Bool {
+  after.families.all_changes(before.families, (_, _, _) => false)
+    and after.hikers.all_changes(before.hikers, (_, _, _) => false)
+    and after.trips.all_changes(before.trips, (_, _, _) => false)
+    and after.needs.all_changes(before.needs, (_, _, _) => false)
+}
+
+fn edits_only_own_packs(before: State, after: State, user_id: Str) -> Bool {
+  after.packs.all_changes(before.packs, (_, old_pack, new_pack) => {
+    (some(was), some(now)) = (old_pack, new_pack) else return false
+    before.is_parent(user_id, was.owner)
+      and now.owner == was.owner
+      and open_pack(now).limit == open_pack(was).limit
+  })
+}
+
+// A carrier's family may put an item down or hand it back, but the loan itself is its lender's.
+fn edits_only_own_loans(before: State, after: State, user_id: Str) -> Bool {
+  after.items.all_changes(before.items, (_, old_item, new_item) => match (old_item, new_item) {
+    (some(was), some(now)) if before.is_parent(user_id, was.lender_id) =>
+      now.lender_id == was.lender_id
+    (some(was), some(now)) => was.carrier is some(carrier)
+      and before.is_parent(user_id, carrier.family_id)
+      and now == Item { ..was, carrier: now.carrier, is_returned: now.is_returned }
+    (some(item), none) | (none, some(item)) => before.is_parent(user_id, item.lender_id)
+    (none, none) => true
+  })
+}
+
+fn hands_out_nothing(before: State, after: State) -> Bool {
+  after.items.all_new_values(before.items, item => item.carrier, carrier => carrier is none)
+}
+
+// ## What holds for everyone
+
+fn remembers_what_is_owed(before: State, after: State, now: Moment) -> Bool {
+  stays_left = after.trips.all_changes(before.trips, (id, _, new_trip) => {
+    not before.has_left(id, now) or new_trip is none or after.has_left(id, now)
+  })
+
+  stays_left and after.items.all_changes(before.items, (_, old_item, new_item) => {
+    was = old_item else return true
+    if not (was.is_owed() and before.has_left(was.trip_id, now)) { return true }
+    item = new_item else return false
+    item.carrier is not none and item.lender_id == was.lender_id and item.trip_id == was.trip_id
+  })
+}
+
+fn loads_add_up(before: State, after: State) -> Bool {
+  after.items.totals_match(
+    before.items,
+    key: item => (item.trip_id, item.carrier?.hiker_id else ""),
+    amount: item => if item.carrier is none { 0 } else { item.grams },
+    totals: after.loads,
+    totals_before: before.loads,
+    total: load => load,
+  )
+}
+
+// A hiker can be overloaded by more gear, or by a change to their pack.
+fn is_within_limits(before: State, after: State) -> Bool {
+  after.loads.all_changes(before.loads, (key, _, _) => {
+    after.load(key) <= before.load(key) or after.load(key) <= after.allowance(key)
+  })
+    and after.packs.all_changes(
+      before.packs,
+      (key, _, _) => after.load(key) <= after.allowance(key),
+    )
+}
+
+// A need can be overfilled by another loan, or by asking for fewer.
+fn is_within_needs(before: State, after: State) -> Bool {
+  after.items.all_new_values(before.items, item => item.need_id, id => not after.is_overfilled(id))
+    and after.needs.all_changes(before.needs, (id, _, _) => not after.is_overfilled(id))
+}
+
+fn State.is_overfilled(self, need_id: Str) -> Bool {
+  @items.count_by(it => it.need, need_id)
+    > (if @needs.get(need_id) is some(need) { need.wanted } else { 0 })
+}
