@@ -1,13 +1,20 @@
-// Who may see and do what. Queries and mutations get their rows from these functions, and don't
-// test the user themselves.
+// Who may see and do what. Queries and mutations don't test the user themselves. They take `Staff`
+// if they're only for leaders, and otherwise begin here.
+import calls
 import server/backend { User }
 import ./roles { Role }
-import ./rows { Family }
 import ./state { State }
 
-// Everyone in the school may see every family. A newcomer sees none.
-pub fn families(db: State, user: User) -> List<(Text, Family)> {
-  all = db.families.all().to_list()
-  is_parent = all.any(((_, family)) => family.parent_ids.has(user.id))
-  if is_parent or user.role >= Role.leader.rank() { all } else { [] }
+// A leader, or a parent in one of the families. Only this module can make one.
+pub check Viewer { pub readonly id: Text, pub readonly is_leader: Bool }
+
+pub fn viewer(db: State, user: User) -> Viewer { admit(db, user.id, user.role) }
+
+fn admit(db: State, id: Str, rank: Int) -> Viewer {
+  is_leader = rank >= Role.leader.rank()
+  if not is_leader and not db.families.all().values().any(family => family.parent_ids.has(id)) {
+    fail calls.forbidden("You've joined. Now ask a leader to add you to your family.")
+  }
+
+  Viewer { id, is_leader }
 }

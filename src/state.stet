@@ -2,6 +2,7 @@
 // the reply is sent. rules.stet has what every change is held to.
 part rules
 
+import calls
 import server/members
 import server/private_rows { Private }
 import server/saved_state
@@ -120,6 +121,19 @@ pub State is saved_state.Stored {
     proved require kept_needs
   }
 }
+
+// ## Finding rows
+// An id may come from a screen that's out of date, so these say what has become of its row.
+
+pub fn State.family(self, id: Str) -> Family {
+  @families.get(id) else fail calls.not_found("That family has been removed.")
+}
+
+pub fn State.hiker(self, id: Str) -> Hiker {
+  @hikers.get(id) else fail calls.not_found("That hiker has been removed.")
+}
+
+// ## Facts that the rules rest on
 
 pub fn State.is_parent(self, user_id: Str, family_id: Str) -> Bool {
   @families.get(family_id) is some(family) and family.parent_ids.has(user_id)

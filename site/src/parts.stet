@@ -1,0 +1,10 @@
+// Small views that several screens draw.
+import icons { Icon }
+import widgets/menus
+
+pub view MoreMenu(about: Str, children: view()) {
+  <menus.Menu class="ghost icon small" aria-label="More for {about}">
+    view label() { <Icon name={icons.ellipsis}/> }
+    children()
+  </menus.Menu>
+}

@@ -1,0 +1,40 @@
+// The children and adults who go on the school's trips.
+import calls { Edit }
+import server/backend { Staff, Tx }
+import ./rows { Age, Hiker, Name }
+import ./state { State }
+
+pub data HikerDetails { name: Name, age: Age = :child }
+pub data ListedHiker { key id: Text, details: HikerDetails }
+
+pub fn in_family(db: State, family_id: Str) -> List<ListedHiker> {
+  theirs = db.hikers.all().to_list().filter(((_, hiker)) => hiker.family_id == family_id)
+  theirs.map(((id, hiker)) => ListedHiker { id, details: details_of(hiker) })
+}
+
+export mutation add(
+  _: Staff,
+  edit db: State,
+  edit tx: Tx,
+  family_id: Text,
+  details: HikerDetails,
+) -> Text {
+  _ = db.family(family_id)
+  id = tx.new_id()
+  db.hikers.insert(id, Hiker { family_id, name: details.name, age: details.age })
+  id
+}
+
+export mutation change(
+  _: Staff,
+  edit db: State,
+  id: Text,
+  details: Edit<HikerDetails>,
+) -> HikerDetails {
+  saved = db.hiker(id)
+  typed = details.over(details_of(saved))
+  db.hikers.put(id, Hiker { ..saved, name: typed.name, age: typed.age })
+  typed
+}
+
+fn details_of(hiker: Hiker) -> HikerDetails { HikerDetails { name: hiker.name, age: hiker.age } }
