@@ -1,5 +1,6 @@
 // What the server saves. Rows are held in memory, and each change is synced to a log on disk before
 // the reply is sent. rules.stet has what every change is held to.
+part carrying
 part rules
 
 import calls
@@ -8,7 +9,7 @@ import server/private_rows { Private }
 import server/saved_state
 import server/store
 import ./roles { Role }
-import ./rows { Family, Hiker, Item, Need, Pack, Trip }
+import ./rows { Carrier, Family, Hiker, Item, Need, Pack, Trip }
 
 // A form shows the message that follows each `where`.
 pub type UserName = Text
@@ -131,6 +132,15 @@ pub fn State.family(self, id: Str) -> Family {
 
 pub fn State.hiker(self, id: Str) -> Hiker {
   @hikers.get(id) else fail calls.not_found("That hiker has been removed.")
+}
+
+pub fn State.item(self, id: Str) -> Item {
+  @items.get(id) else fail calls.not_found("That loan has been withdrawn.")
+}
+
+// Gives each of a trip's items with its id, in the order that they were lent.
+pub fn State.items_on(self, trip_id: Str) -> List<(Text, Item)> {
+  @items.all_with_key(it => it.trip, trip_id).to_list()
 }
 
 // ## Facts that the rules rest on

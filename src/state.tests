@@ -1,7 +1,6 @@
 // These tests break each rule on purpose. The mutations never do, so nothing else would notice if a
 // rule were weakened or removed.
 import time
-import ./rows { Carrier }
 
 const liv: PackKey = ("lake", "liv")
 const livs_pack = Pack { limit: 5000, own_grams: 3000 }
@@ -115,4 +114,36 @@ test "no gear takes a hiker over their limit" {
 test "no more is lent than is needed" {
   expect not is_allowed("leader", db => db.items.put("another", Item { ..stove, carrier: none }))
   expect not is_allowed("leader", db => db.needs.remove("stoves"))
+}
+
+// ## Carrying
+
+test "a heavier pack sheds no more gear than it has to" {
+  var db = sample_state()
+  db.save_pack(liv, "ek", Pack { limit: 6000, own_grams: 3000 })
+  for (id, grams) in [("saw", 700), ("rope", 300)] {
+    db.items.insert(id, Item { ..stove, grams, carrier: none })
+    db.hand_to(id, "liv")
+  }
+
+  (own_grams, kept) = each(
+    (3000, "rope saw stove"),
+    (3300, "saw stove"),
+    (3301, "rope stove"),
+    (3701, "rope saw"),
+    (5100, "saw"),
+    (9000, ""),
+  )
+  db.save_pack(liv, "ek", Pack { limit: 6000, own_grams })
+  carried = db.items_on("lake").filter(((_, item)) => item.carrier is not none)
+  expect carried.map(((id, _)) => id).join(" ") == kept
+  expect db.load(liv) == carried.sum(((_, item)) => item.grams)
+}
+
+test "an item can be handed again to the hiker whom it fills, but no more can" {
+  var db = sample_state()
+  db.hand_to("stove", "liv")
+  expect db.load(liv) == 2000
+  db.items.insert("match", Item { ..stove, grams: 1, carrier: none })
+  expect db.hand_to("match", "liv") fails e and e.message == "Liv doesn't have room for that."
 }

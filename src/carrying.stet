@@ -1,0 +1,47 @@
+// The changes that move weight on or off someone's back. Only these edit the table of loads.
+part of state
+
+pub fn State.hand_to(edit self, item_id: Str, hiker_id: Str) {
+  @take_off(item_id)
+  item = @item(item_id)
+  key: PackKey = (item.trip_id, hiker_id)
+  pack = @packs.get(key) else fail calls.not_found("That hiker isn't on this trip.")
+  load = @load(key) + item.grams
+  if load > @allowance(key) {
+    fail calls.invalid("{@hiker(hiker_id).name} doesn't have room for that.")
+  }
+
+  @items.put(item_id, Item { ..item, carrier: Carrier { hiker_id, family_id: pack.owner } })
+  @loads.put(key, load)
+}
+
+// Leaves an item unplaced.
+pub fn State.take_off(edit self, item_id: Str) {
+  item = @item(item_id)
+  carrier = item.carrier else return
+  key: PackKey = (item.trip_id, carrier.hiker_id)
+  load = @load(key) - item.grams
+  if load == 0 { @loads.remove(key) } else { @loads.put(key, load) }
+  @items.put(item_id, Item { ..item, carrier: none })
+}
+
+pub fn State.remove_item(edit self, item_id: Str) {
+  @take_off(item_id)
+  @items.remove(item_id)
+}
+
+// A pack weighs what it weighs, so if the hiker is now over their limit, it's the gear that goes.
+pub fn State.save_pack(edit self, key: PackKey, family_id: Str, pack: Pack) {
+  @packs.put(key, Private(family_id, pack))
+  carrier = Carrier { hiker_id: key.1, family_id }
+  while @load(key) > @allowance(key) {
+    @take_off(@next_to_drop(key.0, carrier, excess: @load(key) - @allowance(key)))
+  }
+}
+
+// Chooses the lightest item that makes up the excess by itself, or else the heaviest.
+fn State.next_to_drop(self, trip_id: Str, carrier: Carrier, excess: Int) -> Text {
+  carried = @items_on(trip_id).filter(((_, item)) => item.carrier == carrier)
+  best = carried.min_by(((_, item)) => (item.grams < excess, (item.grams - excess).abs()))
+  (best else panic("a load is made of items")).0
+}
