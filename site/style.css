@@ -15,8 +15,41 @@
 .form-dialog > h2 { margin-block-end: 1rem }
 .short-form { max-width: 28rem }
 
+.field-pair { display: grid; grid-template-columns: 2fr 1fr; gap: 1rem }
+
+/* Trips */
+main > header.banner {
+  align-items: start;
+  align-content: start;
+  min-height: 10.5rem;
+  padding: 1.5rem 1.5rem 4.5rem;
+  border-radius: calc(var(--radius) * 1.6);
+  background: var(--night) url(./forest.svg) 70% bottom / auto 8.5rem repeat-x;
+}
+.banner h1 { color: #f7f1df; font-size: 2rem; overflow-wrap: anywhere }
+.banner hgroup p { color: #cfe0d2 }
+.banner > .badge { margin-block-start: 0.2rem }
+.message { border-inline-start: 3px solid var(--ember); padding-inline-start: 0.75rem; white-space: pre-line }
+.trip-card { color: inherit; text-decoration: none }
+.trip-card:hover { border-color: var(--primary) }
+.trip-card progress { width: 100% }
+.day {
+  display: grid;
+  width: 3.25rem;
+  margin-inline-end: 0.5rem;
+  padding-block: 0.3rem;
+  border-radius: var(--radius);
+  background: color-mix(in srgb, var(--ember) 20%, var(--card));
+  font-size: 0.75rem;
+  line-height: 1.2;
+  text-align: center;
+  text-transform: uppercase;
+}
+.day b { font-size: 1.4rem }
+
 /* Cards */
 .cards { display: grid; gap: 1rem; grid-template-columns: repeat(auto-fill, minmax(min(19rem, 100%), 1fr)) }
+.wide-cards { grid-template-columns: repeat(auto-fill, minmax(min(26rem, 100%), 1fr)) }
 .cards > .card { display: flex; flex-direction: column; gap: 0.75rem }
 .card-title { display: flex; align-items: start; gap: 0.5rem }
 .card-title > div { flex: 1; min-width: 0; overflow-wrap: anywhere }

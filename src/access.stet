@@ -1,14 +1,19 @@
 // Who may see and do what. Queries and mutations don't test the user themselves. They take `Staff`
 // if they're only for leaders, and otherwise begin here.
 import calls
-import server/backend { User }
+import server/backend { Tx, User }
+import server/private_rows
 import ./roles { Role }
-import ./state { State }
+import ./rows { Pack }
+import ./state { PackKey, State }
 
 // A leader, or a parent in one of the families. Only this module can make one.
 pub check Viewer { pub readonly id: Text, pub readonly is_leader: Bool }
 
 pub fn viewer(db: State, user: User) -> Viewer { admit(db, user.id, user.role) }
+
+// The same for a mutation. It goes by the transaction's user, as the rules do.
+pub fn actor(db: State, tx: Tx) -> Viewer { admit(db, tx.user_id, tx.role) }
 
 fn admit(db: State, id: Str, rank: Int) -> Viewer {
   is_leader = rank >= Role.leader.rank()
@@ -17,4 +22,20 @@ fn admit(db: State, id: Str, rank: Int) -> Viewer {
   }
 
   Viewer { id, is_leader }
+}
+
+pub fn may_act_for(db: State, who: Viewer, family_id: Str) -> Bool {
+  who.is_leader or db.is_parent(who.id, family_id)
+}
+
+// Gives none if there's no such pack, or if it isn't theirs to see.
+pub fn pack(db: State, who: Viewer, key: PackKey) -> Pack? {
+  claim (result is not none)
+    == (db.packs.get(key) is some(row)
+      and (who.is_leader
+        or (db.families.get(row.owner) is some(family) and family.parent_ids.has(who.id))))
+
+  stored = try db.packs.get(key)
+  if not may_act_for(db, who, stored.owner) { return none }
+  try stored.read(private_rows.read_as(stored.owner))
 }

@@ -4,6 +4,8 @@ import server/two_worlds
 import ./account { joined, signed_in }
 import ./main { play }
 import ./people { invited }
+import ./school { household, trip_on }
+import ./trips
 
 // This fails if a user can see or change what's another's, or use what's only for staff. It finds
 // each export by itself. What the app is meant to share is listed here.
@@ -12,7 +14,7 @@ test "each route keeps users apart" with scenarios {
   access_test.run(play, set_up_users, [
     :shared("/_calls/account/join"),
     :shared("/_calls/reset/*"),
-    :shared("/_calls/families/list"),
+    :shared("/_calls/families/list /_calls/trips/list /_calls/trips/one"),
   ])
 }
 
@@ -33,9 +35,13 @@ test "only a leader can tell what a member's email address is" with scenarios {
 }
 
 // List what a lower role may use after `except`, so that a route that's added later is refused too.
+const only_for_the_school = """
+  /_calls/* except /_calls/account/* /_calls/reset/* /_calls/session /_calls/sign_out
+  """
+
 const only_for_leaders = """
-  /_calls/people/* /_calls/families/* /_calls/hikers/*
-  except /_calls/families/list
+  /_calls/people/* /_calls/families/* /_calls/hikers/* /_calls/trips/*
+  except /_calls/families/list /_calls/trips/list /_calls/trips/one
   """
 
 const only_for_admins = """
@@ -46,15 +52,21 @@ const only_for_admins = """
 // This is called for each of two users, on one server. If the test can't make an export work, it
 // prints a line to add here, and a release waits for that.
 fn set_up_users(name: Str) -> Customer {
-  (user, signed_out, admin) = (joined(name), joined("old-{name}"), signed_in("admin"))
+  (signed_out, admin) = (joined("old-{name}"), signed_in("admin"))
+  family = household(admin, name, name, "young-{name}")
+  _ = admin.send(Server.trips.add(trip_on(5), none))
   expect signed_out.post("/_calls/sign_out", "").status() == 204
   ((clerk, _), (leaver, leaver_id)) =
     (invited("clerk-{name}", :leader), invited("left-{name}", :leader))
   Customer {
-    people: [user],
+    people: [copy family.parent],
     staff: [copy admin, copy clerk],  // They may see every user's data.
     staff_only: [only_for_leaders],
-    refused: [(signed_out, "/_calls/account/my_name"), (clerk, only_for_admins)],
+    refused: [
+      (signed_out, "/_calls/account/my_name"),
+      (clerk, only_for_admins),
+      (joined("new-{name}"), only_for_the_school),
+    ],
     leavers: [(leaver, admin.new_call(Server.people.set_disabled(leaver_id, true)))],
   }
 }

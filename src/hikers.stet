@@ -1,7 +1,7 @@
 // The children and adults who go on the school's trips.
 import calls { Edit }
 import server/backend { Staff, Tx }
-import ./rows { Age, Hiker, Name }
+import ./rows { Age, Hiker, Name, Pack }
 import ./state { State }
 
 pub data HikerDetails { name: Name, age: Age = :child }
@@ -12,6 +12,7 @@ pub fn in_family(db: State, family_id: Str) -> List<ListedHiker> {
   theirs.map(((id, hiker)) => ListedHiker { id, details: details_of(hiker) })
 }
 
+// A new hiker joins each trip that hasn't left yet.
 export mutation add(
   _: Staff,
   edit db: State,
@@ -22,6 +23,10 @@ export mutation add(
   _ = db.family(family_id)
   id = tx.new_id()
   db.hikers.insert(id, Hiker { family_id, name: details.name, age: details.age })
+  for trip_id in db.trips.all().keys() {
+    if not db.has_left(trip_id, tx.now) { db.save_pack((trip_id, id), family_id, Pack {}) }
+  }
+
   id
 }
 

@@ -1,8 +1,10 @@
-// The people whom the scenes share.
+// The people and the trip that the scenes share.
+import time
 import server/scenarios { TestClient }
 import ./families { FamilyDetails }
 import ./hikers { HikerDetails }
 import ./people { invited }
+import ./trips { TripDetails }
 
 pub data Household { parent: TestClient, id: Text, child_id: Text }
 
@@ -17,4 +19,9 @@ pub fn household(leader: TestClient, name: Str, parent_name: Str, child: Str) ->
 
   child_id = leader.send(Server.hikers.add(id, HikerDetails { name: child }))
   Household { parent, id, child_id }
+}
+
+// A scene starts on March 1, 2027, just after 10:00 in Sweden.
+pub fn trip_on(march_day: Int, name: Str = "Tyresta") -> TripDetails {
+  TripDetails { name, starts_on: time.Date.of(2027, 3, march_day) else never }
 }

@@ -134,6 +134,26 @@ pub fn State.hiker(self, id: Str) -> Hiker {
   @hikers.get(id) else fail calls.not_found("That hiker has been removed.")
 }
 
+pub fn State.trip(self, id: Str) -> Trip {
+  @trips.get(id) else fail calls.not_found("That trip has been deleted.")
+}
+
+// Gives a trip whose lists can still be changed.
+pub fn State.open_trip(self, id: Str, now: Moment) -> Trip {
+  trip = @trip(id)
+  if trip.has_left(now) {
+    fail calls.invalid("This trip has already left, so its lists are closed.")
+  }
+
+  trip
+}
+
+pub fn State.needs_on(self, trip_id: Str) -> List<(Text, Need)> {
+  @needs.all_with_key(it => it.trip, trip_id).to_list()
+}
+
+pub fn State.lent_count(self, need_id: Str) -> Int { @items.count_by(it => it.need, need_id) }
+
 pub fn State.item(self, id: Str) -> Item {
   @items.get(id) else fail calls.not_found("That loan has been withdrawn.")
 }

@@ -1,10 +1,13 @@
 // The page. Each screen is a view with an address. To add one, write it in a file of its own and
 // import that file here.
 import calls { CallError }
+import icons { Icon }
 import site
-import ./layout { Doorway }
+import ./layout { Doorway, Layout }
 import ./account_screen
 import ./families_screen
+import ./home_screen
+import ./trip_screen
 import ./people_screen
 import ./reset_screens
 import ./sign_in { SignInForm }
@@ -14,17 +17,15 @@ const config = site.Config {}
 
 // This takes a screen's place if there's no such address, or if a query that the screen awaits is
 // refused.
-view ErrorPage(error: CallError) at else in Doorway {
+view ErrorPage(error: CallError) at else in Layout {
   // If a session has just ended, the layout is already offering a sign-in.
   if error.kind is :signed_out and not Server.session_ended {
-    <SignInForm/>
+    <Doorway><SignInForm/></Doorway>
   } else {
-    <div class="card stack">
+    <div class="empty">
+      <Icon name={icons.signpost}/>
       <h2>{error.message}</h2>
-      <div class="row">
-        <a href="/">"Go to the trips"</a>
-        <button class="end" on.click={Server.sign_out("/")}>"Sign out"</button>
-      </div>
+      <a href="/">"Go to the trips"</a>
     </div>
   }
 }

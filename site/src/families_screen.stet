@@ -127,5 +127,3 @@ view HikerRow(hiker: ListedHiker, is_leader: Bool) {
     }
   </li>
 }
-
-view Start() at "/" in Shell { <a href="/families">"See the families"</a> }

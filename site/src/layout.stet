@@ -14,7 +14,7 @@ pub view Layout(children: view()) {
 }
 
 // Goes around what's shown to someone who isn't in yet.
-pub view Doorway(children: view()) in Layout {
+pub view Doorway(children: view()) {
   <main class="doorway">
     <header>
       <strong>"Who Carries the Stove"</strong>
@@ -24,7 +24,9 @@ pub view Doorway(children: view()) in Layout {
   </main>
 }
 
-pub view DoorwayCard(children: view()) in Doorway { <div class="card stack">children()</div> }
+pub view DoorwayCard(children: view()) in Layout {
+  <Doorway><div class="card stack">children()</div></Doorway>
+}
 
 // An input and its label. If what's typed is refused, Stet puts the reason after the label, inside
 // the div.

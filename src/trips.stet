@@ -1,0 +1,119 @@
+// The school's trips.
+import calls { Edit }
+import time
+import server/backend { Now, Staff, Tx, User }
+import ./access
+import ./calendar
+import ./needs
+import ./rows { Message, Name, Need, Nights, Pack, Trip }
+import ./state { State }
+
+pub data TripDetails { name: Name, starts_on: time.Date, nights: Nights = 1, message: Message = "" }
+pub type Stage = gathering | shared_out | away | home
+
+// How many items the trip needs, and how many are at each step.
+pub data Progress { wanted: Int, lent: Int, unplaced: Int, owed: Int }
+
+pub data ListedTrip {
+  key id: Text,
+  details: TripDetails,
+  stage: Stage,
+  is_open: Bool,
+  progress: Progress,
+}
+
+// Gives the earliest first.
+export query list(user: User, db: State, now: Now) -> List<ListedTrip> {
+  _ = access.viewer(db, user)
+  db.trips.all().keys().map(id => listed(db, id, now)).sorted_by(trip => trip.details.starts_on)
+}
+
+export query one(user: User, db: State, now: Now, id: Text) -> ListedTrip {
+  _ = access.viewer(db, user)
+  listed(db, id, now)
+}
+
+fn listed(db: State, id: Str, now: Moment) -> ListedTrip {
+  (trip, items) = (db.trip(id), db.items_on(id))
+  progress = Progress {
+    wanted: db.needs_on(id).sum(((_, need)) => need.wanted),
+    lent: items.size,
+    unplaced: items.count(((_, item)) => item.carrier is none),
+    owed: items.count(((_, item)) => item.is_owed()),
+  }
+
+  ListedTrip {
+    id,
+    details: details_of(trip),
+    stage: stage_of(trip, now),
+    is_open: not trip.has_left(now),
+    progress,
+  }
+}
+
+fn stage_of(trip: Trip, now: Moment) -> Stage {
+  if not trip.has_left(now) {
+    return if trip.is_shared_out { :shared_out } else { :gathering }
+  }
+
+  nights_gone = calendar.today(now).day_number() - trip.starts_on.day_number()
+  if nights_gone <= trip.nights { :away } else { :home }
+}
+
+fn details_of(trip: Trip) -> TripDetails {
+  TripDetails {
+    name: trip.name,
+    starts_on: trip.starts_on,
+    nights: trip.nights,
+    message: trip.message,
+  }
+}
+
+// Everyone starts out as coming. `model_id` is a trip whose gear list and limits are copied.
+export mutation add(
+  _: Staff,
+  edit db: State,
+  edit tx: Tx,
+  details: TripDetails,
+  model_id: Text?,
+) -> Text {
+  TripDetails { name, starts_on, nights, message } = details
+  check_not_past(starts_on, tx.now)
+  id = tx.new_id()
+  db.trips.insert(id, Trip { name, starts_on, nights, message })
+  if model_id is some(earlier) { copy_needs(edit db, edit tx, from_id: earlier, to_id: id) }
+
+  leader = access.actor(db, tx)
+  for (hiker_id, hiker) in db.hikers.all().to_list() {
+    limit = access.pack(db, leader, (model_id else "", hiker_id))?.limit
+    db.save_pack((id, hiker_id), hiker.family_id, Pack { limit })
+  }
+
+  id
+}
+
+fn copy_needs(edit db: State, edit tx: Tx, from_id: Str, to_id: Str) {
+  _ = db.trip(from_id)
+  for (_, need) in db.needs_on(from_id) {
+    needs.save(edit db, tx.new_id(), Need { ..need, trip_id: to_id })
+  }
+}
+
+export mutation change(
+  _: Staff,
+  edit db: State,
+  edit tx: Tx,
+  id: Text,
+  details: Edit<TripDetails>,
+) -> TripDetails {
+  saved = db.open_trip(id, tx.now)
+  typed = details.over(details_of(saved))
+  TripDetails { name, starts_on, nights, message } = typed
+  check_not_past(starts_on, tx.now)
+  db.trips.put(id, Trip { ..saved, name, starts_on, nights, message })
+  typed
+}
+
+fn check_not_past(day: time.Date, now: Moment) {
+  if day < calendar.today(now) { fail calls.invalid("That day has already passed.") }
+}

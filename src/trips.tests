@@ -1,0 +1,55 @@
+import test_tabs { css }
+import server/scenarios { wait }
+import ./account { signed_in }
+import ./main { play }
+import ./school { trip_on }
+
+test "a leader plans a trip, but not in the past, and then edits it" with scenarios, test_tabs {
+  play(() => {
+    tab = signed_in("admin").open_tab("/")
+    expect tab.is_visible("No trip is planned yet.")
+    tab.click("Plan a trip")
+    tab.type("Where to", "Tyresta")
+    tab.type("First day", "2027-02-28")
+    tab.click("Save")
+    expect tab.is_visible("That day has already passed.")
+    tab.type("First day", "2027-03-05")
+    tab.click("Save")
+    expect tab.is_visible("Friday, March 5, 2027 · 1 night")
+
+    tab.click("More for this trip")
+    tab.click("Edit")
+    tab.type("Nights", "2")
+    tab.click("Save")
+    expect tab.is_visible("Friday, March 5, 2027 · 2 nights")
+  })
+}
+
+test "a trip's lists close at midnight in Sweden, after its first day" with scenarios {
+  play(() => {
+    leader = signed_in("admin")
+    id = leader.send(Server.trips.add(trip_on(1), none))
+    wait(13h + 58m)
+    expect leader.send(Server.trips.one(id)).is_open
+    wait(3m)
+    expect leader.send(Server.trips.one(id)).stage is :away
+    expect leader.send(Server.trips.change(id, Edit.of(trip_on(1), trip_on(9)))) fails e
+      and e.message == "This trip has already left, so its lists are closed."
+    wait(24h)
+    expect leader.send(Server.trips.one(id)).stage is :home
+  })
+}
+
+test "the next trip is listed first, and those that are over come last" with scenarios, test_tabs {
+  play(() => {
+    leader = signed_in("admin")
+    for details in [trip_on(20, "Later"), trip_on(1, "Over"), trip_on(9, "Next")] {
+      _ = leader.send(Server.trips.add(details, none))
+    }
+
+    wait(48h)
+    tab = leader.open_tab("/")
+    expect tab.texts(css(".trip-card h2")) == ["Next", "Later"]
+    expect tab.texts(css(".earlier a")) == ["Over"]
+  })
+}
