@@ -57,6 +57,14 @@ main > header.banner {
 .card-foot { margin-block-start: auto }
 .attention { border-color: var(--ember); background: color-mix(in srgb, var(--ember) 8%, var(--card)) }
 
+/* The gear list */
+.new-need { display: grid; grid-template-columns: 1fr 6rem; align-items: start; gap: 0.75rem }
+.new-need > button { margin-block-start: 1.65rem }
+.new-need > .form-error { grid-column: 1 / -1 }
+.open-slot { width: 100%; border-style: dashed; background: none; box-shadow: none; color: var(--primary-text) }
+@media (width >= 48rem) { .new-need { grid-template-columns: 1fr 6rem 1fr auto } }
+@media (width < 48rem) { .new-need > :nth-child(n + 3) { grid-column: 1 / -1; margin: 0 } }
+
 /* Signing in */
 .doorway {
   min-height: 100dvh;

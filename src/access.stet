@@ -4,7 +4,7 @@ import calls
 import server/backend { Tx, User }
 import server/private_rows
 import ./roles { Role }
-import ./rows { Pack }
+import ./rows { Item, Pack }
 import ./state { PackKey, State }
 
 // A leader, or a parent in one of the families. Only this module can make one.
@@ -26,6 +26,19 @@ fn admit(db: State, id: Str, rank: Int) -> Viewer {
 
 pub fn may_act_for(db: State, who: Viewer, family_id: Str) -> Bool {
   who.is_leader or db.is_parent(who.id, family_id)
+}
+
+pub fn check_acts_for(db: State, who: Viewer, family_id: Str) {
+  _ = db.family(family_id)
+  if not may_act_for(db, who, family_id) {
+    fail calls.forbidden("Only that family's parents or a leader can do that.")
+  }
+}
+
+pub fn own_loan(db: State, who: Viewer, item_id: Str) -> Item {
+  item = db.item(item_id)
+  check_acts_for(db, who, item.lender_id)
+  item
 }
 
 // Gives none if there's no such pack, or if it isn't theirs to see.

@@ -4,7 +4,8 @@ import server/two_worlds
 import ./account { joined, signed_in }
 import ./main { play }
 import ./people { invited }
-import ./school { household, trip_on }
+import ./school { household, lending, trip_on }
+import ./needs { NeedDetails }
 import ./trips
 
 // This fails if a user can see or change what's another's, or use what's only for staff. It finds
@@ -14,7 +15,8 @@ test "each route keeps users apart" with scenarios {
   access_test.run(play, set_up_users, [
     :shared("/_calls/account/join"),
     :shared("/_calls/reset/*"),
-    :shared("/_calls/families/list /_calls/trips/list /_calls/trips/one"),
+    :shared_input("/_calls/loans/lend", "need_id"),
+    :shared("/_calls/families/list /_calls/trips/list /_calls/trips/one /_calls/needs/list"),
   ])
 }
 
@@ -40,8 +42,8 @@ const only_for_the_school = """
   """
 
 const only_for_leaders = """
-  /_calls/people/* /_calls/families/* /_calls/hikers/* /_calls/trips/*
-  except /_calls/families/list /_calls/trips/list /_calls/trips/one
+  /_calls/people/* /_calls/families/* /_calls/hikers/* /_calls/trips/* /_calls/needs/*
+  except /_calls/families/list /_calls/trips/list /_calls/trips/one /_calls/needs/list
   """
 
 const only_for_admins = """
@@ -54,7 +56,9 @@ const only_for_admins = """
 fn set_up_users(name: Str) -> Customer {
   (signed_out, admin) = (joined("old-{name}"), signed_in("admin"))
   family = household(admin, name, name, "young-{name}")
-  _ = admin.send(Server.trips.add(trip_on(5), none))
+  trip = admin.send(Server.trips.add(trip_on(5), none))
+  stoves = admin.send(Server.needs.add(trip, NeedDetails { name: "Stove", wanted: 99 }))
+  _ = family.parent.send(lending(family, stoves, "Stove", 900))
   expect signed_out.post("/_calls/sign_out", "").status() == 204
   ((clerk, _), (leaver, leaver_id)) =
     (invited("clerk-{name}", :leader), invited("left-{name}", :leader))

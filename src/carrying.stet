@@ -5,13 +5,13 @@ pub fn State.hand_to(edit self, item_id: Str, hiker_id: Str) {
   @take_off(item_id)
   item = @item(item_id)
   key: PackKey = (item.trip_id, hiker_id)
-  pack = @packs.get(key) else fail calls.not_found("That hiker isn't on this trip.")
+  carrier = @carrier(key)
   load = @load(key) + item.grams
   if load > @allowance(key) {
     fail calls.invalid("{@hiker(hiker_id).name} doesn't have room for that.")
   }
 
-  @items.put(item_id, Item { ..item, carrier: Carrier { hiker_id, family_id: pack.owner } })
+  @items.put(item_id, Item { ..item, carrier })
   @loads.put(key, load)
 }
 
@@ -25,18 +25,56 @@ pub fn State.take_off(edit self, item_id: Str) {
   @items.put(item_id, Item { ..item, carrier: none })
 }
 
-pub fn State.remove_item(edit self, item_id: Str) {
+// An item that gets heavier is unplaced even if it would still fit. Otherwise its lender could add
+// a gram at a time, and so measure the room of someone else's child.
+pub fn State.reweigh(edit self, item_id: Str, grams: Grams) {
+  if grams > @item(item_id).grams { @take_off(item_id) }
+  item = @item(item_id)
+  if item.carrier is some(carrier) {
+    key: PackKey = (item.trip_id, carrier.hiker_id)
+    @loads.put(key, @load(key) - item.grams + grams)
+  }
+
+  @items.put(item_id, Item { ..item, grams })
+}
+
+pub fn State.remove_item(edit self, item_id: Str, now: Moment) {
+  @check_is_home(@item(item_id), now)
   @take_off(item_id)
   @items.remove(item_id)
 }
 
+pub fn State.remove_need(edit self, need_id: Str, now: Moment) {
+  for item_id in @lent_for(need_id) { @remove_item(item_id, now) }
+  if @lent_count(need_id) > 0 { panic("its loans have just been removed") }
+  @needs.remove(need_id)
+}
+
+fn State.check_is_home(self, item: Item, now: Moment) {
+  if item.is_owed() and @has_left(item.trip_id, now) {
+    fail calls.invalid(
+      "{@need(item.need_id).name} has to go home to {@family(item.lender_id).name} first."
+    )
+  }
+}
+
+pub fn State.enroll(edit self, key: PackKey, family_id: Str, limit: Grams?) {
+  if @load(key) > 0 { panic("someone who is new to a trip carries nothing on it") }
+  @packs.put(key, Private(family_id, Pack { limit }))
+}
+
 // A pack weighs what it weighs, so if the hiker is now over their limit, it's the gear that goes.
-pub fn State.save_pack(edit self, key: PackKey, family_id: Str, pack: Pack) {
-  @packs.put(key, Private(family_id, pack))
-  carrier = Carrier { hiker_id: key.1, family_id }
+pub fn State.save_pack(edit self, key: PackKey, pack: Pack) {
+  carrier = @carrier(key)
+  @packs.put(key, Private(carrier.family_id, pack))
   while @load(key) > @allowance(key) {
     @take_off(@next_to_drop(key.0, carrier, excess: @load(key) - @allowance(key)))
   }
+}
+
+pub fn State.carrier(self, key: PackKey) -> Carrier {
+  pack = @packs.get(key) else fail calls.not_found("That hiker isn't on this trip.")
+  Carrier { hiker_id: key.1, family_id: pack.owner }
 }
 
 // Chooses the lightest item that makes up the excess by itself, or else the heaviest.

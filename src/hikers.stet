@@ -1,7 +1,7 @@
 // The children and adults who go on the school's trips.
 import calls { Edit }
 import server/backend { Staff, Tx }
-import ./rows { Age, Hiker, Name, Pack }
+import ./rows { Age, Hiker, Name }
 import ./state { State }
 
 pub data HikerDetails { name: Name, age: Age = :child }
@@ -24,7 +24,7 @@ export mutation add(
   id = tx.new_id()
   db.hikers.insert(id, Hiker { family_id, name: details.name, age: details.age })
   for trip_id in db.trips.all().keys() {
-    if not db.has_left(trip_id, tx.now) { db.save_pack((trip_id, id), family_id, Pack {}) }
+    if not db.has_left(trip_id, tx.now) { db.enroll((trip_id, id), family_id, limit: none) }
   }
 
   id

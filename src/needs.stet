@@ -1,7 +1,65 @@
 // A trip's gear list: what's needed, and what has been lent for each need.
-import calls
-import ./rows { Need }
+import calls { Edit, Seen }
+import server/backend { Staff, Tx, User }
+import ./access
+import ./access { Viewer }
+import ./loans { Loan }
+import ./rows { Name, Need, Quantity, Remark }
 import ./state { State }
+
+pub data NeedDetails { name: Name, wanted: Quantity = 1, remark: Remark = "" }
+pub data ListedNeed { key id: Text, details: NeedDetails, loans: List<Loan> }
+
+export query list(user: User, db: State, trip_id: Text) -> List<ListedNeed> {
+  viewer = access.viewer(db, user)
+  db.needs_on(trip_id).map(((id, _)) => listed(db, viewer, id))
+}
+
+fn listed(db: State, viewer: Viewer, id: Str) -> ListedNeed {
+  lent = db.lent_for(id).map(item_id => loans.listed(db, viewer, item_id))
+  ListedNeed { id, details: details_of(db.need(id)), loans: lent }
+}
+
+fn details_of(need: Need) -> NeedDetails {
+  NeedDetails { name: need.name, wanted: need.wanted, remark: need.remark }
+}
+
+export mutation add(
+  _: Staff,
+  edit db: State,
+  edit tx: Tx,
+  trip_id: Text,
+  details: NeedDetails,
+) -> Text {
+  _ = db.open_trip(trip_id, tx.now)
+  NeedDetails { name, wanted, remark } = details
+  id = tx.new_id()
+  save(edit db, id, Need { trip_id, name, wanted, remark })
+  id
+}
+
+export mutation change(
+  _: Staff,
+  edit db: State,
+  edit tx: Tx,
+  id: Text,
+  details: Edit<NeedDetails>,
+) -> NeedDetails {
+  saved = db.need(id)
+  _ = db.open_trip(saved.trip_id, tx.now)
+  typed = details.over(details_of(saved))
+  NeedDetails { name, wanted, remark } = typed
+  save(edit db, id, Need { ..saved, name, wanted, remark })
+  typed
+}
+
+// Its loans go with it, so the leader has to have seen them all.
+export mutation remove(_: Staff, edit db: State, edit tx: Tx, seen: Seen<ListedNeed>) {
+  id = seen.value.id
+  _ = db.open_trip(db.need(id).trip_id, tx.now)
+  seen.check_unchanged(listed(db, access.actor(db, tx), id))
+  db.remove_need(id, tx.now)
+}
 
 pub fn save(edit db: State, id: Str, need: Need) {
   lent = db.lent_count(id)

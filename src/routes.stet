@@ -5,6 +5,8 @@ import ./account
 import ./account_mail
 import ./families
 import ./hikers
+import ./loans
+import ./needs
 import ./people
 import ./reset
 import ./state { database }
@@ -22,6 +24,8 @@ pub fn add(edit router: backend.Router) {
   account.add_routes(edit router)
   families.add_routes(edit router)
   hikers.add_routes(edit router)
+  loans.add_routes(edit router)
+  needs.add_routes(edit router)
   people.add_routes(edit router)
   reset.add_routes(edit router)
   trips.add_routes(edit router)

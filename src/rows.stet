@@ -68,3 +68,6 @@ pub data Item {
 pub fn Item.is_owed(self) -> Bool {
   @carrier is some(carrier) and carrier.family_id != @lender_id and not @is_returned
 }
+
+// An item that's home again may have outlasted its carrier's time at the school.
+pub fn Item.needs_carrier(self) -> Bool { @carrier is none and not @is_returned }

@@ -1,8 +1,13 @@
 // The people and the trip that the scenes share.
+import calls { ExportCall, Seen }
 import time
 import server/scenarios { TestClient }
+import ../share/weights { Weight }
+import ./account { signed_in }
 import ./families { FamilyDetails }
 import ./hikers { HikerDetails }
+import ./loans { LoanDetails }
+import ./needs { NeedDetails }
 import ./people { invited }
 import ./trips { TripDetails }
 
@@ -25,3 +30,28 @@ pub fn household(leader: TestClient, name: Str, parent_name: Str, child: Str) ->
 pub fn trip_on(march_day: Int, name: Str = "Tyresta") -> TripDetails {
   TripDetails { name, starts_on: time.Date.of(2027, 3, march_day) else never }
 }
+
+pub data School { leader: TestClient, berg: Household, ek: Household, trip: Text }
+
+// Ann Berg's son Nils and Bo Ek's daughter Liv are going to Tyresta tomorrow, for one night.
+pub fn small_school() -> School {
+  leader = signed_in("admin")
+  (berg, ek) = (household(leader, "Berg", "Ann", "Nils"), household(leader, "Ek", "Bo", "Liv"))
+  trip = leader.send(Server.trips.add(trip_on(2), none))
+  School { leader, berg, ek, trip }
+}
+
+pub fn School.ask_for(self, name: Str, wanted: Int = 1) -> Text {
+  @leader.send(Server.needs.add(@trip, NeedDetails { name, wanted }))
+}
+
+// Puts one thing on the gear list, has the family lend it, and returns the item's id.
+pub fn School.borrow(self, lender: Household, name: Str, grams: Int) -> Text {
+  lender.parent.send(lending(lender, @ask_for(name), name, grams))
+}
+
+pub fn lending(lender: Household, need_id: Str, name: Text, grams: Int) -> ExportCall<Text> {
+  Server.loans.lend(need_id, Seen.of(name), weighing(grams), lender.id)
+}
+
+pub fn weighing(grams: Int) -> LoanDetails { LoanDetails { weight: Weight { grams } } }

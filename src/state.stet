@@ -8,6 +8,7 @@ import server/members
 import server/private_rows { Private }
 import server/saved_state
 import server/store
+import ../share/weights { Grams }
 import ./roles { Role }
 import ./rows { Carrier, Family, Hiker, Item, Need, Pack, Trip }
 
@@ -148,8 +149,16 @@ pub fn State.open_trip(self, id: Str, now: Moment) -> Trip {
   trip
 }
 
+pub fn State.need(self, id: Str) -> Need {
+  @needs.get(id) else fail calls.not_found("That's no longer on the gear list.")
+}
+
 pub fn State.needs_on(self, trip_id: Str) -> List<(Text, Need)> {
   @needs.all_with_key(it => it.trip, trip_id).to_list()
+}
+
+pub fn State.lent_for(self, need_id: Str) -> List<Text> {
+  @items.all_with_key(it => it.need, need_id).keys()
 }
 
 pub fn State.lent_count(self, need_id: Str) -> Int { @items.count_by(it => it.need, need_id) }
@@ -161,6 +170,11 @@ pub fn State.item(self, id: Str) -> Item {
 // Gives each of a trip's items with its id, in the order that they were lent.
 pub fn State.items_on(self, trip_id: Str) -> List<(Text, Item)> {
   @items.all_with_key(it => it.trip, trip_id).to_list()
+}
+
+// Until the gear is first shared out, nothing is called unplaced.
+pub fn State.is_unplaced(self, item: Item) -> Bool {
+  item.needs_carrier() and @trip(item.trip_id).is_shared_out
 }
 
 // ## Facts that the rules rest on

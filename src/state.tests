@@ -120,7 +120,7 @@ test "no more is lent than is needed" {
 
 test "a heavier pack sheds no more gear than it has to" {
   var db = sample_state()
-  db.save_pack(liv, "ek", Pack { limit: 6000, own_grams: 3000 })
+  db.save_pack(liv, Pack { limit: 6000, own_grams: 3000 })
   for (id, grams) in [("saw", 700), ("rope", 300)] {
     db.items.insert(id, Item { ..stove, grams, carrier: none })
     db.hand_to(id, "liv")
@@ -134,7 +134,7 @@ test "a heavier pack sheds no more gear than it has to" {
     (5100, "saw"),
     (9000, ""),
   )
-  db.save_pack(liv, "ek", Pack { limit: 6000, own_grams })
+  db.save_pack(liv, Pack { limit: 6000, own_grams })
   carried = db.items_on("lake").filter(((_, item)) => item.carrier is not none)
   expect carried.map(((id, _)) => id).join(" ") == kept
   expect db.load(liv) == carried.sum(((_, item)) => item.grams)

@@ -5,7 +5,7 @@ import server/backend { Now, Staff, Tx, User }
 import ./access
 import ./calendar
 import ./needs
-import ./rows { Message, Name, Need, Nights, Pack, Trip }
+import ./rows { Message, Name, Need, Nights, Trip }
 import ./state { State }
 
 pub data TripDetails { name: Name, starts_on: time.Date, nights: Nights = 1, message: Message = "" }
@@ -38,7 +38,7 @@ fn listed(db: State, id: Str, now: Moment) -> ListedTrip {
   progress = Progress {
     wanted: db.needs_on(id).sum(((_, need)) => need.wanted),
     lent: items.size,
-    unplaced: items.count(((_, item)) => item.carrier is none),
+    unplaced: items.count(((_, item)) => item.needs_carrier()),
     owed: items.count(((_, item)) => item.is_owed()),
   }
 
@@ -86,7 +86,7 @@ export mutation add(
   leader = access.actor(db, tx)
   for (hiker_id, hiker) in db.hikers.all().to_list() {
     limit = access.pack(db, leader, (model_id else "", hiker_id))?.limit
-    db.save_pack((id, hiker_id), hiker.family_id, Pack { limit })
+    db.enroll((id, hiker_id), hiker.family_id, limit)
   }
 
   id

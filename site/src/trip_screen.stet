@@ -1,18 +1,43 @@
 // One trip, with a tab for each job.
 import widgets/menus
+import widgets/tabs
 import ../../src/account
+import ../../src/families
 import ../../src/trips { ListedTrip }
+import ./gear_tab { GearTab }
 import ./parts { MoreMenu }
 import ./shell { Shell }
 import ./trip_forms { TripEditor }
 import ./trip_parts { StageBadge, dates }
 
-view TripScreen(id: Text) at "/trips/{id}" in Shell {
+table Tab | title: Str {
+  gear    | "Gear"
+}
+
+view TripScreen(id: Text, edit tab: Tab? = none) at "/trips/{id}" in Shell {
   live trip = await Server.trips.one(id)
   live is_leader = await Server.account.is_leader()
+  live school = await Server.families.list()
+  live acting_for = @school.filter(family => @is_leader or family.is_mine)
+  live offered: List<Tab> = [:gear]
+  live shown = @offered.first_where(it => it == @tab) else @offered[0]
 
   <title>{@trip.details.name}</title>
   <TripBanner trip={@trip} is_leader={@is_leader}/>
+  <tabs.Tabs
+    id="trip"
+    aria-label="This trip"
+    items={@offered}
+    selected={@shown}
+    on.select={@tab = value}
+  >
+    view label(choice) { {choice.title} }
+  </tabs.Tabs>
+  <tabs.Panel id="trip" class="stack">
+    match @shown {
+      :gear => <GearTab trip={@trip} lenders={@acting_for} is_leader={@is_leader}/>
+    }
+  </tabs.Panel>
 }
 
 view TripBanner(trip: ListedTrip, is_leader: Bool) {

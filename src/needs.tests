@@ -1,0 +1,46 @@
+import test_tabs { css }
+import server/scenarios
+import ./main { play }
+import ./school { lending, small_school }
+import ./trips
+
+test "a leader lists gear, edits it and removes it" with scenarios, test_tabs {
+  play(() => {
+    school = small_school()
+    tab = school.leader.open_tab("/trips/{school.trip}")
+    for (name, wanted) in [("Stove", "2"), ("Tent", "3")] {
+      tab.type("Gear that's needed", name)
+      tab.type("How many", wanted)
+      tab.click("Add to the list")
+    }
+
+    tab.click("More for Tent")
+    tab.click("Edit")
+    tab.type("Number", "4")
+    tab.click("Save")
+    expect tab.texts(css(".need .badge")) == ["2 needed", "4 needed"]
+    tab.click("More for Stove")
+    tab.click("Remove")
+    tab.click("Remove it")
+    expect tab.texts(css(".need h2")) == ["Tent"]
+  })
+}
+
+test "a need isn't lowered below its loans, or removed with loans unseen" with scenarios {
+  play(() => {
+    school = small_school()
+    (leader, tents) = (school.leader, school.ask_for("Tent", 2))
+    stale = copy leader.send(Server.needs.list(school.trip))[0]
+    for family in [school.berg, school.ek] {
+      _ = family.parent.send(lending(family, tents, "Tent", 3000))
+    }
+
+    fewer = Edit.of(stale.details, NeedDetails { name: "Tent" })
+    expect leader.send(Server.needs.change(tents, fewer)) fails e
+      and e.message == "2 have been lent already. Withdraw a loan first."
+    expect leader.send(Server.needs.remove(Seen.of(stale))) fails e
+      and e.code == "changed_elsewhere"
+    leader.send(Server.needs.remove(Seen.of(leader.send(Server.needs.list(school.trip))[0])))
+    expect leader.send(Server.trips.one(school.trip)).progress.lent == 0
+  })
+}
