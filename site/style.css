@@ -65,6 +65,14 @@ main > header.banner {
 @media (width >= 48rem) { .new-need { grid-template-columns: 1fr 6rem 1fr auto } }
 @media (width < 48rem) { .new-need > :nth-child(n + 3) { grid-column: 1 / -1; margin: 0 } }
 
+/* Packs */
+.hint { display: flex; align-items: center; gap: 0.5rem }
+.hint svg { flex: none }
+.hiker-name { margin-inline-end: 0.5rem; font-weight: 500 }
+.weight-form { display: inline-grid; max-width: 14rem; white-space: normal }
+.weight-form .input { width: 6.5rem }
+.weight-form input { min-width: 0; text-align: end }
+
 /* Signing in */
 .doorway {
   min-height: 100dvh;

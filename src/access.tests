@@ -4,7 +4,8 @@ import server/two_worlds
 import ./account { joined, signed_in }
 import ./main { play }
 import ./people { invited }
-import ./school { household, lending, trip_on }
+import ./school { first_weight, household, lending, small_school, trip_on }
+import ./packs
 import ./needs { NeedDetails }
 import ./trips
 
@@ -15,14 +16,14 @@ test "each route keeps users apart" with scenarios {
   access_test.run(play, set_up_users, [
     :shared("/_calls/account/join"),
     :shared("/_calls/reset/*"),
+    :shared_input("/_calls/packs/*", "trip_id"),
     :shared_input("/_calls/loans/lend", "need_id"),
     :shared("/_calls/families/list /_calls/trips/list /_calls/trips/one /_calls/needs/list"),
   ])
 }
 
 // The test above lets a `:shared` route send anything. This one plays a scene twice, changing only
-// a secret, and fails if any route then sends an outsider something different. Copy it for each
-// thing that your app hides, such as a private title or a bid.
+// a secret, and fails if any route then sends an outsider something different.
 test "only a leader can tell what a member's email address is" with scenarios {
   set_time_limit(5m)
   two_worlds.run(play, worlds => {
@@ -36,6 +37,21 @@ test "only a leader can tell what a member's email address is" with scenarios {
   })
 }
 
+test "another family can't tell what a child's limit is" with scenarios {
+  set_time_limit(5m)
+  two_worlds.run(play, worlds => {
+    school = small_school()
+    (leader, trip, liv) = (school.leader, school.trip, school.ek.child_id)
+    _ = school.ek.parent.send(Server.packs.set_own_weight(liv, trip, first_weight(3000)))
+    _ = worlds.secretly_either(
+      owner: school.ek.parent,
+      outsiders: [school.berg.parent, joined("mal"), anonymous()],
+      () => leader.post_call(Server.packs.set_limit(liv, trip, first_weight(4000))),
+      () => leader.post_call(Server.packs.set_limit(liv, trip, first_weight(9000))),
+    )
+  })
+}
+
 // List what a lower role may use after `except`, so that a route that's added later is refused too.
 const only_for_the_school = """
   /_calls/* except /_calls/account/* /_calls/reset/* /_calls/session /_calls/sign_out
@@ -43,6 +59,7 @@ const only_for_the_school = """
 
 const only_for_leaders = """
   /_calls/people/* /_calls/families/* /_calls/hikers/* /_calls/trips/* /_calls/needs/*
+  /_calls/packs/set_limit
   except /_calls/families/list /_calls/trips/list /_calls/trips/one /_calls/needs/list
   """
 
@@ -59,6 +76,7 @@ fn set_up_users(name: Str) -> Customer {
   trip = admin.send(Server.trips.add(trip_on(5), none))
   stoves = admin.send(Server.needs.add(trip, NeedDetails { name: "Stove", wanted: 99 }))
   _ = family.parent.send(lending(family, stoves, "Stove", 900))
+  _ = family.parent.send(Server.packs.set_own_weight(family.child_id, trip, first_weight(3000)))
   expect signed_out.post("/_calls/sign_out", "").status() == 204
   ((clerk, _), (leaver, leaver_id)) =
     (invited("clerk-{name}", :leader), invited("left-{name}", :leader))

@@ -7,6 +7,7 @@ import ./families
 import ./hikers
 import ./loans
 import ./needs
+import ./packs
 import ./people
 import ./reset
 import ./state { database }
@@ -26,6 +27,7 @@ pub fn add(edit router: backend.Router) {
   hikers.add_routes(edit router)
   loans.add_routes(edit router)
   needs.add_routes(edit router)
+  packs.add_routes(edit router)
   people.add_routes(edit router)
   reset.add_routes(edit router)
   trips.add_routes(edit router)

@@ -1,5 +1,5 @@
 // The people and the trip that the scenes share.
-import calls { ExportCall, Seen }
+import calls { Edit, ExportCall, Seen }
 import time
 import server/scenarios { TestClient }
 import ../share/weights { Weight }
@@ -8,6 +8,7 @@ import ./families { FamilyDetails }
 import ./hikers { HikerDetails }
 import ./loans { LoanDetails }
 import ./needs { NeedDetails }
+import ./packs
 import ./people { invited }
 import ./trips { TripDetails }
 
@@ -55,3 +56,11 @@ pub fn lending(lender: Household, need_id: Str, name: Text, grams: Int) -> Expor
 }
 
 pub fn weighing(grams: Int) -> LoanDetails { LoanDetails { weight: Weight { grams } } }
+
+pub fn first_weight(grams: Int) -> Edit<Weight?> { Edit.of(none, some(Weight { grams })) }
+
+// The leader sets the child's limit, and the parent enters their pack's weight.
+pub fn School.weigh_in(self, family: Household, limit: Int, own: Int) {
+  _ = @leader.send(Server.packs.set_limit(family.child_id, @trip, first_weight(limit)))
+  _ = family.parent.send(Server.packs.set_own_weight(family.child_id, @trip, first_weight(own)))
+}

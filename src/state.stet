@@ -196,4 +196,4 @@ fn State.allowance(self, key: PackKey) -> Size {
   open_pack(@packs.get(key) else return 0).allowance()
 }
 
-fn State.load(self, key: PackKey) -> Size { @loads.get(key) else 0 }
+pub fn State.load(self, key: PackKey) -> Size { @loads.get(key) else 0 }

@@ -5,6 +5,7 @@ import ../../src/account
 import ../../src/families
 import ../../src/trips { ListedTrip }
 import ./gear_tab { GearTab }
+import ./limits_tab { LimitsTab }
 import ./parts { MoreMenu }
 import ./shell { Shell }
 import ./trip_forms { TripEditor }
@@ -12,6 +13,7 @@ import ./trip_parts { StageBadge, dates }
 
 table Tab | title: Str {
   gear    | "Gear"
+  limits  | "Limits"
 }
 
 view TripScreen(id: Text, edit tab: Tab? = none) at "/trips/{id}" in Shell {
@@ -19,7 +21,7 @@ view TripScreen(id: Text, edit tab: Tab? = none) at "/trips/{id}" in Shell {
   live is_leader = await Server.account.is_leader()
   live school = await Server.families.list()
   live acting_for = @school.filter(family => @is_leader or family.is_mine)
-  live offered: List<Tab> = [:gear]
+  live offered: List<Tab> = if @is_leader { [:gear, :limits] } else { [:gear] }
   live shown = @offered.first_where(it => it == @tab) else @offered[0]
 
   <title>{@trip.details.name}</title>
@@ -35,6 +37,7 @@ view TripScreen(id: Text, edit tab: Tab? = none) at "/trips/{id}" in Shell {
   </tabs.Tabs>
   <tabs.Panel id="trip" class="stack">
     match @shown {
+      :limits => <LimitsTab trip={@trip}/>
       :gear => <GearTab trip={@trip} lenders={@acting_for} is_leader={@is_leader}/>
     }
   </tabs.Panel>
