@@ -6,6 +6,7 @@
   --font-heading: "Iowan Old Style", "Palatino Linotype", Georgia, serif;
   --radius: 10px;
   --night: #1b3d30;
+  --moss: #7fae86;
   --ember: #e08a3c;
 }
 
@@ -72,6 +73,17 @@ main > header.banner {
 .weight-form { display: inline-grid; max-width: 14rem; white-space: normal }
 .weight-form .input { width: 6.5rem }
 .weight-form input { min-width: 0; text-align: end }
+.rucksack { flex: none; width: 4.75rem; height: auto; margin-inline-end: 0.5rem }
+.rucksack .seam { fill: none; stroke: var(--foreground); stroke-width: 3; stroke-linecap: round; stroke-linejoin: round }
+.rucksack .contents { clip-path: inset(0 round 16px) fill-box }
+.empty-fill { fill: var(--muted) }
+.own-fill { fill: var(--moss) }
+.shared-fill { fill: var(--ember) }
+.key span { display: inline-block; margin-inline-end: 0.6rem }
+.key span::before { content: "■ " / ""; color: var(--moss) }
+.key span + span::before { color: var(--ember) }
+.list b { font-weight: 500 }
+.list:empty { display: none }
 
 /* Signing in */
 .doorway {

@@ -41,6 +41,18 @@ pub fn own_loan(db: State, who: Viewer, item_id: Str) -> Item {
   item
 }
 
+// Gives the items whose carrier they may know. A parent doesn't get the whole plan, since the order
+// in which it was dealt would rank the other children by their limits.
+pub fn traceable_items(db: State, who: Viewer, trip_id: Str) -> List<(Text, Item)> {
+  db.items_on(trip_id).filter(((_, item)) => who.is_leader or is_involved(db, who, item))
+}
+
+// Whether one of their own families lends or carries the item.
+pub fn is_involved(db: State, who: Viewer, item: Item) -> Bool {
+  db.is_parent(who.id, item.lender_id)
+    or (item.carrier is some(carrier) and db.is_parent(who.id, carrier.family_id))
+}
+
 // Gives none if there's no such pack, or if it isn't theirs to see.
 pub fn pack(db: State, who: Viewer, key: PackKey) -> Pack? {
   claim (result is not none)

@@ -4,7 +4,8 @@ import server/two_worlds
 import ./account { joined, signed_in }
 import ./main { play }
 import ./people { invited }
-import ./school { first_weight, household, lending, small_school, trip_on }
+import ./school { first_weight, household, lending, packed_school, reweighed, trip_on, weighing }
+import ./loans
 import ./packs
 import ./needs { NeedDetails }
 import ./trips
@@ -16,7 +17,7 @@ test "each route keeps users apart" with scenarios {
   access_test.run(play, set_up_users, [
     :shared("/_calls/account/join"),
     :shared("/_calls/reset/*"),
-    :shared_input("/_calls/packs/*", "trip_id"),
+    :shared_input("/_calls/packs/* /_calls/plan/of_trip", "trip_id"),
     :shared_input("/_calls/loans/lend", "need_id"),
     :shared("/_calls/families/list /_calls/trips/list /_calls/trips/one /_calls/needs/list"),
   ])
@@ -37,18 +38,23 @@ test "only a leader can tell what a member's email address is" with scenarios {
   })
 }
 
+// Liv is given Ann's stove under either limit.
 test "another family can't tell what a child's limit is" with scenarios {
   set_time_limit(5m)
   two_worlds.run(play, worlds => {
-    school = small_school()
+    school = packed_school()
     (leader, trip, liv) = (school.leader, school.trip, school.ek.child_id)
-    _ = school.ek.parent.send(Server.packs.set_own_weight(liv, trip, first_weight(3000)))
     _ = worlds.secretly_either(
       owner: school.ek.parent,
       outsiders: [school.berg.parent, joined("mal"), anonymous()],
-      () => leader.post_call(Server.packs.set_limit(liv, trip, first_weight(4000))),
-      () => leader.post_call(Server.packs.set_limit(liv, trip, first_weight(9000))),
+      () => leader.post_call(Server.packs.set_limit(liv, trip, reweighed(5000, 4600))),
+      () => leader.post_call(Server.packs.set_limit(liv, trip, reweighed(5000, 5900))),
     )
+    school.share_out()
+
+    // Ann tries a weight that Liv has room for in only one of the worlds.
+    heavier = calls.Edit.of(weighing(1500), weighing(2000))
+    _ = school.berg.parent.send(Server.loans.change(school.gear("Stove").id, heavier))
   })
 }
 
@@ -59,8 +65,9 @@ const only_for_the_school = """
 
 const only_for_leaders = """
   /_calls/people/* /_calls/families/* /_calls/hikers/* /_calls/trips/* /_calls/needs/*
-  /_calls/packs/set_limit
+  /_calls/plan/* /_calls/packs/set_limit
   except /_calls/families/list /_calls/trips/list /_calls/trips/one /_calls/needs/list
+  /_calls/plan/of_trip
   """
 
 const only_for_admins = """

@@ -9,6 +9,7 @@ import ./loans
 import ./needs
 import ./packs
 import ./people
+import ./plan
 import ./reset
 import ./state { database }
 import ./trips
@@ -29,6 +30,7 @@ pub fn add(edit router: backend.Router) {
   needs.add_routes(edit router)
   packs.add_routes(edit router)
   people.add_routes(edit router)
+  plan.add_routes(edit router)
   reset.add_routes(edit router)
   trips.add_routes(edit router)
   backend.add_sign_out(edit router, database)

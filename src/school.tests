@@ -5,11 +5,13 @@ import server/scenarios { TestClient }
 import ../share/weights { Weight }
 import ./account { signed_in }
 import ./families { FamilyDetails }
+import ./gear { Gear }
 import ./hikers { HikerDetails }
 import ./loans { LoanDetails }
 import ./needs { NeedDetails }
 import ./packs
 import ./people { invited }
+import ./plan
 import ./trips { TripDetails }
 
 pub data Household { parent: TestClient, id: Text, child_id: Text }
@@ -63,4 +65,28 @@ pub fn first_weight(grams: Int) -> Edit<Weight?> { Edit.of(none, some(Weight { g
 pub fn School.weigh_in(self, family: Household, limit: Int, own: Int) {
   _ = @leader.send(Server.packs.set_limit(family.child_id, @trip, first_weight(limit)))
   _ = family.parent.send(Server.packs.set_own_weight(family.child_id, @trip, first_weight(own)))
+}
+
+pub fn reweighed(was: Int, now: Int) -> Edit<Weight?> {
+  Edit.of(some(Weight { grams: was }), some(Weight { grams: now }))
+}
+
+// Nils has room for 4 kg, and Liv for 2 kg. The canoe fits neither. The tent goes to Nils, which
+// leaves Liv with the most room, so she gets the stove, and he gets the saw.
+pub fn packed_school() -> School {
+  school = small_school()
+  school.weigh_in(school.berg, limit: 8000, own: 4000)
+  school.weigh_in(school.ek, limit: 5000, own: 3000)
+  _ = school.borrow(school.berg, "Saw", 500)
+  _ = school.borrow(school.berg, "Stove", 1500)
+  _ = school.borrow(school.ek, "Canoe", 20_000)
+  _ = school.borrow(school.ek, "Tent", 2500)
+  school
+}
+
+pub fn School.share_out(self) { _ = @leader.send(Server.plan.share_out(@trip, :the_rest)) }
+
+pub fn School.gear(self, name: Str) -> Gear {
+  all = @leader.send(Server.plan.of_trip(@trip)).gear
+  all.first_where(item => item.name == name) else panic("it hasn't been lent")
 }

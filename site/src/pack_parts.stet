@@ -1,5 +1,6 @@
-// How full a hiker's pack is.
+// What's in a hiker's pack, and how full it is.
 import ../../share/weights { kg }
+import ../../src/gear { Gear }
 import ../../src/packs { ListedPack }
 
 pub view RoomLeft(pack: ListedPack) {
@@ -12,4 +13,65 @@ pub view RoomLeft(pack: ListedPack) {
     </span>
     else => <span class="status room success">"{kg(pack.room)} to spare"</span>
   }
+}
+
+pub view PackHeading(pack: ListedPack) {
+  (limit, own) = (pack.limit?.grams else 0, pack.own?.grams else 0)
+  total = own + pack.shared_grams
+
+  <div class="card-title">
+    <Rucksack own={percent(own, limit)} total={percent(total, limit)}/>
+    <div>
+      <h3>"{pack.name} {pack.family}"</h3>
+      if pack.is_coming and pack.limit is not none {
+        if pack.own is none {
+          <p class="total">"May carry {kg(limit)}"</p>
+        } else {
+          <p class="total"><b>{kg(total)}</b>" of {kg(limit)}"</p>
+          <small class="key">
+            <span>"Own {kg(own)}"</span> <span>"Shared {kg(pack.shared_grams)}"</span>
+          </small>
+        }
+      }
+      <RoomLeft pack={pack}/>
+    </div>
+  </div>
+}
+
+fn percent(grams: Int, limit: Int) -> Int {
+  if limit == 0 { 0 } else { min(100, grams * 100 / limit) }
+}
+
+// The bag is full at the hiker's limit. Their own things are at the bottom, under the shared gear.
+view Rucksack(own: Int, total: Int) {
+  <svg class="rucksack" viewBox="-14 -16 104 120" aria-hidden="true">
+    <path
+      class="seam"
+      d="M26 0v-4q0-9 12-9t12 9v4M0 52h-4q-7 0-7 8v18q0 8 7 8h4M76 52h4q7 0 7 8v18q0 8-7 8h-4"
+    />
+    <g class="contents">
+      <rect class="empty-fill" width="76" height="100"/>
+      <rect class="shared-fill" y={100 - total} width="76" height={total}/>
+      <rect class="own-fill" y={100 - own} width="76" height={own}/>
+    </g>
+    <rect class="seam" width="76" height="100" rx="16"/>
+    <path class="seam" d="M18 62h40v18q0 6-6 6H24q-6 0-6-6zM38 62v9"/>
+  </svg>
+}
+
+pub fn carried_by(pack: ListedPack, all: [Gear]) -> List<Gear> {
+  all.filter(item => item.holder?.hiker_id == pack.hiker_id)
+}
+
+pub view GearRow(item: Gear, children: view()) {
+  <li>
+    <div>
+      <b>{item.name}</b>
+      <small>
+        "From {item.lender.name}" if not item.label.is_blank() { " · {item.label}" }
+      </small>
+    </div>
+    <span class="number">{kg(item.grams)}</span>
+    children()
+  </li>
 }

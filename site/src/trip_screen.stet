@@ -7,6 +7,7 @@ import ../../src/trips { ListedTrip }
 import ./gear_tab { GearTab }
 import ./limits_tab { LimitsTab }
 import ./parts { MoreMenu }
+import ./plan_tab { PlanTab }
 import ./shell { Shell }
 import ./trip_forms { TripEditor }
 import ./trip_parts { StageBadge, dates }
@@ -14,6 +15,7 @@ import ./trip_parts { StageBadge, dates }
 table Tab | title: Str {
   gear    | "Gear"
   limits  | "Limits"
+  plan    | "Who carries"
 }
 
 view TripScreen(id: Text, edit tab: Tab? = none) at "/trips/{id}" in Shell {
@@ -21,7 +23,7 @@ view TripScreen(id: Text, edit tab: Tab? = none) at "/trips/{id}" in Shell {
   live is_leader = await Server.account.is_leader()
   live school = await Server.families.list()
   live acting_for = @school.filter(family => @is_leader or family.is_mine)
-  live offered: List<Tab> = if @is_leader { [:gear, :limits] } else { [:gear] }
+  live offered: List<Tab> = if @is_leader { [:gear, :limits, :plan] } else { [:gear] }
   live shown = @offered.first_where(it => it == @tab) else @offered[0]
 
   <title>{@trip.details.name}</title>
@@ -38,6 +40,7 @@ view TripScreen(id: Text, edit tab: Tab? = none) at "/trips/{id}" in Shell {
   <tabs.Panel id="trip" class="stack">
     match @shown {
       :limits => <LimitsTab trip={@trip}/>
+      :plan => <PlanTab trip={@trip}/>
       :gear => <GearTab trip={@trip} lenders={@acting_for} is_leader={@is_leader}/>
     }
   </tabs.Panel>

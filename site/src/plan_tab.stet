@@ -1,0 +1,142 @@
+// The leader's view of who carries what.
+import calls
+import icons { Icon }
+import locale
+import widgets/dialog
+import widgets/menus
+import widgets/toasts
+import ../../share/weights { kg }
+import ../../src/gear { Gear }
+import ../../src/packs { ListedPack }
+import ../../src/plan { Plan, Scope }
+import ../../src/trips { ListedTrip }
+import ./pack_parts { GearRow, PackHeading, carried_by }
+
+pub view PlanTab(trip: ListedTrip) {
+  live loaded = Server.plan.of_trip(trip.id)
+
+  whole = @loaded else return
+  coming = whole.packs.filter(pack => pack.is_coming)
+  waiting = whole.gear.filter(item => item.holder is none and not item.is_returned)
+
+  <Totals whole={whole}/>
+  if trip.is_open {
+    <ShareButtons trip={trip}/>
+    <NotReady coming={coming}/>
+  }
+  if not waiting.is_empty() {
+    <Waiting trip={trip} waiting={waiting} coming={coming}/>
+  }
+  <div class="cards">
+    for pack in coming {
+      carried = carried_by(pack, whole.gear)
+      <article class="card carrier" aria-label={pack.name}>
+        <PackHeading pack={pack}/>
+        if carried.is_empty() { <p class="muted">"No shared gear."</p> }
+        <ul class="list">
+          for item in carried {
+            <GearRow item={item}><MoveMenu trip={trip} item={item} coming={coming}/></GearRow>
+          }
+        </ul>
+      </article>
+    }
+  </div>
+}
+
+view Totals(whole: Plan) {
+  placed = whole.gear.count(item => item.holder is not none or item.is_returned)
+
+  <dl class="stats">
+    <div><dt>"Hikers"</dt><dd>"{whole.packs.count(pack => pack.is_coming)}"</dd></div>
+    <div><dt>"Shared gear"</dt><dd>{kg(whole.gear.sum(item => item.grams))}</dd></div>
+    <div><dt>"Placed"</dt><dd>"{placed} of {whole.gear.size}"</dd></div>
+    <div><dt>"Room to spare"</dt><dd>{kg(whole.packs.sum(pack => pack.room))}</dd></div>
+  </dl>
+}
+
+view ShareButtons(trip: ListedTrip) {
+  fn share(scope: Scope) {
+    unplaced = await Server.plan.share_out(trip.id, scope)
+    if unplaced == 0 {
+      toasts.show("Everything has a carrier.", kind: :success)
+    } else {
+      toasts.show("{unplaced.with_noun("item", "items")} didn't fit.", kind: :warning)
+    }
+  }
+
+  fn start_over() {
+    detail = "Any family's list may change, and what you've moved by hand is placed again too."
+    if await dialog.confirm("Share out everything again?", detail: detail, accept: "Share again") {
+      await share(:everything)
+    }
+  }
+
+  <div class="row no-print">
+    <button
+      class="primary"
+      disabled={trip.progress.unplaced == 0}
+      on.click={await share(:the_rest)}
+    >
+      <Icon name={icons.scale}/>
+      if trip.stage is :gathering { "Share out the gear" } else { "Place the rest" }
+    </button>
+    if trip.stage is :shared_out {
+      <button on.click={await start_over()}>"Start over"</button>
+    }
+    <p class="muted">"The heaviest goes first, each to whoever has the most room left."</p>
+  </div>
+}
+
+view NotReady(coming: List<ListedPack>) {
+  names = coming.filter(pack => pack.limit is none or pack.own is none).map(pack => pack.name)
+
+  if names.is_empty() { return }
+  <p class="alert warning">
+    "Nothing goes to {locale.list(names, :disjunction)} until both their limit and their own pack are entered."
+  </p>
+}
+
+view Waiting(trip: ListedTrip, waiting: List<Gear>, coming: List<ListedPack>) {
+  most_room = coming.map(pack => pack.room).max() else 0
+
+  <div class="card stack waiting" class.attention={trip.stage is not :gathering}>
+    <h2>
+      if trip.stage is :gathering { "Not shared out yet" } else { "Unplaced" }
+    </h2>
+    <ul class="list">
+      for item in waiting {
+        <GearRow item={item}>
+          if item.grams > most_room {
+            <span class="badge warning">"{kg(item.grams - most_room)} too heavy"</span>
+          }
+          <MoveMenu trip={trip} item={item} coming={coming}/>
+        </GearRow>
+      }
+    </ul>
+  </div>
+}
+
+view MoveMenu(trip: ListedTrip, item: Gear, coming: List<ListedPack>) {
+  live decision = calls.deciding_on(item)
+
+  if item.is_returned or coming.is_empty() { return }
+  <menus.Menu
+    class="ghost icon small no-print"
+    aria-label="Move {item.name} from {item.lender.name}"
+  >
+    view label() { <Icon name={icons.arrow_right_left}/> }
+    for pack in coming if pack.hiker_id != item.holder?.hiker_id {
+      <menus.MenuItem
+        disabled={pack.room < item.grams}
+        on.click={await Server.plan.hand_over(@decision.seen, pack.hiker_id)}
+      >
+        "{pack.name} {pack.family} · {kg(pack.room)} to spare"
+      </menus.MenuItem>
+    }
+    if item.holder is not none and trip.is_open {
+      <menus.MenuItem on.click={await Server.plan.take_off(@decision.seen)}>
+        "Nobody for now"
+      </menus.MenuItem>
+    }
+  </menus.Menu>
+}

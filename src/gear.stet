@@ -1,0 +1,41 @@
+// An item as it's shown to those who may know where it is.
+import ./rows { Item }
+import ./state { State }
+
+pub data Contact { id: Text, name: Text, phone: Text }
+pub data Holder { hiker_id: Text, name: Text, family: Contact }
+
+pub data Gear {
+  key id: Text,
+  name: Text,
+  label: Text,
+  grams: Int,
+  lender: Contact,
+  holder: Holder?,
+  is_unplaced: Bool,
+  is_returned: Bool,
+}
+
+pub fn describe(db: State, id: Str, item: Item) -> Gear {
+  Gear {
+    id,
+    name: db.need(item.need_id).name,
+    label: item.label,
+    grams: item.grams,
+    lender: contact(db, item.lender_id),
+    holder: item.carrier.map(carrier => holder(db, carrier.hiker_id)),
+    is_unplaced: db.is_unplaced(item),
+    is_returned: item.is_returned,
+  }
+}
+
+fn holder(db: State, hiker_id: Str) -> Holder {
+  hiker = db.hiker(hiker_id)
+  family = contact(db, hiker.family_id)
+  Holder { hiker_id, name: "{hiker.name} {family.name}", family }
+}
+
+fn contact(db: State, id: Str) -> Contact {
+  family = db.family(id)
+  Contact { id, name: family.name, phone: family.phone }
+}

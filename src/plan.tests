@@ -1,0 +1,140 @@
+import calls { Edit }
+import tasks
+import test_tabs { BrowserTab, css }
+import server/scenarios { kill, start }
+import ./loans
+import ./main { play }
+import ./school { School, packed_school, reweighed, small_school, weighing }
+
+fn carried(tab: BrowserTab, name: Str) -> List<Text> {
+  tab.texts(css(".carrier[aria-label={name}] li b"))
+}
+
+// Gives the carrier of the canoe, the tent, the stove and the saw.
+fn carriers(school: School) -> Text {
+  all = school.leader.send(Server.plan.of_trip(school.trip)).gear
+  all.map(item => item.holder?.name else "nobody").join(", ")
+}
+
+test "a leader shares out the gear, and sees each load and what's unplaced"
+    with scenarios, test_tabs {
+  play(() => {
+    school = packed_school()
+    tab = school.leader.open_tab("/trips/{school.trip}?tab=plan")
+    expect tab.is_visible("Not shared out yet")
+    tab.click("Share out the gear")
+    expect tab.is_visible("1 item didn't fit.")
+    expect carried(tab, "Nils") == ["Tent", "Saw"] and carried(tab, "Liv") == ["Stove"]
+    expect tab.texts(css(".waiting h2, .waiting b, .waiting .badge"))
+      == ["Unplaced", "Canoe", "19 kg too heavy"]
+    expect tab.texts(css(".stats dd")) == ["2", "24.5 kg", "3 of 4", "1.5 kg"]
+    expect tab.texts(css(".total")) == ["4.5 kg of 5 kg", "7 kg of 8 kg"]
+    expect tab.texts(css(".room")) == ["0.5 kg to spare", "1 kg to spare"]
+
+    // The drawing is 100 high at the limit, and fills from the bottom.
+    expect tab.attribute(css("[aria-label=Liv] .own-fill"), "y") == "40"
+    expect tab.attribute(css("[aria-label=Liv] .shared-fill"), "y") == "10"
+
+    parents = school.ek.parent.open_tab("/trips/{school.trip}?tab=gear")
+    expect parents.texts(css(".need .status + .number")) == ["20 kg"]
+  })
+}
+
+test "a leader moves gear by hand, and starting over undoes that" with scenarios, test_tabs {
+  play(() => {
+    school = packed_school()
+    school.share_out()
+    tab = school.leader.open_tab("/trips/{school.trip}?tab=plan")
+    tab.click("Move Tent from Ek")
+    expect tab.is_disabled("Liv Ek · 0.5 kg to spare")
+    tab.click("Nobody for now")
+    tab.click("Move Saw from Berg")
+    tab.click("Liv Ek · 0.5 kg to spare")
+    tab.click("Place the rest")
+    expect carriers(school) == "nobody, Nils Berg, Liv Ek, Liv Ek"
+    tab.click("Start over")
+    tab.click("Share again")
+    expect carriers(school) == "nobody, Nils Berg, Liv Ek, Nils Berg"
+  })
+}
+
+test "a hiker whose limit and pack aren't entered is given nothing" with scenarios, test_tabs {
+  play(() => {
+    school = small_school()
+    school.weigh_in(school.ek, limit: 5000, own: 4900)
+    _ = school.borrow(school.ek, "Saw", 500)
+    school.share_out()
+    tab = school.leader.open_tab("/trips/{school.trip}?tab=plan")
+    expect carriers(school) == "nobody"
+    expect tab.has_text(css(".alert"), "Nothing goes to Nils until")
+  })
+}
+
+test "a move is refused if there's no room, or the item has moved since" with scenarios {
+  play(() => {
+    school = packed_school()
+    (leader, liv, stale) = (school.leader, school.ek.child_id, Seen.of(school.gear("Saw")))
+    school.share_out()
+    expect leader.send(Server.plan.hand_over(Seen.of(school.gear("Tent")), liv)) fails e
+      and e.message == "Liv doesn't have room for that."
+    expect leader.send(Server.plan.hand_over(stale, liv)) fails e and e.code == "changed_elsewhere"
+    expect carriers(school) == "nobody, Nils Berg, Liv Ek, Nils Berg"
+  })
+}
+
+test "a lower limit, a heavier pack or staying home leaves gear unplaced" with scenarios {
+  play(() => {
+    school = packed_school()
+    school.share_out()
+    (trip, nils) = (school.trip, school.berg.child_id)
+    _ = school.leader.send(Server.packs.set_limit(nils, trip, reweighed(8000, 6900)))
+    expect carriers(school) == "nobody, Nils Berg, Liv Ek, nobody"
+    _ = school.berg.parent.send(Server.packs.set_own_weight(nils, trip, reweighed(4000, 4401)))
+    expect carriers(school) == "nobody, nobody, Liv Ek, nobody"
+    school.ek.parent.send(Server.packs.set_coming(school.ek.child_id, trip, false))
+    expect carriers(school) == "nobody, nobody, nobody, nobody"
+  })
+}
+
+test "a lighter item stays put, and a heavier one is unplaced though it fits" with scenarios {
+  play(() => {
+    school = packed_school()
+    school.share_out()
+    (ann, stove) = (school.berg.parent, school.gear("Stove").id)
+    _ = ann.send(Server.loans.change(stove, Edit.of(weighing(1500), weighing(1400))))
+    expect school.ek.parent.send(Server.packs.list(school.trip))[0].room == 600
+    _ = ann.send(Server.loans.change(stove, Edit.of(weighing(1400), weighing(1401))))
+    expect school.gear("Stove").is_unplaced
+  })
+}
+
+test "a pack that's weighed while the gear is shared out never ends up too heavy" with scenarios {
+  play(() => {
+    school = packed_school()
+    heavier = Server.packs.set_own_weight(school.berg.child_id, school.trip, reweighed(4000, 7000))
+    simulate(only: [], () => {
+      _ = tasks.map_index(2, i => if i == 0 {
+        school.share_out()
+      } else {
+        _ = school.berg.parent.send(heavier)
+      })
+
+      all = school.leader.send(Server.plan.of_trip(school.trip)).gear
+      expect all.filter(item => item.holder?.name == "Nils Berg").map(item => item.name) == ["Saw"]
+    })
+  })
+}
+
+test "the plan survives a crash while it's saved, and a restart" with scenarios {
+  set_time_limit(2m)
+  play(() => {
+    school = packed_school()
+    sharing = Server.plan.share_out(school.trip, :the_rest)
+    same_call = school.leader.with_header("idempotency-key", "first-share")
+    _ = simulate(() => same_call.post_call(sharing))
+    expect same_call.send(sharing) == 1
+    kill()
+    start([])
+    expect carriers(school) == "nobody, Nils Berg, Liv Ek, Nils Berg"
+  })
+}
