@@ -85,6 +85,32 @@ main > header.banner {
 .list b { font-weight: 500 }
 .list:empty { display: none }
 
+/* A family's list */
+.family-list { display: grid; gap: 1rem; margin-block-end: 1rem; counter-reset: step }
+.family-list > h2 { grid-column: 1 / -1; font-size: 1.4rem }
+.family-list > .card { align-content: start; justify-content: stretch }
+.step { display: flex; align-items: center; gap: 0.6rem; font-size: 1.1rem }
+.step::before {
+  counter-increment: step;
+  content: counter(step);
+  width: 1.6rem;
+  border-radius: 50%;
+  background: color-mix(in srgb, var(--ember) 25%, var(--card));
+  font: 600 0.85rem/1.6rem var(--font-sans);
+  text-align: center;
+}
+.own-hiker + .own-hiker { border-block-start: 1px solid var(--border); padding-block-start: 1rem }
+.pack-controls { padding: 0.5rem 0.75rem; border-radius: var(--radius); background: var(--muted) }
+.phone { display: block; width: fit-content; font-size: 0.85rem }
+@media (width >= 60rem) { .family-list { grid-template-columns: 1fr 1.3fr 1fr } }
+
+@media print {
+  .no-print, [role=tablist] { display: none }
+  main > header.banner { min-height: 0; padding: 0; background: none }
+  .banner h1, .banner hgroup p { color: black }
+  .family-list + .family-list { break-before: page }
+}
+
 /* Signing in */
 .doorway {
   min-height: 100dvh;

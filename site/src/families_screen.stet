@@ -8,7 +8,7 @@ import ../../src/families { ListedFamily }
 import ../../src/hikers { ListedHiker }
 import ../../src/people
 import ./family_forms { FamilyEditor, HikerEditor, NewFamily, NewHiker }
-import ./parts { MoreMenu }
+import ./parts { MoreMenu, PhoneLink }
 import ./shell { Shell }
 
 view FamiliesScreen() at "/families" in Shell {
@@ -79,7 +79,7 @@ view FamilyCard(family: ListedFamily, is_leader: Bool) {
             {locale.list(family.parents)}
           }
         </small>
-        <small>{family.details.phone}</small>
+        <PhoneLink number={family.details.phone}/>
       </div>
       if family.is_mine { <span class="badge primary">"Yours"</span> }
       if is_leader {

@@ -8,3 +8,9 @@ pub view MoreMenu(about: Str, children: view()) {
     children()
   </menus.Menu>
 }
+
+pub view PhoneLink(number: Str) {
+  if not number.is_blank() {
+    <a class="phone" href="tel:{number.replace(" ", "")}">{number}</a>
+  }
+}

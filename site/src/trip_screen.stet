@@ -6,6 +6,7 @@ import ../../src/families
 import ../../src/trips { ListedTrip }
 import ./gear_tab { GearTab }
 import ./limits_tab { LimitsTab }
+import ./lists_tab { ListsTab }
 import ./parts { MoreMenu }
 import ./plan_tab { PlanTab }
 import ./shell { Shell }
@@ -16,6 +17,7 @@ table Tab | title: Str {
   gear    | "Gear"
   limits  | "Limits"
   plan    | "Who carries"
+  lists   | "Packing list"
 }
 
 view TripScreen(id: Text, edit tab: Tab? = none) at "/trips/{id}" in Shell {
@@ -23,7 +25,12 @@ view TripScreen(id: Text, edit tab: Tab? = none) at "/trips/{id}" in Shell {
   live is_leader = await Server.account.is_leader()
   live school = await Server.families.list()
   live acting_for = @school.filter(family => @is_leader or family.is_mine)
-  live offered: List<Tab> = if @is_leader { [:gear, :limits, :plan] } else { [:gear] }
+  live offered: List<Tab> = if @is_leader {
+    [:gear, :limits, :plan, :lists]
+  } else {
+    [:lists, :gear]
+  }
+
   live shown = @offered.first_where(it => it == @tab) else @offered[0]
 
   <title>{@trip.details.name}</title>
@@ -41,6 +48,7 @@ view TripScreen(id: Text, edit tab: Tab? = none) at "/trips/{id}" in Shell {
     match @shown {
       :limits => <LimitsTab trip={@trip}/>
       :plan => <PlanTab trip={@trip}/>
+      :lists => <ListsTab trip={@trip} acting_for={@acting_for}/>
       :gear => <GearTab trip={@trip} lenders={@acting_for} is_leader={@is_leader}/>
     }
   </tabs.Panel>

@@ -1,0 +1,78 @@
+// The list that each family gets.
+import test_tabs { css }
+import server/scenarios { becomes_true }
+import ./main { play }
+import ./plan
+import ./school { household, packed_school, small_school }
+
+test "a family is told what to bring, what to carry and whom to return it to"
+    with scenarios, test_tabs {
+  play(() => {
+    school = packed_school()
+    ann = school.berg.parent.open_tab("/")
+    ann.click("Open Tyresta")
+    expect ann.texts(css(".bring li p")) == ["Not shared out yet", "Not shared out yet"]
+    school.share_out()
+    expect becomes_true(15s, () => ann.texts(css(".carry li b")) == ["Tent", "Saw"])
+    expect ann.texts(css(".bring li b, .bring li p"))
+      == ["Stove", "For Liv Ek to carry", "Saw", "For Nils Berg to carry"]
+    expect ann.texts(css(".give-back b")) == ["Tent to Ek"]
+    expect ann.texts(css(".total, .key span")) == ["7 kg of 8 kg", "Own 4 kg", "Shared 3 kg"]
+
+    bo = school.ek.parent.open_tab("/trips/{school.trip}")
+    expect bo.texts(css(".bring li p")) == ["Unplaced, so ask a leader", "For Nils Berg to carry"]
+    expect bo.texts(css(".give-back b")) == ["Stove to Berg"]
+  })
+}
+
+test "a family isn't sent who carries what's neither theirs nor with them" with scenarios {
+  play(() => {
+    school = packed_school()
+    school.share_out()
+    theirs = school.ek.parent.send(Server.plan.of_trip(school.trip))
+    expect theirs.gear.map(item => item.name) == ["Canoe", "Tent", "Stove"]
+    expect theirs.packs.map(pack => pack.name) == ["Liv"]
+    alm = household(school.leader, "Alm", "Cia", "Kim")
+    expect alm.parent.send(Server.plan.of_trip(school.trip)).gear.is_empty()
+  })
+}
+
+test "a parent weighs their child's pack, and is pointed to what's needed"
+    with scenarios, test_tabs {
+  play(() => {
+    school = small_school()
+    _ = school.ask_for("Tent", 2)
+    school.weigh_in(school.ek, limit: 5000, own: 3000)
+    tab = school.ek.parent.open_tab("/trips/{school.trip}")
+    tab.type("Own pack for Liv", "3,8")
+    tab.press("enter")
+    expect tab.is_visible("3.8 kg of 5 kg")
+    tab.click("2 things are still needed")
+    expect tab.is_visible("Lend Tent")
+  })
+}
+
+test "a parent is asked before a child who has gear stays home" with scenarios, test_tabs {
+  play(() => {
+    school = packed_school()
+    school.share_out()
+    tab = school.ek.parent.open_tab("/trips/{school.trip}")
+    tab.click("Liv is coming")
+    tab.click("Cancel")
+    expect tab.is_checked("Liv is coming") and not school.gear("Stove").is_unplaced
+    tab.click("Liv is coming")
+    tab.click("Stay home")
+    expect tab.is_visible("Staying home") and school.gear("Stove").is_unplaced
+  })
+}
+
+test "a leader sees every family's list, or one" with scenarios, test_tabs {
+  play(() => {
+    school = packed_school()
+    school.share_out()
+    tab = school.leader.open_tab("/trips/{school.trip}?tab=lists")
+    expect tab.texts(css(".give-back b")) == ["Tent to Ek", "Stove to Berg"]
+    tab.type("Whose list", "Ek")
+    expect tab.texts(css(".give-back b")) == ["Stove to Berg"]
+  })
+}
