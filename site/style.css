@@ -104,6 +104,11 @@ main > header.banner {
 .phone { display: block; width: fit-content; font-size: 0.85rem }
 @media (width >= 60rem) { .family-list { grid-template-columns: 1fr 1.3fr 1fr } }
 
+/* Going home */
+.returns b { font-weight: 500 }
+.returns small { display: block; color: var(--muted-foreground) }
+.returns input { width: 1.4rem; height: 1.4rem }
+
 @media print {
   .no-print, [role=tablist] { display: none }
   main > header.banner { min-height: 0; padding: 0; background: none }

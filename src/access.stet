@@ -47,6 +47,12 @@ pub fn traceable_items(db: State, who: Viewer, trip_id: Str) -> List<(Text, Item
   db.items_on(trip_id).filter(((_, item)) => who.is_leader or is_involved(db, who, item))
 }
 
+pub fn item_to_return(db: State, who: Viewer, item_id: Str) -> Item {
+  item = db.item(item_id)
+  if who.is_leader or is_involved(db, who, item) { return item }
+  fail calls.forbidden("Only its lender, its carrier's family or a leader can tick that off.")
+}
+
 // Whether one of their own families lends or carries the item.
 pub fn is_involved(db: State, who: Viewer, item: Item) -> Bool {
   db.is_parent(who.id, item.lender_id)

@@ -11,6 +11,7 @@ import ./packs
 import ./people
 import ./plan
 import ./reset
+import ./returns
 import ./state { database }
 import ./trips
 
@@ -32,6 +33,7 @@ pub fn add(edit router: backend.Router) {
   people.add_routes(edit router)
   plan.add_routes(edit router)
   reset.add_routes(edit router)
+  returns.add_routes(edit router)
   trips.add_routes(edit router)
   backend.add_sign_out(edit router, database)
   router.background(() => account_mail.send_codes(database))

@@ -1,7 +1,7 @@
 // The people and the trip that the scenes share.
 import calls { Edit, ExportCall, Seen }
 import time
-import server/scenarios { TestClient }
+import server/scenarios { TestClient, wait }
 import ../share/weights { Weight }
 import ./account { signed_in }
 import ./families { FamilyDetails }
@@ -81,6 +81,14 @@ pub fn packed_school() -> School {
   _ = school.borrow(school.berg, "Stove", 1500)
   _ = school.borrow(school.ek, "Canoe", 20_000)
   _ = school.borrow(school.ek, "Tent", 2500)
+  school
+}
+
+// The same school, on the day after it came home.
+pub fn returned_school() -> School {
+  school = packed_school()
+  school.share_out()
+  wait(72h)
   school
 }
 

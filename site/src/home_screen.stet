@@ -1,13 +1,16 @@
 // The first screen lists the trips.
 import locale
 import ../../src/account
+import ../../src/returns
 import ../../src/trips { ListedTrip }
+import ./errands { Errands }
 import ./shell { Shell }
 import ./trip_forms { NewTrip }
 import ./trip_parts { StageBadge, dates }
 
 view Home() at "/" in Shell {
   live listed = await Server.trips.list()
+  live to_return = await Server.returns.errands()
   live is_leader = await Server.account.is_leader()
   live coming = @listed.filter(trip => trip.stage is not :home)
   live earlier = @listed.filter(trip => trip.stage is :home).reversed()
@@ -22,6 +25,7 @@ view Home() at "/" in Shell {
       <button class="primary" on.click={@is_adding = true}>"Plan a trip"</button>
     }
   </header>
+  if not @to_return.is_empty() { <Errands errands={@to_return}/> }
   if @coming.is_empty() {
     <div class="empty">
       <p>"No trip is planned yet."</p>

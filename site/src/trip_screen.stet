@@ -9,6 +9,7 @@ import ./limits_tab { LimitsTab }
 import ./lists_tab { ListsTab }
 import ./parts { MoreMenu }
 import ./plan_tab { PlanTab }
+import ./returns_tab { ReturnsTab }
 import ./shell { Shell }
 import ./trip_forms { TripEditor }
 import ./trip_parts { StageBadge, dates }
@@ -18,6 +19,14 @@ table Tab | title: Str {
   limits  | "Limits"
   plan    | "Who carries"
   lists   | "Packing list"
+  returns | "Going home"
+}
+
+// The first is what this person most likely came for.
+fn tabs_for(trip: ListedTrip, is_leader: Bool) -> List<Tab> {
+  var offered: List<Tab> = if is_leader { [:gear, :limits, :plan, :lists] } else { [:lists, :gear] }
+  if not trip.is_open { offered.insert(0, :returns) }
+  offered
 }
 
 view TripScreen(id: Text, edit tab: Tab? = none) at "/trips/{id}" in Shell {
@@ -25,12 +34,7 @@ view TripScreen(id: Text, edit tab: Tab? = none) at "/trips/{id}" in Shell {
   live is_leader = await Server.account.is_leader()
   live school = await Server.families.list()
   live acting_for = @school.filter(family => @is_leader or family.is_mine)
-  live offered: List<Tab> = if @is_leader {
-    [:gear, :limits, :plan, :lists]
-  } else {
-    [:lists, :gear]
-  }
-
+  live offered = tabs_for(@trip, @is_leader)
   live shown = @offered.first_where(it => it == @tab) else @offered[0]
 
   <title>{@trip.details.name}</title>
@@ -49,6 +53,7 @@ view TripScreen(id: Text, edit tab: Tab? = none) at "/trips/{id}" in Shell {
       :limits => <LimitsTab trip={@trip}/>
       :plan => <PlanTab trip={@trip}/>
       :lists => <ListsTab trip={@trip} acting_for={@acting_for}/>
+      :returns => <ReturnsTab trip={@trip}/>
       :gear => <GearTab trip={@trip} lenders={@acting_for} is_leader={@is_leader}/>
     }
   </tabs.Panel>

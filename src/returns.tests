@@ -1,0 +1,86 @@
+import calls { Edit, Seen }
+import test_tabs { css }
+import server/scenarios { becomes_true, kill, start, wait }
+import ./loans
+import ./main { play }
+import ./needs { NeedDetails }
+import ./packs
+import ./plan
+import ./school { lending, packed_school, returned_school, reweighed, weighing }
+
+test "both families are reminded until the gear is home, even weeks later"
+    with scenarios, test_tabs {
+  play(() => {
+    school = returned_school()
+    kill()
+    wait(500h)
+    start([])
+    (ann, bo) = (school.berg.parent.open_tab("/"), school.ek.parent.open_tab("/"))
+    expect ann.texts(css(".errands b"))
+      == ["Stove: get it back from Liv Ek", "Tent: give it back to Ek"]
+    expect ann.is_visible("2 still to go home")
+    ann.click("Tent is returned")
+    ann.click("Undo")
+    ann.click("Stove is returned")
+    expect becomes_true(
+      15s,
+      () => bo.texts(css(".errands b")) == ["Tent: get it back from Nils Berg"],
+    )
+    bo.click("Tent is returned")
+    expect bo.is_visible("Everything is home") and not bo.is_visible("Still to go home")
+  })
+}
+
+test "a leader ticks gear off, including what changed hands on the trail"
+    with scenarios, test_tabs {
+  play(() => {
+    school = returned_school()
+    school.leader.send(Server.plan.hand_over(Seen.of(school.gear("Saw")), school.ek.child_id))
+    tab = school.leader.open_tab("/trips/{school.trip}")
+    expect tab.texts(css(".returns b")).join(", ")
+      == "Stove, Liv Ek, Berg, Saw, Liv Ek, Berg, Tent, Nils Berg, Ek"
+    tab.click("Saw is back with Berg")
+    expect tab.is_visible("2 still to go home")
+    moving = Server.plan.hand_over(Seen.of(school.gear("Saw")), school.berg.child_id)
+    expect school.leader.send(moving) fails e and e.message == "That has already gone home."
+  })
+}
+
+test "nothing is returned before the trip, or if it never went" with scenarios {
+  play(() => {
+    school = packed_school()
+    school.share_out()
+    (ann, bo) = (school.berg.parent, school.ek.parent)
+    expect ann.send(Server.returns.errands()).is_empty()
+    expect ann.send(Server.returns.set_returned(school.gear("Stove").id, true)) fails e
+      and e.message.contains("second day")
+    wait(48h)
+    canoe_is_back = Server.returns.set_returned(school.gear("Canoe").id, true)
+    expect ann.send(canoe_is_back) fails e and e.kind is :forbidden
+    expect bo.send(canoe_is_back) fails e and e.message == "Nobody is listed as carrying that."
+  })
+}
+
+test "once a trip has left, its lists can't be changed" with scenarios {
+  play(() => {
+    school = returned_school()
+    (leader, trip, liv) = (school.leader, school.trip, school.ek.child_id)
+    saws = copy leader.send(Server.needs.list(trip))[0]
+    replies = [
+      leader.post_call(Server.needs.add(trip, NeedDetails { name: "Axe" })),
+      leader.post_call(Server.needs.change(saws.id, Edit.of(saws.details, saws.details))),
+      leader.post_call(Server.needs.remove(Seen.of(saws))),
+      leader.post_call(lending(school.ek, saws.id, "Saw", 500)),
+      leader.post_call(
+        Server.loans.change(saws.loans[0].id, Edit.of(weighing(500), weighing(600)))
+      ),
+      leader.post_call(Server.loans.withdraw(Seen.of(saws.loans[0]))),
+      leader.post_call(Server.packs.set_limit(liv, trip, reweighed(5000, 1))),
+      leader.post_call(Server.packs.set_own_weight(liv, trip, reweighed(3000, 5000))),
+      leader.post_call(Server.packs.set_coming(liv, trip, false)),
+      leader.post_call(Server.plan.share_out(trip, :everything)),
+      leader.post_call(Server.plan.take_off(Seen.of(school.gear("Tent")))),
+    ]
+    for reply in replies { expect reply.contains("This trip has already left") }
+  })
+}
