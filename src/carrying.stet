@@ -38,26 +38,6 @@ pub fn State.reweigh(edit self, item_id: Str, grams: Grams) {
   @items.put(item_id, Item { ..item, grams })
 }
 
-pub fn State.remove_item(edit self, item_id: Str, now: Moment) {
-  @check_is_home(@item(item_id), now)
-  @take_off(item_id)
-  @items.remove(item_id)
-}
-
-pub fn State.remove_need(edit self, need_id: Str, now: Moment) {
-  for item_id in @lent_for(need_id) { @remove_item(item_id, now) }
-  if @lent_count(need_id) > 0 { panic("its loans have just been removed") }
-  @needs.remove(need_id)
-}
-
-fn State.check_is_home(self, item: Item, now: Moment) {
-  if item.is_owed() and @has_left(item.trip_id, now) {
-    fail calls.invalid(
-      "{@need(item.need_id).name} has to go home to {@family(item.lender_id).name} first."
-    )
-  }
-}
-
 pub fn State.enroll(edit self, key: PackKey, family_id: Str, limit: Grams?) {
   if @load(key) > 0 { panic("someone who is new to a trip carries nothing on it") }
   @packs.put(key, Private(family_id, Pack { limit }))

@@ -1,5 +1,5 @@
 // The school's families, and their parents.
-import calls { Edit }
+import calls { Edit, Seen }
 import unicode
 import server/backend { Staff, Tx, User }
 import ./access
@@ -20,15 +20,19 @@ pub data ListedFamily {
 
 export query list(user: User, db: State) -> List<ListedFamily> {
   viewer = access.viewer(db, user)
-  listed = db.families.all().to_list().map(((id, family)) => ListedFamily {
+  all = db.families.all().keys().map(id => listed(db, viewer.id, id))
+  all.sorted_by(family => unicode.lower(family.details.name))
+}
+
+fn listed(db: State, viewer_id: Str, id: Str) -> ListedFamily {
+  family = db.family(id)
+  ListedFamily {
     id,
     details: details_of(family),
     parents: family.parent_ids.map(parent_id => account.name_of(db, parent_id)),
     hikers: hikers.in_family(db, id),
-    is_mine: db.is_parent(viewer.id, id),
-  })
-
-  listed.sorted_by(family => unicode.lower(family.details.name))
+    is_mine: db.is_parent(viewer_id, id),
+  }
 }
 
 export mutation add(_: Staff, edit db: State, edit tx: Tx, details: FamilyDetails) -> Text {
@@ -52,6 +56,12 @@ export mutation add_parent(_: Staff, edit db: State, id: Text, parent_id: Text) 
   var details = details_of(db.family(id))
   details.parent_ids.push(parent_id)
   db.families.put(id, checked(db, id, details))
+}
+
+export mutation remove(leader: Staff, edit db: State, edit tx: Tx, seen: Seen<ListedFamily>) {
+  id = seen.value.id
+  seen.check_unchanged(listed(db, leader.id, id))
+  db.remove_family(id, tx.now)
 }
 
 // Takes an account that has been deleted out of its families.

@@ -1,5 +1,5 @@
 // The children and adults who go on the school's trips.
-import calls { Edit }
+import calls { Edit, Seen }
 import server/backend { Staff, Tx }
 import ./rows { Age, Hiker, Name }
 import ./state { State }
@@ -40,6 +40,12 @@ export mutation change(
   typed = details.over(details_of(saved))
   db.hikers.put(id, Hiker { ..saved, name: typed.name, age: typed.age })
   typed
+}
+
+export mutation remove(_: Staff, edit db: State, edit tx: Tx, seen: Seen<ListedHiker>) {
+  id = seen.value.id
+  seen.check_unchanged(ListedHiker { id, details: details_of(db.hiker(id)) })
+  db.remove_hiker(id, tx.now)
 }
 
 fn details_of(hiker: Hiker) -> HikerDetails { HikerDetails { name: hiker.name, age: hiker.age } }

@@ -1,5 +1,5 @@
 // The school's trips.
-import calls { Edit }
+import calls { Edit, Seen }
 import time
 import server/backend { Now, Staff, Tx, User }
 import ./access
@@ -112,6 +112,12 @@ export mutation change(
   check_not_past(starts_on, tx.now)
   db.trips.put(id, Trip { ..saved, name, starts_on, nights, message })
   typed
+}
+
+export mutation remove(_: Staff, edit db: State, edit tx: Tx, seen: Seen<ListedTrip>) {
+  id = seen.value.id
+  seen.check_unchanged(listed(db, id, tx.now))
+  db.remove_trip(id, tx.now)
 }
 
 fn check_not_past(day: time.Date, now: Moment) {

@@ -1,7 +1,9 @@
 // The school's families. Parents read this list, and leaders keep it.
 import avatar { Avatar }
+import calls
 import icons { Icon }
 import locale
+import widgets/dialog
 import widgets/menus
 import ../../src/account
 import ../../src/families { ListedFamily }
@@ -67,6 +69,13 @@ view FamilyCard(family: ListedFamily, is_leader: Bool) {
   live name = family.details.name
   var is_editing = false
   var is_adding = false
+  live decision = calls.deciding_on(family)
+
+  action remove() {
+    skip if running
+
+    if await confirm_removal(@name, "Their loans come off the gear lists too.") { await Server.families.remove(@decision.seen) }
+  }
 
   <article class="card stack family">
     <div class="card-title">
@@ -85,6 +94,7 @@ view FamilyCard(family: ListedFamily, is_leader: Bool) {
       if is_leader {
         <MoreMenu about={@name}>
           <menus.MenuItem on.click={@is_editing = true}>"Edit"</menus.MenuItem>
+          <menus.MenuItem on.click={remove()}>"Remove"</menus.MenuItem>
         </MoreMenu>
       }
     </div>
@@ -112,6 +122,13 @@ view FamilyCard(family: ListedFamily, is_leader: Bool) {
 view HikerRow(hiker: ListedHiker, is_leader: Bool) {
   live name = hiker.details.name
   var is_editing = false
+  live decision = calls.deciding_on(hiker)
+
+  action remove() {
+    skip if running
+
+    if await confirm_removal(@name, "Their limits are erased, and their gear is unplaced.") { await Server.hikers.remove(@decision.seen) }
+  }
 
   <li>
     <Avatar name={@name}/>
@@ -120,10 +137,15 @@ view HikerRow(hiker: ListedHiker, is_leader: Bool) {
     if is_leader {
       <MoreMenu about={@name}>
         <menus.MenuItem on.click={@is_editing = true}>"Edit"</menus.MenuItem>
+        <menus.MenuItem on.click={remove()}>"Remove"</menus.MenuItem>
       </MoreMenu>
     }
     if @is_editing {
       <HikerEditor hiker={hiker} on.close={@is_editing = false}/>
     }
   </li>
+}
+
+fn confirm_removal(name: Str, detail: Str) -> Bool {
+  await dialog.confirm("Remove {name} from the school?", detail: detail, accept: "Remove {name}", is_destructive: true)
 }

@@ -1,4 +1,7 @@
 // One trip, with a tab for each job.
+import calls
+import router
+import widgets/dialog
 import widgets/menus
 import widgets/tabs
 import ../../src/account
@@ -60,7 +63,18 @@ view TripScreen(id: Text, edit tab: Tab? = none) at "/trips/{id}" in Shell {
 }
 
 view TripBanner(trip: ListedTrip, is_leader: Bool) {
+  live decision = calls.deciding_on(trip)
   var is_editing = false
+
+  action delete() {
+    skip if running
+
+    detail = "Its gear list, its loans and its limits go too."
+    if await dialog.confirm("Delete {trip.details.name}?", detail: detail, accept: "Delete the trip", is_destructive: true) {
+      await Server.trips.remove(@decision.seen)
+      router.push("/")
+    }
+  }
 
   <header class="banner dark">
     <hgroup><h1>{trip.details.name}</h1><p>{dates(trip.details)}</p></hgroup>
@@ -70,6 +84,7 @@ view TripBanner(trip: ListedTrip, is_leader: Bool) {
         <menus.MenuItem disabled={not trip.is_open} on.click={@is_editing = true}>
           "Edit"
         </menus.MenuItem>
+        <menus.MenuItem on.click={delete()}>"Delete"</menus.MenuItem>
       </MoreMenu>
     }
   </header>

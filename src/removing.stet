@@ -1,0 +1,68 @@
+// Removing a row along with those that belong to it. Each of these refuses if it would lose track of
+// gear that hasn't gone home.
+part of state
+
+pub fn State.remove_item(edit self, item_id: Str, now: Moment) {
+  @check_is_home(@item(item_id), now)
+  @take_off(item_id)
+  @items.remove(item_id)
+}
+
+pub fn State.remove_need(edit self, need_id: Str, now: Moment) {
+  for item_id in @lent_for(need_id) { @remove_item(item_id, now) }
+  @remove_unfilled_need(need_id)
+}
+
+pub fn State.remove_trip(edit self, trip_id: Str, now: Moment) {
+  for (item_id, _) in @items_on(trip_id) { @remove_item(item_id, now) }
+  for (need_id, _) in @needs_on(trip_id) { @remove_unfilled_need(need_id) }
+  for key in @packs.all().under(trip_id).keys() { @remove_empty_pack(key) }
+  @trips.remove(trip_id)
+}
+
+pub fn State.remove_hiker(edit self, hiker_id: Str, now: Moment) {
+  for item_id in @items.all().keys() {
+    item = @item(item_id)
+    if item.carrier?.hiker_id != hiker_id { continue }
+    @check_is_home(item, now)
+
+    // Nobody ticks off what its own family carried home, so it would be taken for unplaced.
+    @items.put(item_id, Item { ..item, is_returned: @has_left(item.trip_id, now) })
+    @take_off(item_id)
+  }
+
+  for key in @packs.all().keys() {
+    if key.1 == hiker_id { @remove_empty_pack(key) }
+  }
+
+  @hikers.remove(hiker_id)
+}
+
+pub fn State.remove_family(edit self, family_id: Str, now: Moment) {
+  if @hikers.all().values().any(hiker => hiker.family_id == family_id) {
+    fail calls.invalid("Remove this family's hikers first.")
+  }
+
+  for item_id in @items.all().keys() {
+    if @item(item_id).lender_id == family_id { @remove_item(item_id, now) }
+  }
+
+  @families.remove(family_id)
+}
+
+fn State.remove_unfilled_need(edit self, need_id: Str) {
+  if @lent_count(need_id) > 0 { panic("its loans are removed first") }
+  @needs.remove(need_id)
+}
+
+fn State.remove_empty_pack(edit self, key: PackKey) {
+  if @load(key) > 0 { panic("its gear is taken off first") }
+  @packs.remove(key)
+}
+
+fn State.check_is_home(self, item: Item, now: Moment) {
+  if item.is_owed() and @has_left(item.trip_id, now) {
+    (need, lender) = (@need(item.need_id), @family(item.lender_id))
+    fail calls.invalid("{need.name} has to go home to {lender.name} first.")
+  }
+}
