@@ -1,4 +1,4 @@
-// The changes that move weight on or off someone's back. Only these edit the table of loads.
+// The changes that move weight on or off someone's back.
 part of state
 
 pub fn State.hand_to(edit self, item_id: Str, hiker_id: Str) {
@@ -18,29 +18,27 @@ pub fn State.hand_to(edit self, item_id: Str, hiker_id: Str) {
 // Leaves an item unplaced.
 pub fn State.take_off(edit self, item_id: Str) {
   item = @item(item_id)
+  @lighten_carrier(item, item.grams)
+  @items.put(item_id, Item { ..item, carrier: none })
+}
+
+fn State.lighten_carrier(edit self, item: Item, grams: Size) {
   carrier = item.carrier else return
   key: PackKey = (item.trip_id, carrier.hiker_id)
-  load = @load(key) - item.grams
+  load = @load(key) - grams
   if load == 0 { @loads.remove(key) } else { @loads.put(key, load) }
-  @items.put(item_id, Item { ..item, carrier: none })
 }
 
 // An item that gets heavier is unplaced even if it would still fit. Otherwise its lender could add
 // a gram at a time, and so measure the room of someone else's child.
 pub fn State.reweigh(edit self, item_id: Str, grams: Grams) {
-  if grams > @item(item_id).grams { @take_off(item_id) }
-  item = @item(item_id)
-  if item.carrier is some(carrier) {
-    key: PackKey = (item.trip_id, carrier.hiker_id)
-    @loads.put(key, @load(key) - item.grams + grams)
-  }
-
-  @items.put(item_id, Item { ..item, grams })
+  was = @item(item_id)
+  if grams > was.grams { @take_off(item_id) } else { @lighten_carrier(was, was.grams - grams) }
+  @items.put(item_id, Item { ..@item(item_id), grams })
 }
 
 pub fn State.enroll(edit self, key: PackKey, family_id: Str, limit: Grams?) {
-  if @load(key) > 0 { panic("someone who is new to a trip carries nothing on it") }
-  @packs.put(key, Private(family_id, Pack { limit }))
+  @packs.insert(key, Private(family_id, Pack { limit }))
 }
 
 // A pack weighs what it weighs, so if the hiker is now over their limit, it's the gear that goes.

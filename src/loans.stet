@@ -47,9 +47,7 @@ export mutation lend(
   need = db.need(need_id)
   _ = db.open_trip(need.trip_id, tx.now)
   seen_name.check_unchanged(need.name)
-  if db.lent_count(need_id) >= need.wanted {
-    fail calls.invalid("Thank you, but someone has just lent the last one that's needed.")
-  }
+  check_is_still_needed(db, need_id)
 
   id = tx.new_id()
   LoanDetails { weight, label } = details
@@ -62,6 +60,16 @@ export mutation lend(
   })
 
   id
+}
+
+fn check_is_still_needed(db: State, need_id: Str) {
+  claim succeeds
+    == (db.needs.get(need_id) is some(need)
+      and db.items.count_by(it => it.need, need_id) < need.wanted)
+
+  if db.lent_count(need_id) >= db.need(need_id).wanted {
+    fail calls.invalid("Thank you, but someone has just lent the last one that's needed.")
+  }
 }
 
 export mutation change(

@@ -1,10 +1,11 @@
-// Removing a row along with those that belong to it. Each of these refuses if it would lose track of
-// gear that hasn't gone home.
+// Removing a row along with those that belong to it. Each of these refuses if it would lose track
+// of gear that hasn't gone home.
 part of state
 
 pub fn State.remove_item(edit self, item_id: Str, now: Moment) {
-  @check_is_home(@item(item_id), now)
-  @take_off(item_id)
+  item = @item(item_id)
+  @check_is_home(item, now)
+  @lighten_carrier(item, item.grams)
   @items.remove(item_id)
 }
 
@@ -27,8 +28,8 @@ pub fn State.remove_hiker(edit self, hiker_id: Str, now: Moment) {
     @check_is_home(item, now)
 
     // Nobody ticks off what its own family carried home, so it would be taken for unplaced.
-    @items.put(item_id, Item { ..item, is_returned: @has_left(item.trip_id, now) })
-    @take_off(item_id)
+    @items.put(item_id, Item { ..item, carrier: none, is_returned: @has_left(item.trip_id, now) })
+    @lighten_carrier(item, item.grams)
   }
 
   for key in @packs.all().keys() {

@@ -104,11 +104,10 @@ pub State is saved_state.Stored {
       tx.keeps_rule("only a leader hands out gear", is_leader or hands_out_nothing(before, after))
     proved require kept_carriers
 
-    kept_debts = tx.keeps_rule(
+    tx.guard_rule(
       "gear that has left isn't forgotten until it's home",
       remembers_what_is_owed(before, after, tx.now),
     )
-    proved require kept_debts
   }
 
   fn invariants(before: State, after: State, edit checks: saved_state.Checks) {
@@ -116,12 +115,8 @@ pub State is saved_state.Stored {
       checks.keeps_rule("a load is the weight of the hiker's gear", loads_add_up(before, after))
     proved require kept_loads
 
-    kept_limits =
-      checks.keeps_rule("no gear takes a hiker over their limit", is_within_limits(before, after))
-    proved require kept_limits
-
-    kept_needs = checks.keeps_rule("no more is lent than is needed", is_within_needs(before, after))
-    proved require kept_needs
+    checks.guard_rule("no gear takes a hiker over their limit", is_within_limits(before, after))
+    checks.guard_rule("no more is lent than is needed", is_within_needs(before, after))
   }
 }
 

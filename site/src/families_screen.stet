@@ -74,7 +74,9 @@ view FamilyCard(family: ListedFamily, is_leader: Bool) {
   action remove() {
     skip if running
 
-    if await confirm_removal(@name, "Their loans come off the gear lists too.") { await Server.families.remove(@decision.seen) }
+    if await confirm_removal(@name, "Their loans come off the gear lists too.") {
+      await Server.families.remove(@decision.seen)
+    }
   }
 
   <article class="card stack family">
@@ -127,7 +129,9 @@ view HikerRow(hiker: ListedHiker, is_leader: Bool) {
   action remove() {
     skip if running
 
-    if await confirm_removal(@name, "Their limits are erased, and their gear is unplaced.") { await Server.hikers.remove(@decision.seen) }
+    if await confirm_removal(@name, "Their limits are erased, and their gear is unplaced.") {
+      await Server.hikers.remove(@decision.seen)
+    }
   }
 
   <li>
@@ -147,5 +151,10 @@ view HikerRow(hiker: ListedHiker, is_leader: Bool) {
 }
 
 fn confirm_removal(name: Str, detail: Str) -> Bool {
-  await dialog.confirm("Remove {name} from the school?", detail: detail, accept: "Remove {name}", is_destructive: true)
+  await dialog.confirm(
+    "Remove {name} from the school?",
+    detail: detail,
+    accept: "Remove {name}",
+    is_destructive: true,
+  )
 }

@@ -14,6 +14,7 @@ pub view WeightForm(trip: ListedTrip, pack: ListedPack, figure: Figure) {
   var draft = Draft.of(if figure is :limit { pack.limit } else { pack.own })
   live name: Text = "{figure.title} for {pack.name}"
 
+  // allow(form-timing): The form has just one field, and its Edit can't replace a newer save.
   <form
     class="weight-form"
     edits={edit @draft}

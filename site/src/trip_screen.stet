@@ -70,7 +70,12 @@ view TripBanner(trip: ListedTrip, is_leader: Bool) {
     skip if running
 
     detail = "Its gear list, its loans and its limits go too."
-    if await dialog.confirm("Delete {trip.details.name}?", detail: detail, accept: "Delete the trip", is_destructive: true) {
+    if await dialog.confirm(
+      "Delete {trip.details.name}?",
+      detail: detail,
+      accept: "Delete the trip",
+      is_destructive: true,
+    ) {
       await Server.trips.remove(@decision.seen)
       router.push("/")
     }
