@@ -1,11 +1,17 @@
+import calls { Edit }
 import server/access_test { Customer }
-import server/scenarios { anonymous }
+import server/scenarios { TestClient, anonymous, wait }
 import server/two_worlds
 import ./account { joined, signed_in }
 import ./main { play }
 import ./people { invited }
-import ./school { first_weight, household, lending, packed_school, reweighed, trip_on, weighing }
+import ./school {
+  Household, first_weight, household, lending, packed_school, reweighed, trip_on, weighing,
+}
+import ./families { FamilyDetails }
+import ./hikers { HikerDetails }
 import ./loans
+import ./plan
 import ./packs
 import ./needs { NeedDetails }
 import ./trips
@@ -53,7 +59,7 @@ test "another family can't tell what a child's limit is" with scenarios {
     school.share_out()
 
     // Ann tries a weight that Liv has room for in only one of the worlds.
-    heavier = calls.Edit.of(weighing(1500), weighing(2000))
+    heavier = Edit.of(weighing(1500), weighing(2000))
     _ = school.berg.parent.send(Server.loans.change(school.gear("Stove").id, heavier))
   })
 }
@@ -82,8 +88,10 @@ fn set_up_users(name: Str) -> Customer {
   family = household(admin, name, name, "young-{name}")
   trip = admin.send(Server.trips.add(trip_on(5), none))
   stoves = admin.send(Server.needs.add(trip, NeedDetails { name: "Stove", wanted: 99 }))
-  _ = family.parent.send(lending(family, stoves, "Stove", 900))
+  stove = family.parent.send(lending(family, stoves, "Stove", 900))
+  _ = family.parent.send(Server.loans.change(stove, Edit.of(weighing(900), weighing(900))))
   _ = family.parent.send(Server.packs.set_own_weight(family.child_id, trip, first_weight(3000)))
+  leave_something_owed(admin, family, name)
   expect signed_out.post("/_calls/sign_out", "").status() == 204
   ((clerk, _), (leaver, leaver_id)) =
     (invited("clerk-{name}", :leader), invited("left-{name}", :leader))
@@ -98,4 +106,19 @@ fn set_up_users(name: Str) -> Customer {
     ],
     leavers: [(leaver, admin.new_call(Server.people.set_disabled(leaver_id, true)))],
   }
+}
+
+// Has another family's hiker carry this family's axe, on a trip that then leaves. That takes a day,
+// so the second user's trip is a day later.
+fn leave_something_owed(admin: TestClient, lender: Household, name: Str) {
+  friends = admin.send(Server.families.add(FamilyDetails { name: "friends-of-{name}" }))
+  friend = admin.send(Server.hikers.add(friends, HikerDetails { name: "Kim" }))
+  trip =
+    admin.send(Server.trips.add(trip_on(if name == access_test.names[0] { 1 } else { 2 }), none))
+  _ = admin.send(Server.packs.set_limit(friend, trip, first_weight(9000)))
+  _ = admin.send(Server.packs.set_own_weight(friend, trip, first_weight(4000)))
+  axes = admin.send(Server.needs.add(trip, NeedDetails { name: "Axe" }))
+  _ = lender.parent.send(lending(lender, axes, "Axe", 800))
+  _ = admin.send(Server.plan.share_out(trip, :the_rest))
+  wait(24h)
 }
