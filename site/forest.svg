@@ -2,7 +2,6 @@
   <defs>
     <path id="spruce" d="M0-60 10-40H5L15-22H8L20-4H2V8H-2V-4H-20L-8-22H-15L-5-40H-10Z"/>
   </defs>
-  <circle cx="800" cy="84" r="17" fill="#f3e6bd"/>
   <g fill="#265040">
     <use href="#spruce" transform="translate(-10 183) scale(1.1)"/>
     <use href="#spruce" transform="translate(62 186) scale(1.2)"/>

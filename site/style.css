@@ -4,16 +4,19 @@
 
 :root {
   --font-heading: "Iowan Old Style", "Palatino Linotype", Georgia, serif;
+  --font-size: 15px;
   --radius: 10px;
   --night: #1b3d30;
   --moss: #7fae86;
   --ember: #e08a3c;
 }
 
-.brand svg { color: var(--ember) }
 .account-link { text-decoration: none }
 .form-dialog { width: 28rem }
 .form-dialog > h2 { margin-block-end: 1rem }
+[role=tablist] { flex-wrap: wrap; row-gap: 0 }
+.sign-in button { width: 100% }
+.picker { gap: 0.4rem }
 .short-form { max-width: 28rem }
 
 .field-pair { display: grid; grid-template-columns: 2fr 1fr; gap: 1rem }
@@ -55,6 +58,8 @@ main > header.banner {
 .card-title { display: flex; align-items: start; gap: 0.5rem }
 .card-title > div { flex: 1; min-width: 0; overflow-wrap: anywhere }
 .card-title small { display: block; color: var(--muted-foreground) }
+.card-title :is(h2, h3, p), .card > h2 { margin-block: 0 }
+.card > .list { margin-block: -0.25rem }
 .card-foot { margin-block-start: auto }
 .attention { border-color: var(--ember); background: color-mix(in srgb, var(--ember) 8%, var(--card)) }
 
@@ -62,11 +67,12 @@ main > header.banner {
 .new-need { display: grid; grid-template-columns: 1fr 6rem; align-items: start; gap: 0.75rem }
 .new-need > button { margin-block-start: 1.65rem }
 .new-need > .form-error { grid-column: 1 / -1 }
-.open-slot { width: 100%; border-style: dashed; background: none; box-shadow: none; color: var(--primary-text) }
+.open-slot { width: 100%; border: 1px dashed var(--primary); background: none; box-shadow: none; color: var(--primary-text) }
 @media (width >= 48rem) { .new-need { grid-template-columns: 1fr 6rem 1fr auto } }
 @media (width < 48rem) { .new-need > :nth-child(n + 3) { grid-column: 1 / -1; margin: 0 } }
 
 /* Packs */
+.stats > div { border-block-start: 0; padding-block-start: 0 }
 .hint { display: flex; align-items: center; gap: 0.5rem }
 .hint svg { flex: none }
 .hiker-name { margin-inline-end: 0.5rem; font-weight: 500 }
@@ -82,13 +88,13 @@ main > header.banner {
 .key span { display: inline-block; margin-inline-end: 0.6rem }
 .key span::before { content: "■ " / ""; color: var(--moss) }
 .key span + span::before { color: var(--ember) }
-.list b { font-weight: 500 }
+.list b { font-weight: 600 }
 .list:empty { display: none }
 
 /* A family's list */
 .family-list { display: grid; gap: 1rem; margin-block-end: 1rem; counter-reset: step }
 .family-list > h2 { grid-column: 1 / -1; font-size: 1.4rem }
-.family-list > .card { align-content: start; justify-content: stretch }
+.family-list > .card { align-self: start; margin: 0 }
 .step { display: flex; align-items: center; gap: 0.6rem; font-size: 1.1rem }
 .step::before {
   counter-increment: step;

@@ -55,17 +55,17 @@ view FamilyFields(edit family: Draft<FamilyDetails>) {
 
   <Field label="Family name" value={edit @family.name} required autofocus/>
   <Field label="Phone, for returning gear" type="tel" value={edit @family.phone}/>
-  <label>
-    "Parents"
+  <div class="stack picker">
+    <label for="parents">"Parents"</label>
     <combobox.MultiSelect
-      aria-label="Parents"
+      id="parents"
       chosen={@options.filter(option => @parent_ids.has(option.value))}
       options={@options.filter(option => text_search.contains(option.label, @search))}
       on.search={@search = value}
       on.change={@family.parent_ids.set(value.map(option => option.value))}
     />
-    <small>"They'll see the limits of everyone in this family."</small>
-  </label>
+    <small class="muted">"They'll see the limits of everyone in this family."</small>
+  </div>
 }
 
 pub view NewHiker(family_id: Text, on.close) {

@@ -34,7 +34,7 @@ pub view LimitsTab(trip: ListedTrip) {
   <div class="row">
     <p class="muted hint">
       <Icon name={icons.lock}/>
-      "A limit includes the hiker's own pack. Only leaders and their own parents see it."
+      "A limit includes the hiker's own pack. Only leaders and that hiker's parents see it."
     </p>
     <div class="end"><data_table.Search table={@table}/></div>
   </div>

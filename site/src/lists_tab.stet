@@ -25,7 +25,8 @@ pub view ListsTab(trip: ListedTrip, acting_for: List<ListedFamily>) {
       </select>
     }
     if missing > 0 and trip.is_open {
-      <a href="/trips/{trip.id}?tab=gear">
+      <a class="button" href="/trips/{trip.id}?tab=gear">
+        <Icon name={icons.hand_helping}/>
         "{missing.with_noun("thing is", "things are")} still needed"
       </a>
     }

@@ -107,12 +107,13 @@ view Waiting(trip: ListedTrip, waiting: List<Gear>, coming: List<ListedPack>) {
       for item in waiting {
         <GearRow item={item}>
           if item.grams > most_room {
-            <span class="badge warning">"{kg(item.grams - most_room)} too heavy"</span>
+            <span class="badge warning">"Doesn't fit"</span>
           }
           <MoveMenu trip={trip} item={item} coming={coming}/>
         </GearRow>
       }
     </ul>
+    <p class="muted">"The most that anyone has to spare is {kg(most_room)}."</p>
   </div>
 }
 
