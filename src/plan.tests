@@ -59,6 +59,18 @@ test "a leader moves gear by hand, and starting over undoes that" with scenarios
   })
 }
 
+test "a plan that was made wholly by hand can still be shared out" with scenarios, test_tabs {
+  play(() => {
+    school = small_school()
+    school.weigh_in(school.ek, limit: 5000, own: 3000)
+    _ = school.borrow(school.berg, "Saw", 500)
+    school.leader.send(Server.plan.hand_over(Seen.of(school.gear("Saw")), school.ek.child_id))
+    tab = school.leader.open_tab("/trips/{school.trip}?tab=plan")
+    tab.click("Share out the gear")
+    expect tab.is_visible("Shared out") and tab.is_disabled("Place the rest")
+  })
+}
+
 test "a hiker whose limit and pack aren't entered is given nothing" with scenarios, test_tabs {
   play(() => {
     school = small_school()

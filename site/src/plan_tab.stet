@@ -71,10 +71,11 @@ view ShareButtons(trip: ListedTrip) {
     }
   }
 
+  is_done = trip.stage is :shared_out and trip.progress.unplaced == 0
   <div class="row no-print">
     <button
       class="primary"
-      disabled={trip.progress.unplaced == 0}
+      disabled={trip.progress.lent == 0 or is_done}
       on.click={await share(:the_rest)}
     >
       <Icon name={icons.scale}/>
