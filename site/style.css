@@ -33,7 +33,11 @@ main > header.banner {
 .banner h1 { color: #f7f1df; font-size: 2rem; overflow-wrap: anywhere }
 .banner hgroup p { color: #cfe0d2 }
 .banner > .badge { margin-block-start: 0.2rem }
-.message { border-inline-start: 3px solid var(--ember); padding-inline-start: 0.75rem; white-space: pre-line }
+.message {
+  border-inline-start: 3px solid var(--ember);
+  padding-inline-start: 0.75rem;
+  white-space: pre-line;
+}
 .trip-card { color: inherit; text-decoration: none }
 .trip-card:hover { border-color: var(--primary) }
 .trip-card progress { width: 100% }
@@ -52,7 +56,11 @@ main > header.banner {
 .day b { font-size: 1.4rem }
 
 /* Cards */
-.cards { display: grid; gap: 1rem; grid-template-columns: repeat(auto-fill, minmax(min(19rem, 100%), 1fr)) }
+.cards {
+  display: grid;
+  gap: 1rem;
+  grid-template-columns: repeat(auto-fill, minmax(min(19rem, 100%), 1fr));
+}
 .wide-cards { grid-template-columns: repeat(auto-fill, minmax(min(26rem, 100%), 1fr)) }
 .cards > .card { display: flex; flex-direction: column; gap: 0.75rem }
 .card-title { display: flex; align-items: start; gap: 0.5rem }
@@ -61,13 +69,22 @@ main > header.banner {
 .card-title :is(h2, h3, p), .card > h2 { margin-block: 0 }
 .card > .list { margin-block: -0.25rem }
 .card-foot { margin-block-start: auto }
-.attention { border-color: var(--ember); background: color-mix(in srgb, var(--ember) 8%, var(--card)) }
+.attention {
+  border-color: var(--ember);
+  background: color-mix(in srgb, var(--ember) 8%, var(--card));
+}
 
 /* The gear list */
 .new-need { display: grid; grid-template-columns: 1fr 6rem; align-items: start; gap: 0.75rem }
 .new-need > button { margin-block-start: 1.65rem }
 .new-need > .form-error { grid-column: 1 / -1 }
-.open-slot { width: 100%; border: 1px dashed var(--primary); background: none; box-shadow: none; color: var(--primary-text) }
+.open-slot {
+  width: 100%;
+  border: 1px dashed var(--primary);
+  background: none;
+  box-shadow: none;
+  color: var(--primary-text);
+}
 @media (width >= 48rem) { .new-need { grid-template-columns: 1fr 6rem 1fr auto } }
 @media (width < 48rem) { .new-need > :nth-child(n + 3) { grid-column: 1 / -1; margin: 0 } }
 
@@ -80,7 +97,13 @@ main > header.banner {
 .weight-form .input { width: 6.5rem }
 .weight-form input { min-width: 0; text-align: end }
 .rucksack { flex: none; width: 4.75rem; height: auto; margin-inline-end: 0.5rem }
-.rucksack .seam { fill: none; stroke: var(--foreground); stroke-width: 3; stroke-linecap: round; stroke-linejoin: round }
+.rucksack .seam {
+  fill: none;
+  stroke: var(--foreground);
+  stroke-width: 3;
+  stroke-linecap: round;
+  stroke-linejoin: round;
+}
 .rucksack .contents { clip-path: inset(0 round 16px) fill-box }
 .empty-fill { fill: var(--muted) }
 .own-fill { fill: var(--moss) }

@@ -7,10 +7,10 @@ import ./layout { Doorway, Layout }
 import ./account_screen
 import ./families_screen
 import ./home_screen
-import ./trip_screen
 import ./people_screen
 import ./reset_screens
 import ./sign_in { SignInForm }
+import ./trip_screen
 
 // The page's settings, which an ordinary app leaves as they are.
 const config = site.Config {}
@@ -25,7 +25,7 @@ view ErrorPage(error: CallError) at else in Layout {
     <div class="empty">
       <Icon name={icons.signpost}/>
       <h2>{error.message}</h2>
-      <a href="/">"Go to the trips"</a>
+      if error.kind is not :forbidden { <a href="/">"Go to the trips"</a> }
     </div>
   }
 }
