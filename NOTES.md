@@ -26,3 +26,23 @@
 6. Only a leader changes the families, the trips and the gear lists, sets a limit, or hands out gear.
 7. Only its own family or a leader changes a pack or a loan.
 8. Once a trip has left, the app doesn't forget who has someone's gear until it's back home.
+
+## Other rules that people will notice
+- A trip's lists stay open through its first day, by Swedish time. After that it has left, and can't
+  be edited or postponed. Gear can then only be ticked off, or moved by a leader within the limits.
+- Every hiker starts out as coming on each trip that hasn't left.
+- In a tie, the item that was lent first is placed first, with an adult before a child, and then by
+  first name. An item isn't steered to its lender's own child.
+- Gear is only placed when a leader asks. "Place the rest" keeps what has a carrier, and "Start
+  over" doesn't. Nobody is mailed when their list changes.
+- A lower limit, a heavier pack or staying home is never refused for the gear's sake. The hiker sheds
+  the lightest item that's enough, or else their heaviest, until they're within their limit.
+- An own pack that's over the limit by itself is saved, and shown as over.
+- A loan whose weight goes up is always unplaced, so that a lender can't measure a child's room.
+- A parent is told who carries an item only if their family lends it or carries it.
+- A need can't be lowered below what's been lent. Removing it removes its loans.
+- Gear that its own family carried doesn't have to be returned. For the rest, either family or a
+  leader can tick it off, or take the tick back.
+- No two families have the same name. An account may be a parent in several.
+- A family can only be removed after its hikers, and its loans go with it.
+- Weights are typed in kg, with a comma or a point, or as in "450 g". They go up to 100 kg.
