@@ -19,7 +19,7 @@ To check a change, run `stet prove --thorough` and `stet test --thorough --scrip
 - A hiker's allowance for shared gear is their limit less their own pack, and nothing if either is missing or they're staying home.
 - No call by a parent can change a limit, a family, a trip or a need, hand out gear, or change another family's pack. Nor can it change another family's loan, except for the carrier and the "returned" tick of one that their own family carries. Looking up who is a parent in a family is only tested.
 - Every change keeps each hiker's recorded load equal to the weight of their gear.
-- The one function that gives out a limit does so for leaders and that family's parents, and nobody else. The compiler checks that only it and the store's own module can open a saved pack.
+- The one function that gives out a limit does so for leaders and that family's parents, and nobody else. The compiler checks that only it and the module that holds the rules can open a saved pack.
 
 **Checked on every change,** which isn't saved if it fails. That no call tries is only tested.
 - No gear takes a hiker over their limit.
@@ -34,10 +34,9 @@ To check a change, run `stet prove --thorough` and `stet test --thorough --scrip
 ## Reading the code
 Start in src/ with rows.stet (what's saved), state.stet and rules.stet (what every change is held to), access.stet (who may see what) and placing.stet (who carries what). The screens are in site/src/. The .tests files share the small school in src/school.tests.
 
-The page uses Stet's look, icons, avatar, data_table, dialog, toasts, tabs, menus and MultiSelect. It leaves these parts:
+The page uses Stet's look, icons, avatar, data_table, dialog, toasts, tabs, menus, tooltips and MultiSelect. It leaves these parts:
 - data_table's grid, for the limits. A field in each row suits a phone, and asks what to keep if two people change it at once.
 - extra/sortable, for moving gear. A pack's items have no order, and a menu can show who has room.
-- tooltips, since they don't show on a phone, so hints are written on the screen.
 
 ## Putting it online
 Stet's pages are experimental, and `stet doc KNOWN.pages` lists their known bugs.

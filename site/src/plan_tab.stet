@@ -72,6 +72,7 @@ view ShareButtons(trip: ListedTrip) {
   }
 
   is_done = trip.stage is :shared_out and trip.progress.unplaced == 0
+
   <div class="row no-print">
     <button
       class="primary"
