@@ -17,6 +17,7 @@ test "a family is told what to bring, what to carry and whom to return it to"
     expect ann.texts(css(".bring li b, .bring li p"))
       == ["Stove", "For Liv Ek to carry", "Saw", "For Nils Berg to carry"]
     expect ann.texts(css(".give-back b")) == ["Tent to Ek"]
+    expect ann.attribute(css(".give-back .phone"), "href") == "tel:070-1740612"
     expect ann.texts(css(".total, .key span")) == ["7 kg of 8 kg", "Own 4 kg", "Shared 3 kg"]
 
     bo = school.ek.parent.open_tab("/trips/{school.trip}")

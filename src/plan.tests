@@ -36,6 +36,9 @@ test "a leader shares out the gear, and sees each load and what's unplaced"
     expect tab.attribute(css("[aria-label=Liv] .own-fill"), "y") == "40"
     expect tab.attribute(css("[aria-label=Liv] .shared-fill"), "y") == "10"
 
+    tab.click("Limits")
+    expect tab.texts(css(".limits .shared")) == ["1.5 kg", "3 kg"]
+
     parents = school.ek.parent.open_tab("/trips/{school.trip}?tab=gear")
     expect parents.texts(css(".need .status + .number")) == ["20 kg"]
   })

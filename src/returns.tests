@@ -18,6 +18,7 @@ test "both families are reminded until the gear is home, even weeks later"
     (ann, bo) = (school.berg.parent.open_tab("/"), school.ek.parent.open_tab("/"))
     expect ann.texts(css(".errands b"))
       == ["Stove: get it back from Liv Ek", "Tent: give it back to Ek"]
+    expect ann.texts(css(".errands .phone")) == ["070-174 06 12", "070-174 06 12"]
     expect ann.is_visible("2 still to go home")
     ann.click("Tent is returned")
     ann.click("Undo")

@@ -16,12 +16,12 @@ import ./trips { TripDetails }
 
 pub data Household { parent: TestClient, id: Text, child_id: Text }
 
-// Adds a family of one parent and one child.
+// Adds a family of one parent and one child. Its phone number ends in the length of its name.
 pub fn household(leader: TestClient, name: Str, parent_name: Str, child: Str) -> Household {
   (parent, parent_id) = invited(parent_name)
   id = leader.send(Server.families.add(FamilyDetails {
     name,
-    phone: "070-174 06 05",
+    phone: "070-174 06 1{name.size}",
     parent_ids: [parent_id],
   }))
 
