@@ -1,0 +1,128 @@
+// A slow, plain school, written from NOTES.md. season.tests compares the server with it, so it must
+// share no code with the server. Rows are in the order that they were added.
+
+pub data Walker { id: Text, family: Text, name: Text, is_adult: Bool }
+pub data Outing { id: Text, day: Int, is_shared_out: Bool = false }
+pub data Want { id: Text, trip: Text, wanted: Int }
+
+pub data Place {
+  trip: Text,
+  hiker: Walker,
+  is_coming: Bool = true,
+  limit: Int? = none,
+  own: Int? = none,
+}
+
+pub data Thing {
+  id: Text,
+  trip: Text,
+  need: Text,
+  lender: Text,
+  grams: Int,
+  carrier: Walker? = none,
+  is_returned: Bool = false,
+}
+
+pub data Model {
+  today: Int = 0,
+  families: List<Text> = [],
+  hikers: List<Walker> = [],
+  trips: List<Outing> = [],
+  places: List<Place> = [],
+  needs: List<Want> = [],
+  things: List<Thing> = [],
+}
+
+pub fn Model.has_left(self, trip_id: Str) -> Bool {
+  @trips.any(trip => trip.id == trip_id and trip.day < @today)
+}
+
+pub fn Model.is_unplaced(self, thing: Thing) -> Bool {
+  is_shared_out = @trips.any(trip => trip.id == thing.trip and trip.is_shared_out)
+  is_shared_out and thing.carrier is none and not thing.is_returned
+}
+
+pub fn Model.is_owed(self, thing: Thing) -> Bool {
+  is_with_others = thing.carrier is some(hiker) and hiker.family != thing.lender
+  is_with_others and @has_left(thing.trip) and not thing.is_returned
+}
+
+pub fn Thing.concerns(self, family: Str) -> Bool { @lender == family or @carrier?.family == family }
+
+fn Thing.is_in(self, place: Place) -> Bool { @trip == place.trip and @carrier == place.hiker }
+
+pub fn Model.lent(self, need: Want) -> Int { @things.count(thing => thing.need == need.id) }
+
+pub fn Model.load(self, place: Place) -> Int {
+  @things.sum(thing => if thing.is_in(place) { thing.grams } else { 0 })
+}
+
+// This is negative if they carry too much.
+pub fn Model.room(self, place: Place) -> Int {
+  match (place.is_coming, place.limit, place.own) {
+    (true, some(limit), some(own)) if limit > own => limit - own - @load(place)
+    else => -@load(place)
+  }
+}
+
+// Gives the adults and then the children, each by name.
+pub fn Model.places_on(self, trip_id: Str) -> List<Place> {
+  on_trip = @places.filter(place => place.trip == trip_id)
+  on_trip.sorted_by(place => (not place.hiker.is_adult, place.hiker.name[..]))
+}
+
+// ## Changes
+
+pub fn Model.put(edit self, changed: Thing) {
+  @things = @things.map(thing => if thing.id == changed.id { copy changed } else { copy thing })
+}
+
+pub fn Model.add_hiker(edit self, hiker: Walker) {
+  @hikers.push(hiker)
+  for trip in copy @trips {
+    if not @has_left(trip.id) { @places.push(Place { trip: trip.id, hiker }) }
+  }
+}
+
+pub fn Model.remove_hiker(edit self, hiker: Walker) {
+  for thing in @things.filter(thing => thing.carrier == hiker) {
+    @put(Thing { ..thing, carrier: none, is_returned: @has_left(thing.trip) })
+  }
+
+  @places.retain(place => place.hiker != hiker)
+  @hikers.retain(other => other != hiker)
+}
+
+pub fn Model.repack(edit self, changed: Place) {
+  for edit place in @places {
+    if place.trip == changed.trip and place.hiker == changed.hiker { place = changed }
+  }
+
+  while @room(changed) < 0 {
+    carried = @things.filter(thing => thing.is_in(changed))
+    enough = carried.filter(thing => thing.grams >= -@room(changed)).sorted_by(thing => thing.grams)
+    heaviest = carried.sorted_by(thing => -thing.grams)
+    @put(Thing { ..(enough + heaviest)[0], carrier: none })
+  }
+}
+
+// Returns how many things didn't fit.
+pub fn Model.share_out(edit self, trip_id: Str, starts_over: Bool) -> Int {
+  for edit thing in @things {
+    if starts_over and thing.trip == trip_id { thing.carrier = none }
+  }
+
+  waiting = @things.filter(thing => thing.trip == trip_id and thing.carrier is none)
+  for thing in waiting.sorted_by(thing => -thing.grams) {
+    roomiest_first = @places_on(trip_id).sorted_by(place => -@room(place))
+    if roomiest_first.first() is some(place) and @room(place) >= thing.grams {
+      @put(Thing { ..thing, carrier: place.hiker })
+    }
+  }
+
+  for edit trip in @trips {
+    if trip.id == trip_id { trip.is_shared_out = true }
+  }
+
+  @things.count(thing => thing.trip == trip_id and thing.carrier is none)
+}

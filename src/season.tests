@@ -1,0 +1,418 @@
+// Plays drawn seasons on the real server and on the plain school in model.tests. Each request has
+// to be accepted just when the model says so, and everyone then has to be shown what the model has.
+import calls { Edit, ExportCall, Seen }
+import random
+import server/scenarios { TestClient, kill, start, wait }
+import ../share/weights { Weight }
+import ./account { signed_in }
+import ./families { FamilyDetails }
+import ./gear { Gear }
+import ./hikers { HikerDetails }
+import ./loans
+import ./main { play }
+import ./model { Model, Outing, Place, Thing, Walker, Want }
+import ./needs { ListedNeed, NeedDetails }
+import ./packs
+import ./people { invited }
+import ./plan
+import ./returns
+import ./school { trip_on, weighing }
+import ./trips { TripDetails }
+
+// Removals are drawn less often, or there would soon be nothing left to carry.
+table Step      | odds: Int {
+  add_hiker     | 2
+  remove_hiker  | 2
+  remove_family | 2
+  add_trip      | 2
+  move_trip     | 1
+  remove_trip   | 2
+  add_need      | 3
+  change_need   | 2
+  remove_need   | 1
+  lend          | 12
+  reweigh       | 4
+  withdraw      | 3
+  set_limit     | 6
+  weigh_pack    | 8
+  set_coming    | 3
+  place_rest    | 4
+  start_over    | 3
+  hand_over     | 5
+  take_off      | 2
+  tick          | 6
+  next_day      | 2
+  restart       | 1
+}
+
+// A leader has no family.
+data Caller { client: TestClient, family: Text? }
+
+type Season {
+  rng: random.Rng,
+  leader: TestClient,
+  parents: List<Caller> = [],
+  model: Model = Model {},
+  step: Step = :restart,
+  answers: Set<(Step, Bool)> = Set(),
+}
+
+test "the server agrees with a plain school, whatever is asked in whatever order" (seed: u32)
+    with scenarios {
+  set_time_limit(5m)
+  play(() => { _ = play_season(seed) })
+}
+
+// Otherwise the test above could pass without ever getting as far as a return or a removal.
+test "the drawn seasons have every kind of request both accepted and refused" with scenarios {
+  set_time_limit(5m)
+  var answers = Set<(Step, Bool)>()
+  for seed in 0..16 {
+    play(() => for answer in play_season(seed) { answers.add(answer) })
+  }
+
+  requests = Step.all.filter(step => step is not (:next_day | :restart))
+  expect requests.filter(step => not answers.has((step, true))) == []
+  expect requests.filter(step => not answers.has((step, false))) == [:add_hiker]
+}
+
+fn play_season(seed: Int) -> Set<(Step, Bool)> {
+  var season = Season { rng: random.new(seed), leader: signed_in("admin") }
+  for name in ["Ann", "Bo", "Cy"] {
+    (client, id) = invited(name)
+    family = season.leader.send(Server.families.add(FamilyDetails { name, parent_ids: [id] }))
+    season.parents.push(Caller { client, family })
+    season.model.families.push(family)
+  }
+
+  // It begins with a trip that's ready to be shared out.
+  opening: [(Step, Int)] = [(:add_hiker, 3), (:add_trip, 1), (:add_need, 3), (:lend, 6)]
+  for (step, times) in opening {
+    for _ in 0..times { season.take_step(step) }
+  }
+
+  for place in copy season.model.places { season.set_limit(place) }
+  for place in copy season.model.places { season.weigh_pack(place) }
+
+  bag = Step.all.flat_map(step => List.filled(step.odds, step))
+  for _ in 0..80 {
+    season.take_step(season.one_of(bag) else never)
+    season.check_what_is_shown(Caller { client: season.leader, family: none })
+    season.check_what_is_shown(season.one_of(copy season.parents) else never)
+  }
+
+  season.answers
+}
+
+// ## Drawing
+
+fn Season.one_of<T: Copy>(edit self, take choices: List<T>) -> T? {
+  if choices.is_empty() { none } else { choices[@rng.below(choices.size)] }
+}
+
+// Weights are whole kilograms and sometimes a gram more, so ties and near misses are common.
+fn Season.grams(edit self, least_kg: Int, most_kg: Int) -> Int {
+  1000 * (least_kg + @rng.below(most_kg - least_kg + 1)) + (if @rng.below(6) == 0 { 1 } else { 0 })
+}
+
+// This is usually that family's parent, and otherwise a leader or any parent.
+fn Season.caller_for(edit self, family: Str) -> Caller {
+  match @rng.below(5) {
+    0 => Caller { client: @leader, family: none }
+    1 => @one_of(@parents) else never
+    else => @parents.first_where(parent => parent.family == family) else never
+  }
+}
+
+fn Caller.acts_for(self, family: Str) -> Bool { @family is none or @family == family }
+
+// ## Requests
+
+// A refusal has to be the route's own, since a broken rule or a panic would also save nothing.
+fn Season.ask<T: Owned>(edit self, client: TestClient, call: ExportCall<T>, is_valid: Bool) -> T? {
+  @answers.add((@step, is_valid))
+  answer = client.send(call) catch refusal {
+    expect not is_valid and refusal.kind is (:invalid | :forbidden | :not_found)
+    return none
+  }
+
+  expect is_valid
+  some(answer)
+}
+
+fn Season.leader_may<T: Owned>(edit self, call: ExportCall<T>, is_valid: Bool) -> Bool {
+  @ask(copy @leader, call, is_valid) is not none
+}
+
+fn Season.take_step(edit self, step: Step) {
+  @step = step
+  match step {
+    :add_hiker => @add_hiker(@one_of(@model.families) else return)
+    :remove_hiker => @remove_hiker(@one_of(@model.hikers) else return)
+    :remove_family => @remove_family(@one_of(@model.families) else return)
+    :add_trip => @add_trip()
+    :move_trip => @move_trip(@one_of(@model.trips) else return)
+    :remove_trip => @remove_trip(@one_of(@model.trips) else return)
+    :add_need => @add_need(@one_of(@model.trips) else return)
+    :change_need => @change_need(@one_of(@model.needs) else return)
+    :remove_need => @remove_need(@one_of(@model.needs) else return)
+    :lend => @lend(@one_of(@model.needs) else return)
+    :reweigh => @reweigh(@one_of(@model.things) else return)
+    :withdraw => @withdraw(@one_of(@model.things) else return)
+    :set_limit => @set_limit(@one_of(@model.places) else return)
+    :weigh_pack => @weigh_pack(@one_of(@model.places) else return)
+    :set_coming => @set_coming(@one_of(@model.places) else return)
+    :place_rest => @share_out(@one_of(@model.trips) else return, :the_rest)
+    :start_over => @share_out(@one_of(@model.trips) else return, :everything)
+    :hand_over => @hand_over(@one_of(@model.things) else return)
+    :take_off => @take_off(@one_of(@model.things) else return)
+    :tick => @tick(@one_of(@model.things) else return)
+    :next_day => {
+      wait(24h)
+      @model.today += 1
+    }
+    :restart => {
+      kill()
+      start([])
+    }
+  }
+}
+
+fn Season.add_hiker(edit self, family: Text) {
+  (name, is_adult) = (@one_of<Text>(["Nils", "Liv", "Kim"]) else never, @rng.below(3) == 0)
+  details = HikerDetails { name, age: if is_adult { :adult } else { :child } }
+  id = @ask(copy @leader, Server.hikers.add(family, details), true) else never
+  @model.add_hiker(Walker { id, family, name, is_adult })
+}
+
+fn Season.remove_hiker(edit self, hiker: Walker) {
+  all = @leader.send(Server.families.list()).flat_map(family => family.hikers)
+  seen = Seen.of(all.first_where(listed => listed.id == hiker.id) else never)
+  owes = @model.things.any(thing => thing.carrier == hiker and @model.is_owed(thing))
+  if @leader_may(Server.hikers.remove(seen), not owes) { @model.remove_hiker(hiker) }
+}
+
+fn Season.remove_family(edit self, id: Text) {
+  seen = Seen.of(@leader.send(Server.families.list()).first_where(it => it.id == id) else never)
+  is_valid = not @model.hikers.any(hiker => hiker.family == id)
+    and not @model.things.any(thing => thing.lender == id and @model.is_owed(thing))
+  if not @leader_may(Server.families.remove(seen), is_valid) { return }
+  @model.things.retain(thing => thing.lender != id)
+  @model.families.retain(other => other != id)
+}
+
+fn trip_on_day(day: Int) -> TripDetails {
+  TripDetails { name: "Tyresta", starts_on: trip_on(1).starts_on.plus_days(day) else never }
+}
+
+// One time in five, this is yesterday.
+fn Season.near_day(edit self) -> Int { @model.today + (@one_of([-1, 0, 0, 1, 1]) else never) }
+
+fn Season.add_trip(edit self) {
+  day = if @model.trips.is_empty() { @model.today } else { @near_day() }
+  earlier = if @rng.below(3) > 0 { @one_of(@model.trips)?.id } else { none }
+  adding = Server.trips.add(trip_on_day(day), earlier)
+  id = @ask(copy @leader, adding, day >= @model.today) else return
+  @model.trips.push(Outing { id, day })
+  for hiker in copy @model.hikers {
+    limit = @model.places.first_where(it => it.trip == earlier and it.hiker == hiker)?.limit
+    @model.places.push(Place { trip: id, hiker, limit })
+  }
+
+  copies = @leader.send(Server.needs.list(id))
+  for i, need in @model.needs.filter(need => need.trip == earlier) {
+    @model.needs.push(Want { ..need, id: copies[i].id, trip: id })
+  }
+}
+
+fn Season.move_trip(edit self, trip: Outing) {
+  day = @near_day()
+  moving = Server.trips.change(trip.id, Edit.of(trip_on_day(trip.day), trip_on_day(day)))
+  if not @leader_may(moving, not @model.has_left(trip.id) and day >= @model.today) { return }
+  @model.trips[@model.trips.find(trip) else never].day = day
+}
+
+fn Season.remove_trip(edit self, trip: Outing) {
+  seen = Seen.of(@leader.send(Server.trips.one(trip.id)))
+  owes = @model.things.any(thing => thing.trip == trip.id and @model.is_owed(thing))
+  if not @leader_may(Server.trips.remove(seen), not owes) { return }
+  @model.things.retain(thing => thing.trip != trip.id)
+  @model.needs.retain(need => need.trip != trip.id)
+  @model.places.retain(place => place.trip != trip.id)
+  @model.trips.retain(other => other != trip)
+}
+
+fn stoves(wanted: Int) -> NeedDetails { NeedDetails { name: "Stove", wanted } }
+
+fn Season.add_need(edit self, trip: Outing) {
+  wanted = 1 + @rng.below(4)
+  adding = Server.needs.add(trip.id, stoves(wanted))
+  id = @ask(copy @leader, adding, not @model.has_left(trip.id)) else return
+  @model.needs.push(Want { id, trip: trip.id, wanted })
+}
+
+fn Season.change_need(edit self, need: Want) {
+  wanted = 1 + @rng.below(4)
+  changing = Server.needs.change(need.id, Edit.of(stoves(need.wanted), stoves(wanted)))
+  if @leader_may(changing, not @model.has_left(need.trip) and wanted >= @model.lent(need)) {
+    @model.needs[@model.needs.find(need) else never].wanted = wanted
+  }
+}
+
+fn Season.listed_need(self, trip: Str, id: Str) -> ListedNeed {
+  @leader.send(Server.needs.list(trip)).first_where(listed => listed.id == id) else never
+}
+
+fn Season.remove_need(edit self, need: Want) {
+  seen = Seen.of(@listed_need(need.trip, need.id))
+  if not @leader_may(Server.needs.remove(seen), not @model.has_left(need.trip)) { return }
+  @model.things.retain(thing => thing.need != need.id)
+  @model.needs.retain(other => other != need)
+}
+
+fn Season.may_edit(self, caller: Caller, family: Str, trip: Str) -> Bool {
+  caller.acts_for(family) and not @model.has_left(trip)
+}
+
+fn Season.lend(edit self, need: Want) {
+  lender = @one_of(@model.families) else return
+  (caller, grams) = (@caller_for(lender), @grams(1, 4))
+  is_valid = @may_edit(caller, lender, need.trip) and @model.lent(need) < need.wanted
+  lending = Server.loans.lend(need.id, Seen.of<Text>("Stove"), weighing(grams), lender)
+  id = @ask(caller.client, lending, is_valid) else return
+  @model.things.push(Thing { id, trip: need.trip, need: need.id, lender, grams })
+}
+
+fn Season.reweigh(edit self, thing: Thing) {
+  (caller, grams) = (@caller_for(thing.lender), @grams(1, 4))
+  changing = Server.loans.change(thing.id, Edit.of(weighing(thing.grams), weighing(grams)))
+  _ = @ask(caller.client, changing, @may_edit(caller, thing.lender, thing.trip)) else return
+  carrier = if grams > thing.grams { none } else { thing.carrier }
+  @model.put(Thing { ..thing, grams, carrier })
+}
+
+fn Season.withdraw(edit self, thing: Thing) {
+  caller = @caller_for(thing.lender)
+  loan = @listed_need(thing.trip, thing.need).loans.first_where(it => it.id == thing.id) else never
+  is_valid = @may_edit(caller, thing.lender, thing.trip)
+  _ = @ask(caller.client, Server.loans.withdraw(Seen.of(loan)), is_valid) else return
+  @model.things.retain(other => other != thing)
+}
+
+fn weight(grams: Int?) -> Weight? { Weight { grams: try grams } }
+fn entering(was: Int?, now: Int?) -> Edit<Weight?> { Edit.of(weight(was), weight(now)) }
+
+// Now and then the field is cleared.
+fn Season.entry(edit self, least_kg: Int, most_kg: Int) -> Int? {
+  if @rng.below(12) == 0 { none } else { @grams(least_kg, most_kg) }
+}
+
+fn Season.set_limit(edit self, place: Place) {
+  limit = @entry(4, 12)
+  setting = Server.packs.set_limit(place.hiker.id, place.trip, entering(place.limit, limit))
+  if @leader_may(setting, not @model.has_left(place.trip)) {
+    @model.repack(Place { ..place, limit })
+  }
+}
+
+fn Season.weigh_pack(edit self, place: Place) {
+  (caller, own) = (@caller_for(place.hiker.family), @entry(0, 5))
+  setting = Server.packs.set_own_weight(place.hiker.id, place.trip, entering(place.own, own))
+  _ = @ask(caller.client, setting, @may_edit(caller, place.hiker.family, place.trip)) else return
+  @model.repack(Place { ..place, own })
+}
+
+fn Season.set_coming(edit self, place: Place) {
+  (caller, is_coming) = (@caller_for(place.hiker.family), @rng.below(2) == 0)
+  setting = Server.packs.set_coming(place.hiker.id, place.trip, is_coming)
+  _ = @ask(caller.client, setting, @may_edit(caller, place.hiker.family, place.trip)) else return
+  @model.repack(Place { ..place, is_coming })
+}
+
+fn Season.share_out(edit self, trip: Outing, scope: plan.Scope) {
+  sharing = Server.plan.share_out(trip.id, scope)
+  left_over = @ask(copy @leader, sharing, not @model.has_left(trip.id)) else return
+  expect left_over == @model.share_out(trip.id, scope is :everything)
+}
+
+fn Season.seen_gear(self, thing: Thing) -> Seen<Gear> {
+  all = @leader.send(Server.plan.of_trip(thing.trip)).gear
+  Seen.of(all.first_where(listed => listed.id == thing.id) else never)
+}
+
+fn Season.hand_over(edit self, thing: Thing) {
+  hiker = @one_of(@model.hikers) else return
+  var after = copy @model
+  after.put(Thing { ..thing, carrier: hiker })
+  fits = after.places_on(thing.trip).any(place => place.hiker == hiker and after.room(place) >= 0)
+  moving = Server.plan.hand_over(@seen_gear(thing), hiker.id)
+  if @leader_may(moving, fits and not thing.is_returned) { @model = after }
+}
+
+fn Season.take_off(edit self, thing: Thing) {
+  if @leader_may(Server.plan.take_off(@seen_gear(thing)), not @model.has_left(thing.trip)) {
+    @model.put(Thing { ..thing, carrier: none })
+  }
+}
+
+fn Season.tick(edit self, thing: Thing) {
+  family = @one_of([thing.lender, thing.carrier?.family else thing.lender]) else never
+  (caller, is_returned) = (@caller_for(family), @rng.below(3) > 0)
+  is_valid = caller.may_trace(thing) and @model.has_left(thing.trip) and thing.carrier is not none
+  _ = @ask(caller.client, Server.returns.set_returned(thing.id, is_returned), is_valid) else return
+  @model.put(Thing { ..thing, is_returned })
+}
+
+// ## What's shown
+
+fn Caller.may_trace(self, thing: Thing) -> Bool { thing.concerns(@family else return true) }
+
+fn Season.check_what_is_shown(self, caller: Caller) {
+  if caller.family is some(family) and not @model.families.has(family) {
+    expect caller.client.send(Server.trips.list()) fails e and e.kind is :forbidden
+    return
+  }
+
+  expect caller.client.send(Server.trips.list()).map(trip => (copy trip.id, trip.is_open))
+    == @model.trips.sorted_by(it => it.day).map(it => (copy it.id, not @model.has_left(it.id)))
+
+  for trip in @model.trips {
+    @check_plan(caller, trip.id)
+    @check_gear_list(caller, trip.id)
+  }
+
+  ours = @model.things.filter(thing => caller.family is some(family) and thing.concerns(family))
+  owed = ours.filter(thing => @model.is_owed(thing)).sorted_by(thing => thing.trip[..])
+  errands = caller.client.send(Server.returns.errands())
+  expect errands.map(it => (copy it.gear.id, it.gear.holder?.hiker_id, it.is_ours))
+    == owed.map(it => (copy it.id, it.carrier?.id, caller.family == it.lender))
+}
+
+fn Season.check_plan(self, caller: Caller, trip_id: Str) {
+  shown = caller.client.send(Server.plan.of_trip(trip_id))
+  places = @model.places_on(trip_id).filter(place => caller.acts_for(place.hiker.family))
+  expect shown.packs.map(it => (copy it.hiker_id, it.is_coming, it.limit, it.own))
+    == places.map(it => (copy it.hiker.id, it.is_coming, weight(it.limit), weight(it.own)))
+  expect shown.packs.map(pack => (pack.shared_grams, Int(pack.room)))
+    == places.map(place => (@model.load(place), @model.room(place)))
+
+  things = @model.things.filter(thing => thing.trip == trip_id and caller.may_trace(thing))
+  heaviest_first = things.sorted_by(thing => -thing.grams)
+  expect shown.gear.map(it => (copy it.id, it.grams, copy it.lender.id, it.holder?.hiker_id))
+    == heaviest_first.map(it => (copy it.id, it.grams, copy it.lender, it.carrier?.id))
+  expect shown.gear.map(it => (it.is_unplaced, it.is_returned))
+    == heaviest_first.map(it => (@model.is_unplaced(it), it.is_returned))
+}
+
+fn Season.check_gear_list(self, caller: Caller, trip_id: Str) {
+  shown = caller.client.send(Server.needs.list(trip_id))
+  wants = @model.needs.filter(need => need.trip == trip_id)
+  expect shown.map(need => (copy need.id, Int(need.details.wanted)))
+    == wants.map(need => (copy need.id, need.wanted))
+
+  for i, need in wants {
+    things = @model.things.filter(thing => thing.need == need.id)
+    expect shown[i].loans.map(loan => (copy loan.id, loan.is_unplaced, loan.may_change))
+      == things.map(it => (copy it.id, @model.is_unplaced(it), caller.acts_for(it.lender)))
+  }
+}
