@@ -46,6 +46,8 @@ pub fn State.save_pack(edit self, key: PackKey, pack: Pack) {
   carrier = @carrier(key)
   @packs.put(key, Private(carrier.family_id, pack))
   while @load(key) > @allowance(key) {
+    invariant @lends_no_more(old self)
+
     @take_off(@next_to_drop(key.0, carrier, excess: @load(key) - @allowance(key)))
   }
 }

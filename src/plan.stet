@@ -31,12 +31,16 @@ export mutation share_out(
 ) -> Int {
   trip = db.open_trip(trip_id, tx.now)
   if scope is :everything {
-    for (item_id, _) in db.items_on(trip_id) { db.take_off(item_id) }
+    for (item_id, _) in db.items_on(trip_id) {
+      invariant db.lends_no_more(old db)
+      db.take_off(item_id)
+    }
   }
 
   hikers = packs.visible(db, access.actor(db, tx), trip_id)
   placements = placing.place(waiting_pieces(db, trip_id), hikers.map(hiker => hiker.room))
   for placement in placements {
+    invariant db.lends_no_more(old db)
     if placement.carrier is some(i) { db.hand_to(placement.piece.id, hikers[i].hiker_id) }
   }
 

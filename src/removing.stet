@@ -10,19 +10,36 @@ pub fn State.remove_item(edit self, item_id: Str, now: Moment) {
 }
 
 pub fn State.remove_need(edit self, need_id: Str, now: Moment) {
-  for item_id in @lent_for(need_id) { @remove_item(item_id, now) }
+  for item_id in @lent_for(need_id) {
+    invariant @lends_no_more(old self)
+
+    @remove_item(item_id, now)
+  }
+
   @remove_unfilled_need(need_id)
 }
 
 pub fn State.remove_trip(edit self, trip_id: Str, now: Moment) {
-  for (item_id, _) in @items_on(trip_id) { @remove_item(item_id, now) }
-  for (need_id, _) in @needs_on(trip_id) { @remove_unfilled_need(need_id) }
+  for (item_id, _) in @items_on(trip_id) {
+    invariant @lends_no_more(old self)
+
+    @remove_item(item_id, now)
+  }
+
+  for (need_id, _) in @needs_on(trip_id) {
+    invariant @overfills_no_need(old self)
+
+    @remove_unfilled_need(need_id)
+  }
+
   for key in @packs.all().under(trip_id).keys() { @remove_empty_pack(key) }
   @trips.remove(trip_id)
 }
 
 pub fn State.remove_hiker(edit self, hiker_id: Str, now: Moment) {
   for item_id in @items.all().keys() {
+    invariant @lends_no_more(old self)
+
     item = @item(item_id)
     if item.carrier?.hiker_id != hiker_id { continue }
     @check_is_home(item, now)
@@ -45,6 +62,8 @@ pub fn State.remove_family(edit self, family_id: Str, now: Moment) {
   }
 
   for item_id in @items.all().keys() {
+    invariant @lends_no_more(old self)
+
     if @item(item_id).lender_id == family_id { @remove_item(item_id, now) }
   }
 

@@ -1,6 +1,7 @@
 // What the server saves. Rows are held in memory, and each change is synced to a log on disk before
 // the reply is sent. rules.stet has what every change is held to.
 part carrying
+part facts
 part removing
 part rules
 
@@ -116,7 +117,9 @@ pub State is saved_state.Stored {
     proved require kept_loads
 
     checks.guard_rule("no gear takes a hiker over their limit", is_within_limits(before, after))
-    checks.guard_rule("no more is lent than is needed", is_within_needs(before, after))
+
+    kept_needs = checks.keeps_rule("no more is lent than is needed", is_within_needs(before, after))
+    proved require kept_needs
   }
 }
 
