@@ -16,3 +16,13 @@ pub spec fn State.overfills_no_need(self, was: State) -> Bool {
     identical(@needs.row(id), was.needs.row(id)) or not @is_overfilled(id)
   }
 }
+
+// ## Owed gear
+
+spec fn State.leaves_owed_gear_alone(self, was: State, now: Moment) -> Bool {
+  every id: Text {
+    if was.items.row(id) is some(item) and item.is_owed() and was.has_left(item.trip_id, now) {
+      identical(@items.row(id), some(item))
+    }
+  }
+}

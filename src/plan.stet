@@ -33,6 +33,7 @@ export mutation share_out(
   if scope is :everything {
     for (item_id, _) in db.items_on(trip_id) {
       invariant db.lends_no_more(old db)
+
       db.take_off(item_id)
     }
   }
@@ -41,6 +42,7 @@ export mutation share_out(
   placements = placing.place(waiting_pieces(db, trip_id), hikers.map(hiker => hiker.room))
   for placement in placements {
     invariant db.lends_no_more(old db)
+
     if placement.carrier is some(i) { db.hand_to(placement.piece.id, hikers[i].hiker_id) }
   }
 

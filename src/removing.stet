@@ -11,7 +11,7 @@ pub fn State.remove_item(edit self, item_id: Str, now: Moment) {
 
 pub fn State.remove_need(edit self, need_id: Str, now: Moment) {
   for item_id in @lent_for(need_id) {
-    invariant @lends_no_more(old self)
+    invariant @lends_no_more(old self) and @leaves_owed_gear_alone(old self, now)
 
     @remove_item(item_id, now)
   }
@@ -21,7 +21,7 @@ pub fn State.remove_need(edit self, need_id: Str, now: Moment) {
 
 pub fn State.remove_trip(edit self, trip_id: Str, now: Moment) {
   for (item_id, _) in @items_on(trip_id) {
-    invariant @lends_no_more(old self)
+    invariant @lends_no_more(old self) and @leaves_owed_gear_alone(old self, now)
 
     @remove_item(item_id, now)
   }
@@ -38,7 +38,7 @@ pub fn State.remove_trip(edit self, trip_id: Str, now: Moment) {
 
 pub fn State.remove_hiker(edit self, hiker_id: Str, now: Moment) {
   for item_id in @items.all().keys() {
-    invariant @lends_no_more(old self)
+    invariant @lends_no_more(old self) and @leaves_owed_gear_alone(old self, now)
 
     item = @item(item_id)
     if item.carrier?.hiker_id != hiker_id { continue }
@@ -62,7 +62,7 @@ pub fn State.remove_family(edit self, family_id: Str, now: Moment) {
   }
 
   for item_id in @items.all().keys() {
-    invariant @lends_no_more(old self)
+    invariant @lends_no_more(old self) and @leaves_owed_gear_alone(old self, now)
 
     if @item(item_id).lender_id == family_id { @remove_item(item_id, now) }
   }

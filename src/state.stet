@@ -105,10 +105,11 @@ pub State is saved_state.Stored {
       tx.keeps_rule("only a leader hands out gear", is_leader or hands_out_nothing(before, after))
     proved require kept_carriers
 
-    tx.guard_rule(
+    kept_debts = tx.keeps_rule(
       "gear that has left isn't forgotten until it's home",
       remembers_what_is_owed(before, after, tx.now),
     )
+    proved require kept_debts
   }
 
   fn invariants(before: State, after: State, edit checks: saved_state.Checks) {
