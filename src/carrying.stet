@@ -38,6 +38,7 @@ pub fn State.reweigh(edit self, item_id: Str, grams: Grams) {
 }
 
 pub fn State.enroll(edit self, key: PackKey, family_id: Str, limit: Grams?) {
+  if @load(key) > 0 { panic("someone who is new to a trip carries nothing on it") }
   @packs.insert(key, Private(family_id, Pack { limit }))
 }
 
@@ -46,7 +47,8 @@ pub fn State.save_pack(edit self, key: PackKey, pack: Pack) {
   carrier = @carrier(key)
   @packs.put(key, Private(carrier.family_id, pack))
   while @load(key) > @allowance(key) {
-    invariant @lends_no_more(old self)
+    invariant @lends_no_more(old self) and @adds_no_load(old self)
+    invariant if (old self).has_true_loads() { @has_true_loads() }
 
     @take_off(@next_to_drop(key.0, carrier, excess: @load(key) - @allowance(key)))
   }

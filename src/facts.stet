@@ -26,3 +26,49 @@ spec fn State.leaves_owed_gear_alone(self, was: State, now: Moment) -> Bool {
     }
   }
 }
+
+// ## Limits
+
+// A new server starts out like this, and State.rules proves that every change keeps it so.
+pub spec fn State.is_valid(self) -> Bool { @has_true_loads() and @overloads_nobody() }
+
+pub proof fn new_state_is_valid() { claim State {}.is_valid() }
+
+// Whoever carries any gear is coming, and that gear and their own pack are within their limit. This
+// weighs the items themselves, and so trusts neither the table of loads nor Pack.allowance.
+pub proof fn nobody_carries_too_much(db: State, key: PackKey) {
+  spec gear = db.items.sum(item => weight_on(item, key))
+
+  require db.is_valid() and gear > 0
+
+  claim db.packs.row(key).map(stored => open_pack(stored))
+      is some(Pack { is_coming: true, limit: some(limit), own_grams: some(own) })
+    and own + gear <= limit
+}
+
+spec fn weight_on(item: Item, key: PackKey) -> Int {
+  if item.carrier is some(carrier) and (item.trip_id, carrier.hiker_id) == key {
+    item.grams
+  } else {
+    0
+  }
+}
+
+spec fn State.has_true_loads(self) -> Bool {
+  every key: PackKey { @load(key) == @items.sum(item => weight_on(item, key)) }
+}
+
+spec fn State.overloads_nobody(self) -> Bool {
+  every key: PackKey { @load(key) <= @allowance(key) }
+}
+
+pub spec fn State.overloads_nobody_new(self, was: State) -> Bool {
+  every key: PackKey {
+    @load(key) <= @allowance(key)
+      or (@load(key) <= was.load(key) and identical(@packs.row(key), was.packs.row(key)))
+  }
+}
+
+spec fn State.adds_no_load(self, was: State) -> Bool {
+  every key: PackKey { @load(key) <= was.load(key) }
+}

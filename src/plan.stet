@@ -32,7 +32,7 @@ export mutation share_out(
   trip = db.open_trip(trip_id, tx.now)
   if scope is :everything {
     for (item_id, _) in db.items_on(trip_id) {
-      invariant db.lends_no_more(old db)
+      invariant db.lends_no_more(old db) and db.overloads_nobody_new(old db)
 
       db.take_off(item_id)
     }
@@ -41,7 +41,7 @@ export mutation share_out(
   hikers = packs.visible(db, access.actor(db, tx), trip_id)
   placements = placing.place(waiting_pieces(db, trip_id), hikers.map(hiker => hiker.room))
   for placement in placements {
-    invariant db.lends_no_more(old db)
+    invariant db.lends_no_more(old db) and db.overloads_nobody_new(old db)
 
     if placement.carrier is some(i) { db.hand_to(placement.piece.id, hikers[i].hiker_id) }
   }

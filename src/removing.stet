@@ -12,6 +12,7 @@ pub fn State.remove_item(edit self, item_id: Str, now: Moment) {
 pub fn State.remove_need(edit self, need_id: Str, now: Moment) {
   for item_id in @lent_for(need_id) {
     invariant @lends_no_more(old self) and @leaves_owed_gear_alone(old self, now)
+    invariant @adds_no_load(old self)
 
     @remove_item(item_id, now)
   }
@@ -22,6 +23,7 @@ pub fn State.remove_need(edit self, need_id: Str, now: Moment) {
 pub fn State.remove_trip(edit self, trip_id: Str, now: Moment) {
   for (item_id, _) in @items_on(trip_id) {
     invariant @lends_no_more(old self) and @leaves_owed_gear_alone(old self, now)
+    invariant @adds_no_load(old self)
 
     @remove_item(item_id, now)
   }
@@ -32,13 +34,19 @@ pub fn State.remove_trip(edit self, trip_id: Str, now: Moment) {
     @remove_unfilled_need(need_id)
   }
 
-  for key in @packs.all().under(trip_id).keys() { @remove_empty_pack(key) }
+  for key in @packs.all().under(trip_id).keys() {
+    invariant @overloads_nobody_new(old self)
+
+    @remove_empty_pack(key)
+  }
+
   @trips.remove(trip_id)
 }
 
 pub fn State.remove_hiker(edit self, hiker_id: Str, now: Moment) {
   for item_id in @items.all().keys() {
     invariant @lends_no_more(old self) and @leaves_owed_gear_alone(old self, now)
+    invariant @adds_no_load(old self)
 
     item = @item(item_id)
     if item.carrier?.hiker_id != hiker_id { continue }
@@ -50,6 +58,8 @@ pub fn State.remove_hiker(edit self, hiker_id: Str, now: Moment) {
   }
 
   for key in @packs.all().keys() {
+    invariant @overloads_nobody_new(old self)
+
     if key.1 == hiker_id { @remove_empty_pack(key) }
   }
 
@@ -63,6 +73,7 @@ pub fn State.remove_family(edit self, family_id: Str, now: Moment) {
 
   for item_id in @items.all().keys() {
     invariant @lends_no_more(old self) and @leaves_owed_gear_alone(old self, now)
+    invariant @adds_no_load(old self)
 
     if @item(item_id).lender_id == family_id { @remove_item(item_id, now) }
   }

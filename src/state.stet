@@ -110,6 +110,11 @@ pub State is saved_state.Stored {
       remembers_what_is_owed(before, after, tx.now),
     )
     proved require kept_debts
+
+    // The invariants below only test the rows that changed. This is about every hiker.
+    if not tx.skips_proof {
+      proved require if before.is_valid() { after.is_valid() }
+    }
   }
 
   fn invariants(before: State, after: State, edit checks: saved_state.Checks) {
@@ -117,7 +122,9 @@ pub State is saved_state.Stored {
       checks.keeps_rule("a load is the weight of the hiker's gear", loads_add_up(before, after))
     proved require kept_loads
 
-    checks.guard_rule("no gear takes a hiker over their limit", is_within_limits(before, after))
+    kept_limits =
+      checks.keeps_rule("no gear takes a hiker over their limit", is_within_limits(before, after))
+    proved require kept_limits
 
     kept_needs = checks.keeps_rule("no more is lent than is needed", is_within_needs(before, after))
     proved require kept_needs
