@@ -27,6 +27,12 @@ spec fn State.leaves_owed_gear_alone(self, was: State, now: Moment) -> Bool {
   }
 }
 
+spec fn State.only_loses_items(self, was: State) -> Bool {
+  every id: Text {
+    @items.row(id) is none or identical(@items.row(id), was.items.row(id))
+  }
+}
+
 // ## Limits
 
 // A new server starts out like this, and State.rules proves that every change keeps it so.

@@ -67,6 +67,8 @@ export mutation remove(leader: Staff, edit db: State, edit tx: Tx, seen: Seen<Li
 // Takes an account that has been deleted out of its families.
 pub fn forget_parent(edit db: State, parent_id: Str) {
   for id in db.families.all().keys() {
+    invariant every other: Text { db.families.has(other) == (old db).families.has(other) }
+
     _ = db.families.update(id, family => family.parent_ids.retain(other => other != parent_id))
   }
 }

@@ -21,7 +21,14 @@ pub fn State.remove_need(edit self, need_id: Str, now: Moment) {
 }
 
 pub fn State.remove_trip(edit self, trip_id: Str, now: Moment) {
-  for (item_id, _) in @items_on(trip_id) {
+  claim if succeeds {
+    every id: Text { @items.row(id)?.trip_id != trip_id }
+  }
+
+  items = @items_on(trip_id)
+  for done, (item_id, _) in items {
+    invariant every i in 0..done { @items.row(items[i].0) is none }
+    invariant @only_loses_items(old self)
     invariant @lends_no_more(old self) and @leaves_owed_gear_alone(old self, now)
     invariant @adds_no_load(old self)
 
@@ -44,7 +51,13 @@ pub fn State.remove_trip(edit self, trip_id: Str, now: Moment) {
 }
 
 pub fn State.remove_hiker(edit self, hiker_id: Str, now: Moment) {
-  for item_id in @items.all().keys() {
+  claim if succeeds {
+    every id: Text { @items.row(id)?.carrier?.hiker_id != hiker_id }
+  }
+
+  item_ids = @items.all().keys()
+  for done, item_id in item_ids {
+    invariant every i in 0..done { @items.row(item_ids[i])?.carrier?.hiker_id != hiker_id }
     invariant @lends_no_more(old self) and @leaves_owed_gear_alone(old self, now)
     invariant @adds_no_load(old self)
 
@@ -67,11 +80,21 @@ pub fn State.remove_hiker(edit self, hiker_id: Str, now: Moment) {
 }
 
 pub fn State.remove_family(edit self, family_id: Str, now: Moment) {
+  claim if succeeds {
+    every id: Text { @items.row(id)?.lender_id != family_id }
+  }
+
+  claim if succeeds {
+    every id: Text { @hikers.row(id)?.family_id != family_id }
+  }
+
   if @hikers.all().values().any(hiker => hiker.family_id == family_id) {
     fail calls.invalid("Remove this family's hikers first.")
   }
 
-  for item_id in @items.all().keys() {
+  item_ids = @items.all().keys()
+  for done, item_id in item_ids {
+    invariant every i in 0..done { @items.row(item_ids[i])?.lender_id != family_id }
     invariant @lends_no_more(old self) and @leaves_owed_gear_alone(old self, now)
     invariant @adds_no_load(old self)
 

@@ -52,6 +52,30 @@ fn remembers_what_is_owed(before: State, after: State, now: Moment) -> Bool {
   })
 }
 
+// A reminder is found by its trip, and says who has the gear and whose it is. Its need can't be
+// removed either, since is_within_needs would refuse that.
+fn keeps_what_reminders_name(before: State, after: State, now: Moment) -> Bool {
+  after.trips.all_changes(before.trips, (id, _, trip) => {
+    trip is not none or not any_owed(before, after, now, item => item.trip_id == id)
+  })
+    and after.hikers.all_changes(before.hikers, (id, _, hiker) => {
+      hiker is not none or not any_owed(before, after, now, item => item.carrier?.hiker_id == id)
+    })
+    and after.families.all_changes(before.families, (id, _, family) => {
+      family is not none or not any_owed(before, after, now, item => before.concerns(item, id))
+    })
+}
+
+fn any_owed(before: State, after: State, now: Moment, is_named: fn(Item) -> Bool) -> Bool {
+  items = after.items.all().values()
+  items.any(item => item.is_owed() and before.has_left(item.trip_id, now) and is_named(item))
+}
+
+fn State.concerns(self, item: Item, family_id: Str) -> Bool {
+  item.lender_id == family_id
+    or (item.carrier is some(carrier) and @hikers.get(carrier.hiker_id)?.family_id == family_id)
+}
+
 fn loads_add_up(before: State, after: State) -> Bool {
   after.items.totals_match(
     before.items,

@@ -111,6 +111,12 @@ pub State is saved_state.Stored {
     )
     proved require kept_debts
 
+    kept_names = tx.keeps_rule(
+      "nothing that a reminder names is removed until the gear is home",
+      keeps_what_reminders_name(before, after, tx.now),
+    )
+    proved require kept_names
+
     // The invariants below only test the rows that changed. This is about every hiker.
     if not tx.skips_proof {
       proved require if before.is_valid() { after.is_valid() }

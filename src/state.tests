@@ -94,6 +94,22 @@ test "gear that has left isn't forgotten until it's home" {
   expect not is_allowed("leader", 24h, db => db.trips.put("lake", postponed))
 }
 
+test "nothing that a reminder names is removed until the gear is home" {
+  removed = each("lake", "liv", "berg", "ek")
+  expect is_allowed("leader", db => force_removal(edit db, removed))
+  expect not is_allowed("leader", 24h, db => force_removal(edit db, removed))
+  expect is_allowed("leader", 24h, db => {
+    force_stove(edit db, Item { ..stove, is_returned: true })
+    force_removal(edit db, removed)
+  })
+}
+
+fn force_removal(edit db: State, id: Str) {
+  db.trips.remove(id)
+  db.hikers.remove(id)
+  db.families.remove(id)
+}
+
 test "a load is the weight of the hiker's gear" {
   expect not is_allowed("leader", db => db.loads.put(liv, 0))
 }
