@@ -44,6 +44,12 @@ pub fn own_loan(db: State, who: Viewer, item_id: Str) -> Item {
 // Gives the items whose carrier they may know. A parent doesn't get the whole plan, since the order
 // in which it was dealt would rank the other children by their limits.
 pub fn traceable_items(db: State, who: Viewer, trip_id: Str) -> List<(Text, Item)> {
+  claim if who.is_leader {
+    every id: Text {
+      if db.items.row(id) is some(item) and item.trip_id == trip_id { result.has((id, item)) }
+    }
+  }
+
   db.items_on(trip_id).filter(((_, item)) => who.is_leader or is_involved(db, who, item))
 }
 

@@ -2,6 +2,26 @@
 part of state
 
 pub fn State.hand_to(edit self, item_id: Str, hiker_id: Str) {
+  claim if (old self).items.row(item_id) is some(item) and item.carrier is none {
+    spec key: PackKey = (item.trip_id, hiker_id)
+    succeeds == ((old self).packs.row(key) is not none and item.grams <= (old self).room(key))
+  }
+
+  claim if succeeds and (old self).items.row(item_id) is some(item) and item.carrier is none {
+    every key: PackKey {
+      @load(key)
+        == (old self).load(key) + (if key == (item.trip_id, hiker_id) { item.grams } else { 0 })
+    }
+  }
+
+  claim if succeeds {
+    @items.row(item_id)?.carrier?.hiker_id == hiker_id and @has_same_loans(old self)
+  }
+
+  claim every id: Text {
+    id == item_id or identical(@items.row(id), (old self).items.row(id))
+  }
+
   @take_off(item_id)
   item = @item(item_id)
   key: PackKey = (item.trip_id, hiker_id)
@@ -48,7 +68,7 @@ pub fn State.save_pack(edit self, key: PackKey, pack: Pack) {
   @packs.put(key, Private(carrier.family_id, pack))
   while @load(key) > @allowance(key) {
     invariant @lends_no_more(old self) and @adds_no_load(old self)
-    invariant if (old self).has_true_loads() { @has_true_loads() }
+    invariant @keeps_true_loads(old self)
 
     @take_off(@next_to_drop(key.0, carrier, excess: @load(key) - @allowance(key)))
   }

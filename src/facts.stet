@@ -5,7 +5,7 @@ part of state
 // ## Needs
 
 // Every item was there already, for the same need.
-pub spec fn State.lends_no_more(self, was: State) -> Bool {
+spec fn State.lends_no_more(self, was: State) -> Bool {
   every id: Text {
     if @items.row(id) is some(item) { was.items.row(id)?.need_id == item.need_id }
   }
@@ -64,6 +64,10 @@ spec fn State.has_true_loads(self) -> Bool {
   every key: PackKey { @load(key) == @items.sum(item => weight_on(item, key)) }
 }
 
+spec fn State.keeps_true_loads(self, was: State) -> Bool {
+  if was.has_true_loads() { @has_true_loads() }
+}
+
 spec fn State.overloads_nobody(self) -> Bool {
   every key: PackKey { @load(key) <= @allowance(key) }
 }
@@ -77,4 +81,42 @@ pub spec fn State.overloads_nobody_new(self, was: State) -> Bool {
 
 spec fn State.adds_no_load(self, was: State) -> Bool {
   every key: PackKey { @load(key) <= was.load(key) }
+}
+
+// ## Sharing out
+
+pub spec fn State.only_moves_gear(self, was: State) -> Bool {
+  @has_same_loans(was) and @overloads_nobody_new(was) and @keeps_true_loads(was)
+}
+
+// No item has come or gone, and only their carriers may differ.
+pub spec fn State.has_same_loans(self, was: State) -> Bool {
+  every id: Text {
+    match (was.items.row(id), @items.row(id)) {
+      (some(before), some(after)) => after == Item { ..before, carrier: after.carrier }
+      (none, none) => true
+      else => false
+    }
+  }
+}
+
+pub spec fn State.is_waiting(self, item_id: Str, trip_id: Str) -> Bool {
+  @items.row(item_id) is some(item)
+    and item.trip_id == trip_id
+    and item.carrier is none
+    and not item.is_returned
+}
+
+pub spec fn State.weight_of(self, item_id: Str) -> Int { @items.row(item_id)?.grams else 0 }
+
+pub spec fn State.room(self, key: PackKey) -> Int { @allowance(key) - @load(key) }
+
+pub spec fn State.has_no_room_for_waiting(self, trip_id: Str) -> Bool {
+  every item_id: Text {
+    every hiker_id: Text {
+      if @is_waiting(item_id, trip_id) and @packs.row((trip_id, hiker_id)) is not none {
+        @room((trip_id, hiker_id)) < @weight_of(item_id)
+      }
+    }
+  }
 }

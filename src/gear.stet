@@ -17,6 +17,8 @@ pub data Gear {
 }
 
 pub fn describe(db: State, id: Str, item: Item) -> Gear {
+  claim if succeeds { is_true(db, id, item, result) }
+
   Gear {
     id,
     name: db.need(item.need_id).name,
@@ -27,6 +29,14 @@ pub fn describe(db: State, id: Str, item: Item) -> Gear {
     is_unplaced: db.is_unplaced(item),
     is_returned: item.is_returned,
   }
+}
+
+// It's shown with its carrier, or else as unplaced once the trip's gear has been shared out.
+pub spec fn is_true(db: State, id: Str, item: Item, shown: Gear) -> Bool {
+  is_shared_out = db.trips.row(item.trip_id)?.is_shared_out == true
+  shown.id == id
+    and shown.holder?.hiker_id == item.carrier?.hiker_id
+    and shown.is_unplaced == (item.carrier is none and not item.is_returned and is_shared_out)
 }
 
 fn holder(db: State, hiker_id: Str) -> Holder {

@@ -28,11 +28,45 @@ export query list(user: User, db: State, trip_id: Text) -> List<ListedPack> {
 
 // Gives the adults and then the children, each by name.
 pub fn visible(db: State, viewer: Viewer, trip_id: Str) -> List<ListedPack> {
-  packs = db.packs.all().under(trip_id).keys().filter_map(key => listed(db, viewer, key))
+  claim if succeeds { are_true(db, trip_id, result) }
+  claim if succeeds and viewer.is_leader {
+    every id: Text {
+      if db.packs.row((trip_id, id)) is not none {
+        any pack in result { pack.hiker_id == id }
+      }
+    }
+  }
+
+  keys = db.packs.keys_in(:under(trip_id))
+  var packs = List<ListedPack>()
+  for done, key in keys {
+    invariant are_true(db, trip_id, packs)
+    invariant every pack in packs { keys[..done].has((trip_id, pack.hiker_id)) }
+    invariant if viewer.is_leader {
+      packs.size == done and every i in 0..done { packs[i].hiker_id == keys[i].1 }
+    }
+
+    if listed(db, viewer, key) is some(pack) { packs.push(pack) }
+  }
+
   packs.sorted_by(pack => (pack.age is :child, unicode.lower(pack.name)))
 }
 
+// Each is on the trip, is listed once, and has the room that's shown.
+pub spec fn are_true(db: State, trip_id: Str, packs: [ListedPack]) -> Bool {
+  packs.all_distinct(pack => pack.hiker_id) and every pack in packs {
+    db.packs.row((trip_id, pack.hiker_id)) is not none
+      and pack.room == db.room((trip_id, pack.hiker_id))
+  }
+}
+
 fn listed(db: State, viewer: Viewer, key: PackKey) -> ListedPack? {
+  claim if succeeds and result is some(shown) {
+    shown.hiker_id == key.1 and db.packs.row(key) is not none and shown.room == db.room(key)
+  }
+
+  claim if succeeds and viewer.is_leader and db.packs.row(key) is not none { result is not none }
+
   pack = try access.pack(db, viewer, key)
   hiker = db.hiker(key.1)
   ListedPack {

@@ -40,16 +40,18 @@ fn roomiest(rooms: [Size], grams: Int) -> Int? {
   if most >= grams { rooms.find(most) } else { none }
 }
 
-spec fn load(placements: [Placement], hiker: Int) -> Int {
+pub spec fn load(placements: [Placement], hiker: Int) -> Int {
   placements.sum(placement => if placement.carrier == hiker { placement.piece.grams } else { 0 })
 }
 
-// Nobody had more room than the carrier, and a piece is unplaced only if nobody had room for it.
+// The carrier had room, and nobody had more. A piece is unplaced only if nobody had room for it.
 spec fn is_right_choice(placement: Placement, rooms: [Size], earlier: [Placement]) -> Bool {
   match placement.carrier {
-    some(chosen) => 0 <= chosen < rooms.size and every other in 0..rooms.size {
-      rooms[other] - load(earlier, other) <= rooms[chosen] - load(earlier, chosen)
-    }
+    some(chosen) => 0 <= chosen < rooms.size
+      and placement.piece.grams <= rooms[chosen] - load(earlier, chosen)
+      and every other in 0..rooms.size {
+        rooms[other] - load(earlier, other) <= rooms[chosen] - load(earlier, chosen)
+      }
     none => every hiker in 0..rooms.size {
       rooms[hiker] - load(earlier, hiker) < placement.piece.grams
     }

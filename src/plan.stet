@@ -4,14 +4,24 @@ import server/backend { Staff, Tx, User }
 import ./access
 import ./gear { Gear }
 import ./packs { ListedPack }
-import ./placing { Piece }
+import ./roles { Role }
 import ./rows { Trip }
+import ./sharing
 import ./state { State }
 
 pub data Plan { packs: List<ListedPack>, gear: List<Gear> }
 
 // A leader gets the whole plan, and a parent only their families' part. The heaviest gear is first.
 export query of_trip(user: User, db: State, trip_id: Text) -> Plan {
+  // A leader is shown every loan on the trip.
+  claim if succeeds and user.role >= Role.leader.rank() {
+    every id: Text {
+      if db.items.row(id) is some(item) and item.trip_id == trip_id {
+        any shown in result.gear { gear.is_true(db, id, item, shown) }
+      }
+    }
+  }
+
   viewer = access.viewer(db, user)
   visible =
     access.traceable_items(db, viewer, trip_id).map(((id, item)) => gear.describe(db, id, item))
@@ -29,30 +39,29 @@ export mutation share_out(
   trip_id: Text,
   scope: Scope,
 ) -> Int {
-  trip = db.open_trip(trip_id, tx.now)
-  if scope is :everything {
-    for (item_id, _) in db.items_on(trip_id) {
-      invariant db.lends_no_more(old db) and db.overloads_nobody_new(old db)
+  // Every loan is still there, and only its carrier may have changed.
+  claim if succeeds { db.has_same_loans(old db) }
 
-      db.take_off(item_id)
+  // Other trips are left alone, and so is whatever has a carrier, unless they're starting over.
+  claim if succeeds {
+    every id: Text {
+      if (old db).items.row(id) is some(item)
+          and (item.trip_id != trip_id or (scope is :the_rest and item.carrier is not none)) {
+        db.items.row(id) == item
+      }
     }
   }
 
+  // What's left without a carrier is shown as unplaced, and nobody on the trip has room for it.
+  claim if succeeds { db.trips.row(trip_id)?.is_shared_out == true }
+  claim if succeeds and tx.role >= Role.leader.rank() { db.has_no_room_for_waiting(trip_id) }
+
+  trip = db.open_trip(trip_id, tx.now)
+  if scope is :everything { sharing.take_all_off(edit db, trip_id) }
   hikers = packs.visible(db, access.actor(db, tx), trip_id)
-  placements = placing.place(waiting_pieces(db, trip_id), hikers.map(hiker => hiker.room))
-  for placement in placements {
-    invariant db.lends_no_more(old db) and db.overloads_nobody_new(old db)
-
-    if placement.carrier is some(i) { db.hand_to(placement.piece.id, hikers[i].hiker_id) }
-  }
-
+  left_over = sharing.place_waiting(edit db, trip_id, hikers)
   db.trips.put(trip_id, Trip { ..trip, is_shared_out: true })
-  placements.count(placement => placement.carrier is none)
-}
-
-fn waiting_pieces(db: State, trip_id: Str) -> List<Piece> {
-  waiting = db.items_on(trip_id).filter(((_, item)) => item.needs_carrier())
-  waiting.map(((id, item)) => Piece { id, grams: item.grams })
+  left_over
 }
 
 // Gear changes hands on the trail too, so this still works once the trip has left.

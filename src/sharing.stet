@@ -1,0 +1,105 @@
+// Gives a trip's gear to the placing, and saves its answer.
+import ./packs { ListedPack }
+import ./placing { Piece, Placement }
+import ./state { State }
+
+pub fn take_all_off(edit db: State, trip_id: Str) {
+  claim if succeeds {
+    every id: Text {
+      if db.items.row(id) is some(item) and item.trip_id == trip_id { item.carrier is none }
+    }
+  }
+
+  items = db.items_on(trip_id)
+  for done, (item_id, _) in items {
+    invariant db.only_moves_gear(old db)
+    invariant every i in 0..done { db.items.row(items[i].0)?.carrier is none }
+    invariant every id: Text {
+      (old db).items.row(id)?.trip_id == trip_id or db.items.row(id) == (old db).items.row(id)
+    }
+
+    db.take_off(item_id)
+  }
+}
+
+// Places whatever has no carrier, and returns how many items didn't fit.
+pub fn place_waiting(edit db: State, trip_id: Str, hikers: [ListedPack]) -> Int {
+  spec rooms = hikers.map(hiker => hiker.room)
+  proved require packs.are_true(db, trip_id, hikers)
+
+  // The placing never chooses someone whom hand_to then refuses, and all of its answer is saved.
+  claim succeeds
+  claim every placement in placing.place(waiting_pieces(old db, trip_id), rooms) {
+    is_saved(db, placement, hikers)
+  }
+
+  claim db.has_same_loans(old db) and moves_only_waiting(db, old db, trip_id)
+  claim every id: Text {
+    if db.is_waiting(id, trip_id) { fits_nobody(db, trip_id, hikers, db.weight_of(id)) }
+  }
+
+  pieces = waiting_pieces(db, trip_id)
+  placements = placing.place(pieces, hikers.map(hiker => hiker.room))
+
+  // The placements are the waiting items, each of them once.
+  prove placements.map(placement => placement.piece).all_distinct(piece => piece.id)
+  prove placements.all_distinct(placement => placement.piece.id)
+  prove every placement in placements { pieces.has(placement.piece) }
+  prove every placement in placements { is_true(db, trip_id, placement.piece) }
+  prove every piece in pieces {
+    any placement in placements { placement.piece == piece }
+  }
+
+  for done, placement in placements {
+    invariant db.only_moves_gear(old db) and moves_only_waiting(db, old db, trip_id)
+    invariant every i in 0..done { is_saved(db, placements[i], hikers) }
+    invariant every i in done..placements.size { db.is_waiting(placements[i].piece.id, trip_id) }
+    invariant every h in 0..hikers.size {
+      db.room((trip_id, hikers[h].hiker_id)) == hikers[h].room - placing.load(placements[..done], h)
+    }
+
+    // Rooms only shrink, so what didn't fit at its turn still doesn't.
+    invariant every i in 0..done {
+      placements[i].carrier is not none
+        or fits_nobody(db, trip_id, hikers, placements[i].piece.grams)
+    }
+
+    if placement.carrier is some(i) { db.hand_to(placement.piece.id, hikers[i].hiker_id) }
+  }
+
+  placements.count(placement => placement.carrier is none)
+}
+
+fn waiting_pieces(db: State, trip_id: Str) -> List<Piece> {
+  claim result.all_distinct(piece => piece.id)
+  claim every piece in result { is_true(db, trip_id, piece) }
+  claim every id: Text {
+    if db.is_waiting(id, trip_id) {
+      any piece in result { piece.id == id }
+    }
+  }
+
+  waiting = db.items_on(trip_id).filter(((_, item)) => item.needs_carrier())
+  waiting.map(((id, item)) => Piece { id, grams: item.grams })
+}
+
+spec fn is_true(db: State, trip_id: Str, piece: Piece) -> Bool {
+  db.is_waiting(piece.id, trip_id) and piece.grams == db.weight_of(piece.id)
+}
+
+spec fn is_saved(db: State, placement: Placement, hikers: [ListedPack]) -> Bool {
+  db.items.row(placement.piece.id) is some(item) and match placement.carrier {
+    some(i) => 0 <= i < hikers.size and item.carrier?.hiker_id == hikers[i].hiker_id
+    none => item.carrier is none
+  }
+}
+
+spec fn moves_only_waiting(db: State, was: State, trip_id: Str) -> Bool {
+  every id: Text {
+    was.is_waiting(id, trip_id) or db.items.row(id) == was.items.row(id)
+  }
+}
+
+spec fn fits_nobody(db: State, trip_id: Str, hikers: [ListedPack], grams: Int) -> Bool {
+  every hiker in hikers { db.room((trip_id, hiker.hiker_id)) < grams }
+}
