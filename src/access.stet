@@ -76,3 +76,24 @@ pub fn pack(db: State, who: Viewer, key: PackKey) -> Pack? {
   if not may_act_for(db, who, stored.owner) { return none }
   try stored.read(private_rows.read_as(stored.owner))
 }
+
+// Gives those of a trip's packs that are theirs to see.
+pub fn packs_on(db: State, who: Viewer, trip_id: Str) -> List<(PackKey, Pack)> {
+  keys = db.packs.keys_in(:under(trip_id))
+  only_opened(keys.map(key => (key, pack(db, who, key))))
+}
+
+fn only_opened(rows: [(PackKey, Pack?)]) -> List<(PackKey, Pack)> {
+  claim if rows.all_distinct(row => row.0.1) { result.all_distinct(row => row.0.1) }
+  claim every (key, opened) in result { rows.has((key, some(opened))) }
+  claim every (key, tried) in rows {
+    if tried is some(opened) { result.has((key, opened)) }
+  }
+
+  rows.filter_map(((key, opened)) => (key, try opened))
+}
+
+// A mutation that needs a pack claims this of each one that it opens.
+pub spec fn may_open(db: State, tx: Tx, family_id: Str) -> Bool {
+  tx.role >= Role.leader.rank() or db.is_parent(tx.user_id, family_id)
+}

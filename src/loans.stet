@@ -1,6 +1,7 @@
 // What the families lend.
 import calls { Edit, Seen }
 import server/backend { Tx }
+import server/private_rows
 import ../share/weights { Weight }
 import ./access
 import ./access { Viewer }
@@ -43,6 +44,8 @@ export mutation lend(
   details: LoanDetails,
   family_id: Text,
 ) -> Text {
+  claim never uses private_rows.read_as
+
   access.check_acts_for(db, access.actor(db, tx), family_id)
   need = db.need(need_id)
   _ = db.open_trip(need.trip_id, tx.now)
@@ -78,6 +81,8 @@ export mutation change(
   id: Text,
   details: Edit<LoanDetails>,
 ) -> LoanDetails {
+  claim never uses private_rows.read_as
+
   saved = access.own_loan(db, access.actor(db, tx), id)
   _ = db.open_trip(saved.trip_id, tx.now)
   typed = details.over(details_of(saved))
@@ -87,6 +92,8 @@ export mutation change(
 }
 
 export mutation withdraw(edit db: State, edit tx: Tx, seen: Seen<Loan>) {
+  claim never uses private_rows.read_as
+
   (id, actor) = (seen.value.id, access.actor(db, tx))
   _ = db.open_trip(access.own_loan(db, actor, id).trip_id, tx.now)
   seen.check_unchanged(listed(db, actor, id))

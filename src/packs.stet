@@ -2,6 +2,7 @@
 import calls { Edit }
 import unicode
 import server/backend { Staff, Tx, User }
+import server/private_rows
 import ../share/weights { Grams, Weight }
 import ./access
 import ./access { Viewer }
@@ -26,7 +27,6 @@ export query list(user: User, db: State, trip_id: Text) -> List<ListedPack> {
   visible(db, access.viewer(db, user), trip_id)
 }
 
-// Gives the adults and then the children, each by name.
 pub fn visible(db: State, viewer: Viewer, trip_id: Str) -> List<ListedPack> {
   claim if succeeds { are_true(db, trip_id, result) }
   claim if succeeds and viewer.is_leader {
@@ -37,19 +37,36 @@ pub fn visible(db: State, viewer: Viewer, trip_id: Str) -> List<ListedPack> {
     }
   }
 
-  keys = db.packs.keys_in(:under(trip_id))
-  var packs = List<ListedPack>()
-  for done, key in keys {
-    invariant are_true(db, trip_id, packs)
-    invariant every pack in packs { keys[..done].has((trip_id, pack.hiker_id)) }
-    invariant if viewer.is_leader {
-      packs.size == done and every i in 0..done { packs[i].hiker_id == keys[i].1 }
-    }
+  in_order(db, access.packs_on(db, viewer, trip_id))
+}
 
-    if listed(db, viewer, key) is some(pack) { packs.push(pack) }
+// Gives the adults and then the children, each by name. privacy.stet relies on its not reading the
+// table of packs.
+fn in_order(db: State, opened: [(PackKey, Pack)]) -> List<ListedPack> {
+  claim if succeeds and opened.all_distinct(row => row.0.1) {
+    result.all_distinct(shown => shown.hiker_id)
   }
 
+  claim if succeeds {
+    every shown in result {
+      any (key, pack) in opened { shows(db, key, pack, shown) }
+    }
+  }
+
+  claim if succeeds {
+    every (key, pack) in opened {
+      any shown in result { shows(db, key, pack, shown) }
+    }
+  }
+
+  packs = opened.map(((key, pack)) => listed(db, key, pack))
+  prove packs.size == opened.size
+    and every i in 0..packs.size { shows(db, opened[i].0, opened[i].1, packs[i]) }
   packs.sorted_by(pack => (pack.age is :child, unicode.lower(pack.name)))
+}
+
+spec fn shows(db: State, key: PackKey, pack: Pack, shown: ListedPack) -> Bool {
+  shown.hiker_id == key.1 and shown.room == pack.allowance() - db.load(key)
 }
 
 // Each is on the trip, is listed once, and has the room that's shown.
@@ -60,14 +77,9 @@ pub spec fn are_true(db: State, trip_id: Str, packs: [ListedPack]) -> Bool {
   }
 }
 
-fn listed(db: State, viewer: Viewer, key: PackKey) -> ListedPack? {
-  claim if succeeds and result is some(shown) {
-    shown.hiker_id == key.1 and db.packs.row(key) is not none and shown.room == db.room(key)
-  }
+fn listed(db: State, key: PackKey, pack: Pack) -> ListedPack {
+  claim if succeeds { shows(db, key, pack, result) }
 
-  claim if succeeds and viewer.is_leader and db.packs.row(key) is not none { result is not none }
-
-  pack = try access.pack(db, viewer, key)
   hiker = db.hiker(key.1)
   ListedPack {
     hiker_id: key.1,
@@ -106,6 +118,8 @@ export mutation set_own_weight(
   trip_id: Text,
   weight: Edit<Weight?>,
 ) -> Weight? {
+  claim before private_rows.read_as(owner) { access.may_open(old db, old tx, owner) }
+
   pack = to_change(db, tx, (trip_id, hiker_id))
   typed = weight.over(as_weight(pack.own_grams))
   db.save_pack((trip_id, hiker_id), Pack { ..pack, own_grams: typed?.grams })
@@ -119,6 +133,8 @@ export mutation set_coming(
   trip_id: Text,
   is_coming: Bool,
 ) {
+  claim before private_rows.read_as(owner) { access.may_open(old db, old tx, owner) }
+
   pack = to_change(db, tx, (trip_id, hiker_id))
   db.save_pack((trip_id, hiker_id), Pack { ..pack, is_coming })
 }

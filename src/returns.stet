@@ -1,6 +1,7 @@
 // Getting everything home after a trip.
 import calls
 import server/backend { Now, Tx, User }
+import server/private_rows
 import ./access
 import ./gear { Gear }
 import ./rows { Item }
@@ -26,6 +27,8 @@ export query errands(user: User, db: State, now: Now) -> List<Errand> {
 }
 
 export mutation set_returned(edit db: State, edit tx: Tx, id: Text, is_returned: Bool) {
+  claim never uses private_rows.read_as
+
   item = access.item_to_return(db, access.actor(db, tx), id)
   if not db.has_left(item.trip_id, tx.now) {
     fail calls.invalid("Gear can be ticked off from the trip's second day.")
