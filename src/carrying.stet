@@ -2,6 +2,7 @@
 part of state
 
 pub fn State.hand_to(edit self, item_id: Str, hiker_id: Str) {
+  // An item that has no carrier is accepted just when it fits, and adds only to that hiker's load.
   claim if (old self).items.row(item_id) is some(item) and item.carrier is none {
     spec key: PackKey = (item.trip_id, hiker_id)
     succeeds == ((old self).packs.row(key) is not none and item.grams <= (old self).room(key))

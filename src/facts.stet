@@ -11,13 +11,18 @@ spec fn State.lends_no_more(self, was: State) -> Bool {
   }
 }
 
+// Each need is as it was, or has no more loans than it asks for.
 pub spec fn State.overfills_no_need(self, was: State) -> Bool {
   every id: Text {
     identical(@needs.row(id), was.needs.row(id)) or not @is_overfilled(id)
   }
 }
 
-// ## Owed gear
+// ## Removing
+
+spec fn State.only_lets_go(self, was: State, now: Moment) -> Bool {
+  @lends_no_more(was) and @adds_no_load(was) and @leaves_owed_gear_alone(was, now)
+}
 
 spec fn State.leaves_owed_gear_alone(self, was: State, now: Moment) -> Bool {
   every id: Text {
@@ -72,6 +77,7 @@ spec fn State.overloads_nobody(self) -> Bool {
   every key: PackKey { @load(key) <= @allowance(key) }
 }
 
+// The rules are proved from any stored rows, so this allows for someone who was overloaded already.
 pub spec fn State.overloads_nobody_new(self, was: State) -> Bool {
   every key: PackKey {
     @load(key) <= @allowance(key)

@@ -27,6 +27,7 @@ export query list(user: User, db: State, trip_id: Text) -> List<ListedPack> {
   visible(db, access.viewer(db, user), trip_id)
 }
 
+// A leader gets every pack on the trip, which is what the placing goes by.
 pub fn visible(db: State, viewer: Viewer, trip_id: Str) -> List<ListedPack> {
   claim if succeeds { are_true(db, trip_id, result) }
   claim if succeeds and viewer.is_leader {

@@ -11,8 +11,7 @@ pub fn State.remove_item(edit self, item_id: Str, now: Moment) {
 
 pub fn State.remove_need(edit self, need_id: Str, now: Moment) {
   for item_id in @lent_for(need_id) {
-    invariant @lends_no_more(old self) and @leaves_owed_gear_alone(old self, now)
-    invariant @adds_no_load(old self)
+    invariant @only_lets_go(old self, now)
 
     @remove_item(item_id, now)
   }
@@ -28,9 +27,7 @@ pub fn State.remove_trip(edit self, trip_id: Str, now: Moment) {
   items = @items_on(trip_id)
   for done, (item_id, _) in items {
     invariant every i in 0..done { @items.row(items[i].0) is none }
-    invariant @only_loses_items(old self)
-    invariant @lends_no_more(old self) and @leaves_owed_gear_alone(old self, now)
-    invariant @adds_no_load(old self)
+    invariant @only_lets_go(old self, now) and @only_loses_items(old self)
 
     @remove_item(item_id, now)
   }
@@ -58,8 +55,7 @@ pub fn State.remove_hiker(edit self, hiker_id: Str, now: Moment) {
   item_ids = @items.all().keys()
   for done, item_id in item_ids {
     invariant every i in 0..done { @items.row(item_ids[i])?.carrier?.hiker_id != hiker_id }
-    invariant @lends_no_more(old self) and @leaves_owed_gear_alone(old self, now)
-    invariant @adds_no_load(old self)
+    invariant @only_lets_go(old self, now)
 
     item = @item(item_id)
     if item.carrier?.hiker_id != hiker_id { continue }
@@ -95,8 +91,7 @@ pub fn State.remove_family(edit self, family_id: Str, now: Moment) {
   item_ids = @items.all().keys()
   for done, item_id in item_ids {
     invariant every i in 0..done { @items.row(item_ids[i])?.lender_id != family_id }
-    invariant @lends_no_more(old self) and @leaves_owed_gear_alone(old self, now)
-    invariant @adds_no_load(old self)
+    invariant @only_lets_go(old self, now)
 
     if @item(item_id).lender_id == family_id { @remove_item(item_id, now) }
   }
