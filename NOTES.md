@@ -1,10 +1,15 @@
 # Notes
 
 ## Open questions about the spec
+- **Is it acceptable that a lender can work out a hiker's room?** A parent who lends items of
+  well-chosen weights can read it off their list after one sharing out (README.md). With a guess at
+  the hiker's own pack, that gives the limit. It follows from placing by room and naming the carrier,
+  so we take rule 5 to be about what's shown. Hiding carriers from lenders would only blur it, since
+  "unplaced" tells much the same.
 - **Does a limit include the hiker's own pack?** We take it that it does, so room is the limit less
   the own pack. A hiker whose limit or own pack hasn't been entered is given nothing.
 - **May a lender know who carries their gear?** We take it that they must, to hand it over and get
-  it back. That tells them that the hiker had room for it, and "unplaced" tells them that nobody had.
+  it back.
 - **May the leader overrule the app?** We take it that they may move any item, within the limits.
 
 ## Who may see and do what
@@ -38,7 +43,8 @@
 - A lower limit, a heavier pack or staying home is never refused for the gear's sake. The hiker sheds
   the lightest item that's enough, or else their heaviest, until they're within their limit.
 - An own pack that's over the limit by itself is saved, and shown as over.
-- A loan whose weight goes up is always unplaced, so that a lender can't measure a child's room.
+- A loan whose weight goes up is always unplaced, so that a lender can't measure a child's room just
+  by editing it.
 - A parent is told who carries an item only if their family lends it or carries it.
 - A need can't be lowered below what's been lent. Removing it removes its loans.
 - Gear that its own family carried doesn't have to be returned. For the rest, either family or a

@@ -13,26 +13,49 @@ Open http://127.0.0.1:8081 and sign in as that admin, who is also a leader. Add 
 
 To check a change, run `stet prove --thorough` and `stet test --thorough --scripts`. After changing a saved type, run `stet accept`.
 
-## What's proved, and what isn't
-**Proved**
-- Given weights and each hiker's room, the placing takes every item once, heaviest first, and gives it to someone with the most room left. It overloads nobody, and leaves an item unplaced only if nobody has room for it. Gathering its input and saving its answer are only tested.
-- A hiker's allowance for shared gear is their limit less their own pack, and nothing if either is missing or they're staying home.
-- No call by a parent can change a limit, a family, a trip or a need, hand out gear, or change another family's pack. Nor can it change another family's loan, except for the carrier and the "returned" tick of one that their own family carries. Looking up who is a parent in a family is only tested.
-- Every change keeps each hiker's recorded load equal to the weight of their gear.
-- The one function that gives out a limit does so for leaders and that family's parents, and nobody else. The compiler checks that only it and the module that holds the rules can open a saved pack.
+## What another family can learn about a hiker
+They're never shown the hiker's limit, what their own pack weighs, or their room, which is the one less the other. Nor are they told who carries gear that they neither lend nor carry.
 
-**Checked on every change,** which isn't saved if it fails. That no call tries is only tested.
-- No gear takes a hiker over their limit.
-- No more is lent than is needed.
-- Gear that has left isn't forgotten until it's home.
+They are told who carries what they lent, and which loans are unplaced. That gives room away:
+- Whoever carries their item had room for it, and had at least as much as their own child if the app placed it. If an item is left unplaced by a sharing out, nobody had room for it.
+- **A lender who chooses the weights can measure a hiker's room.** Lend 6.4, 3.2, 1.6, 0.8, 0.4, 0.2 and 0.1 kg on a trip where one other hiker has room, and one sharing out gives that hiker exactly their 4.3 kg. More hikers blur this, and each new sharing out sharpens it. It takes a leader to share out, and the leader sees those loans.
+- If their item comes off a hiker's back, they can guess that the hiker's room shrank, or that the hiker is staying home.
+
+The plan goes by room alone, so it doesn't tell a 5 kg limit with a 3 kg pack from a 9 kg limit with a 7 kg one. But the limit is at least the room, and someone who knows what the pack weighs can add the two.
+
+## What's proved, and what isn't
+The proofs take the store's word for its tables, and sign-in's for who is calling. They're about calls that return, so a call that refused or panicked would satisfy most of them. That valid requests are accepted is tested.
+
+**Proved of every change,** including any that's added later. Each is also checked before a change is saved.
+- Nobody is given gear that takes them over their limit. Whoever carries any is coming, and that gear and their own pack together are within the limit.
+- No more is lent than is needed, so two families can't both fill the last need.
+- Once a trip has left, gear that's owed keeps its lender and has a carrier until it's ticked off. The trip can't be reopened, and neither it, the carrier nor either family can be removed. Working out the date and listing the reminders are only tested.
+- No call by a parent can change a limit, a family, a trip or a need, hand out gear, or change another family's pack. Nor can it change another family's loan, except for the carrier and the "returned" tick of one that their own family carries. Looking up who is a parent in a family is only tested.
+- Each hiker's recorded load equals the weight of their gear.
+
+In three places the first two rest on a check that panics and saves nothing: that a need has no loans left when it's removed, and that a hiker carries nothing on a trip when they join it or are removed from it. That these never panic is only tested. Rows that another release saved aren't covered, though a start checks their limits, needs and loads.
+
+**Proved of sharing out**
+- After "Place the rest" or "Start over", every loan is still there, and only its carrier may have changed. The leader's plan shows each with its carrier or as unplaced, and nobody has room for one that's unplaced. The families' lists, and the count of what didn't fit, are only tested.
+- "Place the rest" leaves alone what has a carrier, "Start over" first takes everything off, and neither touches another trip's gear.
+- The placing is given each waiting item once, and every hiker's room. It takes the heaviest first, gives each to someone with the most room left, and is saved just as it chose. How ties are broken is only tested.
+- A hiker's allowance for shared gear is their limit less their own pack, and nothing if either is missing or they're staying home.
+
+**Proved of privacy**
+- While the plan stays the same, changing a hiker's limit, pack weight or "coming" changes no reply or refusal that another family gets from the seven queries about the school. src/privacy.stet lists them, and a new one has to be added there. This says nothing of timing, or of what the plan itself gives away.
+- None of the six changes that a parent can make to packs, loans and ticks opens another family's pack.
+- The one function that gives out a pack does so for leaders and that family's parents, and nobody else. The compiler checks that only it and the module that holds the rules can open a saved pack.
+
+**Only checked on every change:** that only a leader sets someone else's name.
 
 **Only tested**
-- That no reply gives a limit away indirectly. A test compares all that another family is sent under two limits that lead to the same plan.
-- Dates, reminders, races, lost replies, crashes and screens that are out of date.
+- That each valid request is accepted, and has the right effect. src/season.tests plays drawn seasons of lending, withdrawing, weighing, staying home, sharing out, moves, ticks, removals, restarts and trips that leave. After each request it compares what a leader and a parent are shown with the plain school in src/model.tests.
+- That a whole trip tells another family no more than the section above says. Tests compare all that they're sent under different limits and pack weights, before a trip and during its reminders and ticks.
+- Accounts, dates, races, lost replies, crashes and screens that are out of date.
 - Everything on the page.
 
 ## Reading the code
-Start in src/ with rows.stet (what's saved), state.stet and rules.stet (what every change is held to), access.stet (who may see what) and placing.stet (who carries what). The screens are in site/src/. The .tests files share the small school in src/school.tests.
+Start in src/ with rows.stet (what's saved), state.stet and rules.stet (what every change is held to), access.stet (who may see what) and placing.stet (who carries what). facts.stet and privacy.stet are only for the proofs. The screens are in site/src/. The .tests files share the small school in src/school.tests.
 
 The page uses Stet's look, icons, avatar, data_table, dialog, toasts, tabs, menus, tooltips and MultiSelect. It leaves these parts:
 - data_table's grid, for the limits. A field in each row suits a phone, and asks what to keep if two people change it at once.
