@@ -17,7 +17,7 @@ To check a change, run `stet prove --thorough` and `stet test --thorough --scrip
 They're never shown the hiker's limit, what their own pack weighs, or their room, which is the one less the other. Nor are they told who carries gear that they neither lend nor carry.
 
 They are told who carries what they lent, and which loans are unplaced. That gives room away:
-- Whoever carries their item had room for it, and had at least as much as their own child if the app placed it. If an item is left unplaced by a sharing out, nobody had room for it.
+- Whoever carries their item had room for it. If the app placed it, that hiker had no less room left than their own child. If an item is left unplaced by a sharing out, nobody had room for it.
 - **A lender who chooses the weights can measure a hiker's room.** Lend 6.4, 3.2, 1.6, 0.8, 0.4, 0.2 and 0.1 kg on a trip where one other hiker has room, and one sharing out gives that hiker exactly their 4.3 kg. More hikers blur this, and each new sharing out sharpens it. It takes a leader to share out, and the leader sees those loans.
 - If their item comes off a hiker's back, they can guess that the hiker's room shrank, or that the hiker is staying home.
 
