@@ -97,6 +97,28 @@ test "a family can't tell who carries gear that it neither lends nor carries" wi
   })
 }
 
+// The tent goes to the Falks' own Mo in one world, and to Liv in the other, who has more room.
+test "a family can't tell whether another's gear is carried by its own child" with scenarios {
+  set_time_limit(5m)
+  has_left = each(false, true)
+  two_worlds.run(play, worlds => {
+    school = small_school()
+    falk = household(school.leader, "Falk", "Di", "Mo")
+    school.weigh_in(school.ek, limit: 5000, own: 3000)
+    school.weigh_in(falk, limit: 6000, own: 3000)
+    tent = school.borrow(falk, "Tent", 2000)
+    _ = worlds.secretly_either(
+      owner: falk.parent,
+      outsiders: [school.berg.parent],
+      () => change_livs_pack(school, (5000, 3000)),
+      () => change_livs_pack(school, (9000, 3000)),
+    )
+    school.share_out()
+    if has_left { wait(72h) }
+    _ = school.berg.parent.post_call(Server.returns.set_returned(tent, true))
+  })
+}
+
 // README.md owns up to this. If it's ever stopped, say so there.
 test "a lender who chooses the weights can measure a hiker's room, in one sharing out"
     with scenarios {
