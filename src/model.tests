@@ -71,6 +71,18 @@ pub fn Model.places_on(self, trip_id: Str) -> List<Place> {
   on_trip.sorted_by(place => (not place.hiker.is_adult, place.hiker.name[..]))
 }
 
+// Blanks what the family mustn't be told: the other families' packs, and where the gear is that it
+// neither lends nor carries. Of that gear, it may only know whether it's waiting for a carrier.
+pub fn Model.known_to(self, family: Str) -> Model {
+  things = @things.map(thing => if thing.concerns(family) {
+    copy thing
+  } else {
+    Thing { ..thing, carrier: none, is_returned: thing.carrier is not none or thing.is_returned }
+  })
+
+  Model { ..self, places: @places.filter(place => place.hiker.family == family), things }
+}
+
 // ## Changes
 
 pub fn Model.put(edit self, changed: Thing) {

@@ -2,7 +2,7 @@
 // to be accepted just when the model says so, and everyone then has to be shown what the model has.
 import calls { Edit, ExportCall, Seen }
 import random
-import server/scenarios { TestClient, kill, start, wait }
+import server/scenarios { Reply, TestClient, kill, start, wait }
 import ../share/weights { Weight }
 import ./account { signed_in }
 import ./families { FamilyDetails }
@@ -96,7 +96,7 @@ fn play_season(seed: Int) -> Set<(Step, Bool)> {
 
   bag = Step.all.flat_map(step => List.filled(step.odds, step))
   for _ in 0..80 {
-    season.take_step(season.one_of(bag) else never)
+    season.take_watched_step(season.one_of(bag) else never)
     season.check_what_is_shown(Caller { client: season.leader, family: none })
     season.check_what_is_shown(season.one_of(copy season.parents) else never)
   }
@@ -364,6 +364,35 @@ fn Season.tick(edit self, thing: Thing) {
 }
 
 // ## What's shown
+
+// If a step changes nothing that a family may know, it mustn't change a byte of what they're sent.
+// This compares whole replies, so it also covers a count or a field that's added later.
+fn Season.take_watched_step(edit self, step: Step) {
+  (before, sent) = (copy @model, @parents.map(parent => @replies_to(parent.client)))
+  @take_step(step)
+  for i, parent in @parents {
+    family = parent.family else never
+    if @model.known_to(family) == before.known_to(family) {
+      expect @replies_to(parent.client) == sent[i]
+    }
+  }
+}
+
+fn Season.replies_to(self, client: TestClient) -> List<Text> {
+  var replies: List<Reply> = [
+    client.post_call(Server.families.list()),
+    client.post_call(Server.trips.list()),
+    client.post_call(Server.returns.errands()),
+  ]
+  for trip in @model.trips {
+    replies.push(client.post_call(Server.trips.one(trip.id)))
+    replies.push(client.post_call(Server.needs.list(trip.id)))
+    replies.push(client.post_call(Server.packs.list(trip.id)))
+    replies.push(client.post_call(Server.plan.of_trip(trip.id)))
+  }
+
+  replies.map(reply => copy reply.body)
+}
 
 fn Caller.may_trace(self, thing: Thing) -> Bool { thing.concerns(@family else return true) }
 
