@@ -45,7 +45,8 @@
 - An own pack that's over the limit by itself is saved, and shown as over.
 - A loan whose weight goes up is always unplaced, so that a lender can't measure a child's room just
   by editing it.
-- A parent is told who carries an item only if their family lends it or carries it.
+- A parent is told who carries an item, or whether it's home, only if their family lends it or
+  carries it. So a trip's "still to go home" counts only those for a parent, and all for a leader.
 - A need can't be lowered below what's been lent. Removing it removes its loans.
 - Gear that its own family carried doesn't have to be returned. For the rest, either family or a
   leader can tick it off, or take the tick back.

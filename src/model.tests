@@ -43,8 +43,11 @@ pub fn Model.is_unplaced(self, thing: Thing) -> Bool {
 }
 
 pub fn Model.is_owed(self, thing: Thing) -> Bool {
-  is_with_others = thing.carrier is some(hiker) and hiker.family != thing.lender
-  is_with_others and @has_left(thing.trip) and not thing.is_returned
+  thing.is_with_others() and @has_left(thing.trip)
+}
+
+pub fn Thing.is_with_others(self) -> Bool {
+  @carrier is some(hiker) and hiker.family != @lender and not @is_returned
 }
 
 pub fn Thing.concerns(self, family: Str) -> Bool { @lender == family or @carrier?.family == family }

@@ -28,7 +28,7 @@ test "both families are reminded until the gear is home, even weeks later"
       () => bo.texts(css(".errands b")) == ["Tent: get it back from Nils Berg"],
     )
     bo.click("Tent is returned")
-    expect bo.is_visible("Everything is home") and not bo.is_visible("Still to go home")
+    expect bo.is_visible("Nothing left to return") and not bo.is_visible("Still to go home")
   })
 }
 

@@ -17,7 +17,7 @@ import ./people { invited }
 import ./plan
 import ./returns
 import ./school { trip_on, weighing }
-import ./trips { TripDetails }
+import ./trips { Progress, TripDetails }
 
 // Removals are drawn less often, or there would soon be nothing left to carry.
 table Step      | odds: Int {
@@ -408,6 +408,7 @@ fn Season.check_what_is_shown(self, caller: Caller) {
   for trip in @model.trips {
     @check_plan(caller, trip.id)
     @check_gear_list(caller, trip.id)
+    @check_progress(caller, trip.id)
   }
 
   ours = @model.things.filter(thing => caller.family is some(family) and thing.concerns(family))
@@ -443,5 +444,15 @@ fn Season.check_gear_list(self, caller: Caller, trip_id: Str) {
     things = @model.things.filter(thing => thing.need == need.id)
     expect shown[i].loans.map(loan => (copy loan.id, loan.is_unplaced, loan.may_change))
       == things.map(it => (copy it.id, @model.is_unplaced(it), caller.acts_for(it.lender)))
+  }
+}
+
+fn Season.check_progress(self, caller: Caller, trip_id: Str) {
+  things = @model.things.filter(thing => thing.trip == trip_id)
+  expect caller.client.send(Server.trips.one(trip_id)).progress == Progress {
+    wanted: @model.needs.sum(need => if need.trip == trip_id { need.wanted } else { 0 }),
+    lent: things.size,
+    unplaced: things.count(thing => thing.carrier is none and not thing.is_returned),
+    owed: things.count(thing => caller.may_trace(thing) and thing.is_with_others()),
   }
 }

@@ -3,6 +3,7 @@ import calls { Edit, Seen }
 import time
 import server/backend { Now, Staff, Tx, User }
 import ./access
+import ./access { Viewer }
 import ./calendar
 import ./needs
 import ./rows { Message, Name, Need, Nights, Trip }
@@ -11,7 +12,8 @@ import ./state { State }
 pub data TripDetails { name: Name, starts_on: time.Date, nights: Nights = 1, message: Message = "" }
 pub type Stage = gathering | shared_out | away | home
 
-// How many items the trip needs, and how many are at each step.
+// How many items the trip needs, and how many are at each step. `owed` depends on who carries
+// what, so for a parent it counts only what their own families lend or carry.
 pub data Progress { wanted: Int, lent: Int, unplaced: Int, owed: Int }
 
 pub data ListedTrip {
@@ -24,22 +26,22 @@ pub data ListedTrip {
 
 // Gives the earliest first.
 export query list(user: User, db: State, now: Now) -> List<ListedTrip> {
-  _ = access.viewer(db, user)
-  db.trips.all().keys().map(id => listed(db, id, now)).sorted_by(trip => trip.details.starts_on)
+  viewer = access.viewer(db, user)
+  all = db.trips.all().keys().map(id => listed(db, viewer, id, now))
+  all.sorted_by(trip => trip.details.starts_on)
 }
 
 export query one(user: User, db: State, now: Now, id: Text) -> ListedTrip {
-  _ = access.viewer(db, user)
-  listed(db, id, now)
+  listed(db, access.viewer(db, user), id, now)
 }
 
-fn listed(db: State, id: Str, now: Moment) -> ListedTrip {
+fn listed(db: State, viewer: Viewer, id: Str, now: Moment) -> ListedTrip {
   (trip, items) = (db.trip(id), db.items_on(id))
   progress = Progress {
     wanted: db.needs_on(id).sum(((_, need)) => need.wanted),
     lent: items.size,
     unplaced: items.count(((_, item)) => item.needs_carrier()),
-    owed: items.count(((_, item)) => item.is_owed()),
+    owed: access.traceable_items(db, viewer, id).count(((_, item)) => item.is_owed()),
   }
 
   ListedTrip {
@@ -120,7 +122,7 @@ export mutation change(
 
 export mutation remove(_: Staff, edit db: State, edit tx: Tx, seen: Seen<ListedTrip>) {
   id = seen.value.id
-  seen.check_unchanged(listed(db, id, tx.now))
+  seen.check_unchanged(listed(db, access.actor(db, tx), id, tx.now))
   db.remove_trip(id, tx.now)
 }
 

@@ -19,6 +19,6 @@ pub view StageBadge(trip: ListedTrip) {
     :home if progress.owed > 0 => <span class="badge warning">
       "{progress.owed} still to go home"
     </span>
-    :home => <span class="badge success">"Everything is home"</span>
+    :home => <span class="badge success">"Nothing left to return"</span>
   }
 }
