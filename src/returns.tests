@@ -32,6 +32,19 @@ test "both families are reminded until the gear is home, even weeks later"
   })
 }
 
+test "gear can be ticked off again as soon as the other family takes the tick back"
+    with scenarios, test_tabs {
+  play(() => {
+    school = returned_school()
+    ann = school.berg.parent.open_tab("/")
+    ann.click("Tent is returned")
+    school.ek.parent.send(Server.returns.set_returned(school.gear("Tent").id, false))
+    wait(4s)
+    ann.click("Tent is returned")
+    expect school.gear("Tent").is_returned
+  })
+}
+
 test "a leader ticks gear off, including what changed hands on the trail"
     with scenarios, test_tabs {
   play(() => {
