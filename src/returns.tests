@@ -1,4 +1,5 @@
 import calls { Edit, Seen }
+import random
 import test_tabs { css }
 import server/scenarios { becomes_true, kill, start, wait }
 import ./loans
@@ -42,6 +43,37 @@ test "gear can be ticked off again as soon as the other family takes the tick ba
     wait(4s)
     ann.click("Tent is returned")
     expect school.gear("Tent").is_returned
+  })
+}
+
+type Press = reminder | reminder_then_undo | checkbox
+
+// Ann has her reminders open, and Bo has the trip's table.
+test "each press is saved and shown to both families, however soon it follows another" (seed: u32)
+    with scenarios, test_tabs {
+  set_time_limit(2m)
+  play(() => {
+    school = returned_school()
+    (ann, bo) =
+      (school.berg.parent.open_tab("/"), school.ek.parent.open_tab("/trips/{school.trip}"))
+    var rng = random.new(seed), is_home = [false, false]
+    for _ in 0..30 {
+      i = rng.below(2)
+      (name, lender) = [("Stove", "Berg"), ("Tent", "Ek")][i]
+      (button, box) = (Text("{name} is returned"), Text("{name} is back with {lender}"))
+      press = if is_home[i] { Press.checkbox } else { Press.all[rng.below(3)] }
+      if press is :checkbox { bo.click(box) } else { ann.click(button) }
+      if press is :reminder_then_undo {
+        ann.press("f8")  // This goes to the newest Undo.
+        ann.press("enter")
+      } else {
+        is_home[i] = not is_home[i]
+      }
+
+      wait(3s)  // Reminders are brought up to date every two seconds.
+      expect school.gear(name).is_returned == is_home[i]
+      expect bo.is_checked(box) == is_home[i] and ann.is_visible(button) != is_home[i]
+    }
   })
 }
 
