@@ -41,6 +41,13 @@ action tick_off(id: Text, name: Text) {
   skip if running for id
 
   await Server.returns.set_returned(id, true)
+  offer_undo(id, name)
+}
+
+// The other family may take the tick back meanwhile, so this mustn't hold up the next press.
+action offer_undo(id: Text, name: Text) {
+  overlap if running
+
   if await toasts.show_with_button("{name} is home.", "Undo") {
     await Server.returns.set_returned(id, false)
   }
