@@ -1,6 +1,8 @@
 // The list that each family gets.
+import calls { Edit }
 import test_tabs { css }
-import server/scenarios { becomes_true }
+import server/scenarios { becomes_true, wait }
+import ./families { FamilyDetails }
 import ./main { play }
 import ./plan
 import ./school { household, packed_school, small_school }
@@ -75,5 +77,21 @@ test "a leader sees every family's list, or one" with scenarios, test_tabs {
     expect tab.texts(css(".give-back b")) == ["Tent to Ek", "Stove to Berg"]
     tab.type("Whose list", "Ek")
     expect tab.texts(css(".give-back b")) == ["Stove to Berg"]
+  })
+}
+
+test "a parent who is taken out of the family whose list they chose gets their other list"
+    with scenarios, test_tabs {
+  play(() => {
+    school = packed_school()
+    ann_id = copy school.leader.send(Server.families.list())[0].details.parent_ids[0]
+    (hers, not_hers) =
+      (FamilyDetails { name: "Alm", parent_ids: [ann_id] }, FamilyDetails { name: "Alm" })
+    alm = school.leader.send(Server.families.add(hers))
+    tab = school.berg.parent.open_tab("/trips/{school.trip}")
+    tab.type("Whose list", "Alm")
+    _ = school.leader.send(Server.families.change(alm, Edit.of(hers, not_hers)))
+    wait(4s)
+    expect tab.texts(css(".family-list > h2")) == ["Berg"]
   })
 }
