@@ -1,5 +1,6 @@
 // The list that each family gets.
 import calls { Edit }
+import random
 import test_tabs { css }
 import server/scenarios { becomes_true, wait }
 import ./families { FamilyDetails }
@@ -93,5 +94,39 @@ test "a parent who is taken out of the family whose list they chose gets their o
     _ = school.leader.send(Server.families.change(alm, Edit.of(hers, not_hers)))
     wait(4s)
     expect tab.texts(css(".family-list > h2")) == ["Berg"]
+  })
+}
+
+test "the lists that are shown are those that the menu names, as families come and go" (seed: u32)
+    with scenarios, test_tabs {
+  set_time_limit(2m)
+  play(() => {
+    school = small_school()
+    ann_id = copy school.leader.send(Server.families.list())[0].details.parent_ids[0]
+    for name in ["Alm", "Falk"] {
+      _ = school.leader.send(Server.families.add(FamilyDetails { name, parent_ids: [ann_id] }))
+    }
+
+    tab = school.berg.parent.open_tab("/trips/{school.trip}")
+    var rng = random.new(seed)
+    for _ in 0..10 {
+      all = school.berg.parent.send(Server.families.list())
+      family = all[rng.below(all.size)]
+      if family.is_mine and tab.is_visible("Whose list") {
+        tab.type("Whose list", family.details.name)
+      }
+
+      if family.id != school.berg.id and rng.below(3) > 0 {
+        parent_ids: List<Text> = if family.is_mine { [] } else { [ann_id] }
+        change = Edit.of(family.details, FamilyDetails { ..family.details, parent_ids })
+        _ = school.leader.send(Server.families.change(family.id, change))
+        wait(4s)
+      }
+
+      chosen = if tab.is_visible("Whose list") { tab.value("Whose list") } else { "" }
+      hers = school.berg.parent.send(Server.families.list()).filter(it => it.is_mine)
+      expect tab.texts(css(".family-list > h2"))
+        == hers.filter(it => chosen == "" or chosen == it.id).map(it => copy it.details.name)
+    }
   })
 }
