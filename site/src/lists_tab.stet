@@ -12,14 +12,17 @@ import ./parts { PhoneLink }
 
 pub view ListsTab(trip: ListedTrip, acting_for: List<ListedFamily>) {
   live loaded = Server.plan.of_trip(trip.id)
-  var chosen_id = ""
+  var picked_id = ""
+
+  // The family that they picked may since have been removed, or stopped being theirs.
+  live chosen_id = acting_for.first_where(family => family.id == @picked_id)?.id else ""
 
   visible = @loaded else return
   missing = trip.progress.wanted - trip.progress.lent
 
   <div class="row no-print">
     if acting_for.size > 1 {
-      <select aria-label="Whose list" value={edit @chosen_id}>
+      <select aria-label="Whose list" value={@chosen_id} on.change={@picked_id = value}>
         <option value="">"Every family"</option>
         for family in acting_for { <option value={family.id}>{family.details.name}</option> }
       </select>
