@@ -31,6 +31,7 @@ The proofs take the store's word for its tables, and sign-in's for who is callin
 - No more is lent than is needed, so two families can't both fill the last need.
 - Once a trip has left, gear that's owed keeps its lender and has a carrier until it's ticked off. The trip can't be reopened, and neither it, the carrier nor either family can be removed. Working out the date and listing the reminders are only tested.
 - No call by a parent can change a limit, a family, a trip or a need, hand out gear, or change another family's pack. Nor can it change another family's loan, except for the carrier and the "returned" tick of one that their own family carries. Looking up who is a parent in a family is only tested.
+- A pack is made for its hiker's own family, and neither it nor the hiker ever moves to another. Gear that's handed to a hiker is recorded as being with that family, which is what decides whether it's owed.
 - Each hiker's recorded load equals the weight of their gear.
 
 In three places the first two rest on a check that panics and saves nothing: that a need has no loans left when it's removed, and that a hiker carries nothing on a trip when they join it or are removed from it. That these never panic is only tested. Rows that another release saved aren't covered, though a start checks their limits, needs and loads.

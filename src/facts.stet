@@ -38,6 +38,22 @@ spec fn State.only_loses_items(self, was: State) -> Bool {
   }
 }
 
+spec fn State.only_loses_packs(self, was: State) -> Bool {
+  every key: PackKey {
+    @packs.row(key) is none or identical(@packs.row(key), was.packs.row(key))
+  }
+}
+
+// ## Families
+
+// Each pack is as it was, or is new and belongs to its hiker's family.
+pub spec fn State.only_enrolls(self, was: State) -> Bool {
+  every key: PackKey {
+    identical(@packs.row(key), was.packs.row(key))
+      or (was.packs.row(key) is none and @packs.row(key)?.owner == @hikers.row(key.1)?.family_id)
+  }
+}
+
 // ## Limits
 
 // A new server starts out like this, and State.rules proves that every change keeps it so.

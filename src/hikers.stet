@@ -24,7 +24,7 @@ export mutation add(
   id = tx.new_id()
   db.hikers.insert(id, Hiker { family_id, name: details.name, age: details.age })
   for trip_id in db.trips.all().keys() {
-    invariant db.overloads_nobody_new(old db)
+    invariant db.overloads_nobody_new(old db) and db.only_enrolls(old db)
 
     if not db.has_left(trip_id, tx.now) { db.enroll((trip_id, id), family_id, limit: none) }
   }

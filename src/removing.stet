@@ -67,7 +67,7 @@ pub fn State.remove_hiker(edit self, hiker_id: Str, now: Moment) {
   }
 
   for key in @packs.all().keys() {
-    invariant @overloads_nobody_new(old self)
+    invariant @overloads_nobody_new(old self) and @only_loses_packs(old self)
 
     if key.1 == hiker_id { @remove_empty_pack(key) }
   }

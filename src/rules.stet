@@ -39,6 +39,30 @@ fn hands_out_nothing(before: State, after: State) -> Bool {
 
 // ## What holds for everyone
 
+// Who may see a limit goes by the pack's owner, and not by the hiker's row.
+fn keeps_packs_in_family(before: State, after: State) -> Bool {
+  nobody_moves = after.hikers.all_changes(before.hikers, (_, old_hiker, new_hiker) => {
+    (some(was), some(now)) = (old_hiker, new_hiker) else return true
+    now.family_id == was.family_id
+  })
+
+  nobody_moves and after.packs.all_changes(before.packs, (key, old_pack, new_pack) => {
+    pack = new_pack else return true
+    if old_pack is some(was) { return pack.owner == was.owner }
+    after.hikers.get(key.1)?.family_id == pack.owner
+  })
+}
+
+// Whether gear is owed, and who is reminded, go by the family that's saved with its carrier.
+fn names_carriers_family(before: State, after: State) -> Bool {
+  after.items.all_changes(before.items, (_, old_item, new_item) => {
+    item = new_item else return true
+    carrier = item.carrier else return true
+    old_item?.carrier == carrier
+      or after.packs.get((item.trip_id, carrier.hiker_id))?.owner == carrier.family_id
+  })
+}
+
 fn remembers_what_is_owed(before: State, after: State, now: Moment) -> Bool {
   stays_left = after.trips.all_changes(before.trips, (id, _, new_trip) => {
     not before.has_left(id, now) or new_trip is none or after.has_left(id, now)

@@ -105,6 +105,16 @@ pub State is saved_state.Stored {
       tx.keeps_rule("only a leader hands out gear", is_leader or hands_out_nothing(before, after))
     proved require kept_carriers
 
+    kept_owners =
+      tx.keeps_rule("a pack belongs to its hiker's family", keeps_packs_in_family(before, after))
+    proved require kept_owners
+
+    kept_borrowers = tx.keeps_rule(
+      "a carrier is listed under their own family",
+      names_carriers_family(before, after),
+    )
+    proved require kept_borrowers
+
     kept_debts = tx.keeps_rule(
       "gear that has left isn't forgotten until it's home",
       remembers_what_is_owed(before, after, tx.now),

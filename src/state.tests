@@ -19,10 +19,12 @@ fn sample_state() -> State {
   db.families.insert("berg", Family { name: "Berg", parent_ids: ["ann"] })
   db.families.insert("ek", Family { name: "Ek", parent_ids: ["bo"] })
   db.hikers.insert("liv", Hiker { family_id: "ek", name: "Liv", age: :child })
+  db.hikers.insert("nils", Hiker { family_id: "berg", name: "Nils", age: :child })
   db.trips.insert("lake", Trip { name: "Lake", starts_on: time.date(Moment.epoch()) })
   db.needs.insert("stoves", Need { trip_id: "lake", name: "Stove", wanted: 1 })
   db.items.insert("stove", stove)
   db.packs.insert(liv, Private("ek", livs_pack))
+  db.packs.insert(("lake", "nils"), Private("berg", Pack { limit: 6000, own_grams: 500 }))
   db.loads.insert(liv, 2000)
   db
 }
@@ -82,6 +84,24 @@ test "only a leader hands out gear" {
   user = each("ann", "leader")
   weightless = Item { ..stove, grams: 0, carrier: Carrier { hiker_id: "nils", family_id: "berg" } }
   expect is_allowed(user, db => force_stove(edit db, weightless)) == (user == "leader")
+}
+
+test "a pack belongs to its hiker's family" {
+  family = each("berg", "ek")
+  is_hers = family == "ek"
+  expect is_allowed("leader", db => db.packs.put(("hill", "liv"), Private(family, Pack {})))
+    == is_hers
+  expect is_allowed("leader", db => db.packs.put(liv, Private(family, livs_pack))) == is_hers
+  renamed = Hiker { family_id: family, name: "Livia", age: :child }
+  expect is_allowed("leader", db => db.hikers.put("liv", renamed)) == is_hers
+}
+
+test "a carrier is listed under their own family" {
+  family_id = each("berg", "ek")
+  weightless = Item { ..stove, grams: 0, carrier: Carrier { hiker_id: "nils", family_id } }
+  expect is_allowed("leader", db => force_stove(edit db, weightless)) == (family_id == "berg")
+  refiled = Item { ..stove, carrier: Carrier { hiker_id: "liv", family_id } }
+  expect is_allowed("leader", db => force_stove(edit db, refiled)) == (family_id == "ek")
 }
 
 test "gear that has left isn't forgotten until it's home" {
@@ -177,8 +197,6 @@ test "whatever is done in whatever order, nobody's gear takes them over their li
   steps: List<Step>,
 ) {
   var db = sample_state()
-  db.hikers.insert("nils", Hiker { family_id: "berg", name: "Nils", age: :child })
-  db.packs.insert(("lake", "nils"), Private("berg", Pack { limit: 6000, own_grams: 500 }))
   db.needs.insert("saws", Need { trip_id: "lake", name: "Saw", wanted: 1 })
   db.items.insert("saw", Item { ..stove, need_id: "saws", grams: 500, carrier: none })
 

@@ -87,7 +87,7 @@ export mutation add(
 
   leader = access.actor(db, tx)
   for (hiker_id, hiker) in db.hikers.all().to_list() {
-    invariant db.overloads_nobody_new(old db)
+    invariant db.overloads_nobody_new(old db) and db.only_enrolls(old db)
 
     limit = access.pack(db, leader, (model_id else "", hiker_id))?.limit
     db.enroll((id, hiker_id), hiker.family_id, limit)
