@@ -71,16 +71,16 @@ fn go_and_come_home(school: School) {
   _ = ann.post_call(Server.loans.change(stove, Edit.of(weighing(1500), weighing(2000))))
 }
 
-// The tent goes to Liv in one world, and to Kim in the other.
+// The tent goes to Liv in one world. In the other it goes to Kim, or to its lender's own Mo.
 test "a family can't tell who carries gear that it neither lends nor carries" with scenarios {
   set_time_limit(5m)
-  has_left = each(false, true)
+  (has_left, is_mo) = (each(false, true), each(false, true))
   two_worlds.run(play, worlds => {
     school = small_school()
     (alm, falk) =
       (household(school.leader, "Alm", "Cy", "Kim"), household(school.leader, "Falk", "Di", "Mo"))
     school.weigh_in(school.ek, limit: 5000, own: 3000)
-    school.weigh_in(alm, limit: 6000, own: 3000)
+    school.weigh_in(if is_mo { falk } else { alm }, limit: 6000, own: 3000)
     tent = school.borrow(falk, "Tent", 2000)
     _ = worlds.secretly_either(
       owner: falk.parent,
@@ -94,28 +94,6 @@ test "a family can't tell who carries gear that it neither lends nor carries" wi
     _ = school.berg.parent.post_call(
       Server.loans.change(tent, Edit.of(weighing(2000), weighing(1)))
     )
-  })
-}
-
-// The tent goes to the Falks' own Mo in one world, and to Liv in the other, who has more room.
-test "a family can't tell whether another's gear is carried by its own child" with scenarios {
-  set_time_limit(5m)
-  has_left = each(false, true)
-  two_worlds.run(play, worlds => {
-    school = small_school()
-    falk = household(school.leader, "Falk", "Di", "Mo")
-    school.weigh_in(school.ek, limit: 5000, own: 3000)
-    school.weigh_in(falk, limit: 6000, own: 3000)
-    tent = school.borrow(falk, "Tent", 2000)
-    _ = worlds.secretly_either(
-      owner: falk.parent,
-      outsiders: [school.berg.parent],
-      () => change_livs_pack(school, (5000, 3000)),
-      () => change_livs_pack(school, (9000, 3000)),
-    )
-    school.share_out()
-    if has_left { wait(72h) }
-    _ = school.berg.parent.post_call(Server.returns.set_returned(tent, true))
   })
 }
 
