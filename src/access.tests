@@ -1,4 +1,4 @@
-import calls { Edit }
+import calls { Edit, Seen }
 import server/access_test { Customer }
 import server/scenarios { TestClient, anonymous, wait }
 import server/two_worlds
@@ -15,6 +15,7 @@ import ./plan
 import ./packs
 import ./needs { NeedDetails }
 import ./trips
+import ./returns
 
 // This fails if a user can see or change what's another's, or use what's only for staff. It finds
 // each export by itself. What the app is meant to share is listed here.
@@ -34,13 +35,26 @@ test "each route keeps users apart" with scenarios {
 test "only a leader can tell what a member's email address is" with scenarios {
   set_time_limit(5m)
   two_worlds.run(play, worlds => {
-    (admin, (bo, _)) = (signed_in("admin"), invited("bo"))
+    (school, (newcomer, _)) = (packed_school(), invited("per"))
+    (admin, bo) = (school.leader, school.ek.parent)
     _ = worlds.secretly_either(
       owner: admin,
-      outsiders: [bo, anonymous()],
-      () => admin.post_call(Server.people.invite("Ann", "ann@example.com", :parent)),
-      () => admin.post_call(Server.people.invite("Ann", "amy@example.com", :parent)),
+      outsiders: [bo, newcomer, anonymous()],
+      () => admin.post_call(Server.people.invite("Cia", "cia@example.com", :parent)),
+      () => admin.post_call(Server.people.invite("Cia", "amy@example.com", :parent)),
     )
+
+    // Bo is told Cia's name once she's in a family.
+    cia = admin.send(Server.people.list()).first_where(person => person.is_invited) else never
+    admin.send(Server.families.add_parent(school.berg.id, cia.id))
+    _ = bo.send(
+      Server.loans.change(school.gear("Tent").id, Edit.of(weighing(2500), weighing(2400)))
+    )
+    school.share_out()
+    canoe = copy bo.send(Server.needs.list(school.trip))[2].loans[0]
+    bo.send(Server.loans.withdraw(Seen.of(canoe)))
+    wait(72h)
+    bo.send(Server.returns.set_returned(school.gear("Tent").id, true))
   })
 }
 
