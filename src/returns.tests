@@ -107,6 +107,24 @@ test "nothing is returned before the trip, or if it never went" with scenarios {
   })
 }
 
+// NOTES.md asks the owner about this. The app can't tell that morning from that evening.
+test "a hiker who goes home on the first evening is warned that their gear will be forgotten"
+    with scenarios, test_tabs {
+  play(() => {
+    school = packed_school()
+    school.share_out()
+    wait(34h)  // It's eight in the evening, and Liv has carried the Bergs' stove all day.
+    bo = school.ek.parent.open_tab("/trips/{school.trip}")
+    bo.click("Liv is coming")
+    expect bo.screen().contains("If they've already set off with it, cancel")
+    goes_ahead = each(false, true)
+    bo.click(if goes_ahead { "Stay home" } else { "Cancel" })
+    wait(48h)
+    errands = school.berg.parent.send(Server.returns.errands())
+    expect errands.any(errand => errand.gear.name == "Stove") != goes_ahead
+  })
+}
+
 test "once a trip has left, its lists can't be changed" with scenarios {
   play(() => {
     school = returned_school()

@@ -49,7 +49,8 @@ pub view ComingSwitch(trip: ListedTrip, pack: ListedPack) {
 
     if not will_come and pack.shared_grams > 0 {
       question: Text = "Is {pack.name} staying home?"
-      detail = "A leader will have to place their shared gear again."
+      detail = "A leader will have to place their shared gear again. "
+        + "If they've already set off with it, cancel, or nobody will be reminded to return it."
       if not await dialog.confirm(question, detail: detail, accept: "Stay home") { return }
     }
 
