@@ -1,11 +1,25 @@
 # Notes
 
 ## Open questions about the spec
+- **When has a trip left? Please decide before the first real trip.** We take it to be midnight
+  after its first day, so that packs can be weighed that morning. But the gear is in other people's
+  packs all that day, and rule 8 doesn't protect it yet. If Liv goes home ill that evening with the
+  Bergs' stove, and her father switches off "Coming", nobody is ever reminded of the stove, and a
+  leader can't give it back to her. He is warned. A heavier pack or loan, a lower limit, a withdrawn
+  loan, "Start over" or a removal can lose it too, with no such warning. We suggest a button with
+  which a leader says that they've set off. A time of departure would also do, or closing the lists
+  the night before, which rules out changes that morning.
+- **May a leader record who has gear, even over their limit, once the trip has left?** We take it
+  that rule 1 still holds. So if a parent drives an unplaced canoe home, it can't be recorded, and
+  nobody is reminded. The alternative is to keep "who has it" apart from "who carries it".
 - **Is it acceptable that a lender can work out a hiker's room?** A parent who lends items of
   well-chosen weights can read it off their list after one sharing out (README.md). With a guess at
   the hiker's own pack, that gives the limit. It follows from placing by room and naming the carrier,
   so we take rule 5 to be about what's shown. Hiding carriers from lenders would only blur it, since
   "unplaced" tells much the same.
+- **May a need be renamed after something has been lent for it?** We allow it, for typing mistakes.
+  Its loans take the new name, so changing "Stove" to "Axe" tells the stove's lender to bring an axe
+  of that weight. The alternative is to have the loans withdrawn first.
 - **Does a limit include the hiker's own pack?** We take it that it does, so room is the limit less
   the own pack. A hiker whose limit or own pack hasn't been entered is given nothing.
 - **May a lender know who carries their gear?** We take it that they must, to hand it over and get
@@ -50,6 +64,7 @@
 - A need can't be lowered below what's been lent. Removing it removes its loans.
 - Gear that its own family carried doesn't have to be returned. For the rest, either family or a
   leader can tick it off, or take the tick back.
+- Names are sorted by character, so Ä comes before Å.
 - No two families have the same name. An account may be a parent in several.
 - A family can only be removed after its hikers, and its loans go with it.
 - Weights are typed in kg, with a comma or a point, or as in "450 g". They go up to 100 kg.

@@ -14,10 +14,11 @@ Open http://127.0.0.1:8081 and sign in as that admin, who is also a leader. Add 
 To check a change, run `stet prove --thorough` and `stet test --thorough --scripts`. After changing a saved type, run `stet accept`.
 
 ## What another family can learn about a hiker
-They're never shown the hiker's limit, what their own pack weighs, or their room, which is the one less the other. Nor are they told who carries gear that they neither lend nor carry.
+They're never shown the hiker's limit, what their own pack weighs, or their room, which is the one less the other. Nor are they told who carries gear that they neither lend nor carry, or whether it's home.
 
 They are told who carries what they lent, and which loans are unplaced. That gives room away:
 - Whoever carries their item had room for it. If the app placed it, that hiker had no less room left than their own child. If an item is left unplaced by a sharing out, nobody had room for it.
+- If the app gives their own child an item, nobody had more room left. A parent chooses what that child's pack is said to weigh, so they can test a figure at each sharing out without lending anything.
 - **A lender who chooses the weights can measure a hiker's room.** Lend 6.4, 3.2, 1.6, 0.8, 0.4, 0.2 and 0.1 kg on a trip where one other hiker has room, and one sharing out gives that hiker exactly their 4.3 kg. More hikers blur this, and each new sharing out sharpens it. It takes a leader to share out, and the leader sees those loans.
 - If their item comes off a hiker's back, they can guess that the hiker's room shrank, or that the hiker is staying home.
 
@@ -27,9 +28,9 @@ The plan goes by room alone, so it doesn't tell a 5 kg limit with a 3 kg pack fr
 The proofs take the store's word for its tables, and sign-in's for who is calling. They're about calls that return, so a call that refused or panicked would satisfy most of them. That valid requests are accepted is tested.
 
 **Proved of every change,** including any that's added later. Each is also checked before a change is saved.
-- Nobody is given gear that takes them over their limit. Whoever carries any is coming, and that gear and their own pack together are within the limit.
+- Nobody is given gear that takes them over their limit. Whoever carries any is coming, and that gear and their own pack together are within the limit. This leaves out gear that weighs nothing, and refusing such a loan is only tested.
 - No more is lent than is needed, so two families can't both fill the last need.
-- Once a trip has left, gear that's owed keeps its lender and has a carrier until it's ticked off. The trip can't be reopened, and neither it, the carrier nor either family can be removed. Working out the date and listing the reminders are only tested.
+- From midnight after a trip's first day, gear that's owed keeps its lender and has a carrier until it's ticked off. A leader can change who that is. **On the first day itself, who has it can still be forgotten** (NOTES.md). The trip can't be reopened, and neither it, the carrier nor either family can be removed. Working out the date and listing the reminders are only tested.
 - No call by a parent can change a limit, a family, a trip or a need, hand out gear, or change another family's pack. Nor can it change another family's loan, except for the carrier and the "returned" tick of one that their own family carries. Looking up who is a parent in a family is only tested.
 - A pack is made for its hiker's own family, and neither it nor the hiker ever moves to another. Gear that's handed to a hiker is recorded as being with that family, which is what decides whether it's owed.
 - Each hiker's recorded load equals the weight of their gear.
@@ -52,6 +53,7 @@ In three places the first two rest on a check that panics and saves nothing: tha
 **Only tested**
 - That each valid request is accepted, and has the right effect. src/season.tests plays drawn seasons of lending, withdrawing, weighing, staying home, sharing out, moves, ticks, removals, restarts and trips that leave. After each request it compares what a leader and a parent are shown with the plain school in src/model.tests.
 - That a whole trip tells another family no more than the section above says. Tests compare all that they're sent under different limits and pack weights, before a trip and during its reminders and ticks.
+- That a family isn't told where other families' gear is. In the drawn seasons, a request that changes nothing that a family may know has to leave its replies from those seven queries just as they were.
 - Accounts, dates, races, lost replies, crashes and screens that are out of date.
 - Everything on the page.
 
