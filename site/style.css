@@ -38,6 +38,8 @@ main > header.banner {
   padding-inline-start: 0.75rem;
   white-space: pre-line;
 }
+.set-off > p { flex: 99 1 18rem }
+.set-off > button { flex: 1 0 auto; min-height: 3rem }
 .trip-card { color: inherit; text-decoration: none }
 .trip-card:hover { border-color: var(--primary) }
 .trip-card progress { width: 100% }

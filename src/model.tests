@@ -2,7 +2,7 @@
 // share no code with the server. Rows are in the order that they were added.
 
 pub data Walker { id: Text, family: Text, name: Text, is_adult: Bool }
-pub data Outing { id: Text, day: Int, is_shared_out: Bool = false }
+pub data Outing { id: Text, day: Int, is_shared_out: Bool = false, has_set_off: Bool = false }
 pub data Want { id: Text, trip: Text, wanted: Int }
 
 pub data Place {
@@ -34,7 +34,7 @@ pub data Model {
 }
 
 pub fn Model.has_left(self, trip_id: Str) -> Bool {
-  @trips.any(trip => trip.id == trip_id and trip.day < @today)
+  @trips.any(trip => trip.id == trip_id and (trip.has_set_off or trip.day < @today))
 }
 
 pub fn Model.is_unplaced(self, thing: Thing) -> Bool {

@@ -31,7 +31,7 @@ export mutation set_returned(edit db: State, edit tx: Tx, id: Text, is_returned:
 
   item = access.item_to_return(db, access.actor(db, tx), id)
   if not db.has_left(item.trip_id, tx.now) {
-    fail calls.invalid("Gear can be ticked off from the trip's second day.")
+    fail calls.invalid("Gear can be ticked off once the trip has left.")
   }
 
   if item.carrier is none { fail calls.invalid("Nobody is listed as carrying that.") }

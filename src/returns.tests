@@ -99,7 +99,7 @@ test "nothing is returned before the trip, or if it never went" with scenarios {
     (ann, bo) = (school.berg.parent, school.ek.parent)
     expect ann.send(Server.returns.errands()).is_empty()
     expect ann.send(Server.returns.set_returned(school.gear("Stove").id, true)) fails e
-      and e.message.contains("second day")
+      and e.message == "Gear can be ticked off once the trip has left."
     wait(48h)
     canoe_is_back = Server.returns.set_returned(school.gear("Canoe").id, true)
     expect ann.send(canoe_is_back) fails e and e.kind is :forbidden
@@ -107,7 +107,8 @@ test "nothing is returned before the trip, or if it never went" with scenarios {
   })
 }
 
-// NOTES.md asks the owner about this. The app can't tell that morning from that evening.
+// README.md owns up to this. If nobody presses "We've set off", the app can't tell that morning
+// from that evening.
 test "a hiker who goes home on the first evening is warned that their gear will be forgotten"
     with scenarios, test_tabs {
   play(() => {

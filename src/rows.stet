@@ -25,10 +25,12 @@ pub data Trip {
   nights: Nights = 1,
   message: Message = "",
   is_shared_out: Bool = false,
+  has_set_off: Bool = false,
 }
 
-// Packs are often weighed on the morning itself, so a trip's lists stay open through its first day.
-pub fn Trip.has_left(self, now: Moment) -> Bool { calendar.today(now) > @starts_on }
+// Packs are often weighed on the morning itself, so a trip's lists stay open through its first day,
+// unless a leader says that it has set off.
+pub fn Trip.has_left(self, now: Moment) -> Bool { @has_set_off or calendar.today(now) > @starts_on }
 
 // One hiker's part in one trip. The limit covers their own pack and the shared gear together.
 pub data Pack { is_coming: Bool = true, limit: Grams? = none, own_grams: Grams? = none }

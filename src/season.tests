@@ -26,6 +26,7 @@ table Step      | odds: Int {
   remove_family | 2
   add_trip      | 2
   move_trip     | 1
+  set_off       | 2
   remove_trip   | 2
   add_need      | 3
   change_need   | 2
@@ -124,6 +125,15 @@ fn Season.caller_for(edit self, family: Str) -> Caller {
   }
 }
 
+// This is usually a leader, and otherwise any parent.
+fn Season.caller_for_leaders(edit self) -> Caller {
+  if @rng.below(5) == 0 {
+    @one_of(@parents) else never
+  } else {
+    Caller { client: @leader, family: none }
+  }
+}
+
 fn Caller.acts_for(self, family: Str) -> Bool { @family is none or @family == family }
 
 // ## Requests
@@ -152,6 +162,7 @@ fn Season.take_step(edit self, step: Step) {
     :remove_family => @remove_family(@one_of(@model.families) else return)
     :add_trip => @add_trip()
     :move_trip => @move_trip(@one_of(@model.trips) else return)
+    :set_off => @set_off(@one_of(@model.trips) else return)
     :remove_trip => @remove_trip(@one_of(@model.trips) else return)
     :add_need => @add_need(@one_of(@model.trips) else return)
     :change_need => @change_need(@one_of(@model.needs) else return)
@@ -230,6 +241,16 @@ fn Season.move_trip(edit self, trip: Outing) {
   moving = Server.trips.change(trip.id, Edit.of(trip_on_day(trip.day), trip_on_day(day)))
   if not @leader_may(moving, not @model.has_left(trip.id) and day >= @model.today) { return }
   @model.trips[@model.trips.find(trip) else never].day = day
+}
+
+fn Season.set_off(edit self, trip: Outing) {
+  caller = @caller_for_leaders()
+  unplaced = @model.things.count(thing => thing.trip == trip.id and thing.carrier is none)
+  is_valid = caller.family is none and trip.day <= @model.today
+  _ = @ask(caller.client, Server.trips.set_off(trip.id, Seen.of(unplaced)), is_valid) else return
+  if trip.day == @model.today {
+    @model.trips[@model.trips.find(trip) else never].has_set_off = true
+  }
 }
 
 fn Season.remove_trip(edit self, trip: Outing) {
@@ -404,6 +425,10 @@ fn Season.check_what_is_shown(self, caller: Caller) {
 
   expect caller.client.send(Server.trips.list()).map(trip => (copy trip.id, trip.is_open))
     == @model.trips.sorted_by(it => it.day).map(it => (copy it.id, not @model.has_left(it.id)))
+
+  due = @model.trips.filter(it => it.day == @model.today and not it.has_set_off)
+  expect caller.client.send(Server.trips.list()).filter(it => it.may_set_off).map(it => copy it.id)
+    == due.filter(_ => caller.family is none).map(it => copy it.id)
 
   for trip in @model.trips {
     @check_plan(caller, trip.id)

@@ -1,9 +1,18 @@
 // A leader says that a trip has set off.
+import calls { Edit, ExportCall, Seen }
+import tasks
 import test_tabs { css }
-import server/scenarios { wait }
+import server/scenarios { becomes_true, kill, start, wait }
+import ./families
+import ./hikers
+import ./loans
 import ./main { play }
+import ./needs
 import ./packs
-import ./school { School, packed_school }
+import ./plan
+import ./returns
+import ./school { School, packed_school, reweighed, trip_on, weighing }
+import ./trips
 
 // The gear is shared out, and it's 8:00 on the trip's first day.
 fn first_morning() -> School {
@@ -11,6 +20,81 @@ fn first_morning() -> School {
   school.share_out()
   wait(22h)
   school
+}
+
+// The leader has been told that only the canoe has no carrier.
+fn setting_off(school: School) -> ExportCall<()> { Server.trips.set_off(school.trip, Seen.of(1)) }
+
+fn is_open(school: School) -> Bool { school.leader.send(Server.trips.one(school.trip)).is_open }
+
+test "only a leader sets off, on the first day, and after being asked" with scenarios, test_tabs {
+  play(() => {
+    school = packed_school()
+    school.share_out()
+    address: Text = if each(false, true) { "/" } else { "/trips/{school.trip}" }
+    wait(13h + 58m)  // It's two minutes to midnight in Sweden.
+    leader = school.leader.open_tab(address)
+    expect not leader.is_visible("We've set off")
+    expect school.leader.send(setting_off(school)) fails e
+      and e.message == "A trip can't set off before its first day."
+
+    expect becomes_true(3m, () => leader.is_visible("We've set off"))
+    expect not school.ek.parent.open_tab(address).is_visible("We've set off")
+    expect school.ek.parent.send(setting_off(school)) fails e and e.kind is :forbidden
+
+    leader.click("We've set off")
+    expect leader.has_text(css("dialog"), "1 item has no carrier.")
+    expect leader.has_text(css("dialog"), "This can't be undone.")
+    leader.click("Cancel")
+    expect is_open(school)
+    leader.click("We've set off")
+    leader.click("Yes, we've left")
+    expect leader.is_visible("In the forest") and not leader.is_visible("We've set off")
+  })
+}
+
+test "a second press changes nothing, and nor does one after midnight" with scenarios {
+  play(() => {
+    school = first_morning()
+    if each(false, true) { school.leader.send(setting_off(school)) } else { wait(24h) }
+    before = school.leader.send(Server.trips.one(school.trip))
+    school.leader.send(Server.trips.set_off(school.trip, Seen.of(each(0, 1))))
+    expect school.leader.send(Server.trips.one(school.trip)) == before
+  })
+}
+
+test "a leader is asked again if gear loses its carrier while they're deciding"
+    with scenarios, test_tabs {
+  play(() => {
+    school = first_morning()
+    leader = school.leader.open_tab("/")
+    leader.click("We've set off")
+    school.ek.parent.send(Server.packs.set_coming(school.ek.child_id, school.trip, false))
+    wait(4s)
+    leader.click("Yes, we've left")
+    expect is_open(school) and leader.screen().contains("has just changed")
+    leader.click("We've set off")
+    expect leader.has_text(css("dialog"), "2 items have no carrier.")
+    leader.click("Yes, we've left")
+    expect not is_open(school)
+  })
+}
+
+test "if a hiker stays home just as the trip sets off, only one of the two is saved"
+    with scenarios {
+  play(() => {
+    school = first_morning()
+    staying = Server.packs.set_coming(school.ek.child_id, school.trip, false)
+    simulate(only: [], () => {
+      _ = tasks.map_index(2, i => if i == 0 {
+        school.leader.post_call(setting_off(school))
+      } else {
+        school.ek.parent.post_call(staying)
+      })
+
+      expect is_open(school) == school.gear("Stove").is_unplaced
+    })
+  })
 }
 
 test "gear isn't forgotten when its carrier goes home on the first evening"
@@ -25,5 +109,53 @@ test "gear isn't forgotten when its carrier goes home on the first evening"
     _ = school.ek.parent.post_call(Server.packs.set_coming(school.ek.child_id, school.trip, false))
     expect school.berg.parent.open_tab("/").texts(css(".errands b"))
       == ["Stove: get it back from Liv Ek", "Tent: give it back to Ek"]
+  })
+}
+
+test "a trip that has set off is closed that evening, even after a restart or to an old screen"
+    with scenarios, test_tabs {
+  set_time_limit(2m)
+  play(() => {
+    school = first_morning()
+    (leader, trip, liv) = (school.leader, school.trip, school.ek.child_id)
+    bo = school.ek.parent.open_tab("/trips/{trip}")
+    bo.set_network(:offline)  // So his screen isn't brought up to date.
+    bo.hide()
+    wait(1h)
+    leader.send(setting_off(school))
+    kill()
+    start([])
+    wait(11h)
+    bo.show()
+    bo.click("Liv is coming")
+    bo.click("Stay home")
+    bo.set_network(:ok)
+    expect becomes_true(15s, () => bo.screen().contains("This trip has already left"))
+
+    stove = copy leader.send(Server.needs.list(trip))[1].loans[0]
+    for reply in [
+      leader.post_call(Server.packs.set_own_weight(liv, trip, reweighed(3000, 5000))),
+      leader.post_call(Server.packs.set_limit(liv, trip, reweighed(5000, 3000))),
+      leader.post_call(Server.loans.change(stove.id, Edit.of(weighing(1500), weighing(2000)))),
+      leader.post_call(Server.loans.withdraw(Seen.of(stove))),
+      leader.post_call(Server.plan.share_out(trip, :everything)),
+      leader.post_call(Server.trips.change(trip, Edit.of(trip_on(2), trip_on(9)))),
+    ] {
+      expect reply.contains("This trip has already left")
+    }
+
+    for reply in [
+      leader.post_call(Server.trips.remove(Seen.of(leader.send(Server.trips.one(trip))))),
+      leader.post_call(
+        Server.hikers.remove(Seen.of(leader.send(Server.families.list())[1].hikers[0]))
+      ),
+    ] {
+      expect reply.contains("Stove has to go home to Berg first.")
+    }
+
+    expect school.berg.parent.send(Server.returns.errands())[0].gear.holder?.name == "Liv Ek"
+    family = if each(false, true) { school.berg } else { school.ek }
+    family.parent.open_tab("/").click("Stove is returned")
+    expect school.gear("Stove").is_returned
   })
 }

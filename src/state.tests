@@ -114,6 +114,17 @@ test "gear that has left isn't forgotten until it's home" {
   expect not is_allowed("leader", 24h, db => db.trips.put("lake", postponed))
 }
 
+test "a trip that has set off has left that same day, and can't be called back" {
+  var before = sample_state()
+  var tx = saved_state.fake_tx("leader", Moment.epoch(), Role.leader.rank())
+  waiting = before.trip("lake")
+  before.trips.put("lake", Trip { ..waiting, has_set_off: true })
+  var after = copy before
+  if each(false, true) { after.trips.put("lake", waiting) } else { after.take_off("stove") }
+  saved_state.run_rules(before, after, edit tx)
+  expect tx.broken_rule is not none
+}
+
 test "nothing that a reminder names is removed until the gear is home" {
   removed = each("lake", "liv", "berg", "ek")
   expect is_allowed("leader", db => force_removal(edit db, removed))

@@ -21,6 +21,7 @@ pub data ListedTrip {
   details: TripDetails,
   stage: Stage,
   is_open: Bool,
+  may_set_off: Bool,
   progress: Progress,
 }
 
@@ -49,8 +50,13 @@ fn listed(db: State, viewer: Viewer, id: Str, now: Moment) -> ListedTrip {
     details: details_of(trip),
     stage: stage_of(trip, now),
     is_open: not trip.has_left(now),
+    may_set_off: viewer.is_leader and is_due_to_leave(trip, now),
     progress,
   }
+}
+
+fn is_due_to_leave(trip: Trip, now: Moment) -> Bool {
+  not trip.has_left(now) and calendar.today(now) == trip.starts_on
 }
 
 fn stage_of(trip: Trip, now: Moment) -> Stage {
@@ -118,6 +124,31 @@ export mutation change(
   check_not_past(starts_on, tx.now)
   db.trips.put(id, Trip { ..saved, name, starts_on, nights, message })
   typed
+}
+
+// This can't be undone, so the leader has to have been told how many items have no carrier.
+export mutation set_off(_: Staff, edit db: State, edit tx: Tx, id: Text, unplaced: Seen<Int>) {
+  // The trip has then left, which is all that the rules about owed gear go by.
+  claim if succeeds {
+    db.has_left(id, tx.now) and identical(db.items, (old db).items)
+  }
+
+  claim if (old db).has_left(id, tx.now) { succeeds and identical(db, old db) }
+  claim if (old db).trips.row(id) is some(trip) and not trip.has_set_off {
+    if calendar.today(tx.now) < trip.starts_on { fails }
+  }
+
+  trip = db.trip(id)
+  if trip.has_left(tx.now) { return }
+  if not is_due_to_leave(trip, tx.now) {
+    fail calls.invalid("A trip can't set off before its first day.")
+  }
+
+  unplaced.check_unchanged(
+    db.items_on(id).count(((_, item)) => item.needs_carrier()),
+    message: "The number of items with no carrier has just changed. Please look again.",
+  )
+  db.trips.put(id, Trip { ..trip, has_set_off: true })
 }
 
 export mutation remove(_: Staff, edit db: State, edit tx: Tx, seen: Seen<ListedTrip>) {

@@ -4,6 +4,7 @@ import ../../src/account
 import ../../src/returns
 import ../../src/trips { ListedTrip }
 import ./errands { Errands }
+import ./setting_off { SetOff }
 import ./shell { Shell }
 import ./trip_forms { NewTrip }
 import ./trip_parts { StageBadge, dates }
@@ -25,6 +26,7 @@ view Home() at "/" in Shell {
       <button class="primary" on.click={@is_adding = true}>"Plan a trip"</button>
     }
   </header>
+  for trip in @coming { <SetOff trip={trip}/> }
   if not @to_return.is_empty() { <Errands errands={@to_return}/> }
   if @coming.is_empty() {
     <div class="empty">

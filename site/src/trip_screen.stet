@@ -13,6 +13,7 @@ import ./lists_tab { ListsTab }
 import ./parts { MoreMenu }
 import ./plan_tab { PlanTab }
 import ./returns_tab { ReturnsTab }
+import ./setting_off { SetOff }
 import ./shell { Shell }
 import ./trip_forms { TripEditor }
 import ./trip_parts { StageBadge, dates }
@@ -42,6 +43,7 @@ view TripScreen(id: Text, edit tab: Tab? = none) at "/trips/{id}" in Shell {
 
   <title>{@trip.details.name}</title>
   <TripBanner trip={@trip} is_leader={@is_leader}/>
+  <SetOff trip={@trip}/>
   <tabs.Tabs
     id="trip"
     aria-label="This trip"
