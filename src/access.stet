@@ -56,10 +56,10 @@ pub fn traceable_items(db: State, who: Viewer, trip_id: Str) -> List<(Text, Item
 pub fn item_to_return(db: State, who: Viewer, item_id: Str) -> Item {
   item = db.item(item_id)
   if who.is_leader or is_involved(db, who, item) { return item }
-  fail calls.forbidden("Only its lender, its carrier's family or a leader can tick that off.")
+  fail calls.forbidden("Only its lender, the family that has it or a leader can tick that off.")
 }
 
-// Whether one of their own families lends or carries the item.
+// Whether one of their own families lends the item, carries it or has it.
 pub fn is_involved(db: State, who: Viewer, item: Item) -> Bool {
   db.is_parent(who.id, item.lender_id)
     or (item.carrier is some(carrier) and db.is_parent(who.id, carrier.family_id))

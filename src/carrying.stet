@@ -36,6 +36,13 @@ pub fn State.hand_to(edit self, item_id: Str, hiker_id: Str) {
   @loads.put(key, load)
 }
 
+// Records that a family has an item, which nobody then carries.
+pub fn State.leave_with(edit self, item_id: Str, family_id: Str) {
+  _ = @family(family_id)
+  @take_off(item_id)
+  @items.put(item_id, Item { ..@item(item_id), carrier: Carrier { hiker_id: none, family_id } })
+}
+
 // Leaves an item unplaced.
 pub fn State.take_off(edit self, item_id: Str) {
   item = @item(item_id)
@@ -44,8 +51,8 @@ pub fn State.take_off(edit self, item_id: Str) {
 }
 
 fn State.lighten_carrier(edit self, item: Item, grams: Size) {
-  carrier = item.carrier else return
-  key: PackKey = (item.trip_id, carrier.hiker_id)
+  hiker_id = item.carrier?.hiker_id else return
+  key: PackKey = (item.trip_id, hiker_id)
   load = @load(key) - grams
   if load == 0 { @loads.remove(key) } else { @loads.put(key, load) }
 }

@@ -32,6 +32,11 @@ spec fn State.leaves_owed_gear_alone(self, was: State, now: Moment) -> Bool {
   }
 }
 
+spec fn State.item_names(self, item_id: Str, family_id: Str) -> Bool {
+  @items.row(item_id) is some(item)
+    and (item.lender_id == family_id or item.carrier?.family_id == family_id)
+}
+
 spec fn State.only_loses_items(self, was: State) -> Bool {
   every id: Text {
     @items.row(id) is none or identical(@items.row(id), was.items.row(id))
@@ -74,7 +79,7 @@ pub proof fn nobody_carries_too_much(db: State, key: PackKey) {
 }
 
 spec fn weight_on(item: Item, key: PackKey) -> Int {
-  if item.carrier is some(carrier) and (item.trip_id, carrier.hiker_id) == key {
+  if item.carrier?.hiker_id is some(hiker_id) and (item.trip_id, hiker_id) == key {
     item.grams
   } else {
     0

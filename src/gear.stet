@@ -1,9 +1,11 @@
 // An item as it's shown to those who may know where it is.
-import ./rows { Item }
+import ./rows { Carrier, Item }
 import ./state { State }
 
 pub data Contact { id: Text, name: Text, phone: Text }
-pub data Holder { hiker_id: Text, name: Text, family: Contact }
+
+// A hiker who carries the item, or with no `hiker_id`, a family that has it.
+pub data Holder { hiker_id: Text?, name: Text, family: Contact }
 
 pub data Gear {
   key id: Text,
@@ -25,7 +27,7 @@ pub fn describe(db: State, id: Str, item: Item) -> Gear {
     label: item.label,
     grams: item.grams,
     lender: contact(db, item.lender_id),
-    holder: item.carrier.map(carrier => holder(db, carrier.hiker_id)),
+    holder: item.carrier.map(carrier => holder(db, carrier)),
     is_unplaced: db.is_unplaced(item),
     is_returned: item.is_returned,
   }
@@ -36,13 +38,14 @@ pub spec fn is_true(db: State, id: Str, item: Item, shown: Gear) -> Bool {
   is_shared_out = db.trips.row(item.trip_id)?.is_shared_out == true
   shown.id == id
     and shown.holder?.hiker_id == item.carrier?.hiker_id
+    and shown.holder?.family.id == item.carrier?.family_id
     and shown.is_unplaced == (item.carrier is none and not item.is_returned and is_shared_out)
 }
 
-fn holder(db: State, hiker_id: Str) -> Holder {
-  hiker = db.hiker(hiker_id)
-  family = contact(db, hiker.family_id)
-  Holder { hiker_id, name: "{hiker.name} {family.name}", family }
+fn holder(db: State, carrier: Carrier) -> Holder {
+  family = contact(db, carrier.family_id)
+  hiker_id = carrier.hiker_id else return Holder { hiker_id: none, name: family.name, family }
+  Holder { hiker_id, name: "{db.hiker(hiker_id).name} {family.name}", family }
 }
 
 fn contact(db: State, id: Str) -> Contact {

@@ -5,7 +5,7 @@ import ./access
 import ./gear { Gear }
 import ./packs { ListedPack }
 import ./roles { Role }
-import ./rows { Trip }
+import ./rows { Item, Trip }
 import ./sharing
 import ./state { State }
 
@@ -68,11 +68,30 @@ export mutation share_out(
 
 // Gear changes hands on the trail too, so this still works once the trip has left.
 export mutation hand_over(_: Staff, edit db: State, seen: Seen<Gear>, hiker_id: Text) {
-  id = seen.value.id
-  item = db.item(id)
-  seen.check_unchanged(gear.describe(db, id, item))
+  _ = to_move(db, seen)
+  db.hand_to(seen.value.id, hiker_id)
+}
+
+// Gear goes home in whichever car has space, so this takes any weight and any family.
+export mutation leave_with(
+  _: Staff,
+  edit db: State,
+  edit tx: Tx,
+  seen: Seen<Gear>,
+  family_id: Text,
+) {
+  if not db.has_left(to_move(db, seen).trip_id, tx.now) {
+    fail calls.invalid("Who has an item can be recorded once the trip has left.")
+  }
+
+  db.leave_with(seen.value.id, family_id)
+}
+
+fn to_move(db: State, seen: Seen<Gear>) -> Item {
+  item = db.item(seen.value.id)
+  seen.check_unchanged(gear.describe(db, seen.value.id, item))
   if item.is_returned { fail calls.invalid("That has already gone home.") }
-  db.hand_to(id, hiker_id)
+  item
 }
 
 export mutation take_off(_: Staff, edit db: State, edit tx: Tx, seen: Seen<Gear>) {

@@ -57,13 +57,7 @@ pub fn State.remove_hiker(edit self, hiker_id: Str, now: Moment) {
     invariant every i in 0..done { @items.row(item_ids[i])?.carrier?.hiker_id != hiker_id }
     invariant @only_lets_go(old self, now)
 
-    item = @item(item_id)
-    if item.carrier?.hiker_id != hiker_id { continue }
-    @check_is_home(item, now)
-
-    // Nobody ticks off what its own family carried home, so it would be taken for unplaced.
-    @items.put(item_id, Item { ..item, carrier: none, is_returned: @has_left(item.trip_id, now) })
-    @lighten_carrier(item, item.grams)
+    if @item(item_id).carrier?.hiker_id == hiker_id { @forget_carrier(item_id, now) }
   }
 
   for key in @packs.all().keys() {
@@ -77,7 +71,7 @@ pub fn State.remove_hiker(edit self, hiker_id: Str, now: Moment) {
 
 pub fn State.remove_family(edit self, family_id: Str, now: Moment) {
   claim if succeeds {
-    every id: Text { @items.row(id)?.lender_id != family_id }
+    every id: Text { not @item_names(id, family_id) }
   }
 
   claim if succeeds {
@@ -90,13 +84,27 @@ pub fn State.remove_family(edit self, family_id: Str, now: Moment) {
 
   item_ids = @items.all().keys()
   for done, item_id in item_ids {
-    invariant every i in 0..done { @items.row(item_ids[i])?.lender_id != family_id }
+    invariant every i in 0..done { not @item_names(item_ids[i], family_id) }
     invariant @only_lets_go(old self, now)
 
-    if @item(item_id).lender_id == family_id { @remove_item(item_id, now) }
+    item = @item(item_id)
+    if item.lender_id == family_id {
+      @remove_item(item_id, now)
+    } else if item.carrier?.family_id == family_id {
+      @forget_carrier(item_id, now)
+    }
   }
 
   @families.remove(family_id)
+}
+
+fn State.forget_carrier(edit self, item_id: Str, now: Moment) {
+  item = @item(item_id)
+  @check_is_home(item, now)
+
+  // Nobody ticks off what its own family carried home, so it would be taken for unplaced.
+  @items.put(item_id, Item { ..item, carrier: none, is_returned: @has_left(item.trip_id, now) })
+  @lighten_carrier(item, item.grams)
 }
 
 fn State.remove_unfilled_need(edit self, need_id: Str) {

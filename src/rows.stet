@@ -53,7 +53,9 @@ pub fn Pack.allowance(self) -> Size {
 // A line on a trip's gear list, such as three stoves.
 pub data Need { trip_id: Text, name: Name, wanted: Quantity, remark: Remark = "" }
 
-pub data Carrier { hiker_id: Text, family_id: Text }
+// Who has an item. Once its trip has left, that may be a family alone, as when it goes home in
+// their car. It then has no hiker, and counts toward nobody's limit.
+pub data Carrier { hiker_id: Text?, family_id: Text }
 
 // One thing that a family has lent to fill a need.
 pub data Item {

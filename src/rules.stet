@@ -58,8 +58,20 @@ fn names_carriers_family(before: State, after: State) -> Bool {
   after.items.all_changes(before.items, (_, old_item, new_item) => {
     item = new_item else return true
     carrier = item.carrier else return true
+    hiker_id = carrier.hiker_id else return true
     old_item?.carrier == carrier
-      or after.packs.get((item.trip_id, carrier.hiker_id))?.owner == carrier.family_id
+      or after.packs.get((item.trip_id, hiker_id))?.owner == carrier.family_id
+  })
+}
+
+// Until a trip has left, this would be a way round the limits.
+fn leaves_with_families_only_afterward(before: State, after: State, now: Moment) -> Bool {
+  after.items.all_changes(before.items, (_, old_item, new_item) => {
+    item = new_item else return true
+    carrier = item.carrier else return true
+    carrier.hiker_id is not none
+      or old_item?.carrier == carrier
+      or (after.has_left(item.trip_id, now) and after.families.has(carrier.family_id))
   })
 }
 
@@ -97,14 +109,15 @@ fn any_owed(before: State, after: State, now: Moment, is_named: fn(Item) -> Bool
 
 fn State.concerns(self, item: Item, family_id: Str) -> Bool {
   item.lender_id == family_id
-    or (item.carrier is some(carrier) and @hikers.get(carrier.hiker_id)?.family_id == family_id)
+    or item.carrier == Carrier { hiker_id: none, family_id }
+    or (item.carrier?.hiker_id is some(id) and @hikers.get(id)?.family_id == family_id)
 }
 
 fn loads_add_up(before: State, after: State) -> Bool {
   after.items.totals_match(
     before.items,
     key: item => (item.trip_id, item.carrier?.hiker_id else ""),
-    amount: item => if item.carrier is none { 0 } else { item.grams },
+    amount: item => if item.carrier?.hiker_id is none { 0 } else { item.grams },
     totals: after.loads,
     totals_before: before.loads,
     total: load => load,

@@ -16,8 +16,8 @@ import ./trips { TripDetails }
 
 pub data Household { parent: TestClient, id: Text, child_id: Text }
 
-// Adds a family of one parent and one child. Its phone number ends in the length of its name.
-pub fn household(leader: TestClient, name: Str, parent_name: Str, child: Str) -> Household {
+// Adds a family of one parent and no hikers. Its phone number ends in the length of its name.
+pub fn childless(leader: TestClient, name: Str, parent_name: Str) -> (TestClient, Text) {
   (parent, parent_id) = invited(parent_name)
   id = leader.send(Server.families.add(FamilyDetails {
     name,
@@ -25,6 +25,12 @@ pub fn household(leader: TestClient, name: Str, parent_name: Str, child: Str) ->
     parent_ids: [parent_id],
   }))
 
+  (parent, id)
+}
+
+// The same, with one child.
+pub fn household(leader: TestClient, name: Str, parent_name: Str, child: Str) -> Household {
+  (parent, id) = childless(leader, name, parent_name)
   child_id = leader.send(Server.hikers.add(id, HikerDetails { name: child }))
   Household { parent, id, child_id }
 }

@@ -115,6 +115,12 @@ pub State is saved_state.Stored {
     )
     proved require kept_borrowers
 
+    kept_order = tx.keeps_rule(
+      "gear is only left with one of the families, and only once its trip has left",
+      leaves_with_families_only_afterward(before, after, tx.now),
+    )
+    proved require kept_order
+
     kept_debts = tx.keeps_rule(
       "gear that has left isn't forgotten until it's home",
       remembers_what_is_owed(before, after, tx.now),

@@ -46,7 +46,7 @@ fn force_stove(edit db: State, changed: Item?) {
   db.loads.remove(liv)
   item = changed else return
   db.items.put("stove", item)
-  if item.carrier is not none { db.loads.put(liv, item.grams) }
+  if item.carrier?.hiker_id is not none { db.loads.put(liv, item.grams) }
 }
 
 test "only a leader can set someone else's name" {
@@ -104,6 +104,14 @@ test "a carrier is listed under their own family" {
   expect is_allowed("leader", db => force_stove(edit db, refiled)) == (family_id == "ek")
 }
 
+test "gear is only left with one of the families, and only once its trip has left" {
+  family_id = each("berg", "ek", "nobody")
+  taken = Item { ..stove, grams: 100_000, carrier: Carrier { hiker_id: none, family_id } }
+  expect not is_allowed("leader", db => force_stove(edit db, taken))
+  expect not is_allowed("ann", 24h, db => force_stove(edit db, taken))
+  expect is_allowed("leader", 24h, db => force_stove(edit db, taken)) == (family_id != "nobody")
+}
+
 test "gear that has left isn't forgotten until it's home" {
   forgotten: Item? =
     each(none, some(Item { ..stove, carrier: none }), some(Item { ..stove, lender_id: "ek" }))
@@ -133,6 +141,19 @@ test "nothing that a reminder names is removed until the gear is home" {
     force_stove(edit db, Item { ..stove, is_returned: true })
     force_removal(edit db, removed)
   })
+}
+
+test "a family isn't removed while it has another's gear" {
+  var before = sample_state()
+  var tx = saved_state.fake_tx("leader", Moment.epoch() + 24h, Role.leader.rank())
+  before.families.insert("falk", Family { name: "Falk" })
+  is_returned = each(false, true)
+  taken = Item { ..stove, is_returned, carrier: Carrier { hiker_id: none, family_id: "falk" } }
+  force_stove(edit before, taken)
+  var after = copy before
+  after.families.remove("falk")
+  saved_state.run_rules(before, after, edit tx)
+  expect (tx.broken_rule is none) == is_returned
 }
 
 fn force_removal(edit db: State, id: Str) {

@@ -13,7 +13,7 @@ pub data TripDetails { name: Name, starts_on: time.Date, nights: Nights = 1, mes
 pub type Stage = gathering | shared_out | away | home
 
 // How many items the trip needs, and how many are at each step. `owed` depends on who carries
-// what, so for a parent it counts only what their own families lend or carry.
+// what, so for a parent it counts only what their own families lend, carry or have.
 pub data Progress { wanted: Int, lent: Int, unplaced: Int, owed: Int }
 
 pub data ListedTrip {

@@ -87,6 +87,7 @@ view BringRow(item: Gear) {
       <p class.warning={item.is_unplaced}>
         match item.holder {
           _ if item.is_returned => "Back home"
+          some(holder) if holder.hiker_id is none => "With {holder.name}"
           some(holder) => "For {holder.name} to carry"
           none if item.is_unplaced => "Unplaced, so ask a leader"
           none => "Not shared out yet"

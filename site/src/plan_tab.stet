@@ -6,18 +6,20 @@ import widgets/dialog
 import widgets/menus
 import widgets/toasts
 import ../../share/weights { kg }
+import ../../src/families { ListedFamily }
 import ../../src/gear { Gear }
 import ../../src/packs { ListedPack }
 import ../../src/plan { Plan, Scope }
 import ../../src/trips { ListedTrip }
 import ./pack_parts { GearRow, PackHeading, carried_by }
 
-pub view PlanTab(trip: ListedTrip) {
+pub view PlanTab(trip: ListedTrip, families: List<ListedFamily>) {
   live loaded = Server.plan.of_trip(trip.id)
 
   whole = @loaded else return
   coming = whole.packs.filter(pack => pack.is_coming)
   waiting = whole.gear.filter(item => item.holder is none and not item.is_returned)
+  taken = whole.gear.filter(item => item.holder is some(holder) and holder.hiker_id is none)
 
   <Totals whole={whole}/>
   if trip.is_open {
@@ -25,7 +27,7 @@ pub view PlanTab(trip: ListedTrip) {
     <NotReady coming={coming}/>
   }
   if not waiting.is_empty() {
-    <Waiting trip={trip} waiting={waiting} coming={coming}/>
+    <Waiting trip={trip} waiting={waiting} coming={coming} families={families}/>
   }
   <div class="cards">
     for pack in coming {
@@ -35,7 +37,25 @@ pub view PlanTab(trip: ListedTrip) {
         if carried.is_empty() { <p class="muted">"No shared gear."</p> }
         <ul class="list">
           for item in carried {
-            <GearRow item={item}><MoveMenu trip={trip} item={item} coming={coming}/></GearRow>
+            <GearRow item={item}>
+              <MoveMenu trip={trip} item={item} coming={coming} families={families}/>
+            </GearRow>
+          }
+        </ul>
+      </article>
+    }
+    for family in families {
+      theirs = taken.filter(item => item.holder?.family.id == family.id)
+      if theirs.is_empty() { continue }
+      <article class="card taken">
+        <div class="card-title">
+          <div><h3>"With {family.details.name}"</h3><small>"In nobody's pack"</small></div>
+        </div>
+        <ul class="list">
+          for item in theirs {
+            <GearRow item={item}>
+              <MoveMenu trip={trip} item={item} coming={coming} families={families}/>
+            </GearRow>
           }
         </ul>
       </article>
@@ -98,7 +118,12 @@ view NotReady(coming: List<ListedPack>) {
   </p>
 }
 
-view Waiting(trip: ListedTrip, waiting: List<Gear>, coming: List<ListedPack>) {
+view Waiting(
+  trip: ListedTrip,
+  waiting: List<Gear>,
+  coming: List<ListedPack>,
+  families: List<ListedFamily>,
+) {
   most_room = coming.map(pack => pack.room).max() else 0
 
   <div class="card stack waiting" class.attention={trip.stage is not :gathering}>
@@ -111,7 +136,7 @@ view Waiting(trip: ListedTrip, waiting: List<Gear>, coming: List<ListedPack>) {
           if item.grams > most_room {
             <span class="badge warning">"Doesn't fit"</span>
           }
-          <MoveMenu trip={trip} item={item} coming={coming}/>
+          <MoveMenu trip={trip} item={item} coming={coming} families={families}/>
         </GearRow>
       }
     </ul>
@@ -119,15 +144,30 @@ view Waiting(trip: ListedTrip, waiting: List<Gear>, coming: List<ListedPack>) {
   </div>
 }
 
-view MoveMenu(trip: ListedTrip, item: Gear, coming: List<ListedPack>) {
+view MoveMenu(
+  trip: ListedTrip,
+  item: Gear,
+  coming: List<ListedPack>,
+  families: List<ListedFamily>,
+) {
   live decision = calls.deciding_on(item)
 
-  if item.is_returned or coming.is_empty() { return }
+  if item.is_returned or (coming.is_empty() and trip.is_open) { return }
   <menus.Menu
     class="ghost icon small no-print"
     aria-label="Move {item.name} from {item.lender.name}"
   >
     view label() { <Icon name={icons.arrow_right_left}/> }
+    if not trip.is_open {
+      <menus.Submenu>
+        view label() { "A family has it" }
+        for family in families {
+          <menus.MenuItem on.click={await Server.plan.leave_with(@decision.seen, family.id)}>
+            {family.details.name}
+          </menus.MenuItem>
+        }
+      </menus.Submenu>
+    }
     for pack in coming if pack.hiker_id != item.holder?.hiker_id {
       <menus.MenuItem
         disabled={pack.room < item.grams}

@@ -11,7 +11,7 @@ data Row { id: Text, name: Text, label: Text, carrier: Contact, lender: Contact,
 
 Row is fields.Fields
 
-// Gear that its own family carried goes home by itself.
+// Gear that its own family carried or has goes home by itself.
 fn row_for(item: Gear) -> Row? {
   holder = try item.holder
   if holder.family.id == item.lender.id { return none }

@@ -13,6 +13,7 @@ pub view SetOff(trip: ListedTrip) {
     detail = "{unplaced.with_noun("item has", "items have")} no carrier. "
       + "The lists close and the reminders begin. This can't be undone."
     if await dialog.confirm(question, detail: detail, accept: "Yes, we've left") {
+      // allow(unchecked-edit): This is the number that the question gave, and no refresh changes it.
       await Server.trips.set_off(trip.id, Seen.of(unplaced))
     }
   }

@@ -56,7 +56,7 @@ view TripScreen(id: Text, edit tab: Tab? = none) at "/trips/{id}" in Shell {
   <tabs.Panel id="trip" class="stack">
     match @shown {
       :limits => <LimitsTab trip={@trip}/>
-      :plan => <PlanTab trip={@trip}/>
+      :plan => <PlanTab trip={@trip} families={@school}/>
       :lists => <ListsTab trip={@trip} acting_for={@acting_for}/>
       :returns => <ReturnsTab trip={@trip}/>
       :gear => <GearTab trip={@trip} lenders={@acting_for} is_leader={@is_leader}/>
