@@ -20,6 +20,7 @@ pub data Thing {
   lender: Text,
   grams: Int,
   carrier: Walker? = none,
+  taken_by: Text? = none,  // A family that a leader says has it.
   is_returned: Bool = false,
 }
 
@@ -39,18 +40,23 @@ pub fn Model.has_left(self, trip_id: Str) -> Bool {
 
 pub fn Model.is_unplaced(self, thing: Thing) -> Bool {
   is_shared_out = @trips.any(trip => trip.id == thing.trip and trip.is_shared_out)
-  is_shared_out and thing.carrier is none and not thing.is_returned
+  is_shared_out and thing.family() is none and not thing.is_returned
 }
 
 pub fn Model.is_owed(self, thing: Thing) -> Bool {
   thing.is_with_others() and @has_left(thing.trip)
 }
 
-pub fn Thing.is_with_others(self) -> Bool {
-  @carrier is some(hiker) and hiker.family != @lender and not @is_returned
+// Gives the family that has it, on a hiker's back or not.
+pub fn Thing.family(self) -> Text? {
+  if @carrier is some(hiker) { hiker.family } else { @taken_by }
 }
 
-pub fn Thing.concerns(self, family: Str) -> Bool { @lender == family or @carrier?.family == family }
+pub fn Thing.is_with_others(self) -> Bool {
+  @family() is some(family) and family != @lender and not @is_returned
+}
+
+pub fn Thing.concerns(self, family: Str) -> Bool { @lender == family or @family() == family }
 
 fn Thing.is_in(self, place: Place) -> Bool { @trip == place.trip and @carrier == place.hiker }
 
@@ -75,12 +81,12 @@ pub fn Model.places_on(self, trip_id: Str) -> List<Place> {
 }
 
 // Blanks what the family mustn't be told: the other families' packs, and where the gear is that it
-// neither lends nor carries. Of that gear, it may only know whether it's waiting for a carrier.
+// doesn't lend, carry or have. Of that gear, it may only know whether it's waiting for a carrier.
 pub fn Model.known_to(self, family: Str) -> Model {
   things = @things.map(thing => if thing.concerns(family) {
     copy thing
   } else {
-    Thing { ..thing, carrier: none, is_returned: thing.carrier is not none or thing.is_returned }
+    Thing { ..thing, carrier: none, taken_by: none, is_returned: thing.family() is not none or thing.is_returned }
   })
 
   Model { ..self, places: @places.filter(place => place.hiker.family == family), things }
@@ -106,6 +112,15 @@ pub fn Model.remove_hiker(edit self, hiker: Walker) {
 
   @places.retain(place => place.hiker != hiker)
   @hikers.retain(other => other != hiker)
+}
+
+pub fn Model.remove_family(edit self, id: Str) {
+  @things.retain(thing => thing.lender != id)
+  for thing in @things.filter(thing => thing.taken_by == id) {
+    @put(Thing { ..thing, taken_by: none })
+  }
+
+  @families.retain(other => other != id)
 }
 
 pub fn Model.repack(edit self, changed: Place) {

@@ -7,7 +7,8 @@ import ./account { joined }
 import ./loans
 import ./main { play }
 import ./school {
-  School, first_weight, household, packed_school, reweighed, small_school, weighing,
+  School, childless, first_weight, household, packed_school, returned_school, reweighed,
+  small_school, weighing,
 }
 
 // Each is a limit and an own pack, which were 5 kg and 3 kg.
@@ -94,6 +95,30 @@ test "a family can't tell who carries gear that it neither lends nor carries" wi
     _ = school.berg.parent.post_call(
       Server.loans.change(tent, Edit.of(weighing(2000), weighing(1)))
     )
+  })
+}
+
+// Nils carried the tent, so Ann knew where it was until a leader named another family.
+test "a family can't tell which other family has taken gear home" with scenarios {
+  set_time_limit(5m)
+  other_name = each("Alm", "Ek")
+  two_worlds.run(play, worlds => {
+    school = returned_school()
+    (ann, tent) = (school.berg.parent, school.gear("Tent"))
+    ((_, falk), (_, alm)) =
+      (childless(school.leader, "Falk", "Di"), childless(school.leader, "Alm", "Cy"))
+    other = if other_name == "Ek" { school.ek.id } else { alm }
+    _ = worlds.secretly_either(
+      owner: school.ek.parent,
+      outsiders: [ann],
+      () => school.leader.post_call(Server.plan.leave_with(Seen.of(tent), falk)),
+      () => school.leader.post_call(Server.plan.leave_with(Seen.of(tent), other)),
+    )
+    _ = ann.post_call(Server.returns.set_returned(tent.id, true))
+    _ = ann.post_call(
+      Server.loans.withdraw(Seen.of(ann.send(Server.needs.list(school.trip))[3].loans[0]))
+    )
+    ann.send(Server.returns.set_returned(school.gear("Stove").id, true))
   })
 }
 

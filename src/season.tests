@@ -40,6 +40,7 @@ table Step      | odds: Int {
   place_rest    | 4
   start_over    | 3
   hand_over     | 5
+  leave_with    | 6
   take_off      | 2
   tick          | 6
   next_day      | 2
@@ -176,6 +177,7 @@ fn Season.take_step(edit self, step: Step) {
     :place_rest => @share_out(@one_of(@model.trips) else return, :the_rest)
     :start_over => @share_out(@one_of(@model.trips) else return, :everything)
     :hand_over => @hand_over(@one_of(@model.things) else return)
+    :leave_with => @leave_with(@one_of(@model.things) else return)
     :take_off => @take_off(@one_of(@model.things) else return)
     :tick => @tick(@one_of(@model.things) else return)
     :next_day => {
@@ -206,10 +208,8 @@ fn Season.remove_hiker(edit self, hiker: Walker) {
 fn Season.remove_family(edit self, id: Text) {
   seen = Seen.of(@leader.send(Server.families.list()).first_where(it => it.id == id) else never)
   is_valid = not @model.hikers.any(hiker => hiker.family == id)
-    and not @model.things.any(thing => thing.lender == id and @model.is_owed(thing))
-  if not @leader_may(Server.families.remove(seen), is_valid) { return }
-  @model.things.retain(thing => thing.lender != id)
-  @model.families.retain(other => other != id)
+    and not @model.things.any(thing => thing.concerns(id) and @model.is_owed(thing))
+  if @leader_may(Server.families.remove(seen), is_valid) { @model.remove_family(id) }
 }
 
 fn trip_on_day(day: Int) -> TripDetails {
@@ -364,10 +364,21 @@ fn Season.seen_gear(self, thing: Thing) -> Seen<Gear> {
 fn Season.hand_over(edit self, thing: Thing) {
   hiker = @one_of(@model.hikers) else return
   var after = copy @model
-  after.put(Thing { ..thing, carrier: hiker })
+  after.put(Thing { ..thing, carrier: hiker, taken_by: none })
   fits = after.places_on(thing.trip).any(place => place.hiker == hiker and after.room(place) >= 0)
   moving = Server.plan.hand_over(@seen_gear(thing), hiker.id)
   if @leader_may(moving, fits and not thing.is_returned) { @model = after }
+}
+
+// The family may be one that has been removed.
+fn Season.leave_with(edit self, thing: Thing) {
+  (caller, family) = (@caller_for_leaders(), @one_of(@parents)?.family else never)
+  is_valid = caller.family is none
+    and @model.has_left(thing.trip)
+    and not thing.is_returned
+    and @model.families.has(family)
+  _ = @ask(caller.client, Server.plan.leave_with(@seen_gear(thing), family), is_valid) else return
+  @model.put(Thing { ..thing, carrier: none, taken_by: family })
 }
 
 fn Season.take_off(edit self, thing: Thing) {
@@ -377,9 +388,9 @@ fn Season.take_off(edit self, thing: Thing) {
 }
 
 fn Season.tick(edit self, thing: Thing) {
-  family = @one_of([thing.lender, thing.carrier?.family else thing.lender]) else never
+  family = @one_of([thing.lender, thing.family() else thing.lender]) else never
   (caller, is_returned) = (@caller_for(family), @rng.below(3) > 0)
-  is_valid = caller.may_trace(thing) and @model.has_left(thing.trip) and thing.carrier is not none
+  is_valid = caller.may_trace(thing) and @model.has_left(thing.trip) and thing.family() is not none
   _ = @ask(caller.client, Server.returns.set_returned(thing.id, is_returned), is_valid) else return
   @model.put(Thing { ..thing, is_returned })
 }
@@ -441,6 +452,7 @@ fn Season.check_what_is_shown(self, caller: Caller) {
   errands = caller.client.send(Server.returns.errands())
   expect errands.map(it => (copy it.gear.id, it.gear.holder?.hiker_id, it.is_ours))
     == owed.map(it => (copy it.id, it.carrier?.id, caller.family == it.lender))
+  expect errands.map(it => it.gear.holder?.family.id) == owed.map(it => it.family())
 }
 
 fn Season.check_plan(self, caller: Caller, trip_id: Str) {
@@ -455,8 +467,8 @@ fn Season.check_plan(self, caller: Caller, trip_id: Str) {
   heaviest_first = things.sorted_by(thing => -thing.grams)
   expect shown.gear.map(it => (copy it.id, it.grams, copy it.lender.id, it.holder?.hiker_id))
     == heaviest_first.map(it => (copy it.id, it.grams, copy it.lender, it.carrier?.id))
-  expect shown.gear.map(it => (it.is_unplaced, it.is_returned))
-    == heaviest_first.map(it => (@model.is_unplaced(it), it.is_returned))
+  expect shown.gear.map(it => (it.holder?.family.id, it.is_unplaced, it.is_returned))
+    == heaviest_first.map(it => (it.family(), @model.is_unplaced(it), it.is_returned))
 }
 
 fn Season.check_gear_list(self, caller: Caller, trip_id: Str) {
@@ -477,7 +489,7 @@ fn Season.check_progress(self, caller: Caller, trip_id: Str) {
   expect caller.client.send(Server.trips.one(trip_id)).progress == Progress {
     wanted: @model.needs.sum(need => if need.trip == trip_id { need.wanted } else { 0 }),
     lent: things.size,
-    unplaced: things.count(thing => thing.carrier is none and not thing.is_returned),
+    unplaced: things.count(thing => thing.family() is none and not thing.is_returned),
     owed: things.count(thing => caller.may_trace(thing) and thing.is_with_others()),
   }
 }
