@@ -93,6 +93,17 @@ fn only_opened(rows: [(PackKey, Pack?)]) -> List<(PackKey, Pack)> {
   rows.filter_map(((key, opened)) => (key, try opened))
 }
 
+// A query that says who has an item claims this of each one. It goes by the saved rows, and not by
+// is_involved, so that a mistake there can't change the rule too.
+pub spec fn may_trace(db: State, user: User, item_id: Str) -> Bool {
+  user.role >= Role.leader.rank()
+    or (db.items.row(item_id) is some(item) and any id: Text {
+      (item.lender_id == id or item.carrier?.family_id == id)
+        and db.families.row(id) is some(family)
+        and family.parent_ids.has(user.id)
+    })
+}
+
 // A mutation that needs a pack claims this of each one that it opens.
 pub spec fn may_open(db: State, tx: Tx, family_id: Str) -> Bool {
   tx.role >= Role.leader.rank() or db.is_parent(tx.user_id, family_id)

@@ -86,7 +86,12 @@ pub fn Model.known_to(self, family: Str) -> Model {
   things = @things.map(thing => if thing.concerns(family) {
     copy thing
   } else {
-    Thing { ..thing, carrier: none, taken_by: none, is_returned: thing.family() is not none or thing.is_returned }
+    Thing {
+      ..thing,
+      carrier: none,
+      taken_by: none,
+      is_returned: thing.family() is not none or thing.is_returned,
+    }
   })
 
   Model { ..self, places: @places.filter(place => place.hiker.family == family), things }

@@ -5,7 +5,7 @@ import ./access
 import ./gear { Gear }
 import ./packs { ListedPack }
 import ./roles { Role }
-import ./rows { Item, Trip }
+import ./rows { Carrier, Item, Trip }
 import ./sharing
 import ./state { State }
 
@@ -20,6 +20,10 @@ export query of_trip(user: User, db: State, trip_id: Text) -> Plan {
         any shown in result.gear { gear.is_true(db, id, item, shown) }
       }
     }
+  }
+
+  claim if succeeds {
+    every shown in result.gear { access.may_trace(db, user, shown.id) }
   }
 
   viewer = access.viewer(db, user)
@@ -80,6 +84,11 @@ export mutation leave_with(
   seen: Seen<Gear>,
   family_id: Text,
 ) {
+  claim if succeeds {
+    db.items.row(seen.value.id)?.carrier == Carrier { hiker_id: none, family_id }
+      and db.has_same_loans(old db)
+  }
+
   if not db.has_left(to_move(db, seen).trip_id, tx.now) {
     fail calls.invalid("Who has an item can be recorded once the trip has left.")
   }

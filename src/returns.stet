@@ -12,6 +12,10 @@ pub data Errand { gear: Gear, trip: Text, is_ours: Bool }
 
 // Gives what the user's families owe or are owed, from every trip that has left.
 export query errands(user: User, db: State, now: Now) -> List<Errand> {
+  claim if succeeds {
+    every errand in result { access.may_trace(db, user, errand.gear.id) }
+  }
+
   viewer = access.viewer(db, user)
   var found = List<Errand>()
   for (trip_id, trip) in db.trips.all().to_list() {
