@@ -1,7 +1,8 @@
 import test_tabs { css }
 import server/scenarios
+import ./loans
 import ./main { play }
-import ./school { lending, small_school }
+import ./school { lending, packed_school, small_school }
 import ./trips
 
 test "a leader lists gear, edits it and removes it" with scenarios, test_tabs {
@@ -42,5 +43,35 @@ test "a need isn't lowered below its loans, or removed with loans unseen" with s
       and e.code == "changed_elsewhere"
     leader.send(Server.needs.remove(Seen.of(leader.send(Server.needs.list(school.trip))[0])))
     expect leader.send(Server.trips.one(school.trip)).progress.lent == 0
+  })
+}
+
+test "a need keeps its name until its loans are withdrawn" with scenarios, test_tabs {
+  play(() => {
+    school = packed_school()
+    school.share_out()
+    (ann, tab) = (school.berg.parent, school.leader.open_tab("/trips/{school.trip}"))
+    tab.click("More for Stove")
+    tab.click("Edit")
+    tab.type("Name", "Axe")
+    tab.click("Save")
+    expect school.ek.parent.open_tab("/trips/{school.trip}").texts(css(".carry li b")) == ["Stove"]
+    expect tab.is_visible(
+      "Stove can't be renamed while it has loans. They have to be withdrawn first."
+    )
+
+    tab.type("Name", "Stove")
+    tab.type("Number", "2")
+    tab.type("Note", "With fuel")
+    tab.click("Save")
+    stoves = copy ann.send(Server.needs.list(school.trip))[1]
+    expect stoves.details == NeedDetails { name: "Stove", wanted: 2, remark: "With fuel" }
+
+    ann.send(Server.loans.withdraw(Seen.of(stoves.loans[0])))
+    tab.click("More for Stove")
+    tab.click("Edit")
+    tab.type("Name", "Axe")
+    tab.click("Save")
+    expect tab.texts(css(".need h2")) == ["Saw", "Axe", "Canoe", "Tent"]
   })
 }
