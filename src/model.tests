@@ -3,7 +3,7 @@
 
 pub data Walker { id: Text, family: Text, name: Text, is_adult: Bool }
 pub data Outing { id: Text, day: Int, is_shared_out: Bool = false, has_set_off: Bool = false }
-pub data Want { id: Text, trip: Text, wanted: Int }
+pub data Want { id: Text, trip: Text, name: Text, wanted: Int }
 
 pub data Place {
   trip: Text,
@@ -17,6 +17,7 @@ pub data Thing {
   id: Text,
   trip: Text,
   need: Text,
+  name: Text,  // What it was lent as.
   lender: Text,
   grams: Int,
   carrier: Walker? = none,

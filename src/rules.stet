@@ -75,6 +75,19 @@ fn leaves_with_families_only_afterward(before: State, after: State, now: Moment)
   })
 }
 
+// A loan has no name of its own, but goes by its need's.
+fn keeps_names_of_loans(before: State, after: State) -> Bool {
+  stays_with_need = after.items.all_changes(before.items, (_, old_item, new_item) => {
+    (some(was), some(now)) = (old_item, new_item) else return true
+    now.need_id == was.need_id
+  })
+
+  stays_with_need and after.needs.all_changes(before.needs, (id, old_need, new_need) => {
+    (some(was), some(now)) = (old_need, new_need) else return true
+    now.name == was.name or after.lent_count(id) == 0
+  })
+}
+
 fn remembers_what_is_owed(before: State, after: State, now: Moment) -> Bool {
   stays_left = after.trips.all_changes(before.trips, (id, _, new_trip) => {
     not before.has_left(id, now) or new_trip is none or after.has_left(id, now)

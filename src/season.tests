@@ -263,21 +263,23 @@ fn Season.remove_trip(edit self, trip: Outing) {
   @model.trips.retain(other => other != trip)
 }
 
-fn stoves(wanted: Int) -> NeedDetails { NeedDetails { name: "Stove", wanted } }
+fn details_of(need: Want) -> NeedDetails { NeedDetails { name: need.name, wanted: need.wanted } }
 
 fn Season.add_need(edit self, trip: Outing) {
-  wanted = 1 + @rng.below(4)
-  adding = Server.needs.add(trip.id, stoves(wanted))
+  need = Want { id: "", trip: trip.id, name: "Stove", wanted: 1 + @rng.below(4) }
+  adding = Server.needs.add(trip.id, details_of(need))
   id = @ask(copy @leader, adding, not @model.has_left(trip.id)) else return
-  @model.needs.push(Want { id, trip: trip.id, wanted })
+  @model.needs.push(Want { ..need, id })
 }
 
 fn Season.change_need(edit self, need: Want) {
-  wanted = 1 + @rng.below(4)
-  changing = Server.needs.change(need.id, Edit.of(stoves(need.wanted), stoves(wanted)))
-  if @leader_may(changing, not @model.has_left(need.trip) and wanted >= @model.lent(need)) {
-    @model.needs[@model.needs.find(need) else never].wanted = wanted
-  }
+  name = @one_of<Text>(["Stove", "Stove", "stove", "Axe"]) else never
+  changed = Want { ..need, name, wanted: 1 + @rng.below(4) }
+  changing = Server.needs.change(need.id, Edit.of(details_of(need), details_of(changed)))
+  is_valid = not @model.has_left(need.trip)
+    and changed.wanted >= @model.lent(need)
+    and (name == need.name or @model.lent(need) == 0)
+  if @leader_may(changing, is_valid) { @model.needs[@model.needs.find(need) else never] = changed }
 }
 
 fn Season.listed_need(self, trip: Str, id: Str) -> ListedNeed {
@@ -299,9 +301,9 @@ fn Season.lend(edit self, need: Want) {
   lender = @one_of(@model.families) else return
   (caller, grams) = (@caller_for(lender), @grams(1, 4))
   is_valid = @may_edit(caller, lender, need.trip) and @model.lent(need) < need.wanted
-  lending = Server.loans.lend(need.id, Seen.of<Text>("Stove"), weighing(grams), lender)
+  lending = Server.loans.lend(need.id, Seen.of(need.name), weighing(grams), lender)
   id = @ask(caller.client, lending, is_valid) else return
-  @model.things.push(Thing { id, trip: need.trip, need: need.id, lender, grams })
+  @model.things.push(Thing { id, trip: need.trip, need: need.id, name: need.name, lender, grams })
 }
 
 fn Season.reweigh(edit self, thing: Thing) {
@@ -467,6 +469,7 @@ fn Season.check_plan(self, caller: Caller, trip_id: Str) {
   heaviest_first = things.sorted_by(thing => -thing.grams)
   expect shown.gear.map(it => (copy it.id, it.grams, copy it.lender.id, it.holder?.hiker_id))
     == heaviest_first.map(it => (copy it.id, it.grams, copy it.lender, it.carrier?.id))
+  expect shown.gear.map(it => copy it.name) == heaviest_first.map(it => copy it.name)
   expect shown.gear.map(it => (it.holder?.family.id, it.is_unplaced, it.is_returned))
     == heaviest_first.map(it => (it.family(), @model.is_unplaced(it), it.is_returned))
 }
@@ -474,8 +477,8 @@ fn Season.check_plan(self, caller: Caller, trip_id: Str) {
 fn Season.check_gear_list(self, caller: Caller, trip_id: Str) {
   shown = caller.client.send(Server.needs.list(trip_id))
   wants = @model.needs.filter(need => need.trip == trip_id)
-  expect shown.map(need => (copy need.id, Int(need.details.wanted)))
-    == wants.map(need => (copy need.id, need.wanted))
+  expect shown.map(need => (copy need.id, copy need.details))
+    == wants.map(need => (copy need.id, details_of(need)))
 
   for i, need in wants {
     things = @model.things.filter(thing => thing.need == need.id)

@@ -121,6 +121,12 @@ pub State is saved_state.Stored {
     )
     proved require kept_order
 
+    kept_things = tx.keeps_rule(
+      "what was lent doesn't become something else",
+      keeps_names_of_loans(before, after),
+    )
+    proved require kept_things
+
     kept_debts = tx.keeps_rule(
       "gear that has left isn't forgotten until it's home",
       remembers_what_is_owed(before, after, tx.now),

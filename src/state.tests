@@ -112,6 +112,20 @@ test "gear is only left with one of the families, and only once its trip has lef
   expect is_allowed("leader", 24h, db => force_stove(edit db, taken)) == (family_id != "nobody")
 }
 
+test "what was lent doesn't become something else" {
+  axes = Need { trip_id: "lake", name: "Axe", wanted: 1 }
+  expect not is_allowed("leader", db => db.needs.put("stoves", axes))
+  expect not is_allowed("leader", db => {
+    db.needs.put("axes", axes)
+    force_stove(edit db, Item { ..stove, need_id: "axes" })
+  })
+
+  expect is_allowed("leader", db => {
+    force_stove(edit db, none)
+    db.needs.put("stoves", axes)
+  })
+}
+
 test "gear that has left isn't forgotten until it's home" {
   forgotten: Item? =
     each(none, some(Item { ..stove, carrier: none }), some(Item { ..stove, lender_id: "ek" }))
