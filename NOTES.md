@@ -25,6 +25,7 @@ None.
 8. From the moment a trip has left, by the button or at midnight, the app doesn't forget who has
    someone's gear until it's back home.
 9. A parent is told who has an item only if their own family lends it, carries it or has it.
+10. What was lent doesn't become something else.
 
 ## Other rules that people will notice
 - A trip has left once a leader presses "We've set off" on its first day, by Swedish time, or else
@@ -53,6 +54,7 @@ None.
 - Rule 9 covers whether an item is home too. So a trip's "still to go home" counts only their own
   families' part for a parent, and everything for a leader.
 - A need can't be lowered below what's been lent. Removing it removes its loans.
+- A need that has loans can't be renamed, even to mend its spelling, until they're withdrawn.
 - Gear that its own family carried or has doesn't have to be returned. For the rest, either family
   or a leader can tick it off, or take the tick back.
 - Names are sorted by character, so Ä comes before Å.

@@ -18,6 +18,15 @@ pub spec fn State.overfills_no_need(self, was: State) -> Bool {
   }
 }
 
+// Each need that's still there has the name that it had, or has no loans.
+pub spec fn State.renames_no_loan(self, was: State) -> Bool {
+  every id: Text {
+    if was.needs.row(id) is some(before) and @needs.row(id) is some(after) {
+      after.name == before.name or @lent_count(id) == 0
+    }
+  }
+}
+
 // ## Removing
 
 spec fn State.only_lets_go(self, was: State, now: Moment) -> Bool {

@@ -67,5 +67,12 @@ pub fn save(edit db: State, id: Str, need: Need) {
     fail calls.invalid("{lent} have been lent already. Withdraw a loan first.")
   }
 
+  // Its loans go by its name, so a lent stove would become an axe.
+  if lent > 0 and db.needs.get(id) is some(saved) and saved.name != need.name {
+    fail calls.invalid(
+      "{saved.name} can't be renamed while it has loans. They have to be withdrawn first."
+    )
+  }
+
   db.needs.put(id, need)
 }

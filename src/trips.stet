@@ -105,7 +105,7 @@ export mutation add(
 fn copy_needs(edit db: State, edit tx: Tx, from_id: Str, to_id: Str) {
   _ = db.trip(from_id)
   for (_, need) in db.needs_on(from_id) {
-    invariant db.overfills_no_need(old db)
+    invariant db.overfills_no_need(old db) and db.renames_no_loan(old db)
 
     needs.save(edit db, tx.new_id(), Need { ..need, trip_id: to_id })
   }
