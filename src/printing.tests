@@ -1,6 +1,7 @@
 // The families' lists on paper.
 import test_tabs { BrowserTab, css }
-import server/scenarios
+import server/scenarios { wait }
+import ./families { FamilyDetails }
 import ./main { play }
 import ./school { childless, packed_school }
 
@@ -25,5 +26,36 @@ test "each family's sheet names the trip and its date" with scenarios, test_tabs
     expect sheets.map(sheet => times_in(sheet, "Tyresta")) == [1, 1, 1]
     expect sheets.map(sheet => times_in(sheet, "March 2, 2027")) == [1, 1, 1]
     for i, name in ["Berg", "Ek", "Falk"] { expect sheets[i].contains(name) }
+  })
+}
+
+// Ann is a parent in two of the three families. The trip is a day away, due to leave, or over.
+test "whoever prints whichever lists, each sheet and the screen name the trip just once"
+    with scenarios, test_tabs {
+  set_time_limit(5m)
+  play(() => {
+    school = packed_school()
+    ann_id = copy school.leader.send(Server.families.list())[0].details.parent_ids[0]
+    _ = school.leader.send(Server.families.add(FamilyDetails { name: "Alm", parent_ids: [ann_id] }))
+    school.share_out()
+    wait(each(0h, 24h, 72h))
+    for (reader, count) in [(copy school.leader, 3), (copy school.berg.parent, 2)] {
+      tab = reader.open_tab("/trips/{school.trip}?tab=lists")
+      for (choice, expected) in [("Every family", count), ("Alm", 1), ("Berg", 1)] {
+        tab.type("Whose list", choice)
+        sheets = printed_sheets(tab)
+        expect sheets.size == expected
+        for sheet in sheets {
+          expect times_in(sheet, "Tyresta") == 1 and times_in(sheet, "March 2, 2027") == 1
+        }
+
+        expect times_in(tab.screen(), "March 2, 2027") == 1
+      }
+
+      tab.click("Gear")
+      tab.set_printing(true)
+      expect times_in(tab.screen(), "Tyresta") == 1 and times_in(tab.screen(), "March 2, 2027") == 1
+      tab.close()
+    }
   })
 }
