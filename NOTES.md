@@ -57,6 +57,7 @@ None.
 - A need that has loans can't be renamed, even to mend its spelling, until they're withdrawn.
 - Gear that its own family carried or has doesn't have to be returned. For the rest, either family
   or a leader can tick it off, or take the tick back.
+- Each family's list is printed on its own sheet, which gives the trip's name and date once.
 - Names are sorted by character, so Ä comes before Å.
 - No two families have the same name. An account may be a parent in several.
 - A family can only be removed after its hikers, and not while it owes gear or is owed any. Its loans

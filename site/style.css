@@ -119,6 +119,8 @@ main > header.banner {
 /* A family's list */
 .family-list { display: grid; gap: 1rem; margin-block-end: 1rem; counter-reset: step }
 .family-list > h2 { grid-column: 1 / -1; font-size: 1.4rem }
+.sheet-trip { grid-column: 1 / -1; margin-block: -0.75rem 0; overflow-wrap: anywhere }
+@media screen { .sheet-trip { display: none } }
 .family-list > .card { align-self: start; margin: 0 }
 .step { display: flex; align-items: center; gap: 0.6rem; font-size: 1.1rem }
 .step::before {
@@ -145,6 +147,9 @@ main > header.banner {
   main > header.banner { min-height: 0; padding: 0; background: none }
   .banner h1, .banner hgroup p { color: black }
   .family-list + .family-list { break-before: page }
+
+  /* Each family's sheet names the trip itself. */
+  main:has(.family-list) > header.banner { display: none }
 }
 
 /* Signing in */

@@ -9,6 +9,7 @@ import ../../src/trips { ListedTrip }
 import ./pack_forms { ComingSwitch, WeightForm }
 import ./pack_parts { GearRow, PackHeading, carried_by }
 import ./parts { PhoneLink }
+import ./trip_parts { dates }
 
 pub view ListsTab(trip: ListedTrip, acting_for: List<ListedFamily>) {
   live loaded = Server.plan.of_trip(trip.id)
@@ -49,6 +50,7 @@ view FamilyList(trip: ListedTrip, family: ListedFamily, visible: Plan) {
 
   <article class="family-list" aria-label={family.details.name}>
     <h2>{family.details.name}</h2>
+    <p class="sheet-trip"><b>{trip.details.name}</b>" · {dates(trip.details)}"</p>
     <div class="card stack bring">
       <h3 class="step">"Bring from home"</h3>
       if lent.is_empty() { <p class="muted">"No shared gear to bring."</p> }
