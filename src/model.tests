@@ -75,10 +75,16 @@ pub fn Model.room(self, place: Place) -> Int {
   }
 }
 
+// Gives each letter's place in the Swedish alphabet.
+pub fn spelled(name: Str) -> List<Int> {
+  alphabet = "AaBbCcDdEeFfGgHhIiJjKkLlMmNnOoPpQqRrSsTtUuVvWwXxYyZzÅåÄäÖö".chars.list()
+  name.chars.list().map(letter => (alphabet.find(letter) else panic("it isn't a letter")) / 2)
+}
+
 // Gives the adults and then the children, each by name.
 pub fn Model.places_on(self, trip_id: Str) -> List<Place> {
   on_trip = @places.filter(place => place.trip == trip_id)
-  on_trip.sorted_by(place => (not place.hiker.is_adult, place.hiker.name[..]))
+  on_trip.sorted_by(place => (not place.hiker.is_adult, spelled(place.hiker.name)))
 }
 
 // Blanks what the family mustn't be told: the other families' packs, and where the gear is that it
