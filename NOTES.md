@@ -58,7 +58,8 @@ None.
 - Gear that its own family carried or has doesn't have to be returned. For the rest, either family
   or a leader can tick it off, or take the tick back.
 - Each family's list is printed on its own sheet, which gives the trip's name and date once.
-- Names are sorted by character, so Ä comes before Å.
+- Families and hikers are listed by name, with a trip's adults before its children. Å, Ä and Ö follow
+  Z in that order, whatever their case, and a tie for gear goes by the same order.
 - No two families have the same name. An account may be a parent in several.
 - A family can only be removed after its hikers, and not while it owes gear or is owed any. Its loans
   go with it, and what it has given back stays ticked off.

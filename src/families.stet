@@ -2,6 +2,7 @@
 import calls { Edit, Seen }
 import unicode
 import server/backend { Staff, Tx, User }
+import ../share/alphabet
 import ./access
 import ./account
 import ./hikers { ListedHiker }
@@ -21,7 +22,7 @@ pub data ListedFamily {
 export query list(user: User, db: State) -> List<ListedFamily> {
   viewer = access.viewer(db, user)
   all = db.families.all().keys().map(id => listed(db, viewer.id, id))
-  all.sorted_by(family => unicode.lower(family.details.name))
+  all.sorted_by(family => alphabet.sort_key(family.details.name))
 }
 
 fn listed(db: State, viewer_id: Str, id: Str) -> ListedFamily {

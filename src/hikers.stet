@@ -1,6 +1,7 @@
 // The children and adults who go on the school's trips.
 import calls { Edit, Seen }
 import server/backend { Staff, Tx }
+import ../share/alphabet
 import ./rows { Age, Hiker, Name }
 import ./state { State }
 
@@ -9,7 +10,8 @@ pub data ListedHiker { key id: Text, details: HikerDetails }
 
 pub fn in_family(db: State, family_id: Str) -> List<ListedHiker> {
   theirs = db.hikers.all().to_list().filter(((_, hiker)) => hiker.family_id == family_id)
-  theirs.map(((id, hiker)) => ListedHiker { id, details: details_of(hiker) })
+  listed = theirs.map(((id, hiker)) => ListedHiker { id, details: details_of(hiker) })
+  listed.sorted_by(hiker => alphabet.sort_key(hiker.details.name))
 }
 
 // A new hiker joins each trip that hasn't left yet.

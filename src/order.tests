@@ -40,6 +40,18 @@ test "a tie for gear goes to Åsa before Ärla" with scenarios {
   })
 }
 
+test "a hiker is found in the table of limits by their name as it's spelled"
+    with scenarios, test_tabs {
+  play(() => {
+    school = small_school()
+    _ = household(school.leader, "Öst", "Cia", "Åsa")
+    tab = school.leader.open_tab("/trips/{school.trip}?tab=limits")
+    tab.type(css("input[type=search]"), each("Åsa", "asa", "öst"))
+    wait(1s)
+    expect tab.texts(css(".hiker-name")) == ["Åsa Öst"]
+  })
+}
+
 // No two are the same name in another case.
 fn draw_names(seed: Int, count: Int) -> List<Text> {
   var rng = random.new(seed), names = List<Text>()

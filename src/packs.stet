@@ -1,8 +1,8 @@
 // Who is coming on a trip, their limits, and what their own packs weigh.
 import calls { Edit }
-import unicode
 import server/backend { Staff, Tx, User }
 import server/private_rows
+import ../share/alphabet
 import ../share/weights { Grams, Weight }
 import ./access
 import ./access { Viewer }
@@ -63,7 +63,7 @@ fn in_order(db: State, opened: [(PackKey, Pack)]) -> List<ListedPack> {
   packs = opened.map(((key, pack)) => listed(db, key, pack))
   prove packs.size == opened.size
     and every i in 0..packs.size { shows(db, opened[i].0, opened[i].1, packs[i]) }
-  packs.sorted_by(pack => (pack.age is :child, unicode.lower(pack.name)))
+  packs.sorted_by(pack => (pack.age is :child, alphabet.sort_key(pack.name)))
 }
 
 spec fn shows(db: State, key: PackKey, pack: Pack, shown: ListedPack) -> Bool {

@@ -2,14 +2,15 @@
 import fields
 import icons { Icon }
 import extra/data_table { column }
+import ../../share/alphabet
 import ../../share/weights { kg }
 import ../../src/packs { ListedPack }
 import ../../src/trips { ListedTrip }
 import ./pack_forms { ComingSwitch, WeightForm }
 import ./pack_parts { RoomLeft }
 
-// A Weight would sort as its text does, so the table sorts by these numbers.
-data Row { pack: ListedPack, limit: Int?, own: Int? }
+// A name would sort as in English, and a Weight as its text does, so the table sorts by these.
+data Row { pack: ListedPack, name_key: Text, limit: Int?, own: Int? }
 
 Row is fields.Fields
 
@@ -17,12 +18,13 @@ pub view LimitsTab(trip: ListedTrip) {
   live loaded = Server.packs.list(trip.id)
   live rows = @loaded.map(all => all.map(pack => Row {
     pack,
+    name_key: alphabet.sort_key(pack.name),
     limit: pack.limit?.grams,
     own: pack.own?.grams,
   }))
 
   live columns = [
-    column("pack.name", "Hiker", also_shows: ["pack.family"]),
+    column("name_key", "Hiker", also_shows: ["pack.name", "pack.family"]),
     column("pack.is_coming", "Coming"),
     column("limit", "Limit"),
     column("own", "Own pack"),
@@ -42,7 +44,7 @@ pub view LimitsTab(trip: ListedTrip) {
     view cell(row, field) {
       pack = row.pack
       match field {
-        "pack.name" => {
+        "name_key" => {
           <span class="hiker-name">"{pack.name} {pack.family}"</span>
           if pack.age is :adult { <span class="badge">"Adult"</span> }
         }

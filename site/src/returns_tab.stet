@@ -1,13 +1,15 @@
 // The table of whose things have to go home with whom.
 import fields
 import extra/data_table { column }
+import ../../share/alphabet
 import ../../src/gear { Contact, Gear }
 import ../../src/plan
 import ../../src/returns
 import ../../src/trips { ListedTrip }
 import ./parts { PhoneLink }
 
-data Row { id: Text, name: Text, label: Text, carrier: Contact, lender: Contact, is_returned: Bool }
+// A name would sort as in English, so the table sorts by the two keys.
+data Row { id: Text, name: Text, label: Text, carrier: Contact, carrier_key: Text, lender: Contact, lender_key: Text, is_returned: Bool }
 
 Row is fields.Fields
 
@@ -21,7 +23,9 @@ fn row_for(item: Gear) -> Row? {
     name,
     label,
     carrier: Contact { ..holder.family, name: holder.name },
+    carrier_key: alphabet.sort_key(holder.name),
     lender,
+    lender_key: alphabet.sort_key(lender.name),
     is_returned,
   }
 }
@@ -31,11 +35,11 @@ pub view ReturnsTab(trip: ListedTrip) {
   live rows = @loaded.map(visible => visible.gear.filter_map(row_for))
   live columns = [
     column("name", "Gear"),
-    column("carrier.name", "Carried by"),
-    column("lender.name", "Goes home with"),
+    column("carrier_key", "Carried by"),
+    column("lender_key", "Goes home with"),
     column("is_returned", "Returned"),
   ]
-  live table = data_table.table(@rows, row => row.id, @columns, default_sort: "lender.name")
+  live table = data_table.table(@rows, row => row.id, @columns, default_sort: "lender_key")
 
   <data_table.Table
     table={@table}
@@ -46,8 +50,8 @@ pub view ReturnsTab(trip: ListedTrip) {
     view cell(row, field) {
       match field {
         "name" => <div><b>{row.name}</b><small>{row.label}</small></div>
-        "carrier.name" => <ContactCell contact={row.carrier}/>
-        "lender.name" => <ContactCell contact={row.lender}/>
+        "carrier_key" => <ContactCell contact={row.carrier}/>
+        "lender_key" => <ContactCell contact={row.lender}/>
         else => <ReturnedBox row={row}/>
       }
     }
