@@ -1,7 +1,10 @@
 # Notes
 
 ## Open questions about the spec
-None.
+- **Should a trip's message be on every printed sheet?** It's printed once, above the first family's
+  list. Only the trip's name and date are repeated.
+- **Where do É, Ü and other accented letters go?** The server's lists and ties put them between Z
+  and Å. A Swedish dictionary would put É with E, and Ü with Y.
 
 ## Who may see and do what
 - **A visitor** can sign in or create an account, and sees nothing else.

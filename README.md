@@ -4,6 +4,10 @@ A forest school divides its shared camping gear by what each hiker can carry, an
 
 A leader lists the gear and sets each hiker's limit. Parents say what they can lend and what their child's own pack weighs. The app places the heaviest items first, each with whoever has the most room left, and lists what doesn't fit. Each family gets a list, which prints, of what to bring, carry and give back, and is reminded until everything is home. [NOTES.md](NOTES.md) has the rules.
 
+On a trip's first day, a leader presses "We've set off", which closes the lists and begins the reminders. From then on, under "Who carries", they can also record that a family has an item, as when it goes home in their car.
+
+**If nobody presses the button, the trip only leaves at midnight, and until then who has an item can be forgotten.** Staying home takes gear off its carrier, after a warning. So can a heavier pack or loan, a lower limit, a withdrawn loan, "Start over" or a removal, with no such warning. Once the trip has left, a leader can record who has it, if the loan is still there.
+
 ## Starting it
 You need Stet, and Node 22.15 or later.
 
@@ -14,9 +18,9 @@ Open http://127.0.0.1:8081 and sign in as that admin, who is also a leader. Add 
 To check a change, run `stet prove --thorough` and `stet test --thorough --scripts`. After changing a saved type, run `stet accept`.
 
 ## What another family can learn about a hiker
-They're never shown the hiker's limit, what their own pack weighs, or their room, which is the one less the other. Nor are they told who carries gear that they neither lend nor carry, or whether it's home.
+They're never shown the hiker's limit, what their own pack weighs, or their room, which is the one less the other. Nor are they told who has gear that they don't lend, carry or have, or whether it's home.
 
-They are told who carries what they lent, and which loans are unplaced. That gives room away:
+They are told who carries what they lent, and which loans are unplaced. That gives room away, which the school accepts:
 - Whoever carries their item had room for it. If the app placed it, that hiker had no less room left than their own child. If an item is left unplaced by a sharing out, nobody had room for it.
 - If the app gives their own child an item, nobody had more room left. A parent chooses what that child's pack is said to weigh, so they can test a figure at each sharing out without lending anything.
 - **A lender who chooses the weights can measure a hiker's room.** Lend 6.4, 3.2, 1.6, 0.8, 0.4, 0.2 and 0.1 kg on a trip where one other hiker has room, and one sharing out gives that hiker exactly their 4.3 kg. More hikers blur this, and each new sharing out sharpens it. It takes a leader to share out, and the leader sees those loans.
@@ -28,34 +32,42 @@ The plan goes by room alone, so it doesn't tell a 5 kg limit with a 3 kg pack fr
 The proofs take the store's word for its tables, and sign-in's for who is calling. They're about calls that return, so a call that refused or panicked would satisfy most of them. That valid requests are accepted is tested.
 
 **Proved of every change,** including any that's added later. Each is also checked before a change is saved.
-- Nobody is given gear that takes them over their limit. Whoever carries any is coming, and that gear and their own pack together are within the limit. This leaves out gear that weighs nothing, and refusing such a loan is only tested.
+- Nobody is given gear to carry that takes them over their limit. Whoever carries any is coming, and that gear and their own pack together are within the limit. This leaves out gear that weighs nothing, and refusing such a loan is only tested.
 - No more is lent than is needed, so two families can't both fill the last need.
-- From midnight after a trip's first day, gear that's owed keeps its lender and has a carrier until it's ticked off. A leader can change who that is. **On the first day itself, who has it can still be forgotten** (NOTES.md). The trip can't be reopened, and neither it, the carrier nor either family can be removed. Working out the date and listing the reminders are only tested.
-- No call by a parent can change a limit, a family, a trip or a need, hand out gear, or change another family's pack. Nor can it change another family's loan, except for the carrier and the "returned" tick of one that their own family carries. Looking up who is a parent in a family is only tested.
+- Once a trip has left, by the button or at midnight, gear that's owed keeps its lender, and is with a hiker or a family until it's ticked off. A leader can change who that is, and naming the lender's own family means that nothing is owed. The trip can't be reopened, and neither it, the carrier nor either family can be removed. Working out the date and listing the reminders are only tested.
+- Gear is only recorded as being with a family, and on nobody's back, once its trip has left.
+- A loan stays with its need, and a need that has loans keeps its name.
+- No call by a parent can change a limit, a family, a trip or a need, set off, hand out gear, name a family that has it, or change another family's pack. Nor can it change another family's loan, except for the carrier and the "returned" tick of one that their own family carries or has. Looking up who is a parent in a family is only tested.
 - A pack is made for its hiker's own family, and neither it nor the hiker ever moves to another. Gear that's handed to a hiker is recorded as being with that family, which is what decides whether it's owed.
 - Each hiker's recorded load equals the weight of their gear.
 
 In three places the first two rest on a check that panics and saves nothing: that a need has no loans left when it's removed, and that a hiker carries nothing on a trip when they join it or are removed from it. That these never panic is only tested. Rows that another release saved aren't covered, though a start checks their limits, needs and loads.
 
+**Proved of setting off and taking gear home**
+- "We've set off" is refused before the first day. When it's accepted, the trip has left and no item has changed. For a trip that has already left, it's accepted and changes nothing. The count in its question is only tested.
+- When a leader records that a family has an item, it's with that family and no hiker, and every loan is otherwise as it was. Refusing an item that's ticked off is only tested.
+
 **Proved of sharing out**
-- After "Place the rest" or "Start over", every loan is still there, and only its carrier may have changed. The leader's plan shows each with its carrier or as unplaced, and nobody has room for one that's unplaced. The families' lists, and the count of what didn't fit, are only tested.
+- After "Place the rest" or "Start over", every loan is still there, and only its carrier may have changed. The leader's plan shows each with whoever has it or as unplaced, and nobody has room for one that's unplaced. The families' lists, and the count of what didn't fit, are only tested.
 - "Place the rest" leaves alone what has a carrier, "Start over" first takes everything off, and neither touches another trip's gear.
 - The placing is given each waiting item once, and every hiker's room. It takes the heaviest first, gives each to someone with the most room left, and is saved just as it chose. How ties are broken is only tested.
 - A hiker's allowance for shared gear is their limit less their own pack, and nothing if either is missing or they're staying home.
 
 **Proved of privacy**
 - While the plan stays the same, changing a hiker's limit, pack weight or "coming" changes no reply or refusal that another family gets from the seven queries about the school. src/privacy.stet lists them, and a new one has to be added there. This says nothing of timing, or of what the plan itself gives away.
+- A parent's plan and reminders list only items that their own family lends, carries or has. That no other reply gives away who has an item is only tested.
 - None of the six changes that a parent can make to packs, loans and ticks opens another family's pack.
 - The one function that gives out a pack does so for leaders and that family's parents, and nobody else. The compiler checks that only it and the module that holds the rules can open a saved pack.
 
 **Only checked on every change:** that only a leader sets someone else's name.
 
 **Only tested**
-- That each valid request is accepted, and has the right effect. src/season.tests plays drawn seasons of lending, withdrawing, weighing, staying home, sharing out, moves, ticks, removals, restarts and trips that leave. After each request it compares what a leader and a parent are shown with the plain school in src/model.tests.
+- That each valid request is accepted, and has the right effect. src/season.tests plays drawn seasons of lending, withdrawing, weighing, staying home, renaming, sharing out, setting off, moves, taking gear home, ticks, removals, restarts and trips that leave at midnight. After each request it compares what a leader and a parent are shown with the plain school in src/model.tests.
 - That a whole trip tells another family no more than the section above says. Tests compare all that they're sent under different limits and pack weights, before a trip and during its reminders and ticks.
 - That a family isn't told where other families' gear is. In the drawn seasons, a request that changes nothing that a family may know has to leave its replies from those seven queries just as they were.
 - Accounts, dates, races, lost replies, crashes and screens that are out of date.
-- Everything on the page.
+- The order of names.
+- Everything on the page. What's printed is read in Chromium, which the tests therefore need.
 
 ## Reading the code
 Start in src/ with rows.stet (what's saved), state.stet and rules.stet (what every change is held to), access.stet (who may see what) and placing.stet (who carries what). facts.stet and privacy.stet are only for the proofs. The screens are in site/src/. The .tests files share the small school in src/school.tests.
@@ -70,6 +82,6 @@ Stet's pages are experimental, and `stet doc KNOWN.pages` lists their known bugs
 For a hosting service, run `stet release --verify --target x86_64-linux-gnu` and then `stet deploy docker`, which adds a Dockerfile and out/backup. Ship everything in out/, and give it these settings. `stet doc DEPLOY BACKUPS` has the rest.
 - HOST=0.0.0.0 serves other machines, and PORT is 8080 by default. HOSTS lists the names that people call it by, separated by commas, such as notes.example.com or a router's nas.lan or nas.fritz.box. The server refuses any other, apart from an address or a local name such as localhost.
 - STET_BEHIND_PROXY=https says that a proxy in front of it handles TLS. With no proxy, as on a local network, set it to `none`. Passwords and cookies then travel unencrypted.
-- DATA is the folder that it saves in, which has to be on a disk that lasts. After the first start, set DATA_THERE=1, so that it won't start empty if that disk is missing. Back it up with `out/backup --from FOLDER --to NEW_FOLDER`, and never with cp.
+- DATA is the folder that it saves in, which has to be on a disk that lasts. After the first start, set DATA_THERE=1, so that it won't start empty if that disk is missing. Back it up with `out/backup --from FOLDER --to NEW_FOLDER`, and never with cp. Do that before an upgrade too, since an earlier release may refuse what a later one saved.
 - ADMIN_EMAIL and ADMIN_PASSWORD add an admin. Use an address that's yours, since its mail can reset the password. If no admin can sign in, a new address adds another.
 - SMTP is the mail relay's HOST:PORT, and SMTP_LOGIN is user:password@HOST if it needs a login. MAIL_FROM is the sender's address, and SITE_URL is where a mail's links lead.

@@ -9,7 +9,16 @@ import ../../src/trips { ListedTrip }
 import ./parts { PhoneLink }
 
 // A name would sort as in English, so the table sorts by the two keys.
-data Row { id: Text, name: Text, label: Text, carrier: Contact, carrier_key: Text, lender: Contact, lender_key: Text, is_returned: Bool }
+data Row {
+  id: Text,
+  name: Text,
+  label: Text,
+  carrier: Contact,
+  carrier_key: Text,
+  lender: Contact,
+  lender_key: Text,
+  is_returned: Bool,
+}
 
 Row is fields.Fields
 
