@@ -89,6 +89,10 @@ export mutation leave_with(
       and db.has_same_loans(old db)
   }
 
+  claim every id: Text {
+    id == seen.value.id or db.items.row(id) == (old db).items.row(id)
+  }
+
   if not db.has_left(to_move(db, seen).trip_id, tx.now) {
     fail calls.invalid("Who has an item can be recorded once the trip has left.")
   }
