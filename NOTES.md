@@ -1,10 +1,9 @@
 # Notes
 
 ## Open questions about the spec
-- **Should a trip's message be on every printed sheet?** It's printed once, above the first family's
-  list. Only the trip's name and date are repeated.
-- **Where do É, Ü and other accented letters go?** The server's lists and ties put them between Z
-  and Å. A Swedish dictionary would put É with E, and Ü with Y.
+- **Should a family's own gear be kept room for?** With "Own gear first", each item is decided at its
+  turn, as the ticket says. So another family's heavy tent can fill a hiker whose own lighter stove
+  then has to be handed over.
 
 ## Who may see and do what
 - **A visitor** can sign in or create an account, and sees nothing else.
@@ -12,15 +11,18 @@
 - **A parent** sees the trips, the gear lists, who lends what, and each family's names and phone
   number. For their own families, they say who is coming, enter what the packs weigh, lend gear, see
   the limits and the list of what to bring, carry and return, and tick off what has gone home.
-- **A leader** keeps the families, plans trips, lists the gear, sets limits, shares the gear out,
-  says that a trip has set off, and records who took gear home. They see everything, and can do for
-  any family what its parents can.
+- **A leader** keeps the families, plans trips, lists the gear, marks it "Adults only", sets limits,
+  switches "Own gear first", shares the gear out, says that a trip has set off, and records who took
+  gear home. They see everything, and can do for any family what its parents can.
 - **An admin** is a leader who also gives out roles.
 
 ## Rules that must always hold
 1. Nobody is given gear to carry that takes them over their limit, which includes their own pack.
-2. The app places the heaviest item first, each with the hiker who has the most room left.
-3. Gear that doesn't fit is listed as unplaced. It's never dropped from the list.
+2. The app places adults-only items first and then the rest, each group heaviest first. Each goes to
+   whoever has the most room left of those who may carry it. With "Own gear first", that's chosen
+   among its lender's family, if one of them may carry it and has room.
+3. A sharing out leaves an item unplaced only if nobody who may carry it has room. It's listed as
+   unplaced, and never dropped from the list.
 4. Two families can't both fill the last need for an item.
 5. Only a leader and a hiker's own parents see that hiker's limit, or what their own pack weighs.
 6. Only a leader changes the families, the trips and the gear lists, sets a limit, or hands out gear.
@@ -29,6 +31,7 @@
    someone's gear until it's back home.
 9. A parent is told who has an item only if their own family lends it, carries it or has it.
 10. What was lent doesn't become something else.
+11. No child ever has adults-only gear in their pack, whatever is changed and in whatever order.
 
 ## Other rules that people will notice
 - A trip has left once a leader presses "We've set off" on its first day, by Swedish time, or else
@@ -41,10 +44,24 @@
   place until the leader names another, or moves the item to a hiker who has room.
 - A hiker's room is their limit less their own pack. If either hasn't been entered, they're given
   nothing.
-- A leader may move any item, within the limits.
+- A leader may move any item, within the limits. Moving an adults-only item to a child is refused,
+  saying why, even after the trip has left. Any family may be recorded as having it.
+- "Adults only" is a mark on a need, and "Own gear first" is a switch on a trip. Both start off, can
+  be changed until the trip leaves, and are copied when a trip is planned from an earlier one.
+- Everyone sees the mark on the gear list, and beside each such item in the plan and the families'
+  lists, on paper too.
+- Marking a need unplaces those of its loans that children carry, and tells the leader how many.
+  Removing the mark moves nothing, and nor does the switch.
+- Changing an adult to a child is never refused for the gear's sake. On trips that haven't left,
+  their adults-only items become unplaced. On those that have, the items are recorded as being with
+  their family, even if they're ticked off, and ticks stay as they were. Changing back moves nothing.
+- An adults-only item that has no carrier and fits no adult is shown to the leader with "No adult has
+  room", in place of "Doesn't fit".
+- Until a trip leaves, the leader's plan shows "To hand over", which is how many items are carried by
+  a family other than their lender's. Parents don't see it.
 - Every hiker starts out as coming on each trip that hasn't left.
 - In a tie, the item that was lent first is placed first, with an adult before a child, and then by
-  first name. An item isn't steered to its lender's own child.
+  first name.
 - Gear is only placed when a leader asks. "Place the rest" keeps what has a carrier, and "Start
   over" doesn't. Nobody is mailed when their list changes.
 - A lower limit, a heavier pack or staying home is never refused for the gear's sake. The hiker sheds
@@ -60,9 +77,11 @@
 - A need that has loans can't be renamed, even to mend its spelling, until they're withdrawn.
 - Gear that its own family carried or has doesn't have to be returned. For the rest, either family
   or a leader can tick it off, or take the tick back.
-- Each family's list is printed on its own sheet, which gives the trip's name and date once.
+- Each family's list is printed on its own sheet, which gives the trip's name, date and message
+  once.
 - Families and hikers are listed by name, with a trip's adults before its children. Å, Ä and Ö follow
-  Z in that order, whatever their case, and a tie for gear goes by the same order.
+  Z in that order, whatever their case, and É counts as E. Other accented letters come between Z and
+  Å, except when a table is sorted by a column. A tie for gear goes by the same order.
 - No two families have the same name. An account may be a parent in several.
 - A family can only be removed after its hikers, and not while it owes gear or is owed any. Its loans
   go with it, and what it has given back stays ticked off.
