@@ -75,10 +75,11 @@ pub fn Model.room(self, place: Place) -> Int {
   }
 }
 
-// Gives each letter's place in the Swedish alphabet.
+// Gives each letter's place in the Swedish alphabet, where É has that of E.
 pub fn spelled(name: Str) -> List<Int> {
   alphabet = "AaBbCcDdEeFfGgHhIiJjKkLlMmNnOoPpQqRrSsTtUuVvWwXxYyZzÅåÄäÖö".chars.list()
-  name.chars.list().map(letter => (alphabet.find(letter) else panic("it isn't a letter")) / 2)
+  letters = name.chars.list().map(letter => if letter is 'É' | 'é' { 'e' } else { letter })
+  letters.map(letter => (alphabet.find(letter) else panic("it isn't a letter")) / 2)
 }
 
 // Gives the adults and then the children, each by name.

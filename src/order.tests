@@ -27,16 +27,28 @@ test "Å, Ä and Ö follow Z in that order, whatever their case" with scenarios,
   })
 }
 
-test "a tie for gear goes to Åsa before Ärla" with scenarios {
+test "É is sorted as E, and other accented letters come between Z and Å" with scenarios {
+  play(() => {
+    leader = signed_in("admin")
+    in_order: List<Text> = [
+      "Eberg", "Édling", "Ek", "Lindén", "Lindh", "Zorn", "Èze", "Über", "Åberg",
+    ]
+    for name in in_order.reversed() { _ = leader.send(Server.families.add(FamilyDetails { name })) }
+    expect leader.send(Server.families.list()).map(family => Text(family.details.name)) == in_order
+  })
+}
+
+test "a tie for gear goes to Åsa before Ärla, and to Élsa before Emil" with scenarios {
+  (first, second) = each(("Åsa", "Ärla"), ("Élsa", "Emil"))
   play(() => {
     school = small_school()
-    for (name, parent, child) in [("Alm", "Cia", "Ärla"), ("Falk", "Di", "Åsa")] {
+    for (name, parent, child) in [("Alm", "Cia", second), ("Falk", "Di", first)] {
       school.weigh_in(household(school.leader, name, parent, child), limit: 5000, own: 3000)
     }
 
     _ = school.borrow(school.berg, "Stove", 1000)
     school.share_out()
-    expect school.gear("Stove").holder?.name == "Åsa Falk"
+    expect school.gear("Stove").holder?.name == "{first} Falk"
   })
 }
 
@@ -52,10 +64,10 @@ test "a hiker is found in the table of limits by their name as it's spelled"
   })
 }
 
-// No two are the same name in another case.
+// No two differ only in case, or in the accent on an E.
 fn draw_names(seed: Int, count: Int) -> List<Text> {
   var rng = random.new(seed), names = List<Text>()
-  letters = "AaOoZzÅåÄäÖö".chars.list()
+  letters = "AaEeÉéOoZzÅåÄäÖö".chars.list()
   while names.size < count {
     name =
       List.filled_by(1 + rng.below(3), _ => Text("{letters[rng.below(letters.size)]}")).join("")

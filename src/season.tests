@@ -192,8 +192,8 @@ fn Season.take_step(edit self, step: Step) {
 }
 
 fn Season.add_hiker(edit self, family: Text) {
-  (name, is_adult) =
-    (@one_of<Text>(["Nils", "liv", "Åsa", "åsa", "Ärla", "Örjan"]) else never, @rng.below(3) == 0)
+  names: List<Text> = ["Nils", "liv", "Émil", "emil", "Åsa", "åsa", "Ärla", "Örjan"]
+  (name, is_adult) = (@one_of(names) else never, @rng.below(3) == 0)
   details = HikerDetails { name, age: if is_adult { :adult } else { :child } }
   id = @ask(copy @leader, Server.hikers.add(family, details), true) else never
   @model.add_hiker(Walker { id, family, name, is_adult })
