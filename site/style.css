@@ -120,7 +120,8 @@ main > header.banner {
 .family-list { display: grid; gap: 1rem; margin-block-end: 1rem; counter-reset: step }
 .family-list > h2 { grid-column: 1 / -1; font-size: 1.4rem }
 .sheet-trip { grid-column: 1 / -1; margin-block: -0.75rem 0; overflow-wrap: anywhere }
-@media screen { .sheet-trip { display: none } }
+.sheet-message { grid-column: 1 / -1; margin-block: 0; overflow-wrap: anywhere }
+@media screen { .sheet-trip, .sheet-message { display: none } }
 .family-list > .card { align-self: start; margin: 0 }
 .step { display: flex; align-items: center; gap: 0.6rem; font-size: 1.1rem }
 .step::before {
@@ -148,8 +149,8 @@ main > header.banner {
   .banner h1, .banner hgroup p { color: black }
   .family-list + .family-list { break-before: page }
 
-  /* Each family's sheet names the trip itself. */
-  main:has(.family-list) > header.banner { display: none }
+  /* Each family's sheet names the trip and gives its message itself. */
+  main:has(.family-list) > :is(header.banner, .message) { display: none }
 }
 
 /* Signing in */

@@ -1,9 +1,11 @@
 // The families' lists on paper.
+import calls { Edit }
 import test_tabs { BrowserTab, css }
 import server/scenarios { wait }
 import ./families { FamilyDetails }
 import ./main { play }
-import ./school { childless, packed_school }
+import ./school { childless, packed_school, trip_on }
+import ./trips { TripDetails }
 
 // Each list after the first begins a new sheet, so whatever else is printed is on the first.
 fn printed_sheets(tab: BrowserTab) -> List<Text> {
@@ -30,13 +32,15 @@ test "each family's sheet names the trip and its date" with scenarios, test_tabs
 }
 
 // Ann is a parent in two of the three families. The trip is a day away, due to leave, or over.
-test "whoever prints whichever lists, each sheet and the screen name the trip just once"
+test "whoever prints whichever lists, each sheet and the screen have the trip and its message once"
     with scenarios, test_tabs {
   set_time_limit(5m)
   play(() => {
     school = packed_school()
     ann_id = copy school.leader.send(Server.families.list())[0].details.parent_ids[0]
     _ = school.leader.send(Server.families.add(FamilyDetails { name: "Alm", parent_ids: [ann_id] }))
+    with_message = TripDetails { ..trip_on(2), message: "Meet at the gate" }
+    _ = school.leader.send(Server.trips.change(school.trip, Edit.of(trip_on(2), with_message)))
     school.share_out()
     wait(each(0h, 24h, 72h))
     for (reader, count) in [(copy school.leader, 3), (copy school.berg.parent, 2)] {
@@ -47,14 +51,17 @@ test "whoever prints whichever lists, each sheet and the screen name the trip ju
         expect sheets.size == expected
         for sheet in sheets {
           expect times_in(sheet, "Tyresta") == 1 and times_in(sheet, "March 2, 2027") == 1
+          expect times_in(sheet, "Meet at the gate") == 1
         }
 
         expect times_in(tab.screen(), "March 2, 2027") == 1
+        expect times_in(tab.screen(), "Meet at the gate") == 1
       }
 
       tab.click("Gear")
       tab.set_printing(true)
       expect times_in(tab.screen(), "Tyresta") == 1 and times_in(tab.screen(), "March 2, 2027") == 1
+      expect times_in(tab.screen(), "Meet at the gate") == 1
       tab.close()
     }
   })

@@ -51,6 +51,9 @@ view FamilyList(trip: ListedTrip, family: ListedFamily, visible: Plan) {
   <article class="family-list" aria-label={family.details.name}>
     <h2>{family.details.name}</h2>
     <p class="sheet-trip"><b>{trip.details.name}</b>" · {dates(trip.details)}"</p>
+    if not trip.details.message.is_blank() {
+      <p class="message sheet-message">{trip.details.message}</p>
+    }
     <div class="card stack bring">
       <h3 class="step">"Bring from home"</h3>
       if lent.is_empty() { <p class="muted">"No shared gear to bring."</p> }
