@@ -1,32 +1,34 @@
-// Decides who carries what. This knows only weights and room, both in grams.
+// Decides who carries what. Weights and room are in grams.
 
-pub data Piece { id: Text, grams: Int }
+pub data Piece { id: Text, grams: Int, is_adults_only: Bool = false }
+pub data Bearer { room: Size, is_adult: Bool = false }
 
-// `carrier` is a position in the list of rooms, or none for a piece that's unplaced.
+// `carrier` is a position in the list of hikers, or none for a piece that's unplaced.
 pub data Placement { piece: Piece, carrier: Int? }
 
-// Places the heaviest piece first, each with whoever has the most room left. In a tie, the piece or
-// the hiker that's listed first wins.
-pub fn place(pieces: [Piece], rooms: [Size]) -> List<Placement> {
-  // Every piece is in the answer once, heaviest first.
+// Places the heaviest piece first, each with whoever has the most room left and may carry it.
+// Adults-only pieces go before the rest, or the tents would fill the adults' packs. In a tie, the
+// piece or the hiker that's listed first wins.
+pub fn place(pieces: [Piece], hikers: [Bearer]) -> List<Placement> {
+  // Every piece is in the answer once, in its turn.
   claim is_permutation(result.map(placement => placement.piece), pieces)
-  claim every i in 1..result.size { result[i - 1].piece.grams >= result[i].piece.grams }
-  claim every i in 0..result.size { is_right_choice(result[i], rooms, result[..i]) }
+  claim every i in 1..result.size { may_precede(result[i - 1].piece, result[i].piece) }
+  claim every i in 0..result.size { is_right_choice(result[i], hikers, result[..i]) }
 
   // Whatever the order, nobody is overloaded.
-  claim every hiker in 0..rooms.size { load(result, hiker) <= rooms[hiker] }
+  claim every hiker in 0..hikers.size { load(result, hiker) <= hikers[hiker].room }
 
-  heaviest_first = pieces.sorted_by(piece => -piece.grams)
-  var placements = List<Placement>(), left: List<Size> = copy rooms
-  for done, piece in heaviest_first {
-    invariant placements.map(placement => placement.piece) == heaviest_first[..done]
-    invariant left.size == rooms.size
-    invariant every hiker in 0..rooms.size { left[hiker] == rooms[hiker] - load(placements, hiker) }
+  in_turn = pieces.sorted_by(piece => (not piece.is_adults_only, -piece.grams))
+  var placements = List<Placement>(), left: List<Size> = hikers.map(hiker => hiker.room)
+  for done, piece in in_turn {
+    invariant placements.map(placement => placement.piece) == in_turn[..done]
+    invariant left.size == hikers.size
+    invariant every hiker in 0..hikers.size { left[hiker] == room_left(hikers, placements, hiker) }
     invariant every i in 0..placements.size {
-      is_right_choice(placements[i], rooms, placements[..i])
+      is_right_choice(placements[i], hikers, placements[..i])
     }
 
-    carrier = roomiest(left, piece.grams)
+    carrier = roomiest(piece, hikers, left)
     if carrier is some(hiker) { left[hiker] -= piece.grams }
     placements.push(Placement { piece, carrier })
   }
@@ -34,26 +36,51 @@ pub fn place(pieces: [Piece], rooms: [Size]) -> List<Placement> {
   placements
 }
 
-// Returns who has the most room, if that's enough.
-fn roomiest(rooms: [Size], grams: Int) -> Int? {
-  most = try rooms.max()
-  if most >= grams { rooms.find(most) } else { none }
+// Returns who has the most room, of those who may carry the piece and have enough.
+fn roomiest(piece: Piece, hikers: [Bearer], left: [Size]) -> Int? {
+  var best: Int? = none
+  for i, hiker in hikers {
+    if left[i] < piece.grams or (piece.is_adults_only and not hiker.is_adult) { continue }
+    if best is some(other) and left[other] >= left[i] { continue }
+    best = i
+  }
+
+  best
 }
 
 pub spec fn load(placements: [Placement], hiker: Int) -> Int {
   placements.sum(placement => if placement.carrier == hiker { placement.piece.grams } else { 0 })
 }
 
-// The carrier had room, and nobody had more. A piece is unplaced only if nobody had room for it.
-spec fn is_right_choice(placement: Placement, rooms: [Size], earlier: [Placement]) -> Bool {
+spec fn room_left(hikers: [Bearer], earlier: [Placement], hiker: Int) -> Int {
+  hikers[hiker].room - load(earlier, hiker)
+}
+
+spec fn may_precede(first: Piece, second: Piece) -> Bool {
+  if first.is_adults_only == second.is_adults_only {
+    first.grams >= second.grams
+  } else {
+    first.is_adults_only
+  }
+}
+
+spec fn can_take(piece: Piece, hikers: [Bearer], earlier: [Placement], hiker: Int) -> Bool {
+  (hikers[hiker].is_adult or not piece.is_adults_only)
+    and piece.grams <= room_left(hikers, earlier, hiker)
+}
+
+// The carrier could take it, and nobody who could had more room. A piece is unplaced only if nobody
+// could take it.
+spec fn is_right_choice(placement: Placement, hikers: [Bearer], earlier: [Placement]) -> Bool {
+  piece = placement.piece
   match placement.carrier {
-    some(chosen) => 0 <= chosen < rooms.size
-      and placement.piece.grams <= rooms[chosen] - load(earlier, chosen)
-      and every other in 0..rooms.size {
-        rooms[other] - load(earlier, other) <= rooms[chosen] - load(earlier, chosen)
+    some(chosen) => 0 <= chosen < hikers.size
+      and can_take(piece, hikers, earlier, chosen)
+      and every other in 0..hikers.size {
+        if can_take(piece, hikers, earlier, other) {
+          room_left(hikers, earlier, other) <= room_left(hikers, earlier, chosen)
+        }
       }
-    none => every hiker in 0..rooms.size {
-      rooms[hiker] - load(earlier, hiker) < placement.piece.grams
-    }
+    none => every hiker in 0..hikers.size { not can_take(piece, hikers, earlier, hiker) }
   }
 }

@@ -1,8 +1,16 @@
 // Gives each weight and who carries it, in the order that they were placed.
 fn placed(weights: [Int], rooms: [Size]) -> List<(Int, Int?)> {
-  pieces = weights.map(grams => Piece { id: "", grams })
-  place(pieces, rooms).map(placement => (placement.piece.grams, placement.carrier))
+  outline(weights.map(grams => Piece { id: "", grams }), rooms.map(room => Bearer { room }))
 }
+
+fn outline(pieces: [Piece], hikers: [Bearer]) -> List<(Int, Int?)> {
+  place(pieces, hikers).map(placement => (placement.piece.grams, placement.carrier))
+}
+
+fn tent(grams: Int) -> Piece { Piece { id: "tent", grams } }
+fn axe(grams: Int) -> Piece { Piece { id: "axe", grams, is_adults_only: true } }
+fn child(room: Size) -> Bearer { Bearer { room } }
+fn adult(room: Size) -> Bearer { Bearer { room, is_adult: true } }
 
 test "the heaviest piece goes first, and the most room is worked out again for each" {
   expect placed([1, 4, 2], [3, 6]) == [(4, some(1)), (2, some(0)), (1, some(1))]
@@ -23,6 +31,35 @@ test "with nobody to carry, everything is unplaced" {
 
 test "ties go to the piece and the hiker that are listed first" {
   twins = [Piece { id: "first", grams: 2 }, Piece { id: "second", grams: 2 }]
-  expect place(twins, [3, 3])
+  expect place(twins, [child(3), child(3)])
     == [Placement { piece: twins[0], carrier: 0 }, Placement { piece: twins[1], carrier: 1 }]
+}
+
+test "adults-only pieces go first, so that a tent doesn't fill the adult's pack" {
+  expect outline([tent(5), axe(1), tent(4), axe(2)], [adult(6), child(5)])
+    == [(2, some(0)), (1, some(0)), (5, some(1)), (4, none)]
+}
+
+test "an adults-only piece goes to the adult with the most room, however much a child has" {
+  expect outline([axe(2), axe(2), axe(2)], [child(99), adult(2), adult(3)])
+    == [(2, some(2)), (2, some(1)), (2, none)]
+  expect outline([axe(1)], [child(99)]) == [(1, none)]
+}
+
+// With so few weights, ties and exact fits are common.
+type Small = Int where 0 <= it <= 6
+
+test "with nothing marked, weight and room alone decide, and not age" (
+  weights: List<Small>,
+  people: List<(Small, Bool)>,
+) {
+  var left: List<Int> = people.map(((room, _)) => Int(room)), expected = List<(Int, Int?)>()
+  for grams in weights.sorted().reversed() {
+    carrier = if left.max() is some(most) and most >= grams { left.find(most) } else { none }
+    if carrier is some(i) { left[i] -= grams }
+    expected.push((grams, carrier))
+  }
+
+  hikers = people.map(((room, is_adult)) => Bearer { room, is_adult })
+  expect outline(weights.map(grams => tent(grams)), hikers) == expected
 }

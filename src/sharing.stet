@@ -1,6 +1,6 @@
 // Gives a trip's gear to the placing, and saves its answer.
 import ./packs { ListedPack }
-import ./placing { Piece, Placement }
+import ./placing { Bearer, Piece, Placement }
 import ./state { State }
 
 pub fn take_all_off(edit db: State, trip_id: Str) {
@@ -24,12 +24,11 @@ pub fn take_all_off(edit db: State, trip_id: Str) {
 
 // Places whatever has no carrier, and returns how many items didn't fit.
 pub fn place_waiting(edit db: State, trip_id: Str, hikers: [ListedPack]) -> Int {
-  spec rooms = hikers.map(hiker => hiker.room)
   proved require packs.are_true(db, trip_id, hikers)
 
   // The placing never chooses someone whom hand_to then refuses, and all of its answer is saved.
   claim succeeds
-  claim every placement in placing.place(waiting_pieces(old db, trip_id), rooms) {
+  claim every placement in placing.place(waiting_pieces(old db, trip_id), bearers(hikers)) {
     is_saved(db, placement, hikers)
   }
 
@@ -39,7 +38,7 @@ pub fn place_waiting(edit db: State, trip_id: Str, hikers: [ListedPack]) -> Int 
   }
 
   pieces = waiting_pieces(db, trip_id)
-  placements = placing.place(pieces, hikers.map(hiker => hiker.room))
+  placements = placing.place(pieces, bearers(hikers))
 
   // The placements are the waiting items, each of them once.
   prove placements.map(placement => placement.piece).all_distinct(piece => piece.id)
@@ -68,6 +67,10 @@ pub fn place_waiting(edit db: State, trip_id: Str, hikers: [ListedPack]) -> Int 
   }
 
   placements.count(placement => placement.carrier is none)
+}
+
+fn bearers(hikers: [ListedPack]) -> List<Bearer> {
+  hikers.map(hiker => Bearer { room: hiker.room, is_adult: hiker.age is :adult })
 }
 
 fn waiting_pieces(db: State, trip_id: Str) -> List<Piece> {
