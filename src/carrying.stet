@@ -2,10 +2,14 @@
 part of state
 
 pub fn State.hand_to(edit self, item_id: Str, hiker_id: Str) {
-  // An item that has no carrier is accepted just when it fits, and adds only to that hiker's load.
+  // An item that has no carrier is accepted just when they may carry it and it fits, and adds only
+  // to that hiker's load.
   claim if (old self).items.row(item_id) is some(item) and item.carrier is none {
     spec key: PackKey = (item.trip_id, hiker_id)
-    succeeds == ((old self).packs.row(key) is not none and item.grams <= (old self).room(key))
+    succeeds
+      == ((old self).packs.row(key) is not none
+        and (old self).may_carry(hiker_id, item)
+        and item.grams <= (old self).room(key))
   }
 
   claim if succeeds and (old self).items.row(item_id) is some(item) and item.carrier is none {
@@ -27,6 +31,11 @@ pub fn State.hand_to(edit self, item_id: Str, hiker_id: Str) {
   item = @item(item_id)
   key: PackKey = (item.trip_id, hiker_id)
   carrier = @carrier(key)
+  if not @may_carry(hiker_id, item) {
+    (need, hiker) = (@need(item.need_id), @hiker(hiker_id))
+    fail calls.invalid("{need.name} is for adults only, and {hiker.name} is a child.")
+  }
+
   load = @load(key) + item.grams
   if load > @allowance(key) {
     fail calls.invalid("{@hiker(hiker_id).name} doesn't have room for that.")
@@ -63,6 +72,28 @@ pub fn State.reweigh(edit self, item_id: Str, grams: Grams) {
   was = @item(item_id)
   if grams > was.grams { @take_off(item_id) } else { @lighten_carrier(was, was.grams - grams) }
   @items.put(item_id, Item { ..@item(item_id), grams })
+}
+
+// Marks a need or removes its mark, and returns how many of its loans that took off children.
+pub fn State.set_adults_only(edit self, need_id: Str, is_adults_only: Bool) -> Int {
+  @needs.put(need_id, Need { ..@need(need_id), is_adults_only })
+  with_children = @lent_for(need_id).filter(item_id => @is_misplaced(@item(item_id)))
+  for item_id in with_children { @take_off(item_id) }
+  with_children.size
+}
+
+// Takes a hiker's adults-only gear out of their packs. If its trip has left, it mustn't be
+// forgotten, so their family has it. That goes for what's ticked off too, as a tick can be undone.
+pub fn State.take_adults_gear_from(edit self, hiker_id: Str, now: Moment) {
+  for (item_id, item) in @items.all().to_list() {
+    carrier = item.carrier else continue
+    if carrier.hiker_id != hiker_id or not @is_adults_only(item.need_id) { continue }
+    if @has_left(item.trip_id, now) {
+      @leave_with(item_id, carrier.family_id)
+    } else {
+      @take_off(item_id)
+    }
+  }
 }
 
 pub fn State.enroll(edit self, key: PackKey, family_id: Str, limit: Grams?) {

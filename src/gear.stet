@@ -12,6 +12,7 @@ pub data Gear {
   name: Text,
   label: Text,
   grams: Int,
+  is_adults_only: Bool,
   lender: Contact,
   holder: Holder?,
   is_unplaced: Bool,
@@ -21,11 +22,13 @@ pub data Gear {
 pub fn describe(db: State, id: Str, item: Item) -> Gear {
   claim if succeeds { is_true(db, id, item, result) }
 
+  need = db.need(item.need_id)
   Gear {
     id,
-    name: db.need(item.need_id).name,
+    name: need.name,
     label: item.label,
     grams: item.grams,
+    is_adults_only: need.is_adults_only,
     lender: contact(db, item.lender_id),
     holder: item.carrier.map(carrier => holder(db, carrier)),
     is_unplaced: db.is_unplaced(item),

@@ -37,11 +37,13 @@ export mutation add(
 export mutation change(
   _: Staff,
   edit db: State,
+  edit tx: Tx,
   id: Text,
   details: Edit<HikerDetails>,
 ) -> HikerDetails {
   saved = db.hiker(id)
   typed = details.over(details_of(saved))
+  if saved.age is :adult and typed.age is :child { db.take_adults_gear_from(id, tx.now) }
   db.hikers.put(id, Hiker { ..saved, name: typed.name, age: typed.age })
   typed
 }

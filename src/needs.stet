@@ -8,7 +8,7 @@ import ./rows { Name, Need, Quantity, Remark }
 import ./state { State }
 
 pub data NeedDetails { name: Name, wanted: Quantity = 1, remark: Remark = "" }
-pub data ListedNeed { key id: Text, details: NeedDetails, loans: List<Loan> }
+pub data ListedNeed { key id: Text, details: NeedDetails, is_adults_only: Bool, loans: List<Loan> }
 
 export query list(user: User, db: State, trip_id: Text) -> List<ListedNeed> {
   viewer = access.viewer(db, user)
@@ -17,7 +17,8 @@ export query list(user: User, db: State, trip_id: Text) -> List<ListedNeed> {
 
 fn listed(db: State, viewer: Viewer, id: Str) -> ListedNeed {
   lent = db.lent_for(id).map(item_id => loans.listed(db, viewer, item_id))
-  ListedNeed { id, details: details_of(db.need(id)), loans: lent }
+  need = db.need(id)
+  ListedNeed { id, details: details_of(need), is_adults_only: need.is_adults_only, loans: lent }
 }
 
 fn details_of(need: Need) -> NeedDetails {
@@ -51,6 +52,19 @@ export mutation change(
   NeedDetails { name, wanted, remark } = typed
   save(edit db, id, Need { ..saved, name, wanted, remark })
   typed
+}
+
+// Returns how many items lost their carrier. It takes no Seen, since the mark is wanted whoever has
+// just been given the gear.
+export mutation set_adults_only(
+  _: Staff,
+  edit db: State,
+  edit tx: Tx,
+  id: Text,
+  is_adults_only: Bool,
+) -> Int {
+  _ = db.open_trip(db.need(id).trip_id, tx.now)
+  db.set_adults_only(id, is_adults_only)
 }
 
 // Its loans go with it, so the leader has to have seen them all.

@@ -51,7 +51,13 @@ pub fn Pack.allowance(self) -> Size {
 }
 
 // A line on a trip's gear list, such as three stoves.
-pub data Need { trip_id: Text, name: Name, wanted: Quantity, remark: Remark = "" }
+pub data Need {
+  trip_id: Text,
+  name: Name,
+  wanted: Quantity,
+  remark: Remark = "",
+  is_adults_only: Bool = false,
+}
 
 // Who has an item. Once its trip has left, that may be a family alone, as when it goes home in
 // their car. It then has no hiker, and counts toward nobody's limit.

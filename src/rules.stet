@@ -158,3 +158,20 @@ fn State.is_overfilled(self, need_id: Str) -> Bool {
   @items.count_by(it => it.need, need_id)
     > (if @needs.get(need_id) is some(need) { need.wanted } else { 0 })
 }
+
+// A child can come to have it by a move, by a new mark, or by having been an adult until now.
+fn keeps_adults_gear_off_children(before: State, after: State) -> Bool {
+  after.items.all_changes(before.items, (_, old_item, new_item) => {
+    item = new_item else return true
+    not after.is_misplaced(item) or (old_item is some(was) and before.is_misplaced(was))
+  })
+    and after.needs.all_changes(before.needs, (id, _, _) => {
+      if before.is_adults_only(id) or not after.is_adults_only(id) { return true }
+      not after.items.all_with_key(it => it.need, id).values().any(item => after.is_misplaced(item))
+    })
+    and after.hikers.all_changes(before.hikers, (id, _, _) => {
+      if after.is_adult(id) or not before.is_adult(id) { return true }
+      items = after.items.all().values()
+      not items.any(item => item.carrier?.hiker_id == id and after.is_misplaced(item))
+    })
+}

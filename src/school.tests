@@ -9,7 +9,7 @@ import ./gear { Gear }
 import ./hikers { HikerDetails }
 import ./loans { LoanDetails }
 import ./needs { NeedDetails }
-import ./packs
+import ./packs { ListedPack }
 import ./people { invited }
 import ./plan
 import ./trips { TripDetails }
@@ -90,7 +90,27 @@ pub fn packed_school() -> School {
   school
 }
 
-// The same school, on the day after it came home.
+// The adult Cia Falk comes too, and has room for 3 kg. An axe is lent in place of the canoe.
+pub fn school_with_axe() -> School {
+  school = small_school()
+  school.weigh_in(school.berg, limit: 8000, own: 4000)
+  school.weigh_in(school.ek, limit: 5000, own: 3000)
+  falk = school.leader.send(Server.families.add(FamilyDetails { name: "Falk" }))
+  school.add_adult(falk, "Cia", limit: 13_000, own: 10_000)
+  _ = school.borrow(school.berg, "Saw", 500)
+  _ = school.borrow(school.berg, "Stove", 1500)
+  _ = school.borrow(school.ek, "Axe", 1000)
+  _ = school.borrow(school.ek, "Tent", 2500)
+  school
+}
+
+pub fn School.add_adult(self, family_id: Str, name: Str, limit: Int, own: Int) {
+  id = @leader.send(Server.hikers.add(family_id, HikerDetails { name, age: :adult }))
+  _ = @leader.send(Server.packs.set_limit(id, @trip, first_weight(limit)))
+  _ = @leader.send(Server.packs.set_own_weight(id, @trip, first_weight(own)))
+}
+
+// The packed school, on the day after it came home.
 pub fn returned_school() -> School {
   school = packed_school()
   school.share_out()
@@ -103,4 +123,25 @@ pub fn School.share_out(self) { _ = @leader.send(Server.plan.share_out(@trip, :t
 pub fn School.gear(self, name: Str) -> Gear {
   all = @leader.send(Server.plan.of_trip(@trip)).gear
   all.first_where(item => item.name == name) else panic("it hasn't been lent")
+}
+
+pub fn School.pack(self, name: Str) -> ListedPack {
+  all = @leader.send(Server.packs.list(@trip))
+  all.first_where(pack => pack.name == name) else panic("they aren't on the trip")
+}
+
+// Gives each item and who has it, heaviest first.
+pub fn School.who_has_what(self) -> Text {
+  all = @leader.send(Server.plan.of_trip(@trip)).gear
+  all.map(item => Text("{item.name}: {item.holder?.name else "nobody"}")).join(", ")
+}
+
+pub fn School.marking(self, name: Str, is_adults_only: Bool = true) -> ExportCall<Int> {
+  all = @leader.send(Server.needs.list(@trip))
+  need = all.first_where(it => it.details.name == name) else panic("it isn't on the list")
+  Server.needs.set_adults_only(need.id, is_adults_only)
+}
+
+pub fn School.mark(self, names: [Str]) {
+  for name in names { _ = @leader.send(@marking(name)) }
 }

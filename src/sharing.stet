@@ -83,7 +83,11 @@ fn waiting_pieces(db: State, trip_id: Str) -> List<Piece> {
   }
 
   waiting = db.items_on(trip_id).filter(((_, item)) => item.needs_carrier())
-  waiting.map(((id, item)) => Piece { id, grams: item.grams })
+  waiting.map(((id, item)) => Piece {
+    id,
+    grams: item.grams,
+    is_adults_only: db.is_adults_only(item.need_id),
+  })
 }
 
 spec fn is_true(db: State, trip_id: Str, piece: Piece) -> Bool {

@@ -156,6 +156,12 @@ pub State is saved_state.Stored {
 
     kept_needs = checks.keeps_rule("no more is lent than is needed", is_within_needs(before, after))
     proved require kept_needs
+
+    kept_children = checks.keeps_rule(
+      "no child carries adults-only gear",
+      keeps_adults_gear_off_children(before, after),
+    )
+    proved require kept_children
   }
 }
 
@@ -220,6 +226,21 @@ pub fn State.is_parent(self, user_id: Str, family_id: Str) -> Bool {
 
 pub fn State.has_left(self, trip_id: Str, now: Moment) -> Bool {
   @trips.get(trip_id) is some(trip) and trip.has_left(now)
+}
+
+pub fn State.is_adult(self, hiker_id: Str) -> Bool { @hikers.get(hiker_id)?.age == :adult }
+
+pub fn State.is_adults_only(self, need_id: Str) -> Bool {
+  @needs.get(need_id)?.is_adults_only == true
+}
+
+pub fn State.may_carry(self, hiker_id: Str, item: Item) -> Bool {
+  not @is_adults_only(item.need_id) or @is_adult(hiker_id)
+}
+
+// Whether it's in the pack of someone who may not carry it.
+fn State.is_misplaced(self, item: Item) -> Bool {
+  item.carrier?.hiker_id is some(hiker_id) and not @may_carry(hiker_id, item)
 }
 
 // The rules have to look inside every pack, whoever is making the change.

@@ -1,6 +1,7 @@
 // These tests break each rule on purpose. The mutations never do, so nothing else would notice if a
 // rule were weakened or removed.
 import time
+import ./rows { Age }
 
 const liv: PackKey = ("lake", "liv")
 const livs_pack = Pack { limit: 5000, own_grams: 3000 }
@@ -196,6 +197,33 @@ test "no gear takes a hiker over their limit" {
 test "no more is lent than is needed" {
   expect not is_allowed("leader", db => db.items.put("another", Item { ..stove, carrier: none }))
   expect not is_allowed("leader", db => db.needs.remove("stoves"))
+}
+
+test "no child carries adults-only gear" {
+  (is_marked, age, is_carried) = (each(false, true), each(Age.child, :adult), each(false, true))
+  var before = sample_state()
+  var tx = saved_state.fake_tx("leader", Moment.epoch(), Role.leader.rank())
+  force_risk(edit before, is_marked, age, is_carried)
+  if is_marked and age is :child and is_carried { return }
+
+  // Whichever of the three is changed last, that change is refused.
+  var after = copy before
+  force_risk(edit after, true, :child, true)
+  saved_state.run_rules(before, after, edit tx)
+  expect tx.broken_rule is not none
+  expect is_allowed("leader", db => force_risk(edit db, is_marked, age, is_carried))
+}
+
+fn force_risk(edit db: State, is_adults_only: Bool, age: Age, is_carried: Bool) {
+  (need, hiker) = (db.need("stoves"), db.hiker("liv"))
+  if need.is_adults_only != is_adults_only {
+    db.needs.put("stoves", Need { ..need, is_adults_only })
+  }
+
+  if hiker.age != age { db.hikers.put("liv", Hiker { ..hiker, age }) }
+  if (db.item("stove").carrier is not none) != is_carried {
+    force_stove(edit db, if is_carried { stove } else { Item { ..stove, carrier: none } })
+  }
 }
 
 // ## Carrying

@@ -1,0 +1,158 @@
+// Gear that's marked "Adults only".
+import calls { Edit, ExportCall, Seen }
+import tasks
+import test_tabs { css }
+import server/scenarios { wait }
+import ./hikers { HikerDetails }
+import ./main { play }
+import ./needs { NeedDetails }
+import ./packs
+import ./people { invited }
+import ./plan
+import ./returns
+import ./rows { Age }
+import ./school { School, first_weight, lending, school_with_axe, trip_on }
+import ./trips
+
+// Cia has the axe and the saw.
+fn marked_and_shared() -> School {
+  school = school_with_axe()
+  school.mark(["Axe", "Saw"])
+  school.share_out()
+  school
+}
+
+fn set_off(school: School) {
+  wait(22h)
+  school.leader.send(Server.trips.set_off(school.trip, Seen.of(0)))
+}
+
+fn moving(school: School, gear: Str, hiker: Str) -> ExportCall<()> {
+  Server.plan.hand_over(Seen.of(school.gear(gear)), school.pack(hiker).hiker_id)
+}
+
+fn making_cia(school: School, age: Age) -> ExportCall<HikerDetails> {
+  cia = school.pack("Cia")
+  was = HikerDetails { name: "Cia", age: cia.age }
+  Server.hikers.change(cia.hiker_id, Edit.of(was, HikerDetails { ..was, age }))
+}
+
+test "a mark takes only that need's loans off children, and outlasts an edit" with scenarios {
+  play(() => {
+    school = school_with_axe()
+    school.share_out()
+    expect ["Saw", "Axe", "Axe"].map(name => school.leader.send(school.marking(name))) == [0, 1, 0]
+    expect school.who_has_what() == "Tent: Nils Berg, Stove: Cia Falk, Axe: nobody, Saw: Cia Falk"
+    expect school.pack("Liv").room == 2000
+
+    axes = copy school.leader.send(Server.needs.list(school.trip))[2]
+    more = Edit.of(axes.details, NeedDetails { name: "Axe", wanted: 2 })
+    _ = school.leader.send(Server.needs.change(axes.id, more))
+    expect school.leader.send(moving(school, "Axe", "Liv")) fails e
+      and e.message == "Axe is for adults only, and Liv is a child."
+  })
+}
+
+test "an adult who is changed to a child before the trip loses only the marked gear"
+    with scenarios {
+  play(() => {
+    school = marked_and_shared()
+    school.leader.send(moving(school, "Stove", "Cia"))
+    _ = school.leader.send(making_cia(school, :child))
+    expect school.who_has_what() == "Tent: Nils Berg, Stove: Cia Falk, Axe: nobody, Saw: nobody"
+    expect school.gear("Axe").is_unplaced and school.gear("Saw").is_unplaced
+  })
+}
+
+test "once the trip has left, their family has that gear, and ticks stay"
+    with scenarios, test_tabs {
+  play(() => {
+    school = marked_and_shared()
+    if each(false, true) { set_off(school) } else { wait(48h) }
+    school.berg.parent.send(Server.returns.set_returned(school.gear("Saw").id, true))
+
+    // She also has the axe on a trip that hasn't left.
+    next = School { ..school, trip: school.leader.send(Server.trips.add(trip_on(9), school.trip)) }
+    axes = copy next.leader.send(Server.needs.list(next.trip))[2]
+    _ = next.ek.parent.send(lending(next.ek, axes.id, "Axe", 1000))
+    cia = next.pack("Cia").hiker_id
+    _ = next.leader.send(Server.packs.set_own_weight(cia, next.trip, first_weight(9000)))
+    next.share_out()
+    expect next.who_has_what() == "Axe: Cia Falk"
+
+    for age in [Age.child, :adult] {
+      _ = school.leader.send(making_cia(school, age))
+      expect school.who_has_what() == "Tent: Nils Berg, Stove: Liv Ek, Axe: Falk, Saw: Falk"
+      expect school.gear("Saw").is_returned and not school.gear("Axe").is_returned
+      expect school.pack("Cia").shared_grams == 0
+      expect school.ek.parent.open_tab("/").is_visible("Axe: get it back from Falk")
+      expect next.who_has_what() == "Axe: nobody"
+    }
+  })
+}
+
+test "only a leader changes a mark, and only until the trip leaves" with scenarios {
+  play(() => {
+    school = marked_and_shared()
+    changes = [school.marking("Axe", false), school.marking("Tent")]
+    for change in changes {
+      expect school.ek.parent.send(change) fails e and e.kind is :forbidden
+    }
+
+    set_off(school)
+    for change in changes {
+      expect school.leader.send(change) fails e
+        and e.message == "This trip has already left, so its lists are closed."
+    }
+  })
+}
+
+test "after setting off, marked gear can't go to a child, but any family may have it"
+    with scenarios {
+  play(() => {
+    school = marked_and_shared()
+    set_off(school)
+    expect school.pack("Nils").room == 1500
+    expect school.leader.send(moving(school, "Saw", "Nils")) fails e
+      and e.message == "Saw is for adults only, and Nils is a child."
+    school.leader.send(Server.plan.leave_with(Seen.of(school.gear("Axe")), school.berg.id))
+    expect school.who_has_what() == "Tent: Nils Berg, Stove: Liv Ek, Axe: Berg, Saw: Cia Falk"
+  })
+}
+
+test "if the axe is moved to a child just as it's marked, it ends up marked and unplaced"
+    with scenarios {
+  play(() => {
+    school = school_with_axe()
+    school.share_out()
+    (other_leader, _) = invited("Eva", :leader)
+    (move, mark) = (moving(school, "Axe", "Nils"), school.marking("Axe"))
+    simulate(only: [], () => {
+      _ = tasks.map_index(2, i => if i == 0 {
+        expect other_leader.post_call(move).status() < 500
+      } else {
+        expect school.leader.send(mark) == 1
+      })
+
+      expect school.gear("Axe").is_adults_only and school.gear("Axe").is_unplaced
+    })
+  })
+}
+
+test "if the axe is given to an adult just as she's changed to a child, it ends up unplaced"
+    with scenarios {
+  play(() => {
+    school = school_with_axe()
+    school.mark(["Axe"])
+    (move, change) = (moving(school, "Axe", "Cia"), making_cia(school, :child))
+    simulate(only: [], () => {
+      _ = tasks.map_index(2, i => if i == 0 {
+        expect school.leader.post_call(move).status() < 500
+      } else {
+        _ = school.leader.send(change)
+      })
+
+      expect school.gear("Axe").holder is none
+    })
+  })
+}
