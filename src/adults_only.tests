@@ -11,7 +11,9 @@ import ./people { invited }
 import ./plan
 import ./returns
 import ./rows { Age }
-import ./school { School, first_weight, lending, school_with_axe, trip_on }
+import ./school {
+  School, first_weight, lending, packed_school, reweighed, school_with_axe, trip_on,
+}
 import ./trips
 
 // Cia has the axe and the saw.
@@ -35,6 +37,75 @@ fn making_cia(school: School, age: Age) -> ExportCall<HikerDetails> {
   cia = school.pack("Cia")
   was = HikerDetails { name: "Cia", age: cia.age }
   Server.hikers.change(cia.hiker_id, Edit.of(was, HikerDetails { ..was, age }))
+}
+
+test "a leader marks the axe, which Liv loses and Cia is then given" with scenarios, test_tabs {
+  play(() => {
+    school = school_with_axe()
+    tab = school.leader.open_tab("/trips/{school.trip}?tab=plan")
+    tab.click("Share out the gear")
+    expect school.who_has_what() == "Tent: Nils Berg, Stove: Cia Falk, Axe: Liv Ek, Saw: Cia Falk"
+    expect tab.is_visible("The heaviest goes first, each to whoever has the most room left.")
+
+    tab.click("Gear")
+    tab.click("More for Axe")
+    tab.click("Mark as adults only")
+    expect tab.is_visible("Axe is for adults only. 1 item lost its carrier.")
+    tab.click("Who carries")
+    expect tab.has_text(css(".method"), "Adults-only gear goes first, and only to adults.")
+    expect tab.texts(css(".waiting :is(h2, b, .badge)")) == ["Unplaced", "Axe", "Adults only"]
+    tab.click("Move Axe from Ek")
+    expect tab.is_disabled("Liv Ek · a child, and this is for adults only")
+    expect not tab.is_disabled("Cia Falk · 1 kg to spare")
+    tab.press("escape")
+    tab.click("Place the rest")
+    expect tab.texts(css("[aria-label=Cia] :is(.total, li b, .badge)"))
+      == ["13 kg of 13 kg", "Stove", "Axe", "Adults only", "Saw"]
+
+    tab.click("Gear")
+    tab.click("More for Axe")
+    tab.click("Let children carry it")
+    expect not tab.is_visible("Adults only")
+    expect school.who_has_what() == "Tent: Nils Berg, Stove: Cia Falk, Axe: Cia Falk, Saw: Cia Falk"
+  })
+}
+
+test "marked gear is shared out first, and waits for an adult though a child has room"
+    with scenarios, test_tabs {
+  play(() => {
+    school = marked_and_shared()
+    expect school.who_has_what() == "Tent: Nils Berg, Stove: Liv Ek, Axe: Cia Falk, Saw: Cia Falk"
+    bo = school.ek.parent.open_tab("/trips/{school.trip}")
+    expect bo.texts(css(".family-list li :is(b, .badge)"))
+      == ["Tent", "Axe", "Adults only", "Stove", "Stove to Berg"]
+    bo.click("Gear")
+    expect bo.texts(css(".need :is(h2, .adults-only)"))
+      == ["Saw", "Adults only", "Stove", "Axe", "Adults only", "Tent"]
+    expect not bo.is_visible("More for Axe")
+
+    cia = school.pack("Cia").hiker_id
+    _ = school.leader.send(Server.packs.set_own_weight(cia, school.trip, reweighed(10_000, 12_200)))
+    tab = school.leader.open_tab("/trips/{school.trip}?tab=plan")
+    tab.click("Place the rest")
+    expect school.who_has_what() == "Tent: Nils Berg, Stove: Liv Ek, Axe: nobody, Saw: Cia Falk"
+    expect tab.texts(css(".waiting :is(b, .badge)")) == ["Axe", "Adults only", "No adult has room"]
+    expect tab.texts(css(".waiting > p")) == [
+      "The most that anyone has to spare is 1.5 kg.",
+      "The most that an adult has to spare is 0.3 kg.",
+    ]
+  })
+}
+
+test "with no adult on the trip, none has room, even for what no child could lift"
+    with scenarios, test_tabs {
+  play(() => {
+    school = packed_school()
+    school.mark(["Canoe", "Saw"])
+    school.share_out()
+    tab = school.leader.open_tab("/trips/{school.trip}?tab=plan")
+    expect tab.texts(css(".waiting :is(b, .warning)"))
+      == ["Canoe", "No adult has room", "Saw", "No adult has room"]
+  })
 }
 
 test "a mark takes only that need's loans off children, and outlasts an edit" with scenarios {

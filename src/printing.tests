@@ -4,7 +4,7 @@ import test_tabs { BrowserTab, css }
 import server/scenarios { wait }
 import ./families { FamilyDetails }
 import ./main { play }
-import ./school { childless, packed_school, trip_on }
+import ./school { childless, packed_school, school_with_axe, trip_on }
 import ./trips { TripDetails }
 
 // Each list after the first begins a new sheet, so whatever else is printed is on the first.
@@ -64,5 +64,17 @@ test "whoever prints whichever lists, each sheet and the screen have the trip an
       expect times_in(tab.screen(), "Meet at the gate") == 1
       tab.close()
     }
+  })
+}
+
+test "the mark is printed beside what's brought, carried and given back" with scenarios, test_tabs {
+  set_time_limit(2m)
+  play(() => {
+    school = school_with_axe()
+    school.mark(["Axe"])
+    school.share_out()
+    tab = school.leader.open_tab("/trips/{school.trip}?tab=lists")
+    expect printed_sheets(tab).map(sheet => times_in(sheet, "Adults only")) == [0, 1, 2]
+    expect tab.texts(css(".family-list b:has(+ .adults-only)")) == ["Axe", "Axe", "Axe to Ek"]
   })
 }

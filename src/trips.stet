@@ -22,6 +22,7 @@ pub data ListedTrip {
   stage: Stage,
   is_open: Bool,
   may_set_off: Bool,
+  has_adults_only: Bool,
   progress: Progress,
 }
 
@@ -37,9 +38,9 @@ export query one(user: User, db: State, now: Now, id: Text) -> ListedTrip {
 }
 
 fn listed(db: State, viewer: Viewer, id: Str, now: Moment) -> ListedTrip {
-  (trip, items) = (db.trip(id), db.items_on(id))
+  (trip, gear_list, items) = (db.trip(id), db.needs_on(id), db.items_on(id))
   progress = Progress {
-    wanted: db.needs_on(id).sum(((_, need)) => need.wanted),
+    wanted: gear_list.sum(((_, need)) => need.wanted),
     lent: items.size,
     unplaced: items.count(((_, item)) => item.needs_carrier()),
     owed: access.traceable_items(db, viewer, id).count(((_, item)) => item.is_owed()),
@@ -51,6 +52,7 @@ fn listed(db: State, viewer: Viewer, id: Str, now: Moment) -> ListedTrip {
     stage: stage_of(trip, now),
     is_open: not trip.has_left(now),
     may_set_off: viewer.is_leader and is_due_to_leave(trip, now),
+    has_adults_only: gear_list.any(((_, need)) => need.is_adults_only),
     progress,
   }
 }

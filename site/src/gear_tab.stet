@@ -3,13 +3,14 @@ import calls
 import icons { Icon }
 import widgets/dialog
 import widgets/menus
+import widgets/toasts
 import ../../share/weights { kg }
 import ../../src/families { ListedFamily }
 import ../../src/loans { Loan }
 import ../../src/needs { ListedNeed }
 import ../../src/trips { ListedTrip }
 import ./gear_forms { LoanEditor, NeedEditor, NewLoan, NewNeed }
-import ./parts { MoreMenu }
+import ./parts { AdultsOnly, MoreMenu }
 
 pub view GearTab(trip: ListedTrip, lenders: List<ListedFamily>, is_leader: Bool) {
   live loaded = Server.needs.list(trip.id)
@@ -38,7 +39,11 @@ view NeedCard(need: ListedNeed, lenders: List<ListedFamily>, is_open: Bool, is_l
 
   <article class="card need">
     <div class="card-title">
-      <div><h2>{need.details.name}</h2><small>{need.details.remark}</small></div>
+      <div>
+        <h2>{need.details.name}</h2>
+        <AdultsOnly is_marked={need.is_adults_only}/>
+        <small>{need.details.remark}</small>
+      </div>
       if @missing > 0 {
         <span class="badge warning">"{@missing} needed"</span>
       } else {
@@ -87,8 +92,23 @@ view NeedMenu(need: ListedNeed) {
     }
   }
 
+  action set_mark(is_on: Bool) {
+    queue if running
+
+    name = copy need.details.name
+    lost = await Server.needs.set_adults_only(need.id, is_on)
+    if is_on {
+      outcome = lost.with_noun("item lost its carrier", "items lost their carriers")
+      kind = if lost == 0 { toasts.Kind.success } else { :warning }
+      toasts.show("{name} is for adults only. {outcome}.", kind: kind)
+    }
+  }
+
   <MoreMenu about={need.details.name}>
     <menus.MenuItem on.click={@is_editing = true}>"Edit"</menus.MenuItem>
+    <menus.MenuItem on.click={set_mark(not need.is_adults_only)}>
+      if need.is_adults_only { "Let children carry it" } else { "Mark as adults only" }
+    </menus.MenuItem>
     <menus.MenuItem on.click={remove()}>"Remove"</menus.MenuItem>
   </MoreMenu>
   if @is_editing { <NeedEditor need={need} on.close={@is_editing = false}/> }

@@ -8,7 +8,7 @@ import ../../src/plan { Plan }
 import ../../src/trips { ListedTrip }
 import ./pack_forms { ComingSwitch, WeightForm }
 import ./pack_parts { GearRow, PackHeading, carried_by }
-import ./parts { PhoneLink }
+import ./parts { AdultsOnly, PhoneLink }
 import ./trip_parts { dates }
 
 pub view ListsTab(trip: ListedTrip, acting_for: List<ListedFamily>) {
@@ -87,7 +87,7 @@ view FamilyList(trip: ListedTrip, family: ListedFamily, visible: Plan) {
 view BringRow(item: Gear) {
   <li>
     <div>
-      <b>{item.name}</b>
+      <b>{item.name}</b> <AdultsOnly is_marked={item.is_adults_only}/>
       <small>{item.label}</small>
       <p class.warning={item.is_unplaced}>
         match item.holder {
@@ -132,7 +132,7 @@ view OwnHiker(trip: ListedTrip, pack: ListedPack, carried: List<Gear>) {
 view GiveBackRow(item: Gear) {
   <li>
     <div>
-      <b>"{item.name} to {item.lender.name}"</b>
+      <b>"{item.name} to {item.lender.name}"</b> <AdultsOnly is_marked={item.is_adults_only}/>
       <small>{item.label}</small>
       <PhoneLink number={item.lender.phone}/>
     </div>

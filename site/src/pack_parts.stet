@@ -2,6 +2,7 @@
 import ../../share/weights { kg }
 import ../../src/gear { Gear }
 import ../../src/packs { ListedPack }
+import ./parts { AdultsOnly }
 
 pub view RoomLeft(pack: ListedPack) {
   match (pack.limit?.grams, pack.own?.grams) {
@@ -66,7 +67,7 @@ pub fn carried_by(pack: ListedPack, all: [Gear]) -> List<Gear> {
 pub view GearRow(item: Gear, children: view()) {
   <li>
     <div>
-      <b>{item.name}</b>
+      <b>{item.name}</b> <AdultsOnly is_marked={item.is_adults_only}/>
       <small>
         "From {item.lender.name}" if not item.label.is_blank() { " · {item.label}" }
       </small>

@@ -14,3 +14,7 @@ pub view PhoneLink(number: Str) {
     <a class="phone" href="tel:{number.replace(" ", "")}">{number}</a>
   }
 }
+
+pub view AdultsOnly(is_marked: Bool) {
+  if is_marked { <span class="badge danger adults-only">"Adults only"</span> }
+}

@@ -105,8 +105,18 @@ view ShareButtons(trip: ListedTrip) {
     if trip.stage is :shared_out {
       <button on.click={await start_over()}>"Start over"</button>
     }
-    <p class="muted">"The heaviest goes first, each to whoever has the most room left."</p>
+    <p class="muted method">{method(trip)}</p>
   </div>
+}
+
+// Explains how this trip's gear is shared out.
+fn method(trip: ListedTrip) -> Text {
+  if trip.has_adults_only {
+    "Adults-only gear goes first, and only to adults. Within that and the rest, the heaviest goes "
+      + "first, each to whoever may carry it and has the most room left."
+  } else {
+    "The heaviest goes first, each to whoever has the most room left."
+  }
 }
 
 view NotReady(coming: List<ListedPack>) {
@@ -125,6 +135,7 @@ view Waiting(
   families: List<ListedFamily>,
 ) {
   most_room = coming.map(pack => pack.room).max() else 0
+  adults_room = coming.filter(pack => pack.age is :adult).map(pack => pack.room).max() else 0
 
   <div class="card stack waiting" class.attention={trip.stage is not :gathering}>
     <h2>
@@ -133,7 +144,9 @@ view Waiting(
     <ul class="list">
       for item in waiting {
         <GearRow item={item}>
-          if item.grams > most_room {
+          if item.is_adults_only and item.grams > adults_room {
+            <span class="badge warning">"No adult has room"</span>
+          } else if item.grams > most_room {
             <span class="badge warning">"Doesn't fit"</span>
           }
           <MoveMenu trip={trip} item={item} coming={coming} families={families}/>
@@ -141,6 +154,9 @@ view Waiting(
       }
     </ul>
     <p class="muted">"The most that anyone has to spare is {kg(most_room)}."</p>
+    if waiting.any(item => item.is_adults_only) {
+      <p class="muted">"The most that an adult has to spare is {kg(adults_room)}."</p>
+    }
   </div>
 }
 
@@ -169,11 +185,16 @@ view MoveMenu(
       </menus.Submenu>
     }
     for pack in coming if pack.hiker_id != item.holder?.hiker_id {
+      is_too_young = item.is_adults_only and pack.age is :child
       <menus.MenuItem
-        disabled={pack.room < item.grams}
+        disabled={is_too_young or pack.room < item.grams}
         on.click={await Server.plan.hand_over(@decision.seen, pack.hiker_id)}
       >
-        "{pack.name} {pack.family} · {kg(pack.room)} to spare"
+        if is_too_young {
+          "{pack.name} {pack.family} · a child, and this is for adults only"
+        } else {
+          "{pack.name} {pack.family} · {kg(pack.room)} to spare"
+        }
       </menus.MenuItem>
     }
     if item.holder is not none and trip.is_open {
