@@ -52,7 +52,7 @@ test "a leader marks the axe, which Liv loses and Cia is then given" with scenar
     tab.click("Mark as adults only")
     expect tab.is_visible("Axe is for adults only. 1 item lost its carrier.")
     tab.click("Who carries")
-    expect tab.has_text(css(".method"), "Adults-only gear goes first, and only to adults.")
+    expect tab.has_text(css(".method"), "Adults-only gear is placed first, with adults")
     expect tab.texts(css(".waiting :is(h2, b, .badge)")) == ["Unplaced", "Axe", "Adults only"]
     tab.click("Move Axe from Ek")
     expect tab.is_disabled("Liv Ek · a child, and this is for adults only")
@@ -162,19 +162,18 @@ test "once the trip has left, their family has that gear, and ticks stay"
   })
 }
 
-test "only a leader changes a mark, and only until the trip leaves" with scenarios {
+test "only a leader changes a mark or the switch, and only until the trip leaves" with scenarios {
   play(() => {
     school = marked_and_shared()
-    changes = [school.marking("Axe", false), school.marking("Tent")]
-    for change in changes {
-      expect school.ek.parent.send(change) fails e and e.kind is :forbidden
-    }
+    marking = each(school.marking("Axe", false), school.marking("Tent"))
+    switching = Server.trips.set_own_gear_first(school.trip, true)
+    expect school.ek.parent.send(marking) fails e and e.kind is :forbidden
+    expect school.ek.parent.send(switching) fails e and e.kind is :forbidden
 
     set_off(school)
-    for change in changes {
-      expect school.leader.send(change) fails e
-        and e.message == "This trip has already left, so its lists are closed."
-    }
+    closed = "This trip has already left, so its lists are closed."
+    expect school.leader.send(marking) fails e and e.message == closed
+    expect school.leader.send(switching) fails e and e.message == closed
   })
 }
 

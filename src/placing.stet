@@ -1,14 +1,16 @@
 // Decides who carries what. Weights and room are in grams.
 
-pub data Piece { id: Text, grams: Int, is_adults_only: Bool = false }
-pub data Bearer { room: Size, is_adult: Bool = false }
+// `first_family` is the id of a family whose hikers are tried before the others.
+pub data Piece { id: Text, grams: Int, is_adults_only: Bool = false, first_family: Text? = none }
+
+pub data Bearer { room: Size, is_adult: Bool = false, family_id: Text = "" }
 
 // `carrier` is a position in the list of hikers, or none for a piece that's unplaced.
 pub data Placement { piece: Piece, carrier: Int? }
 
-// Places the heaviest piece first, each with whoever has the most room left and may carry it.
-// Adults-only pieces go before the rest, or the tents would fill the adults' packs. In a tie, the
-// piece or the hiker that's listed first wins.
+// Places the heaviest piece first, each with whoever has the most room left and may carry it, in
+// its first family or else in any. Adults-only pieces go before the rest, or the tents would fill
+// the adults' packs. In a tie, the piece or the hiker that's listed first wins.
 pub fn place(pieces: [Piece], hikers: [Bearer]) -> List<Placement> {
   // Every piece is in the answer once, in its turn.
   claim is_permutation(result.map(placement => placement.piece), pieces)
@@ -28,7 +30,7 @@ pub fn place(pieces: [Piece], hikers: [Bearer]) -> List<Placement> {
       is_right_choice(placements[i], hikers, placements[..i])
     }
 
-    carrier = roomiest(piece, hikers, left)
+    carrier = choose(piece, hikers, left)
     if carrier is some(hiker) { left[hiker] -= piece.grams }
     placements.push(Placement { piece, carrier })
   }
@@ -36,10 +38,20 @@ pub fn place(pieces: [Piece], hikers: [Bearer]) -> List<Placement> {
   placements
 }
 
-// Returns who has the most room, of those who may carry the piece and have enough.
-fn roomiest(piece: Piece, hikers: [Bearer], left: [Size]) -> Int? {
+fn choose(piece: Piece, hikers: [Bearer], left: [Size]) -> Int? {
+  if piece.first_family is some(id) and roomiest(piece, hikers, left, id) is some(own) {
+    return own
+  }
+
+  roomiest(piece, hikers, left, family_id: none)
+}
+
+// Returns who has the most room, of those who may carry the piece and have enough. They're from
+// that family, if one is given.
+fn roomiest(piece: Piece, hikers: [Bearer], left: [Size], family_id: Str?) -> Int? {
   var best: Int? = none
   for i, hiker in hikers {
+    if family_id is some(id) and hiker.family_id != id { continue }
     if left[i] < piece.grams or (piece.is_adults_only and not hiker.is_adult) { continue }
     if best is some(other) and left[other] >= left[i] { continue }
     best = i
@@ -69,7 +81,8 @@ spec fn can_take(piece: Piece, hikers: [Bearer], earlier: [Placement], hiker: In
     and piece.grams <= room_left(hikers, earlier, hiker)
 }
 
-// The carrier could take it, and nobody who could had more room. A piece is unplaced only if nobody
+// The carrier could take it. Of the others who could, none was in its first family unless the
+// carrier was too, and none on an equal footing had more room. A piece is unplaced only if nobody
 // could take it.
 spec fn is_right_choice(placement: Placement, hikers: [Bearer], earlier: [Placement]) -> Bool {
   piece = placement.piece
@@ -78,7 +91,12 @@ spec fn is_right_choice(placement: Placement, hikers: [Bearer], earlier: [Placem
       and can_take(piece, hikers, earlier, chosen)
       and every other in 0..hikers.size {
         if can_take(piece, hikers, earlier, other) {
-          room_left(hikers, earlier, other) <= room_left(hikers, earlier, chosen)
+          is_own = piece.first_family == hikers[chosen].family_id
+          if is_own == (piece.first_family == hikers[other].family_id) {
+            room_left(hikers, earlier, other) <= room_left(hikers, earlier, chosen)
+          } else {
+            is_own
+          }
         }
       }
     none => every hiker in 0..hikers.size { not can_take(piece, hikers, earlier, hiker) }

@@ -46,10 +46,22 @@ test "an adults-only piece goes to the adult with the most room, however much a 
   expect outline([axe(1)], [child(99)]) == [(1, none)]
 }
 
+test "a piece goes to the roomiest in its first family, for as long as one has room" {
+  stove = Piece { ..tent(2), first_family: "berg" }
+  hikers = [child(9), Bearer { room: 2, family_id: "berg" }, Bearer { room: 3, family_id: "berg" }]
+  expect outline([stove, stove, stove], hikers) == [(2, some(2)), (2, some(1)), (2, some(0))]
+}
+
+test "an adults-only piece passes over the children in its first family" {
+  (nils, ann) = (Bearer { ..child(9), family_id: "berg" }, Bearer { ..adult(1), family_id: "berg" })
+  theirs = Piece { ..axe(1), first_family: "berg" }
+  expect outline([theirs, theirs], [adult(5), nils, ann]) == [(1, some(2)), (1, some(0))]
+}
+
 // With so few weights, ties and exact fits are common.
 type Small = Int where 0 <= it <= 6
 
-test "with nothing marked, weight and room alone decide, and not age" (
+test "with no mark and no first family, weight and room alone decide" (
   weights: List<Small>,
   people: List<(Small, Bool)>,
 ) {

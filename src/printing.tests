@@ -1,9 +1,10 @@
 // The families' lists on paper.
 import calls { Edit }
 import test_tabs { BrowserTab, css }
-import server/scenarios { wait }
+import server/scenarios { kill, start, wait }
 import ./families { FamilyDetails }
 import ./main { play }
+import ./needs
 import ./school { childless, packed_school, school_with_axe, trip_on }
 import ./trips { TripDetails }
 
@@ -76,5 +77,29 @@ test "the mark is printed beside what's brought, carried and given back" with sc
     tab = school.leader.open_tab("/trips/{school.trip}?tab=lists")
     expect printed_sheets(tab).map(sheet => times_in(sheet, "Adults only")) == [0, 1, 2]
     expect tab.texts(css(".family-list b:has(+ .adults-only)")) == ["Axe", "Axe", "Axe to Ek"]
+  })
+}
+
+test "after a restart, a new trip copies the marks and the switch, and prints its own message"
+    with scenarios, test_tabs {
+  set_time_limit(2m)
+  play(() => {
+    school = school_with_axe()
+    leader = school.leader
+    school.mark(["Axe"])
+    leader.send(Server.trips.set_own_gear_first(school.trip, true))
+    kill()
+    start([])
+
+    details = TripDetails { ..trip_on(9), message: "Meet at the gate at 9" }
+    next = leader.send(Server.trips.add(details, school.trip))
+    marked = leader.send(Server.needs.list(next)).filter(need => need.is_adults_only)
+    expect marked.map(need => Text(need.details.name)) == ["Axe"]
+    expect leader.open_tab("/trips/{next}?tab=plan").is_checked("Own gear first")
+
+    _ = leader.send(Server.families.add(FamilyDetails { name: "Édling" }))
+    tab = leader.open_tab("/trips/{next}?tab=lists")
+    expect tab.texts(css(".family-list > h2")) == ["Berg", "Édling", "Ek", "Falk"]
+    expect printed_sheets(tab).map(sheet => times_in(sheet, details.message)) == [1, 1, 1, 1]
   })
 }

@@ -26,6 +26,7 @@ pub data Trip {
   message: Message = "",
   is_shared_out: Bool = false,
   has_set_off: Bool = false,
+  is_own_gear_first: Bool = false,
 }
 
 // Packs are often weighed on the morning itself, so a trip's lists stay open through its first day,

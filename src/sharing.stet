@@ -70,7 +70,7 @@ pub fn place_waiting(edit db: State, trip_id: Str, hikers: [ListedPack]) -> Int 
 }
 
 fn bearers(hikers: [ListedPack]) -> List<Bearer> {
-  hikers.map(hiker => Bearer { room: hiker.room, is_adult: hiker.age is :adult })
+  hikers.map(hiker => Bearer { room: hiker.room, is_adult: hiker.age is :adult, family_id: hiker.family_id })
 }
 
 fn waiting_pieces(db: State, trip_id: Str) -> List<Piece> {
@@ -82,11 +82,13 @@ fn waiting_pieces(db: State, trip_id: Str) -> List<Piece> {
     }
   }
 
+  is_own_gear_first = db.trips.get(trip_id)?.is_own_gear_first == true
   waiting = db.items_on(trip_id).filter(((_, item)) => item.needs_carrier())
   waiting.map(((id, item)) => Piece {
     id,
     grams: item.grams,
     is_adults_only: db.is_adults_only(item.need_id),
+    first_family: if is_own_gear_first { item.lender_id } else { none },
   })
 }
 

@@ -23,6 +23,7 @@ pub data ListedTrip {
   is_open: Bool,
   may_set_off: Bool,
   has_adults_only: Bool,
+  is_own_gear_first: Bool,
   progress: Progress,
 }
 
@@ -53,6 +54,7 @@ fn listed(db: State, viewer: Viewer, id: Str, now: Moment) -> ListedTrip {
     is_open: not trip.has_left(now),
     may_set_off: viewer.is_leader and is_due_to_leave(trip, now),
     has_adults_only: gear_list.any(((_, need)) => need.is_adults_only),
+    is_own_gear_first: trip.is_own_gear_first,
     progress,
   }
 }
@@ -79,7 +81,8 @@ fn details_of(trip: Trip) -> TripDetails {
   }
 }
 
-// Everyone starts out as coming. `model_id` is a trip whose gear list and limits are copied.
+// Everyone starts out as coming. `model_id` is a trip whose gear list, limits and "Own gear first"
+// are copied.
 export mutation add(
   _: Staff,
   edit db: State,
@@ -90,7 +93,8 @@ export mutation add(
   TripDetails { name, starts_on, nights, message } = details
   check_not_past(starts_on, tx.now)
   id = tx.new_id()
-  db.trips.insert(id, Trip { name, starts_on, nights, message })
+  is_own_gear_first = model_id is some(earlier) and db.trip(earlier).is_own_gear_first
+  db.trips.insert(id, Trip { name, starts_on, nights, message, is_own_gear_first })
   if model_id is some(earlier) { copy_needs(edit db, edit tx, from_id: earlier, to_id: id) }
 
   leader = access.actor(db, tx)
@@ -105,7 +109,6 @@ export mutation add(
 }
 
 fn copy_needs(edit db: State, edit tx: Tx, from_id: Str, to_id: Str) {
-  _ = db.trip(from_id)
   for (_, need) in db.needs_on(from_id) {
     invariant db.overfills_no_need(old db) and db.renames_no_loan(old db)
 
@@ -126,6 +129,11 @@ export mutation change(
   check_not_past(starts_on, tx.now)
   db.trips.put(id, Trip { ..saved, name, starts_on, nights, message })
   typed
+}
+
+// This moves nothing, but decides how the gear is shared out next time.
+export mutation set_own_gear_first(_: Staff, edit db: State, edit tx: Tx, id: Text, is_on: Bool) {
+  db.trips.put(id, Trip { ..db.open_trip(id, tx.now), is_own_gear_first: is_on })
 }
 
 // This can't be undone, so the leader has to have been told how many items have no carrier.

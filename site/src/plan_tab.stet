@@ -75,6 +75,9 @@ view Totals(whole: Plan) {
 }
 
 view ShareButtons(trip: ListedTrip) {
+  live is_own_gear_first =
+    Server.trips.set_own_gear_first.pending_for(trip.id)?.is_on else trip.is_own_gear_first
+
   fn share(scope: Scope) {
     unplaced = await Server.plan.share_out(trip.id, scope)
     if unplaced == 0 {
@@ -105,18 +108,25 @@ view ShareButtons(trip: ListedTrip) {
     if trip.stage is :shared_out {
       <button on.click={await start_over()}>"Start over"</button>
     }
-    <p class="muted method">{method(trip)}</p>
+    <label>
+      <input
+        type="checkbox"
+        role="switch"
+        checked={@is_own_gear_first}
+        on.change={Server.trips.set_own_gear_first(trip.id, checked)}
+      />
+      "Own gear first"
+    </label>
+    <p class="muted method">{method(trip.has_adults_only, @is_own_gear_first)}</p>
   </div>
 }
 
-// Explains how this trip's gear is shared out.
-fn method(trip: ListedTrip) -> Text {
-  if trip.has_adults_only {
-    "Adults-only gear goes first, and only to adults. Within that and the rest, the heaviest goes "
-      + "first, each to whoever may carry it and has the most room left."
-  } else {
-    "The heaviest goes first, each to whoever has the most room left."
-  }
+// Explains how the gear is shared out.
+table method(has_adults_only: Bool, is_own_gear_first: Bool) -> Str {
+  false | false => "The heaviest goes first, each to whoever has the most room left."
+  false | true  => "The heaviest goes first, each to its lender's family if one of them has room, or else to whoever has the most room left."
+  true  | false => "Adults-only gear is placed first, with adults, and then the rest. In each group the heaviest goes first, to whoever may carry it and has the most room left."
+  true  | true  => "Adults-only gear is placed first, with adults, and then the rest. In each group the heaviest goes first, to its lender's family if one who may carry it has room, or else to whoever may and has the most room left."
 }
 
 view NotReady(coming: List<ListedPack>) {
