@@ -28,7 +28,7 @@ test "a leader shares out the gear, and sees each load and what's unplaced"
     expect tab.texts(css(".waiting h2, .waiting b, .waiting .badge"))
       == ["Unplaced", "Canoe", "Doesn't fit"]
     expect tab.is_visible("The most that anyone has to spare is 1 kg.")
-    expect tab.texts(css(".stats dd")) == ["2", "24.5 kg", "3 of 4", "1.5 kg"]
+    expect tab.texts(css(".stats dd")) == ["2", "24.5 kg", "3 of 4", "1.5 kg", "2"]
     expect tab.texts(css(".total")) == ["4.5 kg of 5 kg", "7 kg of 8 kg"]
     expect tab.texts(css(".room")) == ["0.5 kg to spare", "1 kg to spare"]
 

@@ -21,7 +21,7 @@ pub view PlanTab(trip: ListedTrip, families: List<ListedFamily>) {
   waiting = whole.gear.filter(item => item.holder is none and not item.is_returned)
   taken = whole.gear.filter(item => item.holder is some(holder) and holder.hiker_id is none)
 
-  <Totals whole={whole}/>
+  <Totals trip={trip} whole={whole}/>
   if trip.is_open {
     <ShareButtons trip={trip}/>
     <NotReady coming={coming}/>
@@ -63,7 +63,7 @@ pub view PlanTab(trip: ListedTrip, families: List<ListedFamily>) {
   </div>
 }
 
-view Totals(whole: Plan) {
+view Totals(trip: ListedTrip, whole: Plan) {
   placed = whole.gear.count(item => item.holder is not none or item.is_returned)
 
   <dl class="stats">
@@ -71,6 +71,10 @@ view Totals(whole: Plan) {
     <div><dt>"Shared gear"</dt><dd>{kg(whole.gear.sum(item => item.grams))}</dd></div>
     <div><dt>"Placed"</dt><dd>"{placed} of {whole.gear.size}"</dd></div>
     <div><dt>"Room to spare"</dt><dd>{kg(whole.packs.sum(pack => pack.room))}</dd></div>
+    if trip.is_open {
+      // What's handed over before the trip is what will be owed after it.
+      <div class="hand-over"><dt>"To hand over"</dt><dd>"{trip.progress.owed}"</dd></div>
+    }
   </dl>
 }
 
