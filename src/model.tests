@@ -2,8 +2,15 @@
 // share no code with the server. Rows are in the order that they were added.
 
 pub data Walker { id: Text, family: Text, name: Text, is_adult: Bool }
-pub data Outing { id: Text, day: Int, is_shared_out: Bool = false, has_set_off: Bool = false }
-pub data Want { id: Text, trip: Text, name: Text, wanted: Int }
+pub data Want { id: Text, trip: Text, name: Text, wanted: Int, is_adults_only: Bool = false }
+
+pub data Outing {
+  id: Text,
+  day: Int,
+  is_shared_out: Bool = false,
+  has_set_off: Bool = false,
+  is_own_gear_first: Bool = false,
+}
 
 pub data Place {
   trip: Text,
@@ -46,6 +53,14 @@ pub fn Model.is_unplaced(self, thing: Thing) -> Bool {
 
 pub fn Model.is_owed(self, thing: Thing) -> Bool {
   thing.is_with_others() and @has_left(thing.trip)
+}
+
+pub fn Model.is_adults_only(self, thing: Thing) -> Bool {
+  @needs.any(need => need.id == thing.need and need.is_adults_only)
+}
+
+pub fn Model.may_carry(self, hiker: Walker, thing: Thing) -> Bool {
+  hiker.is_adult or not @is_adults_only(thing)
 }
 
 // Gives the family that has it, on a hiker's back or not.
@@ -118,6 +133,33 @@ pub fn Model.add_hiker(edit self, hiker: Walker) {
   }
 }
 
+pub fn Model.change_age(edit self, hiker: Walker) {
+  changed = Walker { ..hiker, is_adult: not hiker.is_adult }
+  @hikers[@hikers.find(hiker) else never] = changed
+  for edit place in @places {
+    if place.hiker == hiker { place.hiker = changed }
+  }
+
+  for thing in @things.filter(thing => thing.carrier == hiker) {
+    if @may_carry(changed, thing) {
+      @put(Thing { ..thing, carrier: changed })
+    } else if @has_left(thing.trip) {
+      @put(Thing { ..thing, carrier: none, taken_by: hiker.family })
+    } else {
+      @put(Thing { ..thing, carrier: none })
+    }
+  }
+}
+
+// Returns how many things lost their carrier.
+pub fn Model.mark(edit self, need: Want, is_adults_only: Bool) -> Int {
+  @needs[@needs.find(need) else never].is_adults_only = is_adults_only
+  if not is_adults_only { return 0 }
+  lost = @things.filter(thing => thing.need == need.id and thing.carrier?.is_adult == false)
+  for thing in lost { @put(Thing { ..thing, carrier: none }) }
+  lost.size
+}
+
 pub fn Model.remove_hiker(edit self, hiker: Walker) {
   for thing in @things.filter(thing => thing.carrier == hiker) {
     @put(Thing { ..thing, carrier: none, is_returned: @has_left(thing.trip) })
@@ -156,11 +198,15 @@ pub fn Model.share_out(edit self, trip_id: Str, starts_over: Bool) -> Int {
   }
 
   waiting = @things.filter(thing => thing.trip == trip_id and thing.carrier is none)
-  for thing in waiting.sorted_by(thing => -thing.grams) {
+  heaviest_first = waiting.sorted_by(thing => -thing.grams)
+  marked = heaviest_first.filter(thing => @is_adults_only(thing))
+  rest = heaviest_first.filter(thing => not @is_adults_only(thing))
+  is_own_first = @trips.any(trip => trip.id == trip_id and trip.is_own_gear_first)
+  for thing in marked + rest {
     roomiest_first = @places_on(trip_id).sorted_by(place => -@room(place))
-    if roomiest_first.first() is some(place) and @room(place) >= thing.grams {
-      @put(Thing { ..thing, carrier: place.hiker })
-    }
+    able = roomiest_first.filter(it => @may_carry(it.hiker, thing) and @room(it) >= thing.grams)
+    own = able.filter(place => is_own_first and place.hiker.family == thing.lender)
+    if (own + able).first() is some(place) { @put(Thing { ..thing, carrier: place.hiker }) }
   }
 
   for edit trip in @trips {

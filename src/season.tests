@@ -22,14 +22,17 @@ import ./trips { Progress, TripDetails }
 // Removals are drawn less often, or there would soon be nothing left to carry.
 table Step      | odds: Int {
   add_hiker     | 2
+  change_age    | 5
   remove_hiker  | 2
   remove_family | 2
   add_trip      | 2
   move_trip     | 1
+  switch        | 3
   set_off       | 2
   remove_trip   | 2
   add_need      | 3
   change_need   | 2
+  mark          | 5
   remove_need   | 1
   lend          | 12
   reweigh       | 4
@@ -47,6 +50,9 @@ table Step      | odds: Int {
   restart       | 1
 }
 
+// The ways in which a child could come to have adults-only gear.
+type Risk = moved | marked | aged_before_leaving | aged_after_leaving
+
 // A leader has no family.
 data Caller { client: TestClient, family: Text? }
 
@@ -57,6 +63,7 @@ type Season {
   model: Model = Model {},
   step: Step = :restart,
   answers: Set<(Step, Bool)> = Set(),
+  risks: Set<Risk> = Set(),
 }
 
 test "the server agrees with a plain school, whatever is asked in whatever order" (seed: u32)
@@ -68,17 +75,23 @@ test "the server agrees with a plain school, whatever is asked in whatever order
 // Otherwise the test above could pass without ever getting as far as a return or a removal.
 test "the drawn seasons have every kind of request both accepted and refused" with scenarios {
   set_time_limit(5m)
-  var answers = Set<(Step, Bool)>()
+  var answers = Set<(Step, Bool)>(), risks = Set<Risk>()
   for seed in 0..16 {
-    play(() => for answer in play_season(seed) { answers.add(answer) })
+    play(() => {
+      season = play_season(seed)
+      for answer in season.answers { answers.add(answer) }
+      for risk in season.risks { risks.add(risk) }
+    })
   }
+
+  expect Risk.all.filter(risk => not risks.has(risk)) == []
 
   requests = Step.all.filter(step => step is not (:next_day | :restart))
   expect requests.filter(step => not answers.has((step, true))) == []
-  expect requests.filter(step => not answers.has((step, false))) == [:add_hiker]
+  expect requests.filter(step => not answers.has((step, false))) == [:add_hiker, :change_age]
 }
 
-fn play_season(seed: Int) -> Set<(Step, Bool)> {
+fn play_season(seed: Int) -> Season {
   var season = Season { rng: random.new(seed), leader: signed_in("admin") }
   for name in ["Ann", "Bo", "Cy"] {
     (client, id) = invited(name)
@@ -97,13 +110,13 @@ fn play_season(seed: Int) -> Set<(Step, Bool)> {
   for place in copy season.model.places { season.weigh_pack(place) }
 
   bag = Step.all.flat_map(step => List.filled(step.odds, step))
-  for _ in 0..80 {
+  for _ in 0..100 {
     season.take_watched_step(season.one_of(bag) else never)
     season.check_what_is_shown(Caller { client: season.leader, family: none })
     season.check_what_is_shown(season.one_of(copy season.parents) else never)
   }
 
-  season.answers
+  season
 }
 
 // ## Drawing
@@ -115,6 +128,13 @@ fn Season.one_of<T: Copy>(edit self, take choices: List<T>) -> T? {
 // Weights are whole kilograms and sometimes a gram more, so ties and near misses are common.
 fn Season.grams(edit self, least_kg: Int, most_kg: Int) -> Int {
   1000 * (least_kg + @rng.below(most_kg - least_kg + 1)) + (if @rng.below(6) == 0 { 1 } else { 0 })
+}
+
+// Half the time, this is someone who carries such a thing, if anyone does. Otherwise it's any
+// hiker.
+fn Season.hiker_with(edit self, is_such: fn(Model, Thing) -> Bool) -> Walker? {
+  carriers = @model.things.filter(thing => is_such(@model, thing)).filter_map(it => it.carrier)
+  @one_of(if carriers.is_empty() or @rng.below(2) == 0 { @model.hikers } else { carriers })
 }
 
 // This is usually that family's parent, and otherwise a leader or any parent.
@@ -159,14 +179,17 @@ fn Season.take_step(edit self, step: Step) {
   @step = step
   match step {
     :add_hiker => @add_hiker(@one_of(@model.families) else return)
-    :remove_hiker => @remove_hiker(@one_of(@model.hikers) else return)
+    :change_age => @change_age(@hiker_with((model, it) => model.is_adults_only(it)) else return)
+    :remove_hiker => @remove_hiker(@hiker_with((model, it) => model.is_owed(it)) else return)
     :remove_family => @remove_family(@one_of(@model.families) else return)
     :add_trip => @add_trip()
     :move_trip => @move_trip(@one_of(@model.trips) else return)
+    :switch => @switch(@one_of(@model.trips) else return)
     :set_off => @set_off(@one_of(@model.trips) else return)
     :remove_trip => @remove_trip(@one_of(@model.trips) else return)
     :add_need => @add_need(@one_of(@model.trips) else return)
     :change_need => @change_need(@one_of(@model.needs) else return)
+    :mark => @mark(@one_of(@model.needs) else return)
     :remove_need => @remove_need(@one_of(@model.needs) else return)
     :lend => @lend(@one_of(@model.needs) else return)
     :reweigh => @reweigh(@one_of(@model.things) else return)
@@ -191,12 +214,27 @@ fn Season.take_step(edit self, step: Step) {
   }
 }
 
+fn hiker_details(name: Text, is_adult: Bool) -> HikerDetails {
+  HikerDetails { name, age: if is_adult { :adult } else { :child } }
+}
+
 fn Season.add_hiker(edit self, family: Text) {
   names: List<Text> = ["Nils", "liv", "Émil", "emil", "Åsa", "åsa", "Ärla", "Örjan"]
   (name, is_adult) = (@one_of(names) else never, @rng.below(3) == 0)
-  details = HikerDetails { name, age: if is_adult { :adult } else { :child } }
-  id = @ask(copy @leader, Server.hikers.add(family, details), true) else never
+  id = @ask(copy @leader, Server.hikers.add(family, hiker_details(name, is_adult)), true) else never
   @model.add_hiker(Walker { id, family, name, is_adult })
+}
+
+fn Season.change_age(edit self, hiker: Walker) {
+  for thing in @model.things.filter(it => it.carrier == hiker and @model.is_adults_only(it)) {
+    @risks.add(if @model.has_left(thing.trip) { :aged_after_leaving } else { :aged_before_leaving })
+  }
+
+  change = Edit.of(
+    hiker_details(hiker.name, hiker.is_adult),
+    hiker_details(hiker.name, not hiker.is_adult),
+  )
+  if @leader_may(Server.hikers.change(hiker.id, change), true) { @model.change_age(hiker) }
 }
 
 fn Season.remove_hiker(edit self, hiker: Walker) {
@@ -225,7 +263,8 @@ fn Season.add_trip(edit self) {
   earlier = if @rng.below(3) > 0 { @one_of(@model.trips)?.id } else { none }
   adding = Server.trips.add(trip_on_day(day), earlier)
   id = @ask(copy @leader, adding, day >= @model.today) else return
-  @model.trips.push(Outing { id, day })
+  is_own_gear_first = @model.trips.any(trip => trip.id == earlier and trip.is_own_gear_first)
+  @model.trips.push(Outing { id, day, is_own_gear_first })
   for hiker in copy @model.hikers {
     limit = @model.places.first_where(it => it.trip == earlier and it.hiker == hiker)?.limit
     @model.places.push(Place { trip: id, hiker, limit })
@@ -242,6 +281,13 @@ fn Season.move_trip(edit self, trip: Outing) {
   moving = Server.trips.change(trip.id, Edit.of(trip_on_day(trip.day), trip_on_day(day)))
   if not @leader_may(moving, not @model.has_left(trip.id) and day >= @model.today) { return }
   @model.trips[@model.trips.find(trip) else never].day = day
+}
+
+fn Season.switch(edit self, trip: Outing) {
+  (caller, is_on) = (@caller_for_leaders(), @rng.below(3) > 0)
+  is_valid = caller.family is none and not @model.has_left(trip.id)
+  _ = @ask(caller.client, Server.trips.set_own_gear_first(trip.id, is_on), is_valid) else return
+  @model.trips[@model.trips.find(trip) else never].is_own_gear_first = is_on
 }
 
 fn Season.set_off(edit self, trip: Outing) {
@@ -281,6 +327,14 @@ fn Season.change_need(edit self, need: Want) {
     and changed.wanted >= @model.lent(need)
     and (name == need.name or @model.lent(need) == 0)
   if @leader_may(changing, is_valid) { @model.needs[@model.needs.find(need) else never] = changed }
+}
+
+fn Season.mark(edit self, need: Want) {
+  (caller, is_on) = (@caller_for_leaders(), @rng.below(4) > 0)
+  is_valid = caller.family is none and not @model.has_left(need.trip)
+  lost = @ask(caller.client, Server.needs.set_adults_only(need.id, is_on), is_valid) else return
+  expect lost == @model.mark(need, is_on)
+  if lost > 0 { @risks.add(:marked) }
 }
 
 fn Season.listed_need(self, trip: Str, id: Str) -> ListedNeed {
@@ -370,7 +424,9 @@ fn Season.hand_over(edit self, thing: Thing) {
   after.put(Thing { ..thing, carrier: hiker, taken_by: none })
   fits = after.places_on(thing.trip).any(place => place.hiker == hiker and after.room(place) >= 0)
   moving = Server.plan.hand_over(@seen_gear(thing), hiker.id)
-  if @leader_may(moving, fits and not thing.is_returned) { @model = after }
+  if fits and not @model.may_carry(hiker, thing) { @risks.add(:moved) }
+  is_valid = fits and @model.may_carry(hiker, thing) and not thing.is_returned
+  if @leader_may(moving, is_valid) { @model = after }
 }
 
 // The family may be one that has been removed.
@@ -448,6 +504,10 @@ fn Season.check_what_is_shown(self, caller: Caller) {
     @check_plan(caller, trip.id)
     @check_gear_list(caller, trip.id)
     @check_progress(caller, trip.id)
+
+    shown = caller.client.send(Server.trips.one(trip.id))
+    expect shown.is_own_gear_first == trip.is_own_gear_first
+    expect shown.has_adults_only == @model.needs.any(it => it.trip == trip.id and it.is_adults_only)
   }
 
   ours = @model.things.filter(thing => caller.family is some(family) and thing.concerns(family))
@@ -470,16 +530,22 @@ fn Season.check_plan(self, caller: Caller, trip_id: Str) {
   heaviest_first = things.sorted_by(thing => -thing.grams)
   expect shown.gear.map(it => (copy it.id, it.grams, copy it.lender.id, it.holder?.hiker_id))
     == heaviest_first.map(it => (copy it.id, it.grams, copy it.lender, it.carrier?.id))
-  expect shown.gear.map(it => copy it.name) == heaviest_first.map(it => copy it.name)
+  expect shown.gear.map(it => (copy it.name, it.is_adults_only))
+    == heaviest_first.map(it => (copy it.name, @model.is_adults_only(it)))
   expect shown.gear.map(it => (it.holder?.family.id, it.is_unplaced, it.is_returned))
     == heaviest_first.map(it => (it.family(), @model.is_unplaced(it), it.is_returned))
+
+  // This doesn't go by the model, which could share a mistake.
+  for child in shown.packs.filter(pack => pack.age is :child) {
+    expect not shown.gear.any(it => it.is_adults_only and it.holder?.hiker_id == child.hiker_id)
+  }
 }
 
 fn Season.check_gear_list(self, caller: Caller, trip_id: Str) {
   shown = caller.client.send(Server.needs.list(trip_id))
   wants = @model.needs.filter(need => need.trip == trip_id)
-  expect shown.map(need => (copy need.id, copy need.details))
-    == wants.map(need => (copy need.id, details_of(need)))
+  expect shown.map(need => (copy need.id, copy need.details, need.is_adults_only))
+    == wants.map(need => (copy need.id, details_of(need), need.is_adults_only))
 
   for i, need in wants {
     things = @model.things.filter(thing => thing.need == need.id)
