@@ -114,7 +114,7 @@ main > header.banner {
 .key span::before { content: "■ " / ""; color: var(--moss) }
 .key span + span::before { color: var(--ember) }
 .list b { font-weight: 600 }
-.list b + .adults-only { margin-inline-start: 0.5rem }
+.list b:has(+ .adults-only) { margin-inline-end: 0.5rem }
 .list:empty { display: none }
 
 /* A family's list */

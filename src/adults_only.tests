@@ -89,10 +89,8 @@ test "marked gear is shared out first, and waits for an adult though a child has
     tab.click("Place the rest")
     expect school.who_has_what() == "Tent: Nils Berg, Stove: Liv Ek, Axe: nobody, Saw: Cia Falk"
     expect tab.texts(css(".waiting :is(b, .badge)")) == ["Axe", "Adults only", "No adult has room"]
-    expect tab.texts(css(".waiting > p")) == [
-      "The most that anyone has to spare is 1.5 kg.",
-      "The most that an adult has to spare is 0.3 kg.",
-    ]
+    expect tab.texts(css(".waiting > p"))
+      == ["The most that anyone has to spare is 1.5 kg. For an adult, it's 0.3 kg."]
   })
 }
 

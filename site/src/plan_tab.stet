@@ -121,8 +121,8 @@ view ShareButtons(trip: ListedTrip) {
       />
       "Own gear first"
     </label>
-    <p class="muted method">{method(trip.has_adults_only, @is_own_gear_first)}</p>
   </div>
+  <p class="muted method no-print">{method(trip.has_adults_only, @is_own_gear_first)}</p>
 }
 
 // Explains how the gear is shared out.
@@ -167,10 +167,10 @@ view Waiting(
         </GearRow>
       }
     </ul>
-    <p class="muted">"The most that anyone has to spare is {kg(most_room)}."</p>
-    if waiting.any(item => item.is_adults_only) {
-      <p class="muted">"The most that an adult has to spare is {kg(adults_room)}."</p>
-    }
+    <p class="muted">
+      "The most that anyone has to spare is {kg(most_room)}."
+      if waiting.any(item => item.is_adults_only) { " For an adult, it's {kg(adults_room)}." }
+    </p>
   </div>
 }
 
