@@ -74,26 +74,35 @@ pub fn State.reweigh(edit self, item_id: Str, grams: Grams) {
   @items.put(item_id, Item { ..@item(item_id), grams })
 }
 
-// Marks a need or removes its mark, and returns how many of its loans that took off children.
-pub fn State.set_adults_only(edit self, need_id: Str, is_adults_only: Bool) -> Int {
-  @needs.put(need_id, Need { ..@need(need_id), is_adults_only })
-  with_children = @lent_for(need_id).filter(item_id => @is_misplaced(@item(item_id)))
-  for item_id in with_children { @take_off(item_id) }
-  with_children.size
-}
+// Takes these items out of any children's packs, and returns how many were in one. If an item's
+// trip has left, it mustn't be forgotten, so the child's family has it. That goes for what's ticked
+// off too, since a tick can be taken back.
+pub fn State.take_off_children(edit self, item_ids: [Text], now: Moment) -> Int {
+  claim if succeeds {
+    every id: Text {
+      if item_ids.has(id) { @is_off_children(old self, id, now) } else { @keeps_item(old self, id) }
+    }
+  }
 
-// Takes a hiker's adults-only gear out of their packs. If its trip has left, it mustn't be
-// forgotten, so their family has it. That goes for what's ticked off too, as a tick can be undone.
-pub fn State.take_adults_gear_from(edit self, hiker_id: Str, now: Moment) {
-  for (item_id, item) in @items.all().to_list() {
+  var count = 0
+  for done, item_id in item_ids {
+    invariant @only_moves_gear(old self) and @adds_no_load(old self)
+    invariant every i in 0..done { @is_off_children(old self, item_ids[i], now) }
+    invariant every id: Text { item_ids[..done].has(id) or @keeps_item(old self, id) }
+
+    item = @item(item_id)
     carrier = item.carrier else continue
-    if carrier.hiker_id != hiker_id or not @is_adults_only(item.need_id) { continue }
+    if not @is_with_child(item) { continue }
     if @has_left(item.trip_id, now) {
       @leave_with(item_id, carrier.family_id)
     } else {
       @take_off(item_id)
     }
+
+    count += 1
   }
+
+  count
 }
 
 pub fn State.enroll(edit self, key: PackKey, family_id: Str, limit: Grams?) {

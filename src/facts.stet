@@ -71,7 +71,9 @@ pub spec fn State.only_enrolls(self, was: State) -> Bool {
 // ## Limits
 
 // A new server starts out like this, and State.rules proves that every change keeps it so.
-pub spec fn State.is_valid(self) -> Bool { @has_true_loads() and @overloads_nobody() }
+pub spec fn State.is_valid(self) -> Bool {
+  @has_true_loads() and @overloads_nobody() and @misplaces_nothing()
+}
 
 pub proof fn new_state_is_valid() { claim State {}.is_valid() }
 
@@ -119,6 +121,50 @@ spec fn State.adds_no_load(self, was: State) -> Bool {
   every key: PackKey { @load(key) <= was.load(key) }
 }
 
+// ## Adults only
+
+// Whoever carries marked gear is an adult, even if it's ticked off. This reads the rows themselves,
+// and so doesn't trust State.may_carry.
+pub proof fn no_child_carries_adults_gear(db: State, item_id: Str) {
+  require db.is_valid()
+
+  claim if db.items.row(item_id) is some(item)
+      and db.needs.row(item.need_id) is some(Need { is_adults_only: true, .. })
+      and item.carrier is some(Carrier { hiker_id: some(hiker_id), .. }) {
+    db.hikers.row(hiker_id) is some(Hiker { age: :adult, .. })
+  }
+}
+
+spec fn State.misplaces_nothing(self) -> Bool {
+  every id: Text {
+    if @items.row(id) is some(item) { not @is_misplaced(item) }
+  }
+}
+
+// Each need that's marked was marked already, or has no loans.
+pub spec fn State.marks_no_loan(self, was: State) -> Bool {
+  every id: Text {
+    if @is_adults_only(id) { was.is_adults_only(id) or @lent_count(id) == 0 }
+  }
+}
+
+// The item once it's out of its carrier's pack. It's unplaced, or with their family if its trip has
+// left.
+pub spec fn State.out_of_pack(self, item: Item, now: Moment) -> Item {
+  with_family = item.carrier.map(carrier => Carrier { ..carrier, hiker_id: none })
+  Item { ..item, carrier: if @has_left(item.trip_id, now) { with_family } else { none } }
+}
+
+spec fn State.is_off_children(self, was: State, item_id: Str, now: Moment) -> Bool {
+  was.items.row(item_id) is some(item)
+    and @items.row(item_id)
+      == if was.is_with_child(item) { was.out_of_pack(item, now) } else { item }
+}
+
+spec fn State.keeps_item(self, was: State, item_id: Str) -> Bool {
+  identical(@items.row(item_id), was.items.row(item_id))
+}
+
 // ## Sharing out
 
 pub spec fn State.only_moves_gear(self, was: State) -> Bool {
@@ -143,15 +189,18 @@ pub spec fn State.is_waiting(self, item_id: Str, trip_id: Str) -> Bool {
     and not item.is_returned
 }
 
-pub spec fn State.weight_of(self, item_id: Str) -> Int { @items.row(item_id)?.grams else 0 }
-
 pub spec fn State.room(self, key: PackKey) -> Int { @allowance(key) - @load(key) }
+
+// Either they may not carry it, or they haven't the room.
+pub spec fn State.cannot_take(self, key: PackKey, item_id: Str) -> Bool {
+  @items.row(item_id) is some(item) and (not @may_carry(key.1, item) or @room(key) < item.grams)
+}
 
 pub spec fn State.has_no_room_for_waiting(self, trip_id: Str) -> Bool {
   every item_id: Text {
     every hiker_id: Text {
       if @is_waiting(item_id, trip_id) and @packs.row((trip_id, hiker_id)) is not none {
-        @room((trip_id, hiker_id)) < @weight_of(item_id)
+        @cannot_take((trip_id, hiker_id), item_id)
       }
     }
   }

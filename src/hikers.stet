@@ -41,10 +41,29 @@ export mutation change(
   id: Text,
   details: Edit<HikerDetails>,
 ) -> HikerDetails {
+  // Only an adult who becomes a child loses anything, and only their adults-only gear.
+  claim if succeeds {
+    every item_id: Text {
+      if (old db).items.row(item_id) is some(item) {
+        is_now_a_child = (old db).is_adult(id) and result.age is :child
+        is_theirs = item.carrier?.hiker_id == id
+        db.items.row(item_id)
+          == if is_now_a_child and is_theirs and db.is_adults_only(item.need_id) {
+            db.out_of_pack(item, tx.now)
+          } else {
+            item
+          }
+      }
+    }
+  }
+
   saved = db.hiker(id)
   typed = details.over(details_of(saved))
-  if saved.age is :adult and typed.age is :child { db.take_adults_gear_from(id, tx.now) }
   db.hikers.put(id, Hiker { ..saved, name: typed.name, age: typed.age })
+  if saved.age is :adult and typed.age is :child {
+    _ = db.take_off_children(db.adults_gear_of(id), tx.now)
+  }
+
   typed
 }
 

@@ -63,8 +63,31 @@ export mutation set_adults_only(
   id: Text,
   is_adults_only: Bool,
 ) -> Int {
-  _ = db.open_trip(db.need(id).trip_id, tx.now)
-  db.set_adults_only(id, is_adults_only)
+  claim if succeeds { db.needs.row(id)?.is_adults_only == is_adults_only }
+  claim if (old db).needs.row(id) is some(need) and (old db).has_left(need.trip_id, tx.now) {
+    fails
+  }
+
+  // Only a new mark moves anything, and only that need's loans, and only off children.
+  claim if succeeds {
+    every item_id: Text {
+      if (old db).items.row(item_id) is some(item) {
+        is_with_child = item.carrier?.hiker_id is some(hiker_id) and not db.is_adult(hiker_id)
+        db.items.row(item_id)
+          == if is_adults_only and item.need_id == id and is_with_child {
+            db.out_of_pack(item, tx.now)
+          } else {
+            item
+          }
+      }
+    }
+  }
+
+  saved = db.need(id)
+  _ = db.open_trip(saved.trip_id, tx.now)
+  lost = if is_adults_only { db.take_off_children(db.lent_for(id), tx.now) } else { 0 }
+  save(edit db, id, Need { ..saved, is_adults_only })
+  lost
 }
 
 // Its loans go with it, so the leader has to have seen them all.

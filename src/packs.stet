@@ -67,14 +67,21 @@ fn in_order(db: State, opened: [(PackKey, Pack)]) -> List<ListedPack> {
 }
 
 spec fn shows(db: State, key: PackKey, pack: Pack, shown: ListedPack) -> Bool {
-  shown.hiker_id == key.1 and shown.room == pack.allowance() - db.load(key)
+  shown.hiker_id == key.1 and shown.room == pack.allowance() - db.load(key) and is_who(db, shown)
 }
 
-// Each is on the trip, is listed once, and has the room that's shown.
+spec fn is_who(db: State, shown: ListedPack) -> Bool {
+  db.hikers.row(shown.hiker_id) is some(hiker)
+    and shown.age == hiker.age
+    and shown.family_id == hiker.family_id
+}
+
+// Each is on the trip, is listed once, and has the room, the age and the family that are shown.
 pub spec fn are_true(db: State, trip_id: Str, packs: [ListedPack]) -> Bool {
   packs.all_distinct(pack => pack.hiker_id) and every pack in packs {
     db.packs.row((trip_id, pack.hiker_id)) is not none
       and pack.room == db.room((trip_id, pack.hiker_id))
+      and is_who(db, pack)
   }
 }
 

@@ -39,6 +39,8 @@ pub fn place(pieces: [Piece], hikers: [Bearer]) -> List<Placement> {
 }
 
 fn choose(piece: Piece, hikers: [Bearer], left: [Size]) -> Int? {
+  proved require left.size == hikers.size
+
   if piece.first_family is some(id) and roomiest(piece, hikers, left, id) is some(own) {
     return own
   }
@@ -49,8 +51,13 @@ fn choose(piece: Piece, hikers: [Bearer], left: [Size]) -> Int? {
 // Returns who has the most room, of those who may carry the piece and have enough. They're from
 // that family, if one is given.
 fn roomiest(piece: Piece, hikers: [Bearer], left: [Size], family_id: Str?) -> Int? {
+  proved require left.size == hikers.size
+  claim is_roomiest(result, piece, hikers, left, family_id, hikers.size)
+
   var best: Int? = none
   for i, hiker in hikers {
+    invariant is_roomiest(best, piece, hikers, left, family_id, i)
+
     if family_id is some(id) and hiker.family_id != id { continue }
     if left[i] < piece.grams or (piece.is_adults_only and not hiker.is_adult) { continue }
     if best is some(other) and left[other] >= left[i] { continue }
@@ -58,6 +65,31 @@ fn roomiest(piece: Piece, hikers: [Bearer], left: [Size], family_id: Str?) -> In
   }
 
   best
+}
+
+// The same for the first `count` hikers.
+spec fn is_roomiest(
+  best: Int?,
+  piece: Piece,
+  hikers: [Bearer],
+  left: [Size],
+  family_id: Str?,
+  count: Int,
+) -> Bool {
+  (if best is some(b) {
+    0 <= b < count and is_eligible(piece, hikers[b], left[b], family_id)
+  })
+    and every i in 0..count {
+      if is_eligible(piece, hikers[i], left[i], family_id) {
+        best is some(b) and left[i] <= left[b]
+      }
+    }
+}
+
+spec fn is_eligible(piece: Piece, hiker: Bearer, room: Int, family_id: Str?) -> Bool {
+  (family_id is none or family_id == hiker.family_id)
+    and (hiker.is_adult or not piece.is_adults_only)
+    and piece.grams <= room
 }
 
 pub spec fn load(placements: [Placement], hiker: Int) -> Int {

@@ -58,7 +58,7 @@ export mutation share_out(
 
   claim if succeeds and scope is :everything { sharing.take_all_off(trip_id: trip_id) returned _ }
 
-  // What's left without a carrier is shown as unplaced, and nobody on the trip has room for it.
+  // What's left without a carrier is shown as unplaced, and nobody who may carry it has room.
   claim if succeeds { db.trips.row(trip_id)?.is_shared_out == true }
   claim if succeeds and tx.role >= Role.leader.rank() { db.has_no_room_for_waiting(trip_id) }
 

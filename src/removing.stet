@@ -34,6 +34,7 @@ pub fn State.remove_trip(edit self, trip_id: Str, now: Moment) {
 
   for (need_id, _) in @needs_on(trip_id) {
     invariant @overfills_no_need(old self) and @renames_no_loan(old self)
+    invariant @marks_no_loan(old self)
 
     @remove_unfilled_need(need_id)
   }

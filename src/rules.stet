@@ -167,7 +167,8 @@ fn keeps_adults_gear_off_children(before: State, after: State) -> Bool {
   })
     and after.needs.all_changes(before.needs, (id, _, _) => {
       if before.is_adults_only(id) or not after.is_adults_only(id) { return true }
-      not after.items.all_with_key(it => it.need, id).values().any(item => after.is_misplaced(item))
+      loans = after.items.all_with_key(it => it.need, id).values()
+      after.lent_count(id) == 0 or not loans.any(item => after.is_misplaced(item))
     })
     and after.hikers.all_changes(before.hikers, (id, _, _) => {
       if after.is_adult(id) or not before.is_adult(id) { return true }

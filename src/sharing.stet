@@ -34,7 +34,7 @@ pub fn place_waiting(edit db: State, trip_id: Str, hikers: [ListedPack]) -> Int 
 
   claim db.has_same_loans(old db) and moves_only_waiting(db, old db, trip_id)
   claim every id: Text {
-    if db.is_waiting(id, trip_id) { fits_nobody(db, trip_id, hikers, db.weight_of(id)) }
+    if db.is_waiting(id, trip_id) { fits_nobody(db, trip_id, hikers, id) }
   }
 
   pieces = waiting_pieces(db, trip_id)
@@ -59,8 +59,7 @@ pub fn place_waiting(edit db: State, trip_id: Str, hikers: [ListedPack]) -> Int 
 
     // Rooms only shrink, so what didn't fit at its turn still doesn't.
     invariant every i in 0..done {
-      placements[i].carrier is not none
-        or fits_nobody(db, trip_id, hikers, placements[i].piece.grams)
+      placements[i].carrier is not none or fits_nobody(db, trip_id, hikers, placements[i].piece.id)
     }
 
     if placement.carrier is some(i) { db.hand_to(placement.piece.id, hikers[i].hiker_id) }
@@ -70,7 +69,17 @@ pub fn place_waiting(edit db: State, trip_id: Str, hikers: [ListedPack]) -> Int 
 }
 
 fn bearers(hikers: [ListedPack]) -> List<Bearer> {
-  hikers.map(hiker => Bearer { room: hiker.room, is_adult: hiker.age is :adult, family_id: hiker.family_id })
+  claim result.size == hikers.size and every i, hiker in hikers {
+    result[i].room == hiker.room
+      and result[i].is_adult == (hiker.age is :adult)
+      and result[i].family_id == hiker.family_id
+  }
+
+  hikers.map(hiker => Bearer {
+    room: hiker.room,
+    is_adult: hiker.age is :adult,
+    family_id: hiker.family_id,
+  })
 }
 
 fn waiting_pieces(db: State, trip_id: Str) -> List<Piece> {
@@ -93,7 +102,12 @@ fn waiting_pieces(db: State, trip_id: Str) -> List<Piece> {
 }
 
 spec fn is_true(db: State, trip_id: Str, piece: Piece) -> Bool {
-  db.is_waiting(piece.id, trip_id) and piece.grams == db.weight_of(piece.id)
+  is_switched_on = db.trips.row(trip_id)?.is_own_gear_first == true
+  db.is_waiting(piece.id, trip_id)
+    and db.items.row(piece.id) is some(item)
+    and piece.grams == item.grams
+    and piece.is_adults_only == db.is_adults_only(item.need_id)
+    and piece.first_family == if is_switched_on { some(item.lender_id) } else { none }
 }
 
 spec fn is_saved(db: State, placement: Placement, hikers: [ListedPack]) -> Bool {
@@ -109,6 +123,6 @@ spec fn moves_only_waiting(db: State, was: State, trip_id: Str) -> Bool {
   }
 }
 
-spec fn fits_nobody(db: State, trip_id: Str, hikers: [ListedPack], grams: Int) -> Bool {
-  every hiker in hikers { db.room((trip_id, hiker.hiker_id)) < grams }
+spec fn fits_nobody(db: State, trip_id: Str, hikers: [ListedPack], item_id: Str) -> Bool {
+  every hiker in hikers { db.cannot_take((trip_id, hiker.hiker_id), item_id) }
 }

@@ -139,7 +139,7 @@ pub State is saved_state.Stored {
     )
     proved require kept_names
 
-    // The invariants below only test the rows that changed. This is about every hiker.
+    // The invariants below only test the rows that changed. This is about every hiker and item.
     if not tx.skips_proof {
       proved require if before.is_valid() { after.is_valid() }
     }
@@ -213,6 +213,17 @@ pub fn State.items_on(self, trip_id: Str) -> List<(Text, Item)> {
   @items.all_with_key(it => it.trip, trip_id).to_list()
 }
 
+// Gives the ids of the adults-only items in a hiker's packs, on every trip.
+pub fn State.adults_gear_of(self, hiker_id: Str) -> List<Text> {
+  @items.all()
+    .keys()
+    .filter(
+      id => @items.get(id) is some(item)
+        and item.carrier?.hiker_id == hiker_id
+        and @is_adults_only(item.need_id)
+    )
+}
+
 // Until the gear is first shared out, nothing is called unplaced.
 pub fn State.is_unplaced(self, item: Item) -> Bool {
   item.needs_carrier() and @trip(item.trip_id).is_shared_out
@@ -238,9 +249,12 @@ pub fn State.may_carry(self, hiker_id: Str, item: Item) -> Bool {
   not @is_adults_only(item.need_id) or @is_adult(hiker_id)
 }
 
-// Whether it's in the pack of someone who may not carry it.
+pub fn State.is_with_child(self, item: Item) -> Bool {
+  item.carrier?.hiker_id is some(hiker_id) and not @is_adult(hiker_id)
+}
+
 fn State.is_misplaced(self, item: Item) -> Bool {
-  item.carrier?.hiker_id is some(hiker_id) and not @may_carry(hiker_id, item)
+  @is_adults_only(item.need_id) and @is_with_child(item)
 }
 
 // The rules have to look inside every pack, whoever is making the change.

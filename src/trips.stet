@@ -111,8 +111,11 @@ export mutation add(
 fn copy_needs(edit db: State, edit tx: Tx, from_id: Str, to_id: Str) {
   for (_, need) in db.needs_on(from_id) {
     invariant db.overfills_no_need(old db) and db.renames_no_loan(old db)
+    invariant db.marks_no_loan(old db)
 
-    needs.save(edit db, tx.new_id(), Need { ..need, trip_id: to_id })
+    id = tx.new_id()
+    if db.lent_count(id) > 0 { panic("a new need has no loans") }
+    needs.save(edit db, id, Need { ..need, trip_id: to_id })
   }
 }
 
@@ -133,6 +136,10 @@ export mutation change(
 
 // This moves nothing, but decides how the gear is shared out next time.
 export mutation set_own_gear_first(_: Staff, edit db: State, edit tx: Tx, id: Text, is_on: Bool) {
+  claim identical(db.items, (old db).items)
+  claim if succeeds { db.trips.row(id)?.is_own_gear_first == is_on }
+  claim if (old db).has_left(id, tx.now) { fails }
+
   db.trips.put(id, Trip { ..db.open_trip(id, tx.now), is_own_gear_first: is_on })
 }
 
