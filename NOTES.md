@@ -1,9 +1,9 @@
 # Notes
 
 ## Open questions about the spec
-- **Should a family's own gear be kept room for?** With "Own gear first", each item is decided at its
-  turn, as the ticket says. So another family's heavy tent can fill a hiker whose own lighter stove
-  then has to be handed over.
+- **Should "Own gear first" save room for a family's own gear?** Each item is decided at its turn,
+  as the ticket says. So another family's heavy tent can fill a hiker's pack, and their own lighter
+  stove then has to be handed over.
 
 ## Who may see and do what
 - **A visitor** can sign in or create an account, and sees nothing else.
@@ -71,6 +71,7 @@
   by editing it.
 - A lender is told who carries their gear. What they can work out from that about a hiker's room is
   acceptable, so long as README.md says it.
+- So is what a parent can work out from "Adults only" and "Own gear first", such as who has the axe.
 - Rule 9 covers whether an item is home too. So a trip's "still to go home" counts only their own
   families' part for a parent, and everything for a leader.
 - A need can't be lowered below what's been lent. Removing it removes its loans.
@@ -80,8 +81,9 @@
 - Each family's list is printed on its own sheet, which gives the trip's name, date and message
   once.
 - Families and hikers are listed by name, with a trip's adults before its children. Å, Ä and Ö follow
-  Z in that order, whatever their case, and É counts as E. Other accented letters come between Z and
-  Å, except when a table is sorted by a column. A tie for gear goes by the same order.
+  Z in that order, whatever their case, and É counts as E. A tie for gear goes by the same order.
+- Other accented letters come between Z and Å. A table that's sorted by a column of names puts them
+  where English would.
 - No two families have the same name. An account may be a parent in several.
 - A family can only be removed after its hikers, and not while it owes gear or is owed any. Its loans
   go with it, and what it has given back stays ticked off.

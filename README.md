@@ -4,9 +4,11 @@ A forest school divides its shared camping gear by what each hiker can carry, an
 
 A leader lists the gear and sets each hiker's limit. Parents say what they can lend and what their child's own pack weighs. The app places the heaviest items first, each with whoever has the most room left, and lists what doesn't fit. Each family gets a list, which prints, of what to bring, carry and give back, and is reminded until everything is home. [NOTES.md](NOTES.md) has the rules.
 
+Until a trip leaves, a leader has two controls over who gets what. **"Adults only"**, in a need's menu on the gear list, keeps that gear off children and has it placed before the rest. **"Own gear first"**, beside the buttons for sharing out, gives an item to its lender's own family if one of them may carry it and has room. "To hand over" counts the items that another family carries, so that plans can be compared.
+
 On a trip's first day, a leader presses "We've set off", which closes the lists and begins the reminders. From then on, under "Who carries", they can also record that a family has an item, as when it goes home in their car.
 
-**If nobody presses the button, the trip only leaves at midnight, and until then who has an item can be forgotten.** Staying home takes gear off its carrier, after a warning. So can a heavier pack or loan, a lower limit, a withdrawn loan, "Start over" or a removal, with no such warning. Once the trip has left, a leader can record who has it, if the loan is still there.
+**If nobody presses the button, the trip only leaves at midnight, and until then who has an item can be forgotten.** Staying home takes gear off its carrier, after a warning. So can a heavier pack or loan, a lower limit, a withdrawn loan, "Start over", a new "Adults only" mark, changing an adult to a child or a removal, with no such warning. Once the trip has left, a leader can record who has it, if the loan is still there.
 
 ## Starting it
 You need Stet, and Node 22.15 or later.
@@ -20,37 +22,53 @@ To check a change, run `stet prove --thorough` and `stet test --thorough --scrip
 ## What another family can learn about a hiker
 They're never shown the hiker's limit, what their own pack weighs, or their room, which is the one less the other. Nor are they told who has gear that they don't lend, carry or have, or whether it's home.
 
-They are told who carries what they lent, and which loans are unplaced. That gives room away, which the school accepts:
+They are told who carries what they lent, and which loans are unplaced. That gives room away, which the school accepts. With no marks and "Own gear first" off:
 - Whoever carries their item had room for it. If the app placed it, that hiker had no less room left than their own child. If an item is left unplaced by a sharing out, nobody had room for it.
 - If the app gives their own child an item, nobody had more room left. A parent chooses what that child's pack is said to weigh, so they can test a figure at each sharing out without lending anything.
 - **A lender who chooses the weights can measure a hiker's room.** Lend 6.4, 3.2, 1.6, 0.8, 0.4, 0.2 and 0.1 kg on a trip where one other hiker has room, and one sharing out gives that hiker exactly their 4.3 kg. More hikers blur this, and each new sharing out sharpens it. It takes a leader to share out, and the leader sees those loans.
 - If their item comes off a hiker's back, they can guess that the hiker's room shrank, or that the hiker is staying home.
 
-The plan goes by room alone, so it doesn't tell a 5 kg limit with a 3 kg pack from a 9 kg limit with a 7 kg one. But the limit is at least the room, and someone who knows what the pack weighs can add the two.
+Everyone sees which gear is marked **"Adults only"**, and which hikers are adults. For that gear, the points above are about the adults alone, and a parent can work out more:
+- **If only one adult is coming, that adult has the axe,** and every other marked item that's placed, whoever lent it. They had room for all of those together, and not for one that a sharing out left unplaced. With several adults, it's one of them. The app doesn't say who is coming, but parents often know.
+- A lender of marked gear can measure an adult's room as above, and the children don't blur it.
+- The loans that become unplaced when a need is marked were with children, and those that stay placed are with adults. Those that become unplaced when an adult is changed to a child were with that hiker.
+
+**"Own gear first"** isn't shown to parents, but it's no secret, since it's sent to their page. While it's on:
+- Another family's placed item is probably with that family, and with a known hiker if they only have one who may carry it.
+- If the app gives a parent's hiker another family's item, nobody in that family who may carry it had room left for it. For a family with one hiker, that's an upper bound on their room.
+- An item that goes to its lender's own family says nothing about anyone else's room. For those that go to another, the points above still hold.
+
+Of a hiker's figures, the plan goes by room alone, so it doesn't tell a 5 kg limit with a 3 kg pack from a 9 kg limit with a 7 kg one. But the limit is at least the room, and someone who knows what the pack weighs can add the two.
 
 ## What's proved, and what isn't
 The proofs take the store's word for its tables, and sign-in's for who is calling. They're about calls that return, so a call that refused or panicked would satisfy most of them. That valid requests are accepted is tested.
 
 **Proved of every change,** including any that's added later. Each is also checked before a change is saved.
 - Nobody is given gear to carry that takes them over their limit. Whoever carries any is coming, and that gear and their own pack together are within the limit. This leaves out gear that weighs nothing, and refusing such a loan is only tested.
+- No child has adults-only gear in their pack, on any trip, even if it's ticked off.
 - No more is lent than is needed, so two families can't both fill the last need.
 - Once a trip has left, by the button or at midnight, gear that's owed keeps its lender, and is with a hiker or a family until it's ticked off. A leader can change who that is, and naming the lender's own family means that nothing is owed. The trip can't be reopened, and neither it, the carrier nor either family can be removed. Working out the date and listing the reminders are only tested.
 - Gear is only recorded as being with a family, and on nobody's back, once its trip has left.
 - A loan stays with its need, and a need that has loans keeps its name.
-- No call by a parent can change a limit, a family, a trip or a need, set off, hand out gear, name a family that has it, or change another family's pack. Nor can it change another family's loan, except for the carrier and the "returned" tick of one that their own family carries or has. Looking up who is a parent in a family is only tested.
+- No call by a parent can change a limit, a family, a trip, a need, a mark or the switch, set off, hand out gear, name a family that has it, or change another family's pack. Nor can it change another family's loan, except for the carrier and the "returned" tick of one that their own family carries or has. Looking up who is a parent in a family is only tested.
 - A pack is made for its hiker's own family, and neither it nor the hiker ever moves to another. Gear that's handed to a hiker is recorded as being with that family, which is what decides whether it's owed.
 - Each hiker's recorded load equals the weight of their gear.
 
-In three places the first two rest on a check that panics and saves nothing: that a need has no loans left when it's removed, and that a hiker carries nothing on a trip when they join it or are removed from it. That these never panic is only tested. Rows that another release saved aren't covered, though a start checks their limits, needs and loads.
+In four places the first three rest on a check that panics and saves nothing: that a need has no loans when it's copied to a new trip or removed, and that a hiker carries nothing on a trip when they join it or are removed from it. That these never panic is only tested. Rows that another release saved aren't covered, though a start checks their limits, needs, marks and loads.
 
 **Proved of setting off and taking gear home**
 - "We've set off" is refused before the first day. When it's accepted, the trip has left and no item has changed. For a trip that has already left, it's accepted and changes nothing. The count in its question is only tested.
 - When a leader records that a family has an item, it's with that family and no hiker, and every loan is otherwise as it was. Refusing an item that's ticked off is only tested.
 
+**Proved of the two controls**
+- A request to change a mark or the switch is refused once the trip has left. When one is accepted, it's saved as asked. Copying them to a new trip is only tested.
+- Marking a need takes its loans off children and changes no other loan. Removing the mark changes none, and nor does the switch. The count that the leader is told is only tested.
+- Changing an adult to a child takes just their adults-only items out of their packs. Each is then unplaced, or with their family if its trip has left, and its tick is as it was. No other edit of a hiker changes a loan. That the change is never refused is only tested.
+
 **Proved of sharing out**
-- After "Place the rest" or "Start over", every loan is still there, and only its carrier may have changed. The leader's plan shows each with whoever has it or as unplaced, and nobody has room for one that's unplaced. The families' lists, and the count of what didn't fit, are only tested.
+- After "Place the rest" or "Start over", every loan is still there, and only its carrier may have changed. The leader's plan shows each with its mark, and with whoever has it or as unplaced. Nobody who may carry an unplaced one has room for it. The families' lists, "To hand over" and the count of what didn't fit are only tested.
 - "Place the rest" leaves alone what has a carrier, "Start over" first takes everything off, and neither touches another trip's gear.
-- The placing is given each waiting item once, and every hiker's room. It takes the heaviest first, gives each to someone with the most room left, and is saved just as it chose. How ties are broken is only tested.
+- The placing is given each waiting item once, with its mark, and every hiker's room, age and family. It takes the adults-only items first and then the rest, each group heaviest first. It gives each to someone with the most room left of those who may carry it. With "Own gear first", it chooses among the lender's family if one of them may carry it and has room. The plan is saved just as it chose. How ties are broken is only tested.
 - A hiker's allowance for shared gear is their limit less their own pack, and nothing if either is missing or they're staying home.
 
 **Proved of privacy**
@@ -62,7 +80,7 @@ In three places the first two rest on a check that panics and saves nothing: tha
 **Only checked on every change:** that only a leader sets someone else's name.
 
 **Only tested**
-- That each valid request is accepted, and has the right effect. src/season.tests plays drawn seasons of lending, withdrawing, weighing, staying home, renaming, sharing out, setting off, moves, taking gear home, ticks, removals, restarts and trips that leave at midnight. After each request it compares what a leader and a parent are shown with the plain school in src/model.tests.
+- That each valid request is accepted, and has the right effect. src/season.tests plays drawn seasons of lending, withdrawing, weighing, staying home, renaming, marking, switching, changes of age, sharing out, setting off, moves, taking gear home, ticks, removals, restarts and trips that leave at midnight. After each request it compares what a leader and a parent are shown with the plain school in src/model.tests.
 - That a whole trip tells another family no more than the section above says. Tests compare all that they're sent under different limits and pack weights, before a trip and during its reminders and ticks.
 - That a family isn't told where other families' gear is. In the drawn seasons, a request that changes nothing that a family may know has to leave its replies from those seven queries just as they were.
 - Accounts, dates, races, lost replies, crashes and screens that are out of date.

@@ -7,8 +7,8 @@ import ./account { joined }
 import ./loans
 import ./main { play }
 import ./school {
-  School, childless, first_weight, household, packed_school, returned_school, reweighed,
-  small_school, weighing,
+  School, childless, first_weight, household, lending, packed_school, returned_school, reweighed,
+  school_with_axe, small_school, weighing,
 }
 
 // Each is a limit and an own pack, which were 5 kg and 3 kg.
@@ -137,5 +137,45 @@ test "a lender who chooses the weights can measure a hiker's room, in one sharin
     expect shown.gear.sum(item => if item.holder?.name == "Liv Ek" { item.grams } else { 0 })
       == 4300
     expect shown.packs.map(pack => pack.name) == ["Nils"]
+  })
+}
+
+// README.md owns up to this too. Nils and Liv have room too, which would otherwise blur the answer.
+test "a lender of adults-only gear can measure the only adult's room" with scenarios {
+  play(() => {
+    school = small_school()
+    for family in [school.berg, school.ek] { school.weigh_in(family, limit: 9000, own: 3000) }
+    school.add_adult(school.ek.id, "Bo", limit: 14_300, own: 10_000)
+    stones = school.ask_for("Stone", 7)
+    for grams in [6400, 3200, 1600, 800, 400, 200, 100] {
+      _ = school.berg.parent.send(lending(school.berg, stones, "Stone", grams))
+    }
+
+    school.mark(["Stone"])
+    school.share_out()
+    shown = school.berg.parent.send(Server.plan.of_trip(school.trip))
+    expect shown.gear.sum(item => if item.holder?.name == "Bo Ek" { item.grams } else { 0 }) == 4300
+  })
+}
+
+// The Eks' axe goes to their own Bo if he has room for it, and otherwise to Cia.
+test "a family isn't told which of two adults has another's axe, under either control"
+    with scenarios {
+  set_time_limit(5m)
+  two_worlds.run(play, worlds => {
+    school = school_with_axe()
+    (leader, trip) = (school.leader, school.trip)
+    school.add_adult(school.ek.id, "Bo", limit: 12_000, own: 10_800)
+    school.mark(["Axe", "Saw"])
+    leader.send(Server.trips.set_own_gear_first(trip, true))
+    bo = school.pack("Bo").hiker_id
+    _ = worlds.secretly_either(
+      owner: school.ek.parent,
+      outsiders: [school.berg.parent],
+      () => leader.post_call(Server.packs.set_limit(bo, trip, reweighed(12_000, 11_900))),
+      () => leader.post_call(Server.packs.set_limit(bo, trip, reweighed(12_000, 11_000))),
+    )
+    school.share_out()
+    try_every_change(school)
   })
 }
