@@ -207,6 +207,23 @@ test "if the axe is moved to a child just as it's marked, it ends up marked and 
   })
 }
 
+test "the axe ends up marked and unplaced, whether the move or the mark is saved first"
+    with scenarios {
+  play(() => {
+    school = school_with_axe()
+    school.share_out()
+    (move, mark) = (moving(school, "Axe", "Nils"), school.marking("Axe"))
+    is_moved_first = each(false, true)
+    if is_moved_first { school.leader.send(move) }
+    expect school.leader.send(mark) == 1
+    if not is_moved_first {
+      expect school.leader.send(move) fails e and e.code == "changed_elsewhere"
+    }
+
+    expect school.gear("Axe").is_adults_only and school.gear("Axe").is_unplaced
+  })
+}
+
 test "if the axe is given to an adult just as she's changed to a child, it ends up unplaced"
     with scenarios {
   play(() => {
