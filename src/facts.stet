@@ -135,6 +135,15 @@ pub proof fn no_child_carries_adults_gear(db: State, item_id: Str) {
   }
 }
 
+// The code and the other claims share these tests, so only this would notice one that's too strict.
+pub proof fn marks_and_ages_are_read_as_saved(db: State, hiker_id: Str, item: Item) {
+  spec is_marked = db.needs.row(item.need_id) is some(Need { is_adults_only: true, .. })
+  spec is_adult = db.hikers.row(hiker_id) is some(Hiker { age: :adult, .. })
+
+  claim db.is_adults_only(item.need_id) == is_marked and db.is_adult(hiker_id) == is_adult
+  claim db.may_carry(hiker_id, item) != (is_marked and not is_adult)
+}
+
 spec fn State.misplaces_nothing(self) -> Bool {
   every id: Text {
     if @items.row(id) is some(item) { not @is_misplaced(item) }
