@@ -67,7 +67,7 @@ fn roomiest(piece: Piece, hikers: [Bearer], left: [Size], family_id: Str?) -> In
   best
 }
 
-// The same for the first `count` hikers.
+// Of the first `count` hikers, `best` is eligible and has the most room, or none is eligible.
 spec fn is_roomiest(
   best: Int?,
   piece: Piece,
