@@ -1,9 +1,13 @@
 # Notes
 
 ## Open questions about the spec
-- **Should "Own gear first" save room for a family's own gear?** Each item is decided at its turn,
-  as the ticket says. So another family's heavy tent can fill a hiker's pack, and their own lighter
-  stove then has to be handed over.
+- **What should "Undo start over" do with gear that its earlier carrier can no longer take?** The
+  ticket gives everything back, but since the "Start over" a hiker may have less room, be staying
+  home or be gone, and an item may be heavier or for adults only. Rules 1 and 11 come first, so that
+  gear is left unplaced and the rest goes back. The undo could be refused instead.
+- **Should an undo give back a loan that has got heavier?** It does if there's room, as the ticket
+  says, though the edit itself always unplaces it. If there isn't, the hiker sheds gear as usual, and
+  that may be another item.
 
 ## Who may see and do what
 - **A visitor** can sign in or create an account, and sees nothing else.
@@ -12,8 +16,9 @@
   number. For their own families, they say who is coming, enter what the packs weigh, lend gear, see
   the limits and the list of what to bring, carry and return, and tick off what has gone home.
 - **A leader** keeps the families, plans trips, lists the gear, marks it "Adults only", sets limits,
-  switches "Own gear first", shares the gear out, says that a trip has set off, and records who took
-  gear home. They see everything, and can do for any family what its parents can.
+  switches "Own gear first", shares the gear out, undoes a "Start over", says that a trip has set
+  off, and records who took gear home. They see everything, and can do for any family what its
+  parents can.
 - **An admin** is a leader who also gives out roles.
 
 ## Rules that must always hold
@@ -32,6 +37,8 @@
 9. A parent is told who has an item only if their own family lends it, carries it or has it.
 10. What was lent doesn't become something else.
 11. No child ever has adults-only gear in their pack, whatever is changed and in whatever order.
+12. An undo changes nothing but who carries what, and only on its own trip.
+13. After an undo, every loan is still listed, with its earlier carrier or as unplaced.
 
 ## Other rules that people will notice
 - A trip has left once a leader presses "We've set off" on its first day, by Swedish time, or else
@@ -48,6 +55,7 @@
   saying why, even after the trip has left. Any family may be recorded as having it.
 - "Adults only" is a mark on a need, and "Own gear first" is a switch on a trip. Both start off, can
   be changed until the trip leaves, and are copied when a trip is planned from an earlier one.
+- "Own gear first" decides each item at its turn, and saves no room for a family's own gear.
 - Everyone sees the mark on the gear list, and beside each such item in the plan and the families'
   lists, on paper too.
 - Marking a need unplaces those of its loans that children carry, and tells the leader how many.
@@ -64,6 +72,15 @@
   first name.
 - Gear is only placed when a leader asks. "Place the rest" keeps what has a carrier, and "Start
   over" doesn't. Nobody is mailed when their list changes.
+- "Undo start over" is offered to every leader from a "Start over" until it's used or the trip leaves,
+  and is refused at other times. Another "Start over" replaces the plan that's remembered, and "Place
+  the rest" doesn't. A trip that's planned from an earlier one has nothing to undo.
+- An undo asks first, and gives each item back to whoever carried it just before the latest "Start
+  over", whatever has been moved since. What had no carrier then, or has been lent since, is unplaced.
+  The leader is told how many items changed carrier, counting those that gained or lost one.
+- An undo is never refused for the gear's sake. An item is unplaced if its earlier carrier has been
+  removed, is staying home, or is a child and it's now adults only. A hiker who no longer has room for
+  the rest sheds gear as they would for a lower limit.
 - A lower limit, a heavier pack or staying home is never refused for the gear's sake. The hiker sheds
   the lightest item that's enough, or else their heaviest, until they're within their limit.
 - An own pack that's over the limit by itself is saved, and shown as over.
