@@ -63,7 +63,11 @@ export mutation share_out(
   claim if succeeds and tx.role >= Role.leader.rank() { db.has_no_room_for_waiting(trip_id) }
 
   trip = db.open_trip(trip_id, tx.now)
-  if scope is :everything { sharing.take_all_off(edit db, trip_id) }
+  if scope is :everything {
+    db.earlier_plans.put(trip_id, sharing.plan_to_remember(db, trip_id))
+    sharing.take_all_off(edit db, trip_id)
+  }
+
   hikers = packs.visible(db, access.actor(db, tx), trip_id)
   left_over = sharing.place_waiting(edit db, trip_id, hikers)
   db.trips.put(trip_id, Trip { ..trip, is_shared_out: true })

@@ -45,6 +45,7 @@ pub fn State.remove_trip(edit self, trip_id: Str, now: Moment) {
     @remove_empty_pack(key)
   }
 
+  @earlier_plans.remove(trip_id)
   @trips.remove(trip_id)
 }
 

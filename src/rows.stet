@@ -82,3 +82,8 @@ pub fn Item.is_owed(self) -> Bool {
 
 // An item that's home again may have outlasted its carrier's time at the school.
 pub fn Item.needs_carrier(self) -> Bool { @carrier is none and not @is_returned }
+
+// Who carried what just before a "Start over". It may name loans and hikers that have since gone.
+pub data EarlierPlan {
+  hiker_ids: Map<Text, Text>,  // By item id. An item that had no carrier isn't here.
+}

@@ -9,6 +9,7 @@ fn has_same_school(before: State, after: State) -> Bool {
     and after.hikers.all_changes(before.hikers, (_, _, _) => false)
     and after.trips.all_changes(before.trips, (_, _, _) => false)
     and after.needs.all_changes(before.needs, (_, _, _) => false)
+    and after.earlier_plans.all_changes(before.earlier_plans, (_, _, _) => false)
 }
 
 fn edits_only_own_packs(before: State, after: State, user_id: Str) -> Bool {

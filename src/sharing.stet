@@ -1,7 +1,17 @@
 // Gives a trip's gear to the placing, and saves its answer.
 import ./packs { ListedPack }
 import ./placing { Bearer, Piece, Placement }
+import ./rows { EarlierPlan }
 import ./state { State }
+
+pub fn plan_to_remember(db: State, trip_id: Str) -> EarlierPlan {
+  var hiker_ids = Map<Text, Text>()
+  for (item_id, item) in db.items_on(trip_id) {
+    if item.carrier?.hiker_id is some(hiker_id) { hiker_ids[item_id] = hiker_id }
+  }
+
+  EarlierPlan { hiker_ids }
+}
 
 pub fn take_all_off(edit db: State, trip_id: Str) {
   claim if succeeds {

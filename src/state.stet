@@ -12,7 +12,7 @@ import server/saved_state
 import server/store
 import ../share/weights { Grams }
 import ./roles { Role }
-import ./rows { Carrier, Family, Hiker, Item, Need, Pack, Trip }
+import ./rows { Carrier, EarlierPlan, Family, Hiker, Item, Need, Pack, Trip }
 
 // A form shows the message that follows each `where`.
 pub type UserName = Text
@@ -50,6 +50,9 @@ pub type State {
 
   // The grams of shared gear that each hiker has been given.
   loads: store.Table<PackKey, Size> = store.Table(),
+
+  // By trip id, from its latest "Start over" until that's undone.
+  pub earlier_plans: store.Table<Text, EarlierPlan> = store.Table(),
 }
 
 pub State is store.Tables
@@ -76,8 +79,18 @@ pub State is saved_state.Stored {
   // no mutation breaks those that have a `proved require`.
   fn rules(before: State, after: State, edit tx: saved_state.Tx) {
     // A new table won't compile until it's listed here, as a reminder to give it rules.
-    State { names, families: _, hikers: _, trips: _, needs: _, items: _, packs: _, loads: _ } =
-      after
+    State {
+      names,
+      families: _,
+      hikers: _,
+      trips: _,
+      needs: _,
+      items: _,
+      packs: _,
+      loads: _,
+      earlier_plans: _,
+    } = after
+
     is_leader = tx.role >= Role.leader.rank()
 
     only_own_name = names.all_changes(before.names, (member_id, _, _) => member_id == tx.user_id)

@@ -64,6 +64,19 @@ test "only a leader changes the families, the trips and the gear lists" {
   expect is_allowed(user, db => db.needs.put("tents", tents)) == (user == "leader")
 }
 
+test "only a leader changes the plan that an undo brings back" {
+  user = each("bo", "leader")
+  expect is_allowed(user, db => db.earlier_plans.put("lake", EarlierPlan { hiker_ids: Map() }))
+    == (user == "leader")
+}
+
+test "a trip's earlier plan is removed with it" {
+  var db = sample_state()
+  db.earlier_plans.put("lake", EarlierPlan { hiker_ids: Map() })
+  db.remove_trip("lake", Moment.epoch())
+  expect db.earlier_plans.size() == 0
+}
+
 test "a parent changes only their own family's packs, and never a limit" {
   user = each("ann", "bo", "leader")
   (lighter, stronger) = (Pack { ..livs_pack, own_grams: 2500 }, Pack { ..livs_pack, limit: 6000 })

@@ -22,6 +22,7 @@ pub data ListedTrip {
   stage: Stage,
   is_open: Bool,
   may_set_off: Bool,
+  may_undo_start_over: Bool,
   has_adults_only: Bool,
   is_own_gear_first: Bool,
   progress: Progress,
@@ -53,6 +54,7 @@ fn listed(db: State, viewer: Viewer, id: Str, now: Moment) -> ListedTrip {
     stage: stage_of(trip, now),
     is_open: not trip.has_left(now),
     may_set_off: viewer.is_leader and is_due_to_leave(trip, now),
+    may_undo_start_over: viewer.is_leader and not trip.has_left(now) and db.earlier_plans.has(id),
     has_adults_only: gear_list.any(((_, need)) => need.is_adults_only),
     is_own_gear_first: trip.is_own_gear_first,
     progress,
