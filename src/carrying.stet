@@ -118,7 +118,17 @@ pub fn State.save_pack(edit self, key: PackKey, pack: Pack) {
     invariant @lends_no_more(old self) and @adds_no_load(old self)
     invariant @keeps_true_loads(old self)
 
-    @take_off(@next_to_drop(key.0, carrier, excess: @load(key) - @allowance(key)))
+    carried = @items_on(key.0).filter(((_, item)) => item.carrier == carrier)
+    @take_off(carried[next_to_drop(carried, excess: @load(key) - @allowance(key))].0)
+  }
+}
+
+// Hands a hiker the items that they once carried. A lot may have changed since, so this leaves out
+// what they may no longer carry, and what they'd have to shed.
+pub fn State.give_back(edit self, key: PackKey, gear: [(Text, Item)]) {
+  allowed = gear.filter(((_, item)) => @may_carry(key.1, item))
+  for (item_id, _) in after_shedding(allowed, room: @allowance(key) - @load(key)) {
+    @hand_to(item_id, key.1)
   }
 }
 
@@ -127,9 +137,19 @@ pub fn State.carrier(self, key: PackKey) -> Carrier {
   Carrier { hiker_id: key.1, family_id: pack.owner }
 }
 
-// Chooses the lightest item that makes up the excess by itself, or else the heaviest.
-fn State.next_to_drop(self, trip_id: Str, carrier: Carrier, excess: Int) -> Text {
-  carried = @items_on(trip_id).filter(((_, item)) => item.carrier == carrier)
-  best = carried.min_by(((_, item)) => (item.grams < excess, (item.grams - excess).abs()))
-  (best else panic("a load is made of items")).0
+fn after_shedding(gear: [(Text, Item)], room: Int) -> List<(Text, Item)> {
+  var kept = gear.list()
+  while weight_of(kept) > room {
+    _ = kept.remove(next_to_drop(kept, excess: weight_of(kept) - room))
+  }
+
+  kept
+}
+
+fn weight_of(gear: [(Text, Item)]) -> Int { gear.sum(((_, item)) => item.grams) }
+
+// Gives the position of the lightest item that makes up the excess by itself, or else the heaviest.
+fn next_to_drop(gear: [(Text, Item)], excess: Int) -> Int {
+  best = gear.min_by(((_, item)) => (item.grams < excess, (item.grams - excess).abs()))
+  gear.find(best else panic("a load is made of items")) else never
 }

@@ -74,6 +74,16 @@ export mutation share_out(
   left_over
 }
 
+// Brings back the plan from just before the latest "Start over", as far as the limits and the marks
+// still allow. Returns how many items changed carrier.
+export mutation undo_start_over(_: Staff, edit db: State, edit tx: Tx, trip_id: Text) -> Int {
+  _ = db.open_trip(trip_id, tx.now)
+  earlier =
+    db.earlier_plans.get(trip_id) else fail calls.invalid(`There's no "Start over" to undo.`)
+  db.earlier_plans.remove(trip_id)
+  sharing.restore(edit db, trip_id, earlier)
+}
+
 // Gear changes hands on the trail too, so this still works once the trip has left.
 export mutation hand_over(_: Staff, edit db: State, seen: Seen<Gear>, hiker_id: Text) {
   _ = to_move(db, seen)

@@ -13,6 +13,17 @@ pub fn plan_to_remember(db: State, trip_id: Str) -> EarlierPlan {
   EarlierPlan { hiker_ids }
 }
 
+// Returns how many items changed carrier.
+pub fn restore(edit db: State, trip_id: Str, earlier: EarlierPlan) -> Int {
+  items = db.items_on(trip_id)
+  take_all_off(edit db, trip_id)
+  for key in db.packs.keys_in(:under(trip_id)) {
+    db.give_back(key, items.filter(((id, _)) => earlier.hiker_ids.get(id) == key.1))
+  }
+
+  items.count(((id, was)) => db.items.get(id)?.carrier != was.carrier)
+}
+
 pub fn take_all_off(edit db: State, trip_id: Str) {
   claim if succeeds {
     every id: Text {

@@ -1,12 +1,20 @@
 // A leader undoes a "Start over".
-import calls { Seen }
+import calls { Edit, ExportCall, Seen }
+import tasks
 import server/scenarios { TestClient, kill, start, wait }
+import ./families
+import ./hikers { HikerDetails }
+import ./loans
 import ./main { play }
+import ./packs
+import ./people { invited }
 import ./plan
-import ./school { School, school_with_axe, trip_on }
+import ./school { School, reweighed, school_with_axe, trip_on, weighing }
 import ./trips
+import ./needs
 
 const hand_made = "Tent: Nils Berg, Stove: Cia Falk, Axe: Liv Ek, Saw: Liv Ek"
+const nothing_to_undo = `There's no "Start over" to undo.`
 
 // The gear has been shared out, and the leader has moved the saw from Cia to Liv.
 fn school_with_plan() -> School {
@@ -24,6 +32,13 @@ fn move(school: School, item: Str, hiker: Str) {
 fn start_over(school: School) {
   _ = school.leader.send(Server.plan.share_out(school.trip, :everything))
 }
+
+fn switch_on(school: School) {
+  school.leader.send(Server.trips.set_own_gear_first(school.trip, true))
+}
+
+fn undoing(school: School) -> ExportCall<Int> { Server.plan.undo_start_over(school.trip) }
+fn undo(school: School) -> Int { school.leader.send(undoing(school)) }
 
 fn is_offered(client: TestClient, trip: Str) -> Bool {
   client.send(Server.trips.one(trip)).may_undo_start_over
@@ -46,5 +61,158 @@ test "an undo is offered to a leader from a start over until midnight, on that t
     expect is_offered(school.leader, school.trip)
     wait(3m)
     expect not is_offered(school.leader, school.trip)
+    expect undo(school) fails e and e.message.contains("This trip has already left")
+  })
+}
+
+test "only the latest start over is undone, and only once" with scenarios {
+  play(() => {
+    school = school_with_plan()
+    start_over(school)
+    expect school.gear("Saw").holder?.name == "Cia Falk"
+    switch_on(school)
+    start_over(school)
+    expect undo(school) == 1
+    expect school.who_has_what() == "Tent: Nils Berg, Stove: Cia Falk, Axe: Liv Ek, Saw: Cia Falk"
+    expect undo(school) fails e and e.message == nothing_to_undo
+  })
+}
+
+test "what had no carrier is unplaced again" with scenarios {
+  play(() => {
+    school = school_with_plan()
+    school.leader.send(Server.plan.take_off(Seen.of(school.gear("Stove"))))
+    start_over(school)
+    expect undo(school) == 2 and school.gear("Stove").is_unplaced
+    expect school.who_has_what() == "Tent: Nils Berg, Stove: nobody, Axe: Liv Ek, Saw: Liv Ek"
+  })
+}
+
+test "moves that were made by hand since are undone too" with scenarios {
+  play(() => {
+    school = school_with_plan()
+    switch_on(school)
+    start_over(school)
+    move(school, "Axe", "Cia")
+    move(school, "Stove", "Liv")
+    expect undo(school) == 3 and school.who_has_what() == hand_made
+  })
+}
+
+test "a withdrawn loan stays withdrawn, and a new one is unplaced" with scenarios {
+  play(() => {
+    school = school_with_plan()
+    start_over(school)
+    saw = copy school.berg.parent.send(Server.needs.list(school.trip))[0].loans[0]
+    school.berg.parent.send(Server.loans.withdraw(Seen.of(saw)))
+    _ = school.borrow(school.ek, "Rope", 500)
+    school.share_out()
+    expect school.gear("Rope").holder?.name == "Cia Falk" and is_offered(school.leader, school.trip)
+    expect undo(school) == 1 and school.gear("Rope").is_unplaced
+    expect school.who_has_what() == "Tent: Nils Berg, Stove: Cia Falk, Axe: Liv Ek, Rope: nobody"
+  })
+}
+
+// ## When the earlier plan is no longer allowed
+
+// Liv had the axe and the saw, which weigh 1.5 kg, and her own pack weighs 3 kg.
+test "a hiker who has less room sheds the same gear as if there had been no start over"
+    with scenarios {
+  (limit, hers) = each(
+    (4500, "Axe: Liv Ek, Saw: Liv Ek"),
+    (4499, "Axe: Liv Ek, Saw: nobody"),
+    (3999, "Axe: nobody, Saw: Liv Ek"),
+    (3499, "Axe: nobody, Saw: nobody"),
+  )
+  is_undone = each(false, true)
+  play(() => {
+    school = school_with_plan()
+    if is_undone { start_over(school) }
+    lower = Server.packs.set_limit(school.ek.child_id, school.trip, reweighed(5000, limit))
+    _ = school.leader.send(lower)
+    if is_undone { _ = undo(school) }
+    expect school.who_has_what() == "Tent: Nils Berg, Stove: Cia Falk, {hers}"
+  })
+}
+
+test "a hiker who is staying home or has been removed is given nothing back" with scenarios {
+  play(() => {
+    school = school_with_plan()
+    start_over(school)
+    liv = copy school.leader.send(Server.families.list())[1].hikers[0]
+    school.leader.send(
+      each(Server.packs.set_coming(liv.id, school.trip, false), Server.hikers.remove(Seen.of(liv)))
+    )
+
+    // The axe has lost its carrier already, and now Cia loses the saw.
+    expect undo(school) == 1 and school.gear("Axe").is_unplaced and school.gear("Saw").is_unplaced
+    expect school.who_has_what() == "Tent: Nils Berg, Stove: Cia Falk, Axe: nobody, Saw: nobody"
+  })
+}
+
+test "a loan that has got heavier goes back only if there's room" with scenarios {
+  (grams, carrier) = each((3000, "Cia Falk"), (3001, "nobody"))
+  play(() => {
+    school = school_with_plan()
+    start_over(school)
+    heavier = Edit.of(weighing(1500), weighing(grams))
+    _ = school.berg.parent.send(Server.loans.change(school.gear("Stove").id, heavier))
+    _ = undo(school)
+    expect school.who_has_what() == "Stove: {carrier}, Tent: Nils Berg, Axe: Liv Ek, Saw: Liv Ek"
+  })
+}
+
+test "gear that has since been marked isn't given back to a child, and takes none of her room"
+    with scenarios {
+  play(() => {
+    school = school_with_plan()
+    start_over(school)
+    school.mark(["Axe", "Stove"])
+    lower = Server.packs.set_limit(school.ek.child_id, school.trip, reweighed(5000, 4000))
+    _ = school.leader.send(lower)
+    expect undo(school) == 1
+    expect school.who_has_what() == "Tent: Nils Berg, Stove: Cia Falk, Axe: nobody, Saw: Liv Ek"
+  })
+}
+
+test "marked gear isn't given back to an adult who has been changed to a child" with scenarios {
+  play(() => {
+    school = school_with_plan()
+    school.mark(["Stove"])
+    start_over(school)
+    younger = Edit.of(HikerDetails { name: "Cia", age: :adult }, HikerDetails { name: "Cia" })
+    _ = school.leader.send(Server.hikers.change(school.pack("Cia").hiker_id, younger))
+    _ = undo(school)
+    expect school.who_has_what() == "Tent: Nils Berg, Stove: nobody, Axe: Liv Ek, Saw: Liv Ek"
+  })
+}
+
+// ## Races and crashes
+
+test "if two leaders undo at once, one of them is refused" with scenarios {
+  play(() => {
+    school = school_with_plan()
+    start_over(school)
+    leaders = [copy school.leader, invited("Eva", :leader).0]
+    simulate(only: [], () => {
+      replies = tasks.map_index(2, i => leaders[i].post_call(undoing(school)))
+      expect replies.count(reply => reply.status() == 200) == 1
+      expect replies.count(reply => reply.contains("to undo.")) == 1
+      expect school.who_has_what() == hand_made
+    })
+  })
+}
+
+test "an undo that's cut short by a crash and sent again is saved once" with scenarios {
+  set_time_limit(2m)
+  play(() => {
+    school = school_with_plan()
+    start_over(school)
+    same_call = school.leader.with_header("idempotency-key", "first-undo")
+    _ = simulate(() => same_call.post_call(undoing(school)))
+    expect same_call.send(undoing(school)) == 1
+    kill()
+    start([])
+    expect school.who_has_what() == hand_made and not is_offered(school.leader, school.trip)
   })
 }
