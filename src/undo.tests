@@ -1,7 +1,8 @@
 // A leader undoes a "Start over".
 import calls { Edit, ExportCall, Seen }
 import tasks
-import server/scenarios { TestClient, kill, start, wait }
+import test_tabs { BrowserTab, css }
+import server/scenarios { TestClient, becomes_true, kill, start, wait }
 import ./families
 import ./hikers { HikerDetails }
 import ./loans
@@ -42,6 +43,88 @@ fn undo(school: School) -> Int { school.leader.send(undoing(school)) }
 
 fn is_offered(client: TestClient, trip: Str) -> Bool {
   client.send(Server.trips.one(trip)).may_undo_start_over
+}
+
+fn open_plan(client: TestClient, trip: Str) -> BrowserTab {
+  client.open_tab("/trips/{trip}?tab=plan")
+}
+
+test "a leader starts over, is asked, and gets the hand-made plan back" with scenarios, test_tabs {
+  play(() => {
+    school = school_with_plan()
+    tab = open_plan(school.leader, school.trip)
+    expect tab.is_visible("Start over") and not tab.is_visible("Undo start over")
+    expect undo(school) fails e and e.message == nothing_to_undo
+
+    tab.click("Own gear first")
+    tab.click("Start over")
+    tab.click("Share again")
+    tab.click("Undo start over")
+    tab.click("Cancel")
+    expect school.who_has_what() == "Tent: Nils Berg, Stove: Nils Berg, Axe: Liv Ek, Saw: Cia Falk"
+    expect tab.texts(css(".hand-over dd")) == ["2"]
+
+    tab.click("Undo start over")
+    tab.click("Bring it back")
+    expect tab.is_visible("2 items changed carrier.") and school.who_has_what() == hand_made
+    expect tab.texts(css(".carrier[aria-label=Liv] li b")) == ["Axe", "Saw"]
+    expect tab.texts(css(".hand-over dd")) == ["3"]
+    expect tab.is_checked("Own gear first") and not tab.is_visible("Undo start over")
+
+    ann = school.berg.parent.open_tab("/trips/{school.trip}")
+    expect ann.texts(css(".bring li b, .bring li p"))
+      == ["Stove", "For Cia Falk to carry", "Saw", "For Liv Ek to carry"]
+    expect ann.texts(css(".carry li b")) == ["Tent"]
+    bo = school.ek.parent.open_tab("/trips/{school.trip}")
+    expect bo.texts(css(".carry li b")) == ["Axe", "Saw"]
+    expect bo.texts(css(".give-back b")) == ["Saw to Berg"]
+  })
+}
+
+test "after a restart another leader can undo, but not a parent, nor on a trip planned from it"
+    with scenarios, test_tabs {
+  play(() => {
+    school = school_with_plan()
+    start_over(school)
+    kill()
+    start([])
+    parents = open_plan(school.berg.parent, school.trip)
+    expect parents.is_visible("Bring from home") and not parents.is_visible("Undo start over")
+    expect school.berg.parent.send(undoing(school)) fails e and e.kind is :forbidden
+
+    next_trip = school.leader.send(Server.trips.add(trip_on(9), school.trip))
+    planned = open_plan(school.leader, next_trip)
+    expect planned.is_visible("Share out the gear") and not planned.is_visible("Undo start over")
+    expect school.leader.send(Server.plan.undo_start_over(next_trip)) fails e
+      and e.message == nothing_to_undo
+
+    eva = open_plan(invited("Eva", :leader).0, school.trip)
+    eva.click("Undo start over")
+    eva.click("Bring it back")
+    expect eva.is_visible("1 item changed carrier.") and school.who_has_what() == hand_made
+  })
+}
+
+test "once the trip has set off, the button is gone and an old page is refused"
+    with scenarios, test_tabs {
+  play(() => {
+    school = school_with_plan()
+    start_over(school)
+    wait(22h)
+    left_open = open_plan(invited("Eva", :leader).0, school.trip)
+    left_open.set_network(:offline)  // So her screen isn't brought up to date.
+    tab = open_plan(school.leader, school.trip)
+    expect tab.is_visible("Undo start over")
+    tab.click("We've set off")
+    tab.click("Yes, we've left")
+    expect tab.is_visible("Room to spare") and not tab.is_visible("Undo start over")
+
+    left_open.click("Undo start over")
+    left_open.click("Bring it back")
+    left_open.set_network(:ok)
+    expect becomes_true(15s, () => left_open.screen().contains("This trip has already left"))
+    expect school.gear("Saw").holder?.name == "Cia Falk"
+  })
 }
 
 test "an undo is offered to a leader from a start over until midnight, on that trip alone"

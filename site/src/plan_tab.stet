@@ -98,6 +98,15 @@ view ShareButtons(trip: ListedTrip) {
     }
   }
 
+  fn undo_start_over() {
+    detail = "Each item goes back to whoever had it before the latest “Start over”, if they can "
+      + "still carry it. The rest is unplaced, and what's been moved by hand since is undone too."
+    if await dialog.confirm("Bring back the earlier plan?", detail: detail, accept: "Bring it back") {
+      changed = await Server.plan.undo_start_over(trip.id)
+      toasts.show("{changed.with_noun("item", "items")} changed carrier.")
+    }
+  }
+
   is_done = trip.stage is :shared_out and trip.progress.unplaced == 0
 
   <div class="row no-print">
@@ -111,6 +120,9 @@ view ShareButtons(trip: ListedTrip) {
     </button>
     if trip.stage is :shared_out {
       <button on.click={await start_over()}>"Start over"</button>
+    }
+    if trip.may_undo_start_over {
+      <button on.click={await undo_start_over()}>"Undo start over"</button>
     }
     <label>
       <input
