@@ -40,6 +40,7 @@ pub data Model {
   places: List<Place> = [],
   needs: List<Want> = [],
   things: List<Thing> = [],
+  undoable: Map<Text, List<Thing>> = Map(),  // A trip's things, as they were before a start over.
 }
 
 pub fn Model.has_left(self, trip_id: Str) -> Bool {
@@ -76,6 +77,14 @@ pub fn Thing.concerns(self, family: Str) -> Bool { @lender == family or @family(
 
 fn Thing.is_in(self, place: Place) -> Bool { @trip == place.trip and @carrier == place.hiker }
 
+pub fn Model.can_undo(self, trip_id: Str) -> Bool { @undoable.has(trip_id) and not @has_left(trip_id) }
+
+// Gives whoever carried it just before the latest start over, unless they've been removed.
+pub fn Model.earlier_carrier(self, thing: Thing) -> Walker? {
+  was = try (try @undoable.get(thing.trip)).first_where(it => it.id == thing.id)
+  @hikers.first_where(hiker => hiker.id == was.carrier?.id)
+}
+
 pub fn Model.lent(self, need: Want) -> Int { @things.count(thing => thing.need == need.id) }
 
 pub fn Model.load(self, place: Place) -> Int {
@@ -104,7 +113,8 @@ pub fn Model.places_on(self, trip_id: Str) -> List<Place> {
 }
 
 // Blanks what the family mustn't be told: the other families' packs, and where the gear is that it
-// doesn't lend, carry or have. Of that gear, it may only know whether it's waiting for a carrier.
+// doesn't lend, carry or have. Of that gear, it may only know whether it's waiting for a carrier. It's
+// told nothing of what could be undone.
 pub fn Model.known_to(self, family: Str) -> Model {
   things = @things.map(thing => if thing.concerns(family) {
     copy thing
@@ -117,7 +127,8 @@ pub fn Model.known_to(self, family: Str) -> Model {
     }
   })
 
-  Model { ..self, places: @places.filter(place => place.hiker.family == family), things }
+  places = @places.filter(place => place.hiker.family == family)
+  Model { ..self, places, things, undoable: Map() }
 }
 
 // ## Changes
@@ -193,6 +204,7 @@ pub fn Model.repack(edit self, changed: Place) {
 
 // Returns how many things didn't fit.
 pub fn Model.share_out(edit self, trip_id: Str, starts_over: Bool) -> Int {
+  if starts_over { @undoable[trip_id] = @things.filter(thing => thing.trip == trip_id) }
   for edit thing in @things {
     if starts_over and thing.trip == trip_id { thing.carrier = none }
   }
@@ -214,4 +226,18 @@ pub fn Model.share_out(edit self, trip_id: Str, starts_over: Bool) -> Int {
   }
 
   @things.count(thing => thing.trip == trip_id and thing.carrier is none)
+}
+
+// Returns how many things changed carrier.
+pub fn Model.undo_start_over(edit self, trip_id: Str) -> Int {
+  before = @things.filter(thing => thing.trip == trip_id)
+  for thing in before {
+    carrier = @earlier_carrier(thing)
+    is_allowed = carrier is some(hiker) and @may_carry(hiker, thing)
+    @put(Thing { ..thing, carrier: if is_allowed { carrier } else { none } })
+  }
+
+  for place in @places_on(trip_id) { @repack(place) }
+  _ = @undoable.swap_remove(trip_id)
+  before.count(thing => not @things.has(thing))
 }

@@ -42,6 +42,7 @@ table Step      | odds: Int {
   set_coming    | 3
   place_rest    | 4
   start_over    | 3
+  undo          | 3
   hand_over     | 5
   leave_with    | 6
   take_off      | 2
@@ -50,8 +51,8 @@ table Step      | odds: Int {
   restart       | 1
 }
 
-// The ways in which a child could come to have adults-only gear.
-type Risk = moved | marked | aged_before_leaving | aged_after_leaving
+// The ways in which a child could come to have adults-only gear, or an undo could overload someone.
+type Risk = moved | marked | aged_before_leaving | aged_after_leaving | undone | undone_without_room
 
 // A leader has no family.
 data Caller { client: TestClient, family: Text? }
@@ -110,8 +111,9 @@ fn play_season(seed: Int) -> Season {
   for place in copy season.model.places { season.weigh_pack(place) }
 
   bag = Step.all.flat_map(step => List.filled(step.odds, step))
-  for _ in 0..100 {
-    season.take_watched_step(season.one_of(bag) else never)
+  detour = if season.rng.below(3) > 0 { season.detour() } else { [] }
+  for step in detour + List.filled_by(100, _ => season.one_of(bag) else never) {
+    season.take_watched_step(step)
     season.check_what_is_shown(Caller { client: season.leader, family: none })
     season.check_what_is_shown(season.one_of(copy season.parents) else never)
   }
@@ -123,6 +125,15 @@ fn play_season(seed: Int) -> Season {
 
 fn Season.one_of<T: Copy>(edit self, take choices: List<T>) -> T? {
   if choices.is_empty() { none } else { choices[@rng.below(choices.size)] }
+}
+
+// Left to chance, a trip usually leaves before a start over is undone. So most seasons begin with
+// one, and with some of the changes that could keep an item from going back.
+fn Season.detour(edit self) -> List<Step> {
+  upsets: List<Step> = [:mark, :change_age, :weigh_pack, :set_coming, :reweigh, :hand_over]
+  var steps: List<Step> = [:mark, :place_rest, :hand_over, :start_over]
+  for _ in 0..8 { steps.push(@one_of(upsets) else never) }
+  steps + [:undo]
 }
 
 // Weights are whole kilograms and sometimes a gram more, so ties and near misses are common.
@@ -199,6 +210,7 @@ fn Season.take_step(edit self, step: Step) {
     :set_coming => @set_coming(@one_of(@model.places) else return)
     :place_rest => @share_out(@one_of(@model.trips) else return, :the_rest)
     :start_over => @share_out(@one_of(@model.trips) else return, :everything)
+    :undo => @undo(@one_of(@model.trips) else return)
     :hand_over => @hand_over(@one_of(@model.things) else return)
     :leave_with => @leave_with(@one_of(@model.things) else return)
     :take_off => @take_off(@one_of(@model.things) else return)
@@ -413,6 +425,17 @@ fn Season.share_out(edit self, trip: Outing, scope: plan.Scope) {
   expect left_over == @model.share_out(trip.id, scope is :everything)
 }
 
+fn Season.undo(edit self, trip: Outing) {
+  (caller, before) = (@caller_for_leaders(), copy @model)
+  is_valid = caller.family is none and @model.can_undo(trip.id)
+  changed = @ask(caller.client, Server.plan.undo_start_over(trip.id), is_valid) else return
+  expect changed == @model.undo_start_over(trip.id)
+  for thing in @model.things.filter(it => it.trip == trip.id and it.carrier is none) {
+    hiker = before.earlier_carrier(thing) else continue
+    @risks.add(if @model.may_carry(hiker, thing) { :undone_without_room } else { :undone })
+  }
+}
+
 fn Season.seen_gear(self, thing: Thing) -> Seen<Gear> {
   all = @leader.send(Server.plan.of_trip(thing.trip)).gear
   Seen.of(all.first_where(listed => listed.id == thing.id) else never)
@@ -507,6 +530,7 @@ fn Season.check_what_is_shown(self, caller: Caller) {
 
     shown = caller.client.send(Server.trips.one(trip.id))
     expect shown.is_own_gear_first == trip.is_own_gear_first
+    expect shown.may_undo_start_over == (caller.family is none and @model.can_undo(trip.id))
     expect shown.has_adults_only == @model.needs.any(it => it.trip == trip.id and it.is_adults_only)
   }
 
