@@ -77,7 +77,9 @@ pub fn Thing.concerns(self, family: Str) -> Bool { @lender == family or @family(
 
 fn Thing.is_in(self, place: Place) -> Bool { @trip == place.trip and @carrier == place.hiker }
 
-pub fn Model.can_undo(self, trip_id: Str) -> Bool { @undoable.has(trip_id) and not @has_left(trip_id) }
+pub fn Model.can_undo(self, trip_id: Str) -> Bool {
+  @undoable.has(trip_id) and not @has_left(trip_id)
+}
 
 // Gives whoever carried it just before the latest start over, unless they've been removed.
 pub fn Model.earlier_carrier(self, thing: Thing) -> Walker? {
@@ -113,8 +115,8 @@ pub fn Model.places_on(self, trip_id: Str) -> List<Place> {
 }
 
 // Blanks what the family mustn't be told: the other families' packs, and where the gear is that it
-// doesn't lend, carry or have. Of that gear, it may only know whether it's waiting for a carrier. It's
-// told nothing of what could be undone.
+// doesn't lend, carry or have. Of that gear, it may only know whether it's waiting for a carrier.
+// It's told nothing of what could be undone.
 pub fn Model.known_to(self, family: Str) -> Model {
   things = @things.map(thing => if thing.concerns(family) {
     copy thing
@@ -204,7 +206,10 @@ pub fn Model.repack(edit self, changed: Place) {
 
 // Returns how many things didn't fit.
 pub fn Model.share_out(edit self, trip_id: Str, starts_over: Bool) -> Int {
-  if starts_over { @undoable[trip_id] = @things.filter(thing => thing.trip == trip_id) }
+  if starts_over {
+    @undoable[trip_id] = @things.filter(thing => thing.trip == trip_id)
+  }
+
   for edit thing in @things {
     if starts_over and thing.trip == trip_id { thing.carrier = none }
   }

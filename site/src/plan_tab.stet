@@ -101,7 +101,11 @@ view ShareButtons(trip: ListedTrip) {
   fn undo_start_over() {
     detail = "Each item goes back to whoever had it before the latest “Start over”, if they can "
       + "still carry it. The rest is unplaced, and what's been moved by hand since is undone too."
-    if await dialog.confirm("Bring back the earlier plan?", detail: detail, accept: "Bring it back") {
+    if await dialog.confirm(
+      "Bring back the earlier plan?",
+      detail: detail,
+      accept: "Bring it back",
+    ) {
       changed = await Server.plan.undo_start_over(trip.id)
       toasts.show("{changed.with_noun("item", "items")} changed carrier.")
     }
