@@ -126,8 +126,37 @@ pub fn State.save_pack(edit self, key: PackKey, pack: Pack) {
 // Hands a hiker the items that they once carried. A lot may have changed since, so this leaves out
 // what they may no longer carry, and what they'd have to shed.
 pub fn State.give_back(edit self, key: PackKey, gear: [(Text, Item)]) {
+  proved require @packs.row(key) is not none and gear.all_distinct(row => row.0)
+  proved require every (id, item) in gear {
+    item.trip_id == key.0 and @items.row(id) == Item { ..item, carrier: none }
+  }
+
+  claim succeeds and @only_moves_gear(old self)
+  claim every (id, item) in gear {
+    (@items.row(id)?.carrier?.hiker_id == key.1 and @may_carry(key.1, item))
+      or (@keeps_item(old self, id) and @cannot_take(key, id))
+  }
+
+  claim every id: Text {
+    @keeps_item(old self, id) or any row in gear { row.0 == id }
+  }
+
+  claim every other: PackKey { other == key or @load(other) == (old self).load(other) }
+
   allowed = gear.filter(((_, item)) => @may_carry(key.1, item))
-  for (item_id, _) in after_shedding(allowed, room: @allowance(key) - @load(key)) {
+  kept = after_shedding(allowed, room: @allowance(key) - @load(key))
+  for done, (item_id, _) in kept {
+    invariant @only_moves_gear(old self)
+    invariant every i in 0..done { @items.row(kept[i].0)?.carrier?.hiker_id == key.1 }
+    invariant every id: Text {
+      @keeps_item(old self, id) or any i in 0..done { kept[i].0 == id }
+    }
+
+    invariant every other: PackKey {
+      @load(other)
+        == (old self).load(other) + (if other == key { weight_of(kept[..done]) } else { 0 })
+    }
+
     @hand_to(item_id, key.1)
   }
 }
@@ -138,18 +167,35 @@ pub fn State.carrier(self, key: PackKey) -> Carrier {
 }
 
 fn after_shedding(gear: [(Text, Item)], room: Int) -> List<(Text, Item)> {
-  var kept = gear.list()
-  while weight_of(kept) > room {
-    _ = kept.remove(next_to_drop(kept, excess: weight_of(kept) - room))
-  }
+  claim if gear.all_distinct(row => row.0) { result.all_distinct(row => row.0) }
+  claim weight_of(result) <= room and every row in result { gear.has(row) }
 
-  kept
+  // Nothing is shed that there would be room for in the end.
+  claim every row in gear { result.has(row) or weight_of(result) + row.1.grams > room }
+
+  var kept = gear.list()
+  loop {
+    invariant if gear.all_distinct(row => row.0) { kept.all_distinct(row => row.0) }
+    invariant every row in kept { gear.has(row) }
+    invariant every row in gear {
+      kept.has(row)
+        or (weight_of(kept) + row.1.grams > room
+          and (weight_of(kept) <= room or every other in kept { other.1.grams <= row.1.grams }))
+    }
+
+    excess = kept.sum(((_, item)) => item.grams) - room
+    if excess <= 0 { return kept }
+    _ = kept.remove(next_to_drop(kept, excess))
+  }
 }
 
-fn weight_of(gear: [(Text, Item)]) -> Int { gear.sum(((_, item)) => item.grams) }
+spec fn weight_of(gear: [(Text, Item)]) -> Int { gear.sum(((_, item)) => item.grams) }
 
 // Gives the position of the lightest item that makes up the excess by itself, or else the heaviest.
 fn next_to_drop(gear: [(Text, Item)], excess: Int) -> Int {
+  claim 0 <= result < gear.size
+  claim gear[result].1.grams >= excess or every row in gear { row.1.grams <= gear[result].1.grams }
+
   best = gear.min_by(((_, item)) => (item.grams < excess, (item.grams - excess).abs()))
   gear.find(best else panic("a load is made of items")) else never
 }

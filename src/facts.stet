@@ -214,3 +214,50 @@ pub spec fn State.has_no_room_for_waiting(self, trip_id: Str) -> Bool {
     }
   }
 }
+
+// ## Undoing a start over
+
+// The plan names just the hikers who carry the trip's gear.
+pub spec fn State.has_plan(self, trip_id: Str, plan: EarlierPlan) -> Bool {
+  every id: Text {
+    plan.hiker_ids.get(id)
+      == if @items.row(id)?.trip_id == trip_id { @items.row(id)?.carrier?.hiker_id } else { none }
+  }
+}
+
+// The loads follow from who carries what.
+pub spec fn State.differs_only_in_plans(self, was: State) -> Bool {
+  @has_same_loans(was) and identical(self, State {
+    ..was,
+    items: @items,
+    loads: @loads,
+    earlier_plans: @earlier_plans,
+  })
+}
+
+pub spec fn State.keeps_other_trips_gear(self, was: State, trip_id: Str) -> Bool {
+  every id: Text {
+    was.items.row(id)?.trip_id == trip_id or @keeps_item(was, id)
+  }
+}
+
+// Whoever has any of the trip's gear is the hiker who had it, and may still carry it.
+pub spec fn State.has_only_earlier_carriers(self, trip_id: Str, earlier: EarlierPlan) -> Bool {
+  every id: Text {
+    if @items.row(id) is some(item) and item.trip_id == trip_id and item.carrier is some(carrier) {
+      carrier.hiker_id is some(hiker_id)
+        and earlier.hiker_ids.get(id) == hiker_id
+        and @may_carry(hiker_id, item)
+    }
+  }
+}
+
+// The hiker has each loan that they had, unless they can't take it on top of the others.
+pub spec fn State.has_all_back(self, key: PackKey, earlier: EarlierPlan) -> Bool {
+  every id: Text {
+    if @items.row(id) is some(item)
+        and (item.trip_id, earlier.hiker_ids.get(id)) == (key.0, some(key.1)) {
+      item.carrier?.hiker_id == key.1 or @cannot_take(key, id)
+    }
+  }
+}

@@ -58,6 +58,16 @@ export mutation share_out(
 
   claim if succeeds and scope is :everything { sharing.take_all_off(trip_id: trip_id) returned _ }
 
+  // "Start over" remembers the plan that it replaces, and "Place the rest" remembers nothing.
+  claim if succeeds and scope is :everything {
+    db.earlier_plans.row(trip_id) is some(earlier) and (old db).has_plan(trip_id, earlier)
+  }
+
+  claim every id: Text {
+    (id == trip_id and scope is :everything)
+      or identical(db.earlier_plans.row(id), (old db).earlier_plans.row(id))
+  }
+
   // What's left without a carrier is shown as unplaced, and nobody who may carry it has room.
   claim if succeeds { db.trips.row(trip_id)?.is_shared_out == true }
   claim if succeeds and tx.role >= Role.leader.rank() { db.has_no_room_for_waiting(trip_id) }
@@ -77,6 +87,33 @@ export mutation share_out(
 // Brings back the plan from just before the latest "Start over", as far as the limits and the marks
 // still allow. Returns how many items changed carrier.
 export mutation undo_start_over(_: Staff, edit db: State, edit tx: Tx, trip_id: Text) -> Int {
+  // It's never refused for the gear's sake.
+  claim succeeds
+    == ((old db).trips.row(trip_id) is some(trip)
+      and not trip.has_left(tx.now)
+      and (old db).earlier_plans.row(trip_id) is not none)
+
+  // It's used up, and changes nothing else but who carries what on this trip.
+  claim if succeeds {
+    every id: Text {
+      identical(
+        db.earlier_plans.row(id),
+        if id == trip_id { none } else { (old db).earlier_plans.row(id) },
+      )
+    }
+  }
+
+  claim if succeeds {
+    db.differs_only_in_plans(old db) and db.keeps_other_trips_gear(old db, trip_id)
+  }
+
+  // Each loan is with its earlier carrier or with nobody, and only with nobody if it has to be.
+  claim if succeeds and (old db).earlier_plans.row(trip_id) is some(earlier) {
+    db.has_only_earlier_carriers(trip_id, earlier) and every hiker_id: Text {
+      db.packs.row((trip_id, hiker_id)) is none or db.has_all_back((trip_id, hiker_id), earlier)
+    }
+  }
+
   _ = db.open_trip(trip_id, tx.now)
   earlier =
     db.earlier_plans.get(trip_id) else fail calls.invalid(`There's no "Start over" to undo.`)
