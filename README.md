@@ -6,9 +6,11 @@ A leader lists the gear and sets each hiker's limit. Parents say what they can l
 
 Until a trip leaves, a leader has two controls over who gets what. **"Adults only"**, in a need's menu on the gear list, keeps that gear off children and has it placed before the rest. **"Own gear first"**, beside the buttons for sharing out, gives an item to its lender's own family if one of them may carry it and has room. "To hand over" counts the items that another family carries, so that plans can be compared.
 
+If a new plan is worse, **"Undo start over"** brings back the one from just before the latest "Start over", with the moves that had been made by hand. It goes back one step, and is offered until it's used or the trip leaves. The limits and the marks still hold, so an item that its earlier carrier can no longer take is left unplaced.
+
 On a trip's first day, a leader presses "We've set off", which closes the lists and begins the reminders. From then on, under "Who carries", they can also record that a family has an item, as when it goes home in their car.
 
-**If nobody presses the button, the trip only leaves at midnight, and until then who has an item can be forgotten.** Staying home takes gear off its carrier, after a warning. So can a heavier pack or loan, a lower limit, a withdrawn loan, "Start over", a new "Adults only" mark, changing an adult to a child or a removal, with no such warning. Once the trip has left, a leader can record who has it, if the loan is still there.
+**If nobody presses the button, the trip only leaves at midnight, and until then who has an item can be forgotten.** Staying home takes gear off its carrier, after a warning. So can a heavier pack or loan, a lower limit, a withdrawn loan, "Start over" or undoing it, a new "Adults only" mark, changing an adult to a child or a removal, with no such warning. Once the trip has left, a leader can record who has it, if the loan is still there.
 
 ## Starting it
 You need Stet, and Node 22.15 or later.
@@ -38,6 +40,11 @@ Everyone sees which gear is marked **"Adults only"**, and which hikers are adult
 - If the app gives a parent's hiker another family's item, nobody in that family who may carry it had room left for it. For a family with one hiker, that's an upper bound on their room.
 - An item that goes to its lender's own family says nothing about anyone else's room. For those that go to another, the points above still hold.
 
+Parents aren't sent the plan that's remembered for **"Undo start over"**, or told that there is one, but they may remember their own part of it:
+- If their item goes back, that hiker still has room for it. That doesn't say who has the most.
+- If it's left unplaced, they can guess that the hiker's room shrank, that the hiker isn't coming, or that other gear of the hiker's got heavier.
+- A lender who makes loans heavier between a "Start over" and its undo can test those weights against the earlier carrier's room. It takes a leader to do both, each time.
+
 Of a hiker's figures, the plan goes by room alone, so it doesn't tell a 5 kg limit with a 3 kg pack from a 9 kg limit with a 7 kg one. But the limit is at least the room, and someone who knows what the pack weighs can add the two.
 
 ## What's proved, and what isn't
@@ -50,7 +57,7 @@ The proofs take the store's word for its tables, and sign-in's for who is callin
 - Once a trip has left, by the button or at midnight, gear that's owed keeps its lender, and is with a hiker or a family until it's ticked off. A leader can change who that is, and naming the lender's own family means that nothing is owed. The trip can't be reopened, and neither it, the carrier nor either family can be removed. Working out the date and listing the reminders are only tested.
 - Gear is only recorded as being with a family, and on nobody's back, once its trip has left.
 - A loan stays with its need, and a need that has loans keeps its name.
-- No call by a parent can change a limit, a family, a trip, a need, a mark or the switch, set off, hand out gear, name a family that has it, or change another family's pack. Nor can it change another family's loan, except for the carrier and the "returned" tick of one that their own family carries or has. Looking up who is a parent in a family is only tested.
+- No call by a parent can change a limit, a family, a trip, a need, a mark or the switch, set off, hand out gear, name a family that has it, change the plan that an undo brings back, or change another family's pack. Nor can it change another family's loan, except for the carrier and the "returned" tick of one that their own family carries or has. Looking up who is a parent in a family is only tested.
 - A pack is made for its hiker's own family, and neither it nor the hiker ever moves to another. Gear that's handed to a hiker is recorded as being with that family, which is what decides whether it's owed.
 - Each hiker's recorded load equals the weight of their gear.
 
@@ -71,6 +78,12 @@ In four places the first three rest on a check that panics and saves nothing: th
 - The placing is given each waiting item once, with its mark, and every hiker's room, age and family. It takes the adults-only items first and then the rest, each group heaviest first. It gives each to someone with the most room left of those who may carry it. With "Own gear first", it chooses among the lender's family if one of them may carry it and has room. The plan is saved just as it chose. How ties are broken is only tested.
 - A hiker's allowance for shared gear is their limit less their own pack, and nothing if either is missing or they're staying home.
 
+**Proved of undoing "Start over"**
+- "Start over" remembers just who carried each of the trip's items, in place of any earlier plan. "Place the rest" leaves what's remembered alone. That a leader's other changes do too, and that a new trip has nothing to undo, are only tested.
+- A leader's undo is accepted just when a plan is remembered and the trip hasn't left, and it uses that plan up. Who is offered the button is only tested.
+- It changes nothing else but who carries what, and only on its own trip. Every loan is still there, with its earlier carrier or with nobody.
+- An item that had a carrier is left without one only if that hiker is no longer on the trip, may not carry it, or has no room for it beside what they got back. Which items a hiker sheds, and the count that the leader is told, are only tested.
+
 **Proved of privacy**
 - While the plan stays the same, changing a hiker's limit, pack weight or "coming" changes no reply or refusal that another family gets from the seven queries about the school. src/privacy.stet lists them, and a new one has to be added there. This says nothing of timing, or of what the plan itself gives away.
 - A parent's plan and reminders list only items that their own family lends, carries or has. That no other reply gives away who has an item is only tested.
@@ -80,7 +93,7 @@ In four places the first three rest on a check that panics and saves nothing: th
 **Only checked on every change:** that only a leader sets someone else's name.
 
 **Only tested**
-- That each valid request is accepted, and has the right effect. src/season.tests plays drawn seasons of lending, withdrawing, weighing, staying home, renaming, marking, switching, changes of age, sharing out, setting off, moves, taking gear home, ticks, removals, restarts and trips that leave at midnight. After each request it compares what a leader and a parent are shown with the plain school in src/model.tests.
+- That each valid request is accepted, and has the right effect. src/season.tests plays drawn seasons of lending, withdrawing, weighing, staying home, renaming, marking, switching, changes of age, sharing out, undoing, setting off, moves, taking gear home, ticks, removals, restarts and trips that leave at midnight. After each request it compares what a leader and a parent are shown with the plain school in src/model.tests.
 - That a whole trip tells another family no more than the section above says. Tests compare all that they're sent under different limits and pack weights, before a trip and during its reminders and ticks.
 - That a family isn't told where other families' gear is. In the drawn seasons, a request that changes nothing that a family may know has to leave its replies from those seven queries just as they were.
 - Accounts, dates, races, lost replies, crashes and screens that are out of date.
