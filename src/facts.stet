@@ -150,6 +150,13 @@ spec fn State.misplaces_nothing(self) -> Bool {
   }
 }
 
+// Each item is as it was, or isn't adults-only gear on a child.
+pub spec fn State.misplaces_nothing_new(self, was: State) -> Bool {
+  every id: Text {
+    if @items.row(id) is some(item) { @keeps_item(was, id) or not @is_misplaced(item) }
+  }
+}
+
 // Each need that's marked was marked already, or has no loans.
 pub spec fn State.marks_no_loan(self, was: State) -> Bool {
   every id: Text {

@@ -84,7 +84,8 @@ pub fn place_waiting(edit db: State, trip_id: Str, hikers: [ListedPack]) -> Int 
     is_saved(db, placement, hikers)
   }
 
-  claim db.has_same_loans(old db) and moves_only_waiting(db, old db, trip_id)
+  claim db.only_moves_gear(old db) and moves_only_waiting(db, old db, trip_id)
+  claim db.misplaces_nothing_new(old db)
   claim every id: Text {
     if db.is_waiting(id, trip_id) { fits_nobody(db, trip_id, hikers, id) }
   }
@@ -103,6 +104,7 @@ pub fn place_waiting(edit db: State, trip_id: Str, hikers: [ListedPack]) -> Int 
 
   for done, placement in placements {
     invariant db.only_moves_gear(old db) and moves_only_waiting(db, old db, trip_id)
+    invariant db.misplaces_nothing_new(old db)
     invariant every i in 0..done { is_saved(db, placements[i], hikers) }
     invariant every i in done..placements.size { db.is_waiting(placements[i].piece.id, trip_id) }
     invariant every h in 0..hikers.size {
