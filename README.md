@@ -48,52 +48,60 @@ Parents aren't sent the plan that's remembered for **"Undo start over"**, or tol
 Of a hiker's figures, the plan goes by room alone, so it doesn't tell a 5 kg limit with a 3 kg pack from a 9 kg limit with a 7 kg one. But the limit is at least the room, and someone who knows what the pack weighs can add the two.
 
 ## What's proved, and what isn't
-The proofs take the store's word for its tables, and sign-in's for who is calling. They're about calls that return, so a call that refused or panicked would satisfy most of them. That valid requests are accepted is tested.
+The proofs are about the server. They trust Stet's store to keep the data, and its sign-in to say who is calling. Most say what a request does if it's accepted, and not that it will be. They go by the limits and weights as they were saved.
+
+So these are only tested, for all the rules below:
+- That valid requests are accepted, and that a limit or a weight is read and saved as it was typed.
+- Every count that's shown, such as "To hand over", or how many items didn't fit, have no carrier or changed carrier.
+- Working out the date in Sweden, and looking up who is a parent in a family.
 
 **Proved of every change,** including any that's added later. Each is also checked before a change is saved.
-- Nobody is given gear to carry that takes them over their limit. Whoever carries any is coming, and that gear and their own pack together are within the limit. This leaves out gear that weighs nothing, and refusing such a loan is only tested.
+- Nobody is given gear that takes them over their limit, counting their own pack, and a hiker who is staying home carries none. A loan that weighed nothing would escape this, and refusing one is only tested.
+- The load that's recorded for a hiker is the weight of their gear.
 - No child has adults-only gear in their pack, on any trip, even if it's ticked off.
 - No more is lent than is needed, so two families can't both fill the last need.
-- Once a trip has left, by the button or at midnight, gear that's owed keeps its lender, and is with a hiker or a family until it's ticked off. A leader can change who that is, and naming the lender's own family means that nothing is owed. The trip can't be reopened, and neither it, the carrier nor either family can be removed. Working out the date and listing the reminders are only tested.
-- Gear is only recorded as being with a family, and on nobody's back, once its trip has left.
 - A loan stays with its need, and a need that has loans keeps its name.
-- No call by a parent can change a limit, a family, a trip, a need, a mark or the switch, set off, hand out gear, name a family that has it, change the plan that an undo brings back, or change another family's pack. Nor can it change another family's loan, except for the carrier and the "returned" tick of one that their own family carries or has. Looking up who is a parent in a family is only tested.
-- A pack is made for its hiker's own family, and neither it nor the hiker ever moves to another. Gear that's handed to a hiker is recorded as being with that family, which is what decides whether it's owed.
-- Each hiker's recorded load equals the weight of their gear.
+- A trip that has left, by the button or at midnight, can't be reopened.
+- From then on, gear that's owed keeps its lender, and is with a hiker or a family until it's ticked off. Meanwhile the trip, that hiker and the two families can't be removed. A leader can change who has it, and if that's the lender's own family, nothing is owed. Which gear counts as owed, that only a person's tick marks it as home, and the reminders are only tested.
+- Gear can be with a family, and on nobody's back, only once its trip has left.
+- A hiker and their pack always belong to the same family, and gear that's handed to the hiker is recorded as being with that family.
+- A parent can't set a limit, hand out gear, say that a family has it, or set off. Nor can they change a family, a trip, a need, "Adults only", "Own gear first" or the plan that an undo brings back.
+- A parent can't change another family's pack or loan. The exception is an item that their own family carries or has, which can lose its carrier, or gain or lose its tick.
 
-In four places the first three rest on a check that panics and saves nothing: that a need has no loans when it's copied to a new trip or removed, and that a hiker carries nothing on a trip when they join it or are removed from it. That these never panic is only tested. Rows that another release saved aren't covered, though a start checks their limits, needs, marks and loads.
+Four changes keep these rules by checking first, and panic and save nothing if the check fails. A need must have no loans when it's copied or removed, and a hiker must carry nothing on a trip when they join it or are removed from it. That those checks pass is only tested. Data that another release saved isn't covered by the proofs, though its limits, needs, marks and loads are checked when the server starts.
 
 **Proved of setting off and taking gear home**
-- "We've set off" is refused before the first day. When it's accepted, the trip has left and no item has changed. For a trip that has already left, it's accepted and changes nothing. The count in its question is only tested.
+- "We've set off" is refused before the first day. When it's accepted, the trip has left and no item has changed. For a trip that has already left, it's accepted and changes nothing.
 - When a leader records that a family has an item, it's with that family and no hiker, and every loan is otherwise as it was. Refusing an item that's ticked off is only tested.
 
-**Proved of the two controls**
-- A request to change a mark or the switch is refused once the trip has left. When one is accepted, it's saved as asked. Copying them to a new trip is only tested.
-- Marking a need takes its loans off children and changes no other loan. Removing the mark changes none, and nor does the switch. The count that the leader is told is only tested.
-- Changing an adult to a child takes just their adults-only items out of their packs. Each is then unplaced, or with their family if its trip has left, and its tick is as it was. No other edit of a hiker changes a loan. That the change is never refused is only tested.
+**Proved of "Adults only" and "Own gear first"**
+- Neither can be changed once the trip has left. A change that's accepted is saved as asked. Copying them to a new trip is only tested.
+- Marking a need takes its loans off children, and changes no other loan. Removing the mark changes no loan, and nor does switching "Own gear first".
+- Changing an adult to a child takes just their adults-only items out of their packs. Each is then unplaced, or with their family if its trip has left, and its tick is as it was. No other edit of a hiker changes a loan.
 
 **Proved of sharing out**
-- After "Place the rest" or "Start over", every loan is still there, and only its carrier may have changed. The leader's plan shows each with its mark, and with whoever has it or as unplaced. Nobody who may carry an unplaced one has room for it. The families' lists, "To hand over" and the count of what didn't fit are only tested.
+- A hiker's room for shared gear is their limit less their own pack. They have none if either is missing, or if they're staying home.
+- After "Place the rest" or "Start over", every loan is still there, and only its carrier may have changed. An item is unplaced only if nobody who may carry it has room.
 - "Place the rest" leaves alone what has a carrier, "Start over" first takes everything off, and neither touches another trip's gear.
-- The placing is given each waiting item once, with its mark, and every hiker's room, age and family. It takes the adults-only items first and then the rest, each group heaviest first. It gives each to someone with the most room left of those who may carry it. With "Own gear first", it chooses among the lender's family if one of them may carry it and has room. The plan is saved just as it chose. How ties are broken is only tested.
-- A hiker's allowance for shared gear is their limit less their own pack, and nothing if either is missing or they're staying home.
+- Adults-only items are placed first and then the rest, each group heaviest first. Each goes to whoever has the most room left of those who may carry it. With "Own gear first", that's chosen among the lender's family, if one of them may carry it and has room. This is proved of the step that places the gear and saves it. That the buttons run that step with all of the trip's hikers at once, and how ties are broken, are only tested.
+- The plan that a leader is sent has every loan, with its mark, and with whoever has it or as unplaced. The families' lists are only tested.
 
 **Proved of undoing "Start over"**
 - "Start over" remembers just who carried each of the trip's items, in place of any earlier plan. "Place the rest" leaves what's remembered alone. That a leader's other changes do too, and that a new trip has nothing to undo, are only tested.
 - A leader's undo is accepted just when a plan is remembered and the trip hasn't left, and it uses that plan up. Who is offered the button is only tested.
 - It changes nothing else but who carries what, and only on its own trip. Every loan is still there, with its earlier carrier or with nobody.
-- An item that had a carrier is left without one only if that hiker is no longer on the trip, may not carry it, or has no room for it beside what they got back. Which items a hiker sheds, and the count that the leader is told, are only tested.
+- An item that had a carrier is left without one only if that hiker is no longer on the trip, may not carry it, or has no room for it beside what they got back. Which items a hiker sheds is only tested.
 
 **Proved of privacy**
-- While the plan stays the same, changing a hiker's limit, pack weight or "coming" changes no reply or refusal that another family gets from the seven queries about the school. src/privacy.stet lists them, and a new one has to be added there. This says nothing of timing, or of what the plan itself gives away.
+- A hiker's limit, their pack's weight and whether they're coming reach other families only through the plan. While who carries what stays the same, changing those makes no difference to what another family gets from the seven queries about the school. src/privacy.stet lists them, and a new one has to be added there. How long a reply takes isn't covered.
 - A parent's plan and reminders list only items that their own family lends, carries or has. That no other reply gives away who has an item is only tested.
-- None of the six changes that a parent can make to packs, loans and ticks opens another family's pack.
-- The one function that gives out a pack does so for leaders and that family's parents, and nobody else. The compiler checks that only it and the module that holds the rules can open a saved pack.
+- None of the six changes that a parent can make to packs, loans and ticks looks at another family's limit or pack weight.
+- One function gives out those figures, and only to leaders and that family's parents. No other code can read them, except the module that holds the rules.
 
 **Only checked on every change:** that only a leader sets someone else's name.
 
-**Only tested**
-- That each valid request is accepted, and has the right effect. src/season.tests plays drawn seasons of lending, withdrawing, weighing, staying home, renaming, marking, switching, changes of age, sharing out, undoing, setting off, moves, taking gear home, ticks, removals, restarts and trips that leave at midnight. After each request it compares what a leader and a parent are shown with the plain school in src/model.tests.
+**Also only tested**
+- That each valid request has the right effect. src/season.tests plays drawn seasons of lending, withdrawing, weighing, staying home, renaming, marking, switching, changes of age, sharing out, undoing, setting off, moves, taking gear home, ticks, removals, restarts and trips that leave at midnight. After each request it compares what a leader and a parent are shown with the plain school in src/model.tests.
 - That a whole trip tells another family no more than the section above says. Tests compare all that they're sent under different limits and pack weights, before a trip and during its reminders and ticks.
 - That a family isn't told where other families' gear is. In the drawn seasons, a request that changes nothing that a family may know has to leave its replies from those seven queries just as they were.
 - Accounts, dates, races, lost replies, crashes and screens that are out of date.
