@@ -28,3 +28,39 @@ The program does what README.md or NOTES.md says in the first six, but each coul
 - **A borrower can end the lender's reminder.** When the Eks ticked off the Bergs' stove, it left the Bergs' first screen, and nothing asked them whether they had it.
 - **A lender can measure a child's room.** README.md's seven loans gave Liv's 4.3 kg exactly. NOTES.md accepts that, though SPEC.md keeps limits private.
 - **A row can leave the table of limits while it's being filled in.** With more than 25 hikers, sorted by "Limit", saving a limit can move its row to another page. An own pack that's typed next, after Tab, goes nowhere.
+
+## 2027-01-09, at 1c9d29e
+A second look, at what the review above left out. Four small bugs, all in how text is shown or compared. I found no wrong plan and no lost saved data. No code has changed since that review, so its two bugs stand.
+
+### What I tried
+- **The built server:** upgrading data from each of the three earlier saved layouts, with a page left open. Also a data file cut short, which it refuses, a mail relay that's down across a restart, a new ADMIN_EMAIL, and 200 hikers with 500 loans and 101 trips, where no step took a second.
+- **Chromium,** at desk and phone width: long names, labels, addresses and messages, double clicks, Back and Forward between trips, and two leaders editing one family's parents. Also signing out in another tab, and a parent who is disabled or taken out of their family with a page open.
+- **Scenes:** a newcomer's screen, pages left open past midnight or offline, leaving a weight half typed, a leader and a parent changing one weight, searching the limits, and a plan made wholly by hand.
+
+### Bugs
+**1. On a phone, a leader can't see whose account they're letting into a family.**
+- *Input:* katarina.lindqvist1982@hotmail.com and katarina.lindqvist1982@hotline.example both join as "Katarina Lindqvist". The leader opens Families on a screen 390 px wide.
+- *Right:* "Waiting for a family" shows each whole address. Anyone can join under any name, so only the address tells a parent from a stranger, and the choice gives away a child's limit.
+- *Seen:* both rows read "Katarina Lindqvist, katarina.lindqvist1982@hot…". Choosing Berg for the second asked nothing, and that account could then read Nils's limit. Addresses are cut from about 30 characters. They're whole under Accounts.
+
+**2. "How to recognize it" is cut off on the screen, for the family that has to recognize it.**
+- *Input:* the Eks lend a stove with the label "Green bag marked Ek, with two pots, a pan and a grip", which is 52 of the 100 characters allowed. Nils Berg carries it.
+- *Right:* the Bergs can read the whole label on their list.
+- *Seen:* it ends in "…" on Gear and in both places on their Packing list, at 390 px and at 1440 px. Pointing at it shows no more. It's only whole on paper, and under "Going home" once the trip has left. In the reminders on a phone, the trip name "Tyresta nationalpark, Stensjöns lägerplats" hid the label altogether.
+
+**3. A map link in a trip's message pushes that trip's screens off the side of a phone.**
+- *Input:* the message is `Meet here: https://www.google.com/maps/place/Tyresta+nationalpark/@59.1689,18.2367,14z`. The leader opens the trip at 390 px, in Chromium's phone mode, and presses "We've set off".
+- *Right:* the link wraps, and the page fits the screen.
+- *Seen:* the page is 574 px wide. The question and its button "Yes, we've left" are cut off by the screen's edge, and the bar with Trips and Families is out of sight. A link of 161 characters made every tab 1,242 px wide, for parents too.
+
+**4. A stray space in a family's name defeats the order of names, and the rule that no two are alike.**
+- *Input:* with Berg and Ek there, the leader adds " Öst" with a space before it, "van Dijk", and `van  Dijk` with two spaces.
+- *Right:* by NOTES.md, Öst is last, and the second van Dijk is refused, as "Berg " is.
+- *Seen:* Families reads Öst, Berg, Ek, van Dijk, van Dijk, with no sign of the spaces.
+
+### For the owner to decide
+None of these breaks a rule in README.md or NOTES.md, but each could hurt someone.
+- **The trip can leave without its stove, while the plan looks complete.** The Bergs withdrew the only stove on the first morning. "Who carries" then said "Shared out" and "Placed 3 of 3", and "We've set off" said "0 items have no carrier". Neither says that a need is unfilled, and nobody is mailed.
+- **A typing slip takes a child's gear off for good.** A parent typed 35 for an own pack of 3,5 kg. It was saved with no question, and correcting it at once left the stove unplaced. Staying home has the same effect, and asks first.
+- **An own pack that's typed isn't saved until Enter is pressed or the field is left,** and there's no Save button. A parent typed 4 kg over Liv's 3 kg, and put the page away. She kept the 1.5 kg stove, which with that pack is 0.5 kg over her limit. They were only told when they next opened the trip.
+- **A plan that's made wholly by hand never tells a lender that their gear is unplaced.** The leader placed gear from the menus, and never pressed "Share out the gear". The Eks' canoe fitted nobody, and their list still said "Not shared out yet" after the trip was home.
