@@ -104,6 +104,17 @@ pub fn school_with_axe() -> School {
   school
 }
 
+pub const hand_made = "Tent: Nils Berg, Stove: Cia Falk, Axe: Liv Ek, Saw: Liv Ek"
+
+// That school's gear has been shared out, and the leader has moved the saw from Cia to Liv.
+pub fn school_with_plan() -> School {
+  school = school_with_axe()
+  school.share_out()
+  school.move("Saw", "Liv")
+  expect school.who_has_what() == hand_made
+  school
+}
+
 pub fn School.add_adult(self, family_id: Str, name: Str, limit: Int, own: Int) {
   id = @leader.send(Server.hikers.add(family_id, HikerDetails { name, age: :adult }))
   _ = @leader.send(Server.packs.set_limit(id, @trip, first_weight(limit)))
@@ -119,6 +130,15 @@ pub fn returned_school() -> School {
 }
 
 pub fn School.share_out(self) { _ = @leader.send(Server.plan.share_out(@trip, :the_rest)) }
+
+pub fn School.move(self, item: Str, hiker: Str) {
+  @leader.send(Server.plan.hand_over(Seen.of(@gear(item)), @pack(hiker).hiker_id))
+}
+
+pub fn School.set_off(self) {
+  unplaced = @leader.send(Server.trips.one(@trip)).progress.unplaced
+  @leader.send(Server.trips.set_off(@trip, Seen.of(unplaced)))
+}
 
 pub fn School.gear(self, name: Str) -> Gear {
   all = @leader.send(Server.plan.of_trip(@trip)).gear

@@ -10,25 +10,11 @@ import ./main { play }
 import ./packs
 import ./people { invited }
 import ./plan
-import ./school { School, reweighed, school_with_axe, trip_on, weighing }
+import ./school { School, hand_made, reweighed, school_with_plan, trip_on, weighing }
 import ./trips
 import ./needs
 
-const hand_made = "Tent: Nils Berg, Stove: Cia Falk, Axe: Liv Ek, Saw: Liv Ek"
 const nothing_to_undo = `There's no "Start over" to undo.`
-
-// The gear has been shared out, and the leader has moved the saw from Cia to Liv.
-fn school_with_plan() -> School {
-  school = school_with_axe()
-  school.share_out()
-  move(school, "Saw", "Liv")
-  expect school.who_has_what() == hand_made
-  school
-}
-
-fn move(school: School, item: Str, hiker: Str) {
-  school.leader.send(Server.plan.hand_over(Seen.of(school.gear(item)), school.pack(hiker).hiker_id))
-}
 
 fn start_over(school: School) {
   _ = school.leader.send(Server.plan.share_out(school.trip, :everything))
@@ -176,8 +162,8 @@ test "moves that were made by hand since are undone too" with scenarios {
     school = school_with_plan()
     switch_on(school)
     start_over(school)
-    move(school, "Axe", "Cia")
-    move(school, "Stove", "Liv")
+    school.move("Axe", "Cia")
+    school.move("Stove", "Liv")
     expect undo(school) == 3 and school.who_has_what() == hand_made
   })
 }
