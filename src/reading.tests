@@ -1,12 +1,18 @@
 // Whatever someone has typed can be read whole, on a phone and at a desk.
-import calls { Edit }
-import test_tabs { BrowserTab, css }
+import calls { Edit, Seen }
+import test_tabs { BrowserTab, css, role }
 import server/scenarios { TestClient, wait }
-import ./account { joined_at }
+import ./account { joined_at, signed_in }
+import ./families { FamilyDetails }
+import ./hikers { HikerDetails }
 import ./loans { LoanDetails }
 import ./main { play }
-import ./school { school_with_plan, trip_on, weighing }
-import ./trips
+import ./needs { NeedDetails }
+import ./packs
+import ./people
+import ./plan
+import ./school { Household, School, school_with_plan, trip_on, weighing }
+import ./trips { TripDetails }
 
 const phone = 390
 const desk = 1440
@@ -54,4 +60,135 @@ test "a long label is whole on each list, and in the reminder" with scenarios, t
     ann.visit("/")
     expect whole_rows(ann, "{name} · {label}") == 1
   })
+}
+
+// ## Every field, on every screen
+
+test "with every field full, no screen, menu or question cuts anything off"
+    with scenarios, test_tabs {
+  set_time_limit(5m)
+  width = each(phone, desk)
+  play(() => {
+    school = wordy_school("Wide words ")
+    leader = open_at(width, school.leader, "/")
+    parent = open_at(width, school.berg.parent, "/")
+    look_at_people(leader)
+    look_at_planning(leader, school.trip)
+    look_at_every_tab(parent, school.trip)
+
+    wait(22h)
+    leader.visit("/")
+    look_after(leader, ["We've set off"])
+    school.set_off()
+    look_at_every_tab(leader, school.trip)
+    leader.click("Who carries")
+    look_after(leader, [css(".waiting button"), "A family has it"])
+    look_at_every_tab(parent, school.trip)
+
+    wait(72h)
+    parent.visit("/")
+    look_after(parent, [css(".errands li:first-child button")])
+  })
+}
+
+// Each field is as long as it may be. Nils has the Eks' tent, Liv the Bergs' stove, and nobody the
+// canoe. One more canoe is needed, and a newcomer is waiting.
+fn wordy_school(filler: Str) -> School {
+  leader = signed_in("admin")
+  berg = wordy_household(leader, "Berg", "Nils", filler)
+  ek = wordy_household(leader, "Ek", "Liv", filler)
+  _ = joined_at(long_email("new"), filled("New", filler, 100))
+  details = TripDetails {
+    ..trip_on(2, filled("Tyresta", filler, 60)),
+    message: filled("", filler, 1000),
+  }
+
+  school = School { leader, berg, ek, trip: leader.send(Server.trips.add(details, none)) }
+  school.weigh_in(berg, limit: 8000, own: 4000)
+  school.weigh_in(ek, limit: 5000, own: 3000)
+
+  remark = filled("", filler, 100)
+  for (lender, word, grams, wanted) in [
+    (copy ek, "Tent", 2500, 1),
+    (copy berg, "Stove", 1500, 1),
+    (copy berg, "Canoe", 20_000, 2),
+  ] {
+    name = filled(word, filler, 60)
+    need = leader.send(Server.needs.add(school.trip, NeedDetails { name, wanted, remark }))
+    loan = LoanDetails { ..weighing(grams), label: remark }
+    _ = leader.send(Server.loans.lend(need, Seen.of(name), loan, lender.id))
+  }
+
+  school.share_out()
+  school
+}
+
+fn wordy_household(leader: TestClient, name: Str, child: Str, filler: Str) -> Household {
+  email = long_email(name.lower_ascii())
+  parent = joined_at(email, filled(name, filler, 100))
+  account = leader.send(Server.people.list()).first_where(it => it.email == email) else never
+  id = leader.send(Server.families.add(FamilyDetails {
+    name: filled(name, filler, 60),
+    phone: filled("070", filler, 30),
+    parent_ids: [account.id],
+  }))
+
+  child_id = leader.send(Server.hikers.add(id, HikerDetails { name: filled(child, filler, 60) }))
+  Household { parent, id, child_id }
+}
+
+fn filled(start: Str, filler: Str, size: Size) -> Text {
+  Text("{start}{filler.repeat(size)}".first_bytes(size))
+}
+
+fn long_email(start: Str) -> Text { "{filled(start, "w", 64)}@{filled("", "w", 63)}.example" }
+
+fn look_at_people(leader: BrowserTab) {
+  look_after(leader, ["Plan a trip"])
+  leader.visit("/people")
+  look(leader)
+  leader.visit("/families")
+  look_after(leader, [css(".attention button")])
+  family_menu = css(".family:first-child > .card-title button")
+  look_after(leader, [family_menu, "Edit", css("#parents")])
+  look_after(leader, [family_menu, "Remove"])
+  look_after(leader, [css(".family:first-child li button"), "Remove"])
+}
+
+fn look_at_planning(leader: BrowserTab, trip: Str) {
+  look_at_every_tab(leader, trip)
+  leader.click("Who carries")
+  look_after(leader, [css(".waiting button")])
+  leader.visit("/trips/{trip}?tab=gear")
+  look_after(leader, ["More for this trip", "Delete"])
+  look_after(leader, [css(".open-slot")])
+  look_after(leader, [css(".need:first-child li button"), "Withdraw"])
+  look_after(leader, [css(".need:last-child > .card-title button"), "Mark as adults only"])
+}
+
+fn look_at_every_tab(tab: BrowserTab, trip: Str) {
+  tab.visit("/trips/{trip}")
+  for title in tab.texts(role(:tab)) {
+    tab.click(role(:tab, title))
+    look(tab)
+  }
+}
+
+// Looks before and after each click, and then closes whatever they opened.
+fn look_after(tab: BrowserTab, clicks: [Str]) {
+  look(tab)
+  for target in clicks {
+    tab.click(target)
+    look(tab)
+  }
+
+  for _ in clicks { tab.press("escape") }
+}
+
+// A field scrolls with its cursor, and a data table and its headings reach into the margin on
+// purpose. The rest of these aren't drawn.
+const unmeasured = "input, :has(> .data-table), table, thead, thead *, option, .sr-only"
+
+fn look(tab: BrowserTab) {
+  expect not tab.overflows_horizontally(css(":is(main, dialog, .toast) :not({unmeasured})"))
 }
