@@ -11,6 +11,11 @@
   --ember: #e08a3c;
 }
 
+/* The look keeps these to one line, but what someone has typed has to be read whole. */
+.list small, .limits td:first-child, .returns td { white-space: normal }
+[role=menuitem], [role=option], select { height: auto; padding-block: 0.3rem; white-space: normal }
+[role=option] { overflow-wrap: anywhere }
+
 .account-link { text-decoration: none }
 .form-dialog { width: 28rem }
 .form-dialog > h2 { margin-block-end: 1rem }
@@ -95,7 +100,7 @@ main > header.banner {
 .hint { display: flex; align-items: center; gap: 0.5rem }
 .hint svg { flex: none }
 .hiker-name { margin-inline-end: 0.5rem; font-weight: 500 }
-.weight-form { display: inline-grid; max-width: 14rem; white-space: normal }
+.weight-form { display: inline-grid; min-width: 6.5rem; max-width: 14rem; white-space: normal }
 .weight-form .input { width: 6.5rem }
 .weight-form input { min-width: 0; text-align: end }
 .rucksack { flex: none; width: 4.75rem; height: auto; margin-inline-end: 0.5rem }
