@@ -16,10 +16,11 @@ import ./trips { TripDetails }
 
 const phone = 390
 const desk = 1440
+const height = 844
 
 fn open_at(width: Int, client: TestClient, address: Str) -> BrowserTab {
   tab = client.open_tab(address)
-  tab.resize(width, 844)
+  tab.resize(width, height)
   tab
 }
 
@@ -59,6 +60,34 @@ test "a long label is whole on each list, and in the reminder" with scenarios, t
     school.set_off()
     ann.visit("/")
     expect whole_rows(ann, "{name} · {label}") == 1
+  })
+}
+
+test "a map link in the message leaves every tab and the question within a phone's screen"
+    with scenarios, test_tabs {
+  set_time_limit(2m)
+  play(() => {
+    school = school_with_plan()
+    message =
+      "Meet here: https://www.google.com/maps/place/Tyresta+nationalpark/@59.1689,18.2367,14z"
+    linking = Edit.of(trip_on(2), TripDetails { ..trip_on(2), message })
+    _ = school.leader.send(Server.trips.change(school.trip, linking))
+    for reader in [school.leader, school.berg.parent] {
+      tab = open_at(phone, reader, "/trips/{school.trip}")
+      for title in tab.texts(role(:tab)) {
+        tab.click(role(:tab, title))
+        expect tab.is_visible(message) and not tab.overflows_horizontally(css("html"))
+      }
+    }
+
+    wait(22h)
+    tab = open_at(phone, school.leader, "/trips/{school.trip}")
+    tab.click("We've set off")
+    for part in [role(:heading, "Have you set off for Tyresta?"), "Cancel", "Yes, we've left"] {
+      box = tab.bounding_box(part)
+      expect box.x >= 0.0 and box.x + box.width <= F64(phone)
+      expect box.y >= 0.0 and box.y + box.height <= F64(height)
+    }
   })
 }
 
