@@ -1,4 +1,5 @@
-// Whatever someone has typed can be read whole, on a phone and at a desk.
+// Whatever someone has typed can be read whole, on a phone and at a desk, and never makes the page
+// wider than the screen.
 import calls { Edit, Seen }
 import test_tabs { BrowserTab, css, role }
 import server/scenarios { TestClient, wait }
@@ -93,12 +94,12 @@ test "a map link in the message leaves every tab and the question within a phone
 
 // ## Every field, on every screen
 
-test "with every field full, no screen, menu or question cuts anything off"
+test "with every field full, each screen, menu and question fits the window and cuts nothing off"
     with scenarios, test_tabs {
   set_time_limit(5m)
-  width = each(phone, desk)
+  (filler, width) = (each("Wide words ", "W"), each(phone, desk))
   play(() => {
-    school = wordy_school("Wide words ")
+    school = wordy_school(filler)
     leader = open_at(width, school.leader, "/")
     parent = open_at(width, school.berg.parent, "/")
     look_at_people(leader)
@@ -220,4 +221,11 @@ const unmeasured = "input, :has(> .data-table), table, thead, thead *, option, .
 
 fn look(tab: BrowserTab) {
   expect not tab.overflows_horizontally(css(":is(main, dialog, .toast) :not({unmeasured})"))
+  expect not tab.overflows_horizontally(css("html"))
+
+  // What floats over the page doesn't count toward its width.
+  window = tab.bounding_box(css("html"))
+  for box in tab.bounding_boxes(css("main, dialog, .floating-panel, .toast")) {
+    expect box.x >= 0.0 and box.x + box.width <= window.width
+  }
 }
