@@ -39,7 +39,8 @@
 11. No child ever has adults-only gear in their pack, whatever is changed and in whatever order.
 12. An undo changes nothing but who carries what, and only on its own trip.
 13. After an undo, every loan is still listed, with its earlier carrier or as unplaced.
-14. Whatever someone has typed can be read whole, on a phone and at a desk.
+14. Whatever someone has typed can be read whole, on a phone and at a desk, and never makes the page
+    wider than the screen.
 
 ## Other rules that people will notice
 - A trip has left once a leader presses "We've set off" on its first day, by Swedish time, or else

@@ -11,10 +11,17 @@
   --ember: #e08a3c;
 }
 
+/* What someone has typed may have no spaces, as a link has none. */
+body { overflow-wrap: anywhere }
+
 /* The look keeps these to one line, but what someone has typed has to be read whole. */
 .list small, .limits td:first-child, .returns td { white-space: normal }
-[role=menuitem], [role=option], select { height: auto; padding-block: 0.3rem; white-space: normal }
-[role=option] { overflow-wrap: anywhere }
+[role=menuitem], [role=option], select, .confirm-buttons > button {
+  max-width: 100%;
+  height: auto;
+  padding-block: 0.3rem;
+  white-space: normal;
+}
 
 .account-link { text-decoration: none }
 .form-dialog { width: 28rem }
@@ -35,7 +42,7 @@ main > header.banner {
   border-radius: calc(var(--radius) * 1.6);
   background: var(--night) url(./forest.svg) 70% bottom / auto 8.5rem repeat-x;
 }
-.banner h1 { color: #f7f1df; font-size: 2rem; overflow-wrap: anywhere }
+.banner h1 { color: #f7f1df; font-size: 2rem }
 .banner hgroup p { color: #cfe0d2 }
 .banner > .badge { margin-block-start: 0.2rem }
 .message {
@@ -71,7 +78,7 @@ main > header.banner {
 .wide-cards { grid-template-columns: repeat(auto-fill, minmax(min(26rem, 100%), 1fr)) }
 .cards > .card { display: flex; flex-direction: column; gap: 0.75rem }
 .card-title { display: flex; align-items: start; gap: 0.5rem }
-.card-title > div { flex: 1; min-width: 0; overflow-wrap: anywhere }
+.card-title > div { flex: 1; min-width: 0 }
 .card-title small { display: block; color: var(--muted-foreground) }
 .card-title :is(h2, h3, p), .card > h2 { margin-block: 0 }
 .card > .list { margin-block: -0.25rem }
@@ -121,12 +128,17 @@ main > header.banner {
 .list b { font-weight: 600 }
 .list b:has(+ .adults-only) { margin-inline-end: 0.5rem }
 .list:empty { display: none }
+@media (width < 30rem) {
+  /* A warning beside an unplaced item would leave its name and label just a few letters a line. */
+  .waiting li:has(> .badge) { flex-wrap: wrap; justify-content: end }
+  .waiting li:has(> .badge) > div { flex-basis: 100% }
+}
 
 /* A family's list */
 .family-list { display: grid; gap: 1rem; margin-block-end: 1rem; counter-reset: step }
 .family-list > h2 { grid-column: 1 / -1; font-size: 1.4rem }
-.sheet-trip { grid-column: 1 / -1; margin-block: -0.75rem 0; overflow-wrap: anywhere }
-.sheet-message { grid-column: 1 / -1; margin-block: 0; overflow-wrap: anywhere }
+.sheet-trip { grid-column: 1 / -1; margin-block: -0.75rem 0 }
+.sheet-message { grid-column: 1 / -1; margin-block: 0 }
 @media screen { .sheet-trip, .sheet-message { display: none } }
 .family-list > .card { align-self: start; margin: 0 }
 .step { display: flex; align-items: center; gap: 0.6rem; font-size: 1.1rem }

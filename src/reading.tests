@@ -223,9 +223,9 @@ fn look(tab: BrowserTab) {
   expect not tab.overflows_horizontally(css(":is(main, dialog, .toast) :not({unmeasured})"))
   expect not tab.overflows_horizontally(css("html"))
 
-  // What floats over the page doesn't count toward its width.
+  // Those miss what floats over the page, and what sticks out to the left.
   window = tab.bounding_box(css("html"))
-  for box in tab.bounding_boxes(css("main, dialog, .floating-panel, .toast")) {
+  for box in tab.bounding_boxes(css("main, dialog, button, .floating-panel, .toast")) {
     expect box.x >= 0.0 and box.x + box.width <= window.width
   }
 }
