@@ -19,6 +19,7 @@ await once(server.stdout, "data") // It says "ready".
 await withTab(async send => {
   const leader = await signedIn(send)
   const families = [await addFamily(leader, "Berg"), await addFamily(leader, "Ek")]
+  await longListsBreakWell(leader, families)
   await ordinaryListsTakeOneSheet(leader, families)
 })
 process.exit()
@@ -31,6 +32,52 @@ async function ordinaryListsTakeOneSheet(leader, families) {
     assert.equal(timesIn(sheets[i], "Meet at the gate at 9"), 1)
     assert.equal(timesIn(sheets[i], "Green bag"), 6) // Two each to bring, carry and give back
   }
+}
+
+// Each line that's added to the message pushes the lists down, so every part of them gets its turn
+// at the foot of a sheet.
+async function longListsBreakWell(leader, families) {
+  for (const loans of [1, 5, 12]) {
+    const id = await addTrip(leader, families, loans, "")
+    for (let lines = 0; lines <= 45; lines++) {
+      const was = (await leader.call("trips/one", { id })).details
+      const now = { ...was, message: "Bring boots\n".repeat(lines) }
+      await leader.call("trips/change", { id, details: { was, now } })
+
+      const sheets = await leader.print(id)
+      for (const [i, parts] of (await leader.run(partsOfLists)).entries()) {
+        assert.equal(parts.filter(part => part.isItem).length, 3 * loans)
+        while (parts.length > 0) takeSheet(sheets.shift(), families[i].name, parts)
+      }
+      assert.deepEqual(sheets, [], "Some sheets are left over.")
+    }
+  }
+}
+
+// Gives what each list holds, as the parts that mustn't be split. The style sheet adds a number to
+// each step, and a ■ to a pack's figures.
+function partsOfLists() {
+  return [...document.querySelectorAll(".family-list")].map(list => {
+    const parts = list.querySelectorAll(".message, .step, .card-title, p.muted, li")
+    let steps = 0
+    return [...parts].map(part => ({
+      text: (part.matches(".step") ? ++steps : "") + part.textContent,
+      isHeading: part.matches(".step, .card-title"),
+      isItem: part.matches("li"),
+    }))
+  })
+}
+
+// A sheet has its family's title and then just the next whole parts, which this takes off the list.
+function takeSheet(sheet, family, parts) {
+  assert(sheet?.includes(title(family)), `A sheet of ${family}'s doesn't say so: ${sheet}`)
+  let rest = sheet.split(title(family))[1].replaceAll("■", ""), last
+  do {
+    last = parts.shift()
+    assert(last && rest.startsWith(unspaced(last.text)), `${last?.text} isn't next in: ${rest}`)
+    rest = rest.slice(unspaced(last.text).length)
+  } while (rest !== "")
+  assert(!last.isHeading, `${last.text} is alone at the foot of a sheet.`)
 }
 
 function title(family) { return unspaced(`${family} Tyresta · Monday, March 2, 2099 · 1 night`) }
@@ -109,5 +156,5 @@ async function signedIn(send) {
   await send("Emulation.setLocaleOverride", { locale: "en-US" })
   await visit("/", ".sign-in")
   await call("account/sign_in", admin)
-  return { call, print }
+  return { call, print, run }
 }
