@@ -97,8 +97,10 @@
 - A need that has loans can't be renamed, even to mend its spelling, until they're withdrawn.
 - Gear that its own family carried or has doesn't have to be returned. For the rest, either family
   or a leader can tick it off, or take the tick back.
-- Each family's list is printed on its own sheet, which gives the trip's name, date and message
-  once.
+- Each family's printed list begins a new sheet, and gives the trip's message once, at the top. One
+  with two hikers, two loans and two items to carry fits on a sheet of A4.
+- A longer list runs on, and each of its sheets names the family, the trip and the date. No item is
+  split between sheets, and no heading is left alone at the foot of one.
 - Families and hikers are listed by name, with a trip's adults before its children. Å, Ä and Ö follow
   Z in that order, whatever their case, and É counts as E. A tie for gear goes by the same order.
 - Other accented letters come between Z and Å. A table that's sorted by a column of names puts them

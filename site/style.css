@@ -136,9 +136,8 @@ main > header.banner {
 
 /* A family's list */
 .family-list { display: grid; gap: 1rem; margin-block-end: 1rem; counter-reset: step }
-.family-list > h2 { grid-column: 1 / -1; font-size: 1.4rem }
-.sheet-trip { grid-column: 1 / -1; margin-block: -0.75rem 0 }
-.sheet-message { grid-column: 1 / -1; margin-block: 0 }
+.sheet-title { grid-column: 1 / -1 }
+.sheet-title > h2 { font-size: 1.4rem }
 @media screen { .sheet-trip, .sheet-message { display: none } }
 .family-list > .card { align-self: start; margin: 0 }
 .step { display: flex; align-items: center; gap: 0.6rem; font-size: 1.1rem }
@@ -165,10 +164,30 @@ main > header.banner {
   .no-print, [role=tablist] { display: none }
   main > header.banner { min-height: 0; padding: 0; background: none }
   .banner h1, .banner hgroup p { color: black }
-  .family-list + .family-list { break-before: page }
 
-  /* Each family's sheet names the trip and gives its message itself. */
+  /* Each family's list names the trip and gives its message itself. */
   main:has(.family-list) > :is(header.banner, .message) { display: none }
+
+  /* The bar would take room from the first sheet, and the padding could spill onto a blank one. */
+  .shell:has(.family-list) > header { display: none }
+  main:has(.family-list) { padding-block: 0 }
+
+  /* A list is laid out as a table, since a table's header is repeated on each of its sheets. */
+  .family-list { display: table; width: 100%; margin: 0 }
+  .family-list + .family-list { break-before: page }
+  .sheet-title { display: table-header-group; break-inside: avoid }
+  .sheet-trip { padding-block: 0.25rem 0.5rem }
+  .family-list :is(li, .card-title, p.muted) { break-inside: avoid }
+  .family-list :is(.step, .card-title) { break-after: avoid }
+
+  /* An ordinary list fits on one sheet if it has less air, and its type can stay as it is. */
+  .family-list > .card { display: block; padding: 0.75rem 0 0; border: 0; box-shadow: none }
+  .family-list .step { margin-block-end: 0.25rem }
+  .family-list .own-hiker { display: block; padding-block-start: 0.4rem }
+  .family-list .list { display: block; margin: 0 }
+  .family-list li { padding-block: 0.3rem }
+  .family-list .rucksack { width: 2.5rem }
+  .family-list :is(.total, .key, .phone) { display: inline-block; margin-inline-end: 0.75rem }
 }
 
 /* Signing in */

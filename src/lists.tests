@@ -93,7 +93,7 @@ test "a parent who is taken out of the family whose list they chose gets their o
     tab.type("Whose list", "Alm")
     _ = school.leader.send(Server.families.change(alm, Edit.of(hers, not_hers)))
     wait(4s)
-    expect tab.texts(css(".family-list > h2")) == ["Berg"]
+    expect tab.texts(css(".family-list h2")) == ["Berg"]
   })
 }
 
@@ -125,7 +125,7 @@ test "the lists that are shown are those that the menu names, as families come a
 
       chosen = if tab.is_visible("Whose list") { tab.value("Whose list") } else { "" }
       hers = school.berg.parent.send(Server.families.list()).filter(it => it.is_mine)
-      expect tab.texts(css(".family-list > h2"))
+      expect tab.texts(css(".family-list h2"))
         == hers.filter(it => chosen == "" or chosen == it.id).map(it => copy it.details.name)
     }
   })

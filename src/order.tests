@@ -108,7 +108,7 @@ test "every list of families or hikers is in Swedish order, whatever the names" 
     tab.click("Carried by")
     expect tab.texts(css(".returns td:nth-child(2) b")) == in_order
     tab.click("Packing list")
-    expect tab.texts(css(".family-list > h2")) == in_order
+    expect tab.texts(css(".family-list h2")) == in_order
     tab.click("Who carries")
     expect tab.texts(css(".carrier h3")) == full_names
     tab.click("Limits")

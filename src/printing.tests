@@ -1,4 +1,4 @@
-// The families' lists on paper.
+// What the families' lists say on paper. test/sheets.mjs checks how they're split into sheets.
 import calls { Edit }
 import test_tabs { BrowserTab, css }
 import server/scenarios { kill, start, wait }
@@ -99,7 +99,7 @@ test "after a restart, a new trip copies the marks and the switch, and prints it
 
     _ = leader.send(Server.families.add(FamilyDetails { name: "Édling" }))
     tab = leader.open_tab("/trips/{next}?tab=lists")
-    expect tab.texts(css(".family-list > h2")) == ["Berg", "Édling", "Ek", "Falk"]
+    expect tab.texts(css(".family-list h2")) == ["Berg", "Édling", "Ek", "Falk"]
     expect printed_sheets(tab).map(sheet => times_in(sheet, details.message)) == [1, 1, 1, 1]
   })
 }

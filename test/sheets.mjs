@@ -60,18 +60,19 @@ function partsOfLists() {
   return [...document.querySelectorAll(".family-list")].map(list => {
     const parts = list.querySelectorAll(".message, .step, .card-title, p.muted, li")
     let steps = 0
-    return [...parts].map(part => ({
-      text: (part.matches(".step") ? ++steps : "") + part.textContent,
-      isHeading: part.matches(".step, .card-title"),
-      isItem: part.matches("li"),
-    }))
+    return [...parts].flatMap(part => {
+      const text = (part.matches(".step") ? ++steps : "") + part.textContent
+      // A message may be longer than a sheet.
+      if (part.matches(".message")) return text.trim().split("\n").map(line => ({ text: line }))
+      return { text, isHeading: part.matches(".step, .card-title"), isItem: part.matches("li") }
+    })
   })
 }
 
 // A sheet has its family's title and then just the next whole parts, which this takes off the list.
 function takeSheet(sheet, family, parts) {
-  assert(sheet?.includes(title(family)), `A sheet of ${family}'s doesn't say so: ${sheet}`)
-  let rest = sheet.split(title(family))[1].replaceAll("■", ""), last
+  assert(sheet?.startsWith(title(family)), `A sheet of ${family}'s doesn't say so: ${sheet}`)
+  let rest = sheet.slice(title(family).length).replaceAll("■", ""), last
   do {
     last = parts.shift()
     assert(last && rest.startsWith(unspaced(last.text)), `${last?.text} isn't next in: ${rest}`)

@@ -49,8 +49,10 @@ view FamilyList(trip: ListedTrip, family: ListedFamily, visible: Plan) {
     visible.gear.filter(item => item.holder?.family.id == family.id and item.lender.id != family.id)
 
   <article class="family-list" aria-label={family.details.name}>
-    <h2>{family.details.name}</h2>
-    <p class="sheet-trip"><b>{trip.details.name}</b>" · {dates(trip.details)}"</p>
+    <div class="sheet-title">
+      <h2>{family.details.name}</h2>
+      <p class="sheet-trip"><b>{trip.details.name}</b>" · {dates(trip.details)}"</p>
+    </div>
     if not trip.details.message.is_blank() {
       <p class="message sheet-message">{trip.details.message}</p>
     }

@@ -22,8 +22,8 @@ export function pageTexts(pdf) {
 export const unspaced = text => text.normalize("NFKC").replace(/\s/g, "")
 
 function stream(body) {
-  const packed = body.slice(body.indexOf(" stream\n") + " stream\n".length)
-  return inflateSync(Buffer.from(packed, "latin1")).toString("latin1")
+  const [, head, bytes] = body.match(/(.*?) stream\n(.*)/s)
+  return head.includes("/FlateDecode") ? String(inflateSync(Buffer.from(bytes, "latin1"))) : bytes
 }
 
 // Each line has a glyph or a range of them, and then the first one's text.
