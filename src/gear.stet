@@ -36,14 +36,15 @@ pub fn describe(db: State, id: Str, item: Item) -> Gear {
   }
 }
 
-// It's shown with its mark, and with its carrier or else as unplaced once the trip's gear has been
-// shared out.
+// It's shown with its mark and its tick, and with its carrier or else as unplaced once the trip's
+// gear has been shared out.
 pub spec fn is_true(db: State, id: Str, item: Item, shown: Gear) -> Bool {
   is_shared_out = db.trips.row(item.trip_id)?.is_shared_out == true
   shown.id == id
     and shown.is_adults_only == db.is_adults_only(item.need_id)
     and shown.holder?.hiker_id == item.carrier?.hiker_id
     and shown.holder?.family.id == item.carrier?.family_id
+    and shown.is_returned == item.is_returned
     and shown.is_unplaced == (item.carrier is none and not item.is_returned and is_shared_out)
 }
 

@@ -68,6 +68,16 @@ export mutation change(
 }
 
 export mutation remove(_: Staff, edit db: State, edit tx: Tx, seen: Seen<ListedHiker>) {
+  // What they carried only comes out of their packs, and no other loan changes.
+  claim if succeeds {
+    every item_id: Text {
+      if (old db).items.row(item_id) is some(item) {
+        is_theirs = item.carrier?.hiker_id == seen.value.id
+        db.items.row(item_id) == if is_theirs { db.out_of_pack(item, tx.now) } else { item }
+      }
+    }
+  }
+
   id = seen.value.id
   seen.check_unchanged(ListedHiker { id, details: details_of(db.hiker(id)) })
   db.remove_hiker(id, tx.now)

@@ -175,7 +175,8 @@ pub fn Model.mark(edit self, need: Want, is_adults_only: Bool) -> Int {
 
 pub fn Model.remove_hiker(edit self, hiker: Walker) {
   for thing in @things.filter(thing => thing.carrier == hiker) {
-    @put(Thing { ..thing, carrier: none, is_returned: @has_left(thing.trip) })
+    taken_by = if @has_left(thing.trip) { some(hiker.family) } else { none }
+    @put(Thing { ..thing, carrier: none, taken_by })
   }
 
   @places.retain(place => place.hiker != hiker)

@@ -116,6 +116,25 @@ fn keeps_what_reminders_name(before: State, after: State, now: Moment) -> Bool {
     })
 }
 
+// A person's tick is a request of its own, so a change that does anything else leaves ticks alone.
+fn ticks_by_itself(before: State, after: State) -> Bool {
+  keeps_ticks = after.items.all_changes(before.items, (_, old_item, new_item) => {
+    item = new_item else return true
+    item.is_returned == (old_item?.is_returned == true)
+  })
+
+  keeps_ticks or changes_only_ticks(before, after)
+}
+
+fn changes_only_ticks(before: State, after: State) -> Bool {
+  has_same_school(before, after)
+    and after.packs.all_changes(before.packs, (_, _, _) => false)
+    and after.items.all_changes(before.items, (_, old_item, new_item) => {
+      (some(was), some(now)) = (old_item, new_item) else return false
+      now == Item { ..was, is_returned: now.is_returned }
+    })
+}
+
 fn any_owed(before: State, after: State, now: Moment, is_named: fn(Item) -> Bool) -> Bool {
   items = after.items.all().values()
   items.any(item => item.is_owed() and before.has_left(item.trip_id, now) and is_named(item))

@@ -51,8 +51,16 @@ table Step      | odds: Int {
   restart       | 1
 }
 
-// The ways in which a child could come to have adults-only gear, or an undo could overload someone.
-type Risk = moved | marked | aged_before_leaving | aged_after_leaving | undone | undone_without_room
+// The ways in which a child could come to have adults-only gear, an undo could overload someone, or
+// a removal could lose track of gear.
+type Risk =
+  | moved
+  | marked
+  | aged_before_leaving
+  | aged_after_leaving
+  | undone
+  | undone_without_room
+  | removed_after_leaving
 
 // A leader has no family.
 data Caller { client: TestClient, family: Text? }
@@ -253,7 +261,12 @@ fn Season.remove_hiker(edit self, hiker: Walker) {
   all = @leader.send(Server.families.list()).flat_map(family => family.hikers)
   seen = Seen.of(all.first_where(listed => listed.id == hiker.id) else never)
   owes = @model.things.any(thing => thing.carrier == hiker and @model.is_owed(thing))
-  if @leader_may(Server.hikers.remove(seen), not owes) { @model.remove_hiker(hiker) }
+  if not @leader_may(Server.hikers.remove(seen), not owes) { return }
+  if @model.things.any(thing => thing.carrier == hiker and @model.has_left(thing.trip)) {
+    @risks.add(:removed_after_leaving)
+  }
+
+  @model.remove_hiker(hiker)
 }
 
 fn Season.remove_family(edit self, id: Text) {

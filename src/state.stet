@@ -152,6 +152,9 @@ pub State is saved_state.Stored {
     )
     proved require kept_names
 
+    kept_ticks = tx.keeps_rule("gear is only back home by a tick", ticks_by_itself(before, after))
+    proved require kept_ticks
+
     // The invariants below only test the rows that changed. This is about every hiker and item.
     if not tx.skips_proof {
       proved require if before.is_valid() { after.is_valid() }

@@ -165,9 +165,32 @@ test "nothing that a reminder names is removed until the gear is home" {
   removed = each("lake", "liv", "berg", "ek")
   expect is_allowed("leader", db => force_removal(edit db, removed))
   expect not is_allowed("leader", 24h, db => force_removal(edit db, removed))
-  expect is_allowed("leader", 24h, db => {
-    force_stove(edit db, Item { ..stove, is_returned: true })
-    force_removal(edit db, removed)
+
+  var before = sample_state()
+  var tx = saved_state.fake_tx("leader", Moment.epoch() + 24h, Role.leader.rank())
+  force_stove(edit before, Item { ..stove, is_returned: true })
+  var after = copy before
+  force_removal(edit after, removed)
+  saved_state.run_rules(before, after, edit tx)
+  expect tx.broken_rule is none
+}
+
+test "gear is only back home by a tick, which changes nothing else" {
+  ticked = Item { ..stove, is_returned: true }
+  expect is_allowed("leader", 24h, db => db.items.put("stove", ticked))
+  expect not is_allowed("leader", db => force_stove(edit db, Item { ..ticked, carrier: none }))
+  expect not is_allowed("leader", 24h, db => {
+    db.items.put("stove", ticked)
+    match each(0, 1, 2) {
+      0 => db.hikers.remove("nils")
+      1 => db.packs.remove(("lake", "nils"))
+      else => db.trips.remove("lake")
+    }
+  })
+
+  expect not is_allowed("leader", db => {
+    force_stove(edit db, none)
+    db.items.put("another", Item { ..ticked, carrier: none })
   })
 }
 
