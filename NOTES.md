@@ -41,6 +41,7 @@
 13. After an undo, every loan is still listed, with its earlier carrier or as unplaced.
 14. Whatever someone has typed can be read whole, on a phone and at a desk, and never makes the page
     wider than the screen.
+15. Gear only becomes "Back home" when a person ticks it off.
 
 ## Other rules that people will notice
 - A trip has left once a leader presses "We've set off" on its first day, by Swedish time, or else
@@ -65,6 +66,8 @@
 - Changing an adult to a child is never refused for the gear's sake. On trips that haven't left,
   their adults-only items become unplaced. On those that have, the items are recorded as being with
   their family, even if they're ticked off, and ticks stay as they were. Changing back moves nothing.
+- Removing a hiker does the same with all that they carry, and the question before it says so. It's
+  refused while they carry gear that's owed.
 - An adults-only item that has no carrier and fits no adult is shown to the leader with "No adult has
   room", in place of "Doesn't fit".
 - Until a trip leaves, the leader's plan shows "To hand over", which is how many items are carried by

@@ -59,6 +59,18 @@ pub fn State.take_off(edit self, item_id: Str) {
   @items.put(item_id, Item { ..item, carrier: none })
 }
 
+// Unplaces an item, unless its trip has left. It mustn't be forgotten then, so its carrier's family
+// has it. That goes for what's ticked off too, since a tick can be taken back.
+fn State.take_out_of_pack(edit self, item_id: Str, now: Moment) {
+  item = @item(item_id)
+  carrier = item.carrier else return
+  if @has_left(item.trip_id, now) {
+    @leave_with(item_id, carrier.family_id)
+  } else {
+    @take_off(item_id)
+  }
+}
+
 fn State.lighten_carrier(edit self, item: Item, grams: Size) {
   hiker_id = item.carrier?.hiker_id else return
   key: PackKey = (item.trip_id, hiker_id)
@@ -74,9 +86,7 @@ pub fn State.reweigh(edit self, item_id: Str, grams: Grams) {
   @items.put(item_id, Item { ..@item(item_id), grams })
 }
 
-// Takes these items out of any children's packs, and returns how many were in one. If an item's
-// trip has left, it mustn't be forgotten, so the child's family has it. That goes for what's ticked
-// off too, since a tick can be taken back.
+// Takes these items out of any children's packs, and returns how many were in one.
 pub fn State.take_off_children(edit self, item_ids: [Text], now: Moment) -> Int {
   claim if succeeds {
     every id: Text {
@@ -90,15 +100,8 @@ pub fn State.take_off_children(edit self, item_ids: [Text], now: Moment) -> Int 
     invariant every i in 0..done { @is_off_children(old self, item_ids[i], now) }
     invariant every id: Text { item_ids[..done].has(id) or @keeps_item(old self, id) }
 
-    item = @item(item_id)
-    carrier = item.carrier else continue
-    if not @is_with_child(item) { continue }
-    if @has_left(item.trip_id, now) {
-      @leave_with(item_id, carrier.family_id)
-    } else {
-      @take_off(item_id)
-    }
-
+    if not @is_with_child(@item(item_id)) { continue }
+    @take_out_of_pack(item_id, now)
     count += 1
   }
 

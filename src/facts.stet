@@ -41,6 +41,16 @@ spec fn State.leaves_owed_gear_alone(self, was: State, now: Moment) -> Bool {
   }
 }
 
+// Each item is as it was, or has come out of this hiker's pack.
+spec fn State.only_unpacks(self, was: State, hiker_id: Str, now: Moment) -> Bool {
+  every id: Text {
+    @keeps_item(was, id)
+      or (was.items.row(id) is some(item)
+        and item.carrier?.hiker_id == hiker_id
+        and @items.row(id) == was.out_of_pack(item, now))
+  }
+}
+
 spec fn State.item_names(self, item_id: Str, family_id: Str) -> Bool {
   @items.row(item_id) is some(item)
     and (item.lender_id == family_id or item.carrier?.family_id == family_id)

@@ -9,9 +9,7 @@ import ./hikers { HikerDetails }
 import ./loans { LoanDetails }
 import ./main { play }
 import ./needs { NeedDetails }
-import ./packs
 import ./people
-import ./plan
 import ./school { Household, School, school_with_plan, trip_on, weighing }
 import ./trips { TripDetails }
 

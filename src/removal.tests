@@ -111,7 +111,12 @@ test "a tick outlasts its hiker, and can still be taken back" with scenarios, te
     wait(22h)
     school.set_off()
     ann.send(Server.returns.set_returned(school.gear("Saw").id, true))
-    school.leader.send(removing(school, "Liv"))
+    leader = school.leader.open_tab("/families")
+    leader.click("More for Liv")
+    leader.click("Remove")
+    expect leader.has_text(css("dialog"), "has left, what they carried is recorded as being with")
+    expect leader.has_text(css("dialog"), "On other trips, it's unplaced.")
+    leader.click("Remove Liv")
     expect loans_of(bo, school.trip) == ["Tent", "For Nils Berg to carry", "Axe", "With Ek"]
     expect loans_of(ann, school.trip) == ["Stove", "For Cia Falk to carry", "Saw", "Back home"]
 

@@ -57,9 +57,12 @@ pub fn State.remove_hiker(edit self, hiker_id: Str, now: Moment) {
   item_ids = @items.all().keys()
   for done, item_id in item_ids {
     invariant every i in 0..done { @items.row(item_ids[i])?.carrier?.hiker_id != hiker_id }
-    invariant @only_lets_go(old self, now)
+    invariant @only_lets_go(old self, now) and @only_unpacks(old self, hiker_id, now)
 
-    if @item(item_id).carrier?.hiker_id == hiker_id { @forget_carrier(item_id, now) }
+    item = @item(item_id)
+    if item.carrier?.hiker_id != hiker_id { continue }
+    @check_is_home(item, now)
+    @take_out_of_pack(item_id, now)
   }
 
   for key in @packs.all().keys() {
@@ -93,20 +96,12 @@ pub fn State.remove_family(edit self, family_id: Str, now: Moment) {
     if item.lender_id == family_id {
       @remove_item(item_id, now)
     } else if item.carrier?.family_id == family_id {
-      @forget_carrier(item_id, now)
+      @check_is_home(item, now)
+      @take_off(item_id)
     }
   }
 
   @families.remove(family_id)
-}
-
-fn State.forget_carrier(edit self, item_id: Str, now: Moment) {
-  item = @item(item_id)
-  @check_is_home(item, now)
-
-  // Nobody ticks off what its own family carried home, so it would be taken for unplaced.
-  @items.put(item_id, Item { ..item, carrier: none, is_returned: @has_left(item.trip_id, now) })
-  @lighten_carrier(item, item.grams)
 }
 
 fn State.remove_unfilled_need(edit self, need_id: Str) {

@@ -129,9 +129,9 @@ view HikerRow(hiker: ListedHiker, is_leader: Bool) {
   action remove() {
     skip if running
 
-    if await confirm_removal(@name, "Their limits are erased, and their gear is unplaced.") {
-      await Server.hikers.remove(@decision.seen)
-    }
+    detail = "Their limits are erased. On a trip that has left, what they carried is recorded as "
+      + "being with their family, and ticks stay as they were. On other trips, it's unplaced."
+    if await confirm_removal(@name, detail) { await Server.hikers.remove(@decision.seen) }
   }
 
   <li>
