@@ -10,7 +10,7 @@ import ./main { play }
 import ./packs
 import ./people { invited }
 import ./plan
-import ./school { School, hand_made, reweighed, school_with_plan, trip_on, weighing }
+import ./school { Household, School, hand_made, reweighed, school_with_plan, trip_on, weighing }
 import ./trips
 import ./needs
 
@@ -219,18 +219,6 @@ test "a hiker who is staying home or has been removed is given nothing back" wit
   })
 }
 
-test "a loan that has got heavier goes back only if there's room" with scenarios {
-  (grams, carrier) = each((3000, "Cia Falk"), (3001, "nobody"))
-  play(() => {
-    school = school_with_plan()
-    start_over(school)
-    heavier = Edit.of(weighing(1500), weighing(grams))
-    _ = school.berg.parent.send(Server.loans.change(school.gear("Stove").id, heavier))
-    _ = undo(school)
-    expect school.who_has_what() == "Stove: {carrier}, Tent: Nils Berg, Axe: Liv Ek, Saw: Liv Ek"
-  })
-}
-
 test "gear that has since been marked isn't given back to a child, and takes none of her room"
     with scenarios {
   play(() => {
@@ -253,6 +241,61 @@ test "marked gear isn't given back to an adult who has been changed to a child" 
     _ = school.leader.send(Server.hikers.change(school.pack("Cia").hiker_id, younger))
     _ = undo(school)
     expect school.who_has_what() == "Tent: Nils Berg, Stove: nobody, Axe: Liv Ek, Saw: Liv Ek"
+  })
+}
+
+// ## When a loan's weight has changed
+
+fn reweigh(school: School, lender: Household, name: Str, grams: Int) {
+  item = school.gear(name)
+  change = Edit.of(weighing(item.grams), weighing(grams))
+  _ = lender.parent.send(Server.loans.change(item.id, change))
+}
+
+// Liv had the axe, of 1 kg, and the saw, of 0.5 kg, and has room for 2 kg.
+test "a loan that has got heavier stays unplaced, whether or not it would fit" with scenarios {
+  grams = each(1500, 600, 501)
+  play(() => {
+    school = school_with_plan()
+    start_over(school)
+    expect school.gear("Saw").holder?.name == "Cia Falk"
+    reweigh(school, school.berg, "Saw", grams)
+    expect undo(school) == 0
+    expect school.gear("Axe").holder?.name == "Liv Ek" and school.gear("Saw").is_unplaced
+  })
+}
+
+test "a heavier loan is unplaced even if it has been placed since" with scenarios {
+  play(() => {
+    school = school_with_plan()
+    start_over(school)
+    reweigh(school, school.berg, "Saw", 600)
+    school.move("Saw", each("Liv", "Cia"))
+    expect undo(school) == 1
+    expect school.who_has_what() == "Tent: Nils Berg, Stove: Cia Falk, Axe: Liv Ek, Saw: nobody"
+  })
+}
+
+test "a heavier loan takes no room from the others, even after a restart" with scenarios {
+  play(() => {
+    school = school_with_plan()
+    start_over(school)
+    reweigh(school, school.ek, "Axe", 1800)
+    kill()
+    start([])
+    expect undo(school) == 1
+    expect school.who_has_what() == "Tent: Nils Berg, Axe: nobody, Stove: Cia Falk, Saw: Liv Ek"
+  })
+}
+
+test "a loan that weighs the same again, or less, goes back" with scenarios {
+  grams = each(500, 400)
+  play(() => {
+    school = school_with_plan()
+    start_over(school)
+    reweigh(school, school.berg, "Saw", 5000)
+    reweigh(school, school.berg, "Saw", grams)
+    expect undo(school) == 1 and school.who_has_what() == hand_made
   })
 }
 
