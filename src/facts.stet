@@ -234,12 +234,21 @@ pub spec fn State.has_no_room_for_waiting(self, trip_id: Str) -> Bool {
 
 // ## Undoing a start over
 
-// The plan names just the hikers who carry the trip's gear.
+// The plan names just the hikers who carry the trip's gear, and has what each item weighs.
 pub spec fn State.has_plan(self, trip_id: Str, plan: EarlierPlan) -> Bool {
   every id: Text {
     plan.hiker_ids.get(id)
       == if @items.row(id)?.trip_id == trip_id { @items.row(id)?.carrier?.hiker_id } else { none }
   }
+    and every id: Text {
+      if @items.row(id) is some(item) and item.trip_id == trip_id {
+        plan.grams.get(id) == item.grams
+      }
+    }
+}
+
+spec fn State.has_got_heavier(self, item_id: Str, earlier: EarlierPlan) -> Bool {
+  @items.row(item_id) is some(item) and earlier.grams.get(item_id) is some(was) and item.grams > was
 }
 
 // The loads follow from who carries what.
@@ -258,23 +267,26 @@ pub spec fn State.keeps_other_trips_gear(self, was: State, trip_id: Str) -> Bool
   }
 }
 
-// Whoever has any of the trip's gear is the hiker who had it, and may still carry it.
+// Whoever has any of the trip's gear is the hiker who had it, and may still carry it. None of it has
+// got heavier.
 pub spec fn State.has_only_earlier_carriers(self, trip_id: Str, earlier: EarlierPlan) -> Bool {
   every id: Text {
     if @items.row(id) is some(item) and item.trip_id == trip_id and item.carrier is some(carrier) {
       carrier.hiker_id is some(hiker_id)
         and earlier.hiker_ids.get(id) == hiker_id
         and @may_carry(hiker_id, item)
+        and not @has_got_heavier(id, earlier)
     }
   }
 }
 
-// The hiker has each loan that they had, unless they can't take it on top of the others.
+// The hiker has each loan that they had, unless it has got heavier or they can't take it on top of
+// the others.
 pub spec fn State.has_all_back(self, key: PackKey, earlier: EarlierPlan) -> Bool {
   every id: Text {
     if @items.row(id) is some(item)
         and (item.trip_id, earlier.hiker_ids.get(id)) == (key.0, some(key.1)) {
-      item.carrier?.hiker_id == key.1 or @cannot_take(key, id)
+      item.carrier?.hiker_id == key.1 or @has_got_heavier(id, earlier) or @cannot_take(key, id)
     }
   }
 }

@@ -87,6 +87,11 @@ pub fn Model.earlier_carrier(self, thing: Thing) -> Walker? {
   @hikers.first_where(hiker => hiker.id == was.carrier?.id)
 }
 
+pub fn Model.has_got_heavier(self, thing: Thing) -> Bool {
+  earlier = @undoable.get(thing.trip) else return false
+  earlier.any(was => was.id == thing.id and was.grams < thing.grams)
+}
+
 pub fn Model.lent(self, need: Want) -> Int { @things.count(thing => thing.need == need.id) }
 
 pub fn Model.load(self, place: Place) -> Int {
@@ -239,7 +244,7 @@ pub fn Model.undo_start_over(edit self, trip_id: Str) -> Int {
   before = @things.filter(thing => thing.trip == trip_id)
   for thing in before {
     carrier = @earlier_carrier(thing)
-    is_allowed = carrier is some(hiker) and @may_carry(hiker, thing)
+    is_allowed = carrier is some(hiker) and @may_carry(hiker, thing) and not @has_got_heavier(thing)
     @put(Thing { ..thing, carrier: if is_allowed { carrier } else { none } })
   }
 

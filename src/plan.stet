@@ -107,7 +107,8 @@ export mutation undo_start_over(_: Staff, edit db: State, edit tx: Tx, trip_id: 
     db.differs_only_in_plans(old db) and db.keeps_other_trips_gear(old db, trip_id)
   }
 
-  // Each loan is with its earlier carrier or with nobody, and only with nobody if it has to be.
+  // Each loan is with its earlier carrier or with nobody. It's with nobody if it has got heavier,
+  // and otherwise only if it has to be.
   claim if succeeds and (old db).earlier_plans.row(trip_id) is some(earlier) {
     db.has_only_earlier_carriers(trip_id, earlier) and every hiker_id: Text {
       db.packs.row((trip_id, hiker_id)) is none or db.has_all_back((trip_id, hiker_id), earlier)

@@ -83,7 +83,9 @@ pub fn Item.is_owed(self) -> Bool {
 // An item that's home again may have outlasted its carrier's time at the school.
 pub fn Item.needs_carrier(self) -> Bool { @carrier is none and not @is_returned }
 
-// Who carried what just before a "Start over". It may name loans and hikers that have since gone.
+// Who carried what just before a "Start over", and what it weighed. It may name loans and hikers
+// that have since gone.
 pub data EarlierPlan {
   hiker_ids: Map<Text, Text>,  // By item id. An item that had no carrier isn't here.
+  grams: Map<Text, Grams> = Map(),  // By item id. It's empty in a plan that an older release saved.
 }

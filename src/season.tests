@@ -51,8 +51,8 @@ table Step      | odds: Int {
   restart       | 1
 }
 
-// The ways in which a child could come to have adults-only gear, an undo could overload someone, or
-// a removal could lose track of gear.
+// The ways in which a child could come to have adults-only gear, an undo could overload someone or
+// give back a heavier loan, or a removal could lose track of gear.
 type Risk =
   | moved
   | marked
@@ -60,6 +60,7 @@ type Risk =
   | aged_after_leaving
   | undone
   | undone_without_room
+  | undone_when_heavier
   | removed_after_leaving
 
 // A leader has no family.
@@ -141,7 +142,7 @@ fn Season.detour(edit self) -> List<Step> {
   upsets: List<Step> = [:mark, :change_age, :weigh_pack, :set_coming, :reweigh, :hand_over]
   var steps: List<Step> = [:mark, :place_rest, :hand_over, :start_over]
   for _ in 0..8 { steps.push(@one_of(upsets) else never) }
-  steps + [:undo]
+  steps + [:reweigh, :undo]
 }
 
 // Weights are whole kilograms and sometimes a gram more, so ties and near misses are common.
@@ -386,8 +387,10 @@ fn Season.lend(edit self, need: Want) {
   @model.things.push(Thing { id, trip: need.trip, need: need.id, name: need.name, lender, grams })
 }
 
+// Half the time it's just a gram more, which would usually still fit.
 fn Season.reweigh(edit self, thing: Thing) {
-  (caller, grams) = (@caller_for(thing.lender), @grams(1, 4))
+  caller = @caller_for(thing.lender)
+  grams = if @rng.below(2) == 0 { thing.grams + 1 } else { @grams(1, 4) }
   changing = Server.loans.change(thing.id, Edit.of(weighing(thing.grams), weighing(grams)))
   _ = @ask(caller.client, changing, @may_edit(caller, thing.lender, thing.trip)) else return
   carrier = if grams > thing.grams { none } else { thing.carrier }
@@ -445,7 +448,14 @@ fn Season.undo(edit self, trip: Outing) {
   expect changed == @model.undo_start_over(trip.id)
   for thing in @model.things.filter(it => it.trip == trip.id and it.carrier is none) {
     hiker = before.earlier_carrier(thing) else continue
-    @risks.add(if @model.may_carry(hiker, thing) { :undone_without_room } else { :undone })
+    fits = @model.places_on(trip.id).any(it => it.hiker == hiker and @model.room(it) >= thing.grams)
+    if not @model.may_carry(hiker, thing) {
+      @risks.add(:undone)
+    } else if not before.has_got_heavier(thing) {
+      @risks.add(:undone_without_room)
+    } else if fits {
+      @risks.add(:undone_when_heavier)
+    }
   }
 }
 

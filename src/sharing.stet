@@ -22,7 +22,7 @@ pub fn plan_to_remember(db: State, trip_id: Str) -> EarlierPlan {
     if item.carrier?.hiker_id is some(hiker_id) { hiker_ids[item_id] = hiker_id }
   }
 
-  EarlierPlan { hiker_ids }
+  EarlierPlan { hiker_ids, grams: Map.of(items, ((id, item)) => (id, item.grams)) }
 }
 
 // Returns how many items changed carrier.
