@@ -1,13 +1,7 @@
 # Notes
 
 ## Open questions about the spec
-- **What should "Undo start over" do with gear that its earlier carrier can no longer take?** The
-  ticket gives everything back, but since the "Start over" a hiker may have less room, be staying
-  home or be gone, and an item may be heavier or for adults only. Rules 1 and 11 come first, so that
-  gear is left unplaced and the rest goes back. The undo could be refused instead.
-- **Should an undo give back a loan that has got heavier?** It does if there's room, as the ticket
-  says, though the edit itself always unplaces it. If there isn't, the hiker sheds gear as usual, and
-  that may be another item.
+There are none.
 
 ## Who may see and do what
 - **A visitor** can sign in or create an account, and sees nothing else.
@@ -42,6 +36,9 @@
 14. Whatever someone has typed can be read whole, on a phone and at a desk, and never makes the page
     wider than the screen.
 15. Gear only becomes "Back home" when a person ticks it off.
+16. An undo never gives back a loan that has got heavier since its "Start over". The one exception is
+    a plan that an older release remembered without its weights, where such a loan goes back as any
+    other does.
 
 ## Other rules that people will notice
 - A trip has left once a leader presses "We've set off" on its first day, by Swedish time, or else
@@ -86,6 +83,9 @@
 - An undo is never refused for the gear's sake. An item is unplaced if its earlier carrier has been
   removed, is staying home, or is a child and it's now adults only. A hiker who no longer has room for
   the rest sheds gear as they would for a lower limit.
+- An undo also leaves unplaced a loan that weighs more than it did at the "Start over", even if it
+  would fit or has been placed since. It takes no room from the others. One that weighs the same again,
+  or less, goes back as usual.
 - A lower limit, a heavier pack or staying home is never refused for the gear's sake. The hiker sheds
   the lightest item that's enough, or else their heaviest, until they're within their limit.
 - An own pack that's over the limit by itself is saved, and shown as over.

@@ -247,7 +247,7 @@ pub spec fn State.has_plan(self, trip_id: Str, plan: EarlierPlan) -> Bool {
     }
 }
 
-spec fn State.has_got_heavier(self, item_id: Str, earlier: EarlierPlan) -> Bool {
+pub spec fn State.has_got_heavier(self, item_id: Str, earlier: EarlierPlan) -> Bool {
   @items.row(item_id) is some(item) and earlier.grams.get(item_id) is some(was) and item.grams > was
 }
 
@@ -267,8 +267,8 @@ pub spec fn State.keeps_other_trips_gear(self, was: State, trip_id: Str) -> Bool
   }
 }
 
-// Whoever has any of the trip's gear is the hiker who had it, and may still carry it. None of it has
-// got heavier.
+// Whoever has any of the trip's gear is the hiker who had it, and may still carry it. None of it
+// has got heavier.
 pub spec fn State.has_only_earlier_carriers(self, trip_id: Str, earlier: EarlierPlan) -> Bool {
   every id: Text {
     if @items.row(id) is some(item) and item.trip_id == trip_id and item.carrier is some(carrier) {

@@ -84,9 +84,9 @@ test "the server agrees with a plain school, whatever is asked in whatever order
 
 // Otherwise the test above could pass without ever getting as far as a return or a removal.
 test "the drawn seasons have every kind of request both accepted and refused" with scenarios {
-  set_time_limit(5m)
+  set_time_limit(10m)
   var answers = Set<(Step, Bool)>(), risks = Set<Risk>()
-  for seed in 0..16 {
+  for seed in 0..24 {
     play(() => {
       season = play_season(seed)
       for answer in season.answers { answers.add(answer) }
@@ -120,7 +120,12 @@ fn play_season(seed: Int) -> Season {
   for place in copy season.model.places { season.weigh_pack(place) }
 
   bag = Step.all.flat_map(step => List.filled(step.odds, step))
-  detour = if season.rng.below(3) > 0 { season.detour() } else { [] }
+  detour = match season.rng.below(6) {
+    0 => []
+    1 => early_departure
+    else => season.detour()
+  }
+
   for step in detour + List.filled_by(100, _ => season.one_of(bag) else never) {
     season.take_watched_step(step)
     season.check_what_is_shown(Caller { client: season.leader, family: none })
@@ -144,6 +149,9 @@ fn Season.detour(edit self) -> List<Step> {
   for _ in 0..8 { steps.push(@one_of(upsets) else never) }
   steps + [:reweigh, :undo]
 }
+
+// Nor is there often still marked gear on an adult by the time that a trip leaves.
+const early_departure: List<Step> = [:mark, :mark, :place_rest, :set_off, :change_age, :change_age]
 
 // Weights are whole kilograms and sometimes a gram more, so ties and near misses are common.
 fn Season.grams(edit self, least_kg: Int, most_kg: Int) -> Int {

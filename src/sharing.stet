@@ -49,8 +49,17 @@ pub fn restore(edit db: State, trip_id: Str, earlier: EarlierPlan) -> Int {
       }
     }
 
+    theirs = items.filter(((id, item)) => earlier.hiker_for(id, item) == key.1)
     prove key.0 == trip_id
-    db.give_back(key, items.filter(((id, _)) => earlier.hiker_ids.get(id) == key.1))
+    prove every id: Text {
+      if (old db).items.row(id) is some(item) and item.trip_id == trip_id {
+        earlier.hiker_ids.get(id) != key.1
+          or db.has_got_heavier(id, earlier)
+          or theirs.has((id, item))
+      }
+    }
+
+    db.give_back(key, theirs)
   }
 
   items.count(((id, was)) => db.items.get(id)?.carrier != was.carrier)

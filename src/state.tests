@@ -2,6 +2,7 @@
 // rule were weakened or removed.
 import time
 import ./rows { Age }
+import ./sharing
 
 const liv: PackKey = ("lake", "liv")
 const livs_pack = Pack { limit: 5000, own_grams: 3000 }
@@ -292,6 +293,16 @@ test "an item can be handed again to the hiker whom it fills, but no more can" {
   expect db.load(liv) == 2000
   db.items.insert("match", Item { ..stove, grams: 1, carrier: none })
   expect db.hand_to("match", "liv") fails e and e.message == "Liv doesn't have room for that."
+}
+
+test "a plan that was remembered with no weights gives back any loan that fits" {
+  (grams, carrier) = each((2000, some("liv")), (2001, none))
+  var db = sample_state(), hiker_ids = Map<Text, Text>()
+  hiker_ids["stove"] = "liv"
+  db.reweigh("stove", 1000)
+  db.reweigh("stove", grams)
+  _ = sharing.restore(edit db, "lake", EarlierPlan { hiker_ids })
+  expect db.item("stove").carrier?.hiker_id == carrier
 }
 
 // Weights are in half kilograms, so that exact fits are common.

@@ -100,7 +100,8 @@ view ShareButtons(trip: ListedTrip) {
 
   fn undo_start_over() {
     detail = "Each item goes back to whoever had it before the latest “Start over”, if they can "
-      + "still carry it. The rest is unplaced, and what's been moved by hand since is undone too."
+      + "still carry it and it hasn't got heavier. The rest is unplaced, and what's been moved by "
+      + "hand since is undone too."
     if await dialog.confirm(
       "Bring back the earlier plan?",
       detail: detail,
