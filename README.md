@@ -6,9 +6,9 @@ A leader lists the gear and sets each hiker's limit. Parents say what they can l
 
 Until a trip leaves, a leader has two controls over who gets what. **"Adults only"**, in a need's menu on the gear list, keeps that gear off children and has it placed before the rest. **"Own gear first"**, beside the buttons for sharing out, gives an item to its lender's own family if one of them may carry it and has room. "To hand over" counts the items that another family carries, so that plans can be compared.
 
-If a new plan is worse, **"Undo start over"** brings back the one from just before the latest "Start over", with the moves that had been made by hand. It goes back one step, and is offered until it's used or the trip leaves. The limits and the marks still hold, so an item that its earlier carrier can no longer take is left unplaced.
+If a new plan is worse, **"Undo start over"** brings back the one from just before the latest "Start over", with the moves that had been made by hand. It goes back one step, and is offered until it's used or the trip leaves. The limits and the marks still hold, so an item that its earlier carrier can no longer take is left unplaced. So is a loan that has got heavier.
 
-On a trip's first day, a leader presses "We've set off", which closes the lists and begins the reminders. From then on, under "Who carries", they can also record that a family has an item, as when it goes home in their car.
+On a trip's first day, a leader presses "We've set off", which closes the lists and begins the reminders. From then on, under "Who carries", they can also record that a family has an item, as when it goes home in their car. If a hiker is removed, what they carried is recorded as being with their family.
 
 **If nobody presses the button, the trip only leaves at midnight, and until then who has an item can be forgotten.** Staying home takes gear off its carrier, after a warning. So can a heavier pack or loan, a lower limit, a withdrawn loan, "Start over" or undoing it, a new "Adults only" mark, changing an adult to a child or a removal, with no such warning. Once the trip has left, a leader can record who has it, if the loan is still there.
 
@@ -42,8 +42,8 @@ Everyone sees which gear is marked **"Adults only"**, and which hikers are adult
 
 Parents aren't sent the plan that's remembered for **"Undo start over"**, or told that there is one, but they may remember their own part of it:
 - If their item goes back, that hiker still has room for it. That doesn't say who has the most.
-- If it's left unplaced, they can guess that the hiker's room shrank, that the hiker isn't coming, or that other gear of the hiker's got heavier.
-- A lender who makes loans heavier between a "Start over" and its undo can test those weights against the earlier carrier's room. It takes a leader to do both, each time.
+- If it's left unplaced and hasn't got heavier, they can guess that the hiker's room shrank, or that the hiker isn't coming.
+- A loan that has got heavier never goes back, so it tells its lender nothing about the hiker's room. The exception is a plan that an older release remembered, which has no weights.
 
 Of a hiker's figures, the plan goes by room alone, so it doesn't tell a 5 kg limit with a 3 kg pack from a 9 kg limit with a 7 kg one. But the limit is at least the room, and someone who knows what the pack weighs can add the two.
 
@@ -62,7 +62,8 @@ So these are only tested, for all the rules below:
 - No more is lent than is needed, so two families can't both fill the last need.
 - A loan stays with its need, and a need that has loans keeps its name.
 - A trip that has left, by the button or at midnight, can't be reopened.
-- From then on, gear that's owed keeps its lender, and is with a hiker or a family until it's ticked off. Meanwhile the trip, that hiker and the two families can't be removed. A leader can change who has it, and if that's the lender's own family, nothing is owed. Which gear counts as owed, that only a person's tick marks it as home, and the reminders are only tested.
+- From then on, gear that's owed keeps its lender, and is with a hiker or a family until it's ticked off. Meanwhile the trip, that hiker and the two families can't be removed. A leader can change who has it, and if that's the lender's own family, nothing is owed. Which gear counts as owed, and the reminders, are only tested.
+- A change that ticks gear off, or takes a tick back, changes nothing else about the families, hikers, trips, packs or gear. So a removal, a move or an edit can't make anything "Back home". That the request for a tick changes just the one that was asked for is only tested.
 - Gear can be with a family, and on nobody's back, only once its trip has left.
 - A hiker and their pack always belong to the same family, and gear that's handed to the hiker is recorded as being with that family.
 - A parent can't set a limit, hand out gear, say that a family has it, or set off. Nor can they change a family, a trip, a need, "Adults only", "Own gear first" or the plan that an undo brings back.
@@ -73,6 +74,7 @@ Four changes keep these rules by checking first, and panic and save nothing if t
 **Proved of setting off and taking gear home**
 - "We've set off" is refused before the first day. When it's accepted, the trip has left and no item has changed. For a trip that has already left, it's accepted and changes nothing.
 - When a leader records that a family has an item, it's with that family and no hiker, and every loan is otherwise as it was. Refusing an item that's ticked off is only tested.
+- Removing a hiker takes all that they carry out of their packs, and changes no other loan. Each item is then with their family if its trip has left, and otherwise unplaced, and its tick is as it was.
 
 **Proved of "Adults only" and "Own gear first"**
 - Neither can be changed once the trip has left. A change that's accepted is saved as asked. Copying them to a new trip is only tested.
@@ -84,13 +86,14 @@ Four changes keep these rules by checking first, and panic and save nothing if t
 - After "Place the rest" or "Start over", every loan is still there, and only its carrier may have changed. An item is unplaced only if nobody who may carry it has room.
 - "Place the rest" leaves alone what has a carrier, "Start over" first takes everything off, and neither touches another trip's gear.
 - Adults-only items are placed first and then the rest, each group heaviest first. Each goes to whoever has the most room left of those who may carry it. With "Own gear first", that's chosen among the lender's family, if one of them may carry it and has room. This is proved of the step that places the gear and saves it. That the buttons run that step with all of the trip's hikers at once, and how ties are broken, are only tested.
-- The plan that a leader is sent has every loan, with its mark, and with whoever has it or as unplaced. The families' lists are only tested.
+- The plan that a leader is sent has every loan, with its mark and its tick, and with whoever has it or as unplaced. The families' lists are only tested.
 
 **Proved of undoing "Start over"**
-- "Start over" remembers just who carried each of the trip's items, in place of any earlier plan. "Place the rest" leaves what's remembered alone. That a leader's other changes do too, and that a new trip has nothing to undo, are only tested.
+- "Start over" remembers just who carried each of the trip's items, and what each weighed, in place of any earlier plan. "Place the rest" leaves what's remembered alone. That a leader's other changes do too, and that a new trip has nothing to undo, are only tested.
 - A leader's undo is accepted just when a plan is remembered and the trip hasn't left, and it uses that plan up. Who is offered the button is only tested.
 - It changes nothing else but who carries what, and only on its own trip. Every loan is still there, with its earlier carrier or with nobody.
-- An item that had a carrier is left without one only if that hiker is no longer on the trip, may not carry it, or has no room for it beside what they got back. Which items a hiker sheds is only tested.
+- A loan that weighs more than the plan remembers is left with nobody. A plan that an older release saved remembers no weights, so this says nothing of it.
+- Any other item that had a carrier is left without one only if that hiker is no longer on the trip, may not carry it, or has no room for it beside what they got back. Which items a hiker sheds is only tested.
 
 **Proved of privacy**
 - A hiker's limit, their pack's weight and whether they're coming reach other families only through the plan. While who carries what stays the same, changing those makes no difference to what another family gets from the seven queries about the school. src/privacy.stet lists them, and a new one has to be added there. How long a reply takes isn't covered.
@@ -106,7 +109,9 @@ Four changes keep these rules by checking first, and panic and save nothing if t
 - That a family isn't told where other families' gear is. In the drawn seasons, a request that changes nothing that a family may know has to leave its replies from those seven queries just as they were.
 - Accounts, dates, races, lost replies, crashes and screens that are out of date.
 - The order of names.
-- Everything on the page. What's printed is read in Chromium, which the tests therefore need.
+- Everything on the page. Its layout is measured in Chromium, which the tests therefore need, and in no other browser.
+- That typed text is shown whole and fits the screen. src/reading.tests fills every field, and measures the screens, menus and questions at 390 and 1440 px. A one-line field scrolls while it's edited.
+- How the lists are split into sheets. test/sheets.mjs prints them to A4 from the built server, and reads each sheet. A browser that doesn't repeat a table's header on paper would name the family on its first sheet only.
 
 ## Reading the code
 Start in src/ with rows.stet (what's saved), state.stet and rules.stet (what every change is held to), access.stet (who may see what) and placing.stet (who carries what). facts.stet and privacy.stet are only for the proofs. The screens are in site/src/. The .tests files share the small school in src/school.tests.
