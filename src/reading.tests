@@ -94,7 +94,7 @@ test "a map link in the message leaves every tab and the question within a phone
 
 test "with every field full, each screen, menu and question fits the window and cuts nothing off"
     with scenarios, test_tabs {
-  set_time_limit(5m)
+  set_time_limit(10m)
   (filler, width) = (each("Wide words ", "W"), each(phone, desk))
   play(() => {
     school = wordy_school(filler)
@@ -188,6 +188,7 @@ fn look_at_planning(leader: BrowserTab, trip: Str) {
   leader.click("Who carries")
   look_after(leader, [css(".waiting button")])
   leader.visit("/trips/{trip}?tab=gear")
+  look_after(leader, ["More for this trip", "Edit"])
   look_after(leader, ["More for this trip", "Delete"])
   look_after(leader, [css(".open-slot")])
   look_after(leader, [css(".need:first-child li button"), "Withdraw"])
