@@ -137,7 +137,7 @@ main > header.banner {
 /* A family's list */
 .family-list { display: grid; gap: 1rem; margin-block-end: 1rem; counter-reset: step }
 .sheet-title { grid-column: 1 / -1 }
-.sheet-title > h2 { font-size: 1.4rem }
+.sheet-title > h2 { margin: 0; font-size: 1.4rem }
 @media screen { .sheet-trip, .sheet-message { display: none } }
 .family-list > .card { align-self: start; margin: 0 }
 .step { display: flex; align-items: center; gap: 0.6rem; font-size: 1.1rem }
