@@ -157,5 +157,6 @@ async function signedIn(send) {
   await send("Emulation.setLocaleOverride", { locale: "en-US" })
   await visit("/", ".sign-in")
   await call("account/sign_in", admin)
+  await visit("/", ".shell") // The signed-out page might reload itself in the middle of a call.
   return { call, print, run }
 }
