@@ -84,8 +84,8 @@ export mutation share_out(
   left_over
 }
 
-// Brings back the plan from just before the latest "Start over", as far as the limits, the marks and
-// the loans' weights still allow. Returns how many items changed carrier.
+// Brings back the plan from just before the latest "Start over", as far as the limits, the marks
+// and the loans' weights still allow. Returns how many items changed carrier.
 export mutation undo_start_over(_: Staff, edit db: State, edit tx: Tx, trip_id: Text) -> Int {
   // It's never refused for the gear's sake.
   claim succeeds

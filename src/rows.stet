@@ -86,7 +86,7 @@ pub fn Item.needs_carrier(self) -> Bool { @carrier is none and not @is_returned 
 // Who carried what just before a "Start over", and what it weighed. It may name loans and hikers
 // that have since gone.
 pub data EarlierPlan {
-  hiker_ids: Map<Text, Text>,  // By item id. An item that had no carrier isn't here.
+  hiker_ids: Map<Text, Text>,       // By item id. An item that had no carrier isn't here.
   grams: Map<Text, Grams> = Map(),  // By item id. It's empty in a plan that an older release saved.
 }
 
