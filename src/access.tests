@@ -6,7 +6,8 @@ import ./account { joined, signed_in }
 import ./main { play }
 import ./people { invited }
 import ./school {
-  Household, first_weight, household, lending, packed_school, reweighed, trip_on, weighing,
+  Household, first_weight, household, lending, packed_school, reweighed, trip_on, until_home_again,
+  weighing,
 }
 import ./families { FamilyDetails }
 import ./hikers { HikerDetails }
@@ -51,9 +52,8 @@ test "only a leader can tell what a member's email address is" with scenarios {
       Server.loans.change(school.gear("Tent").id, Edit.of(weighing(2500), weighing(2400)))
     )
     school.share_out()
-    canoe = copy bo.send(Server.needs.list(school.trip))[2].loans[0]
-    bo.send(Server.loans.withdraw(Seen.of(canoe)))
-    wait(72h)
+    bo.send(Server.loans.withdraw(Seen.of(school.loan("Canoe", shown_to: bo))))
+    wait(until_home_again)
     bo.send(Server.returns.set_returned(school.gear("Tent").id, true))
   })
 }

@@ -13,6 +13,7 @@ import ./returns
 import ./rows { Age }
 import ./school {
   School, first_weight, lending, packed_school, reweighed, school_with_axe, trip_on,
+  until_first_morning,
 }
 import ./trips
 
@@ -25,7 +26,7 @@ fn marked_and_shared() -> School {
 }
 
 fn set_off(school: School) {
-  wait(22h)
+  wait(until_first_morning)
   school.leader.send(Server.trips.set_off(school.trip, Seen.of(0)))
 }
 
@@ -114,7 +115,7 @@ test "a mark takes only that need's loans off children, and outlasts an edit" wi
     expect school.who_has_what() == "Tent: Nils Berg, Stove: Cia Falk, Axe: nobody, Saw: Cia Falk"
     expect school.pack("Liv").room == 2000
 
-    axes = copy school.leader.send(Server.needs.list(school.trip))[2]
+    axes = school.need("Axe")
     more = Edit.of(axes.details, NeedDetails { name: "Axe", wanted: 2 })
     _ = school.leader.send(Server.needs.change(axes.id, more))
     expect school.leader.send(moving(school, "Axe", "Liv")) fails e
@@ -142,8 +143,7 @@ test "once the trip has left, their family has that gear, and ticks stay"
 
     // She also has the axe on a trip that hasn't left.
     next = School { ..school, trip: school.leader.send(Server.trips.add(trip_on(9), school.trip)) }
-    axes = copy next.leader.send(Server.needs.list(next.trip))[2]
-    _ = next.ek.parent.send(lending(next.ek, axes.id, "Axe", 1000))
+    _ = next.ek.parent.send(lending(next.ek, next.need("Axe").id, "Axe", 1000))
     cia = next.pack("Cia").hiker_id
     _ = next.leader.send(Server.packs.set_own_weight(cia, next.trip, first_weight(9000)))
     next.share_out()

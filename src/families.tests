@@ -59,8 +59,9 @@ test "a parent who is taken out of their family sees no more" with scenarios {
   play(() => {
     leader = signed_in("admin")
     berg = household(leader, "Berg", "Ann", "Nils")
-    saved = copy berg.parent.send(Server.families.list())[0].details
-    _ = leader.send(Server.families.change(berg.id, Edit.of(saved, FamilyDetails { name: "Berg" })))
+    [saved] = berg.parent.send(Server.families.list()) else never
+    change = Edit.of(saved.details, FamilyDetails { name: "Berg" })
+    _ = leader.send(Server.families.change(berg.id, change))
     expect berg.parent.send(Server.families.list()) fails e and e.kind is :forbidden
   })
 }
@@ -81,7 +82,8 @@ test "withdrawing an invitation takes that parent out of their family" with scen
     ann = leader.send(Server.people.list()).first_where(it => it.is_invited) else never
     id = leader.send(Server.families.add(FamilyDetails { name: "Berg", parent_ids: [ann.id] }))
     leader.send(Server.people.withdraw(ann.id))
-    expect leader.send(Server.families.list())[0].parents.is_empty()
+    [bergs] = leader.send(Server.families.list()) else never
+    expect bergs.parents.is_empty()
     expect leader.send(Server.families.add_parent(id, ann.id)) fails e
       and e.message == "That parent's account has been deleted."
   })

@@ -85,9 +85,9 @@ test "a parent who is taken out of the family whose list they chose gets their o
     with scenarios, test_tabs {
   play(() => {
     school = packed_school()
-    ann_id = copy school.leader.send(Server.families.list())[0].details.parent_ids[0]
+    just_ann = school.family("Berg").details.parent_ids
     (hers, not_hers) =
-      (FamilyDetails { name: "Alm", parent_ids: [ann_id] }, FamilyDetails { name: "Alm" })
+      (FamilyDetails { name: "Alm", parent_ids: just_ann }, FamilyDetails { name: "Alm" })
     alm = school.leader.send(Server.families.add(hers))
     tab = school.berg.parent.open_tab("/trips/{school.trip}")
     tab.type("Whose list", "Alm")
@@ -102,9 +102,9 @@ test "the lists that are shown are those that the menu names, as families come a
   set_time_limit(2m)
   play(() => {
     school = small_school()
-    ann_id = copy school.leader.send(Server.families.list())[0].details.parent_ids[0]
+    just_ann = school.family("Berg").details.parent_ids
     for name in ["Alm", "Falk"] {
-      _ = school.leader.send(Server.families.add(FamilyDetails { name, parent_ids: [ann_id] }))
+      _ = school.leader.send(Server.families.add(FamilyDetails { name, parent_ids: just_ann }))
     }
 
     tab = school.berg.parent.open_tab("/trips/{school.trip}")
@@ -117,7 +117,7 @@ test "the lists that are shown are those that the menu names, as families come a
       }
 
       if family.id != school.berg.id and rng.below(3) > 0 {
-        parent_ids: List<Text> = if family.is_mine { [] } else { [ann_id] }
+        parent_ids: List<Text> = if family.is_mine { [] } else { just_ann }
         change = Edit.of(family.details, FamilyDetails { ..family.details, parent_ids })
         _ = school.leader.send(Server.families.change(family.id, change))
         wait(4s)

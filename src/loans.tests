@@ -2,7 +2,6 @@ import tasks
 import test_tabs { css }
 import server/scenarios { becomes_true, wait }
 import ./main { play }
-import ./needs
 import ./school { household, lending, small_school, weighing }
 
 test "a parent lends a stove, corrects its weight and withdraws it" with scenarios, test_tabs {
@@ -93,7 +92,7 @@ test "a parent can't lend, edit or withdraw for another family" with scenarios {
     school = small_school()
     (stove, tents) = (school.borrow(school.berg, "Stove", 900), school.ask_for("Tent"))
     bo = school.ek.parent
-    seen = Seen.of(bo.send(Server.needs.list(school.trip))[0].loans[0])
+    seen = Seen.of(school.loan("Stove", shown_to: bo))
     expect bo.send(lending(school.berg, tents, "Tent", 3000)) fails e and e.kind is :forbidden
     expect bo.send(Server.loans.change(stove, Edit.of(weighing(900), weighing(1)))) fails e
       and e.kind is :forbidden

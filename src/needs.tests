@@ -3,7 +3,6 @@ import server/scenarios
 import ./loans
 import ./main { play }
 import ./school { lending, packed_school, small_school }
-import ./trips
 
 test "a leader lists gear, edits it and removes it" with scenarios, test_tabs {
   play(() => {
@@ -31,7 +30,7 @@ test "a need isn't lowered below its loans, or removed with loans unseen" with s
   play(() => {
     school = small_school()
     (leader, tents) = (school.leader, school.ask_for("Tent", 2))
-    stale = copy leader.send(Server.needs.list(school.trip))[0]
+    stale = school.need("Tent")
     for family in [school.berg, school.ek] {
       _ = family.parent.send(lending(family, tents, "Tent", 3000))
     }
@@ -41,8 +40,8 @@ test "a need isn't lowered below its loans, or removed with loans unseen" with s
       and e.message == "2 have been lent already. Withdraw a loan first."
     expect leader.send(Server.needs.remove(Seen.of(stale))) fails e
       and e.code == "changed_elsewhere"
-    leader.send(Server.needs.remove(Seen.of(leader.send(Server.needs.list(school.trip))[0])))
-    expect leader.send(Server.trips.one(school.trip)).progress.lent == 0
+    leader.send(Server.needs.remove(Seen.of(school.need("Tent"))))
+    expect school.listed_trip().progress.lent == 0
   })
 }
 
@@ -64,10 +63,10 @@ test "a need keeps its name until its loans are withdrawn" with scenarios, test_
     tab.type("Number", "2")
     tab.type("Note", "With fuel")
     tab.click("Save")
-    stoves = copy ann.send(Server.needs.list(school.trip))[1]
-    expect stoves.details == NeedDetails { name: "Stove", wanted: 2, remark: "With fuel" }
+    stoves = NeedDetails { name: "Stove", wanted: 2, remark: "With fuel" }
+    expect ann.send(Server.needs.list(school.trip)).any(need => need.details == stoves)
 
-    ann.send(Server.loans.withdraw(Seen.of(stoves.loans[0])))
+    ann.send(Server.loans.withdraw(Seen.of(school.loan("Stove", shown_to: ann))))
     tab.click("More for Stove")
     tab.click("Edit")
     tab.type("Name", "Axe")

@@ -118,7 +118,8 @@ test "a lighter item stays put, and a heavier one is unplaced though it fits" wi
     school.share_out()
     (ann, stove) = (school.berg.parent, school.gear("Stove").id)
     _ = ann.send(Server.loans.change(stove, Edit.of(weighing(1500), weighing(1400))))
-    expect school.ek.parent.send(Server.packs.list(school.trip))[0].room == 600
+    [liv] = school.ek.parent.send(Server.packs.list(school.trip)) else never
+    expect liv.room == 600
     _ = ann.send(Server.loans.change(stove, Edit.of(weighing(1400), weighing(1401))))
     expect school.gear("Stove").is_unplaced
   })

@@ -38,8 +38,8 @@ test "whoever prints whichever lists, each sheet and the screen have the trip an
   set_time_limit(5m)
   play(() => {
     school = packed_school()
-    ann_id = copy school.leader.send(Server.families.list())[0].details.parent_ids[0]
-    _ = school.leader.send(Server.families.add(FamilyDetails { name: "Alm", parent_ids: [ann_id] }))
+    just_ann = school.family("Berg").details.parent_ids
+    _ = school.leader.send(Server.families.add(FamilyDetails { name: "Alm", parent_ids: just_ann }))
     with_message = TripDetails { ..trip_on(2), message: "Meet at the gate" }
     _ = school.leader.send(Server.trips.change(school.trip, Edit.of(trip_on(2), with_message)))
     school.share_out()

@@ -7,8 +7,8 @@ import ./account { joined }
 import ./loans
 import ./main { play }
 import ./school {
-  School, childless, first_weight, household, lending, packed_school, returned_school, reweighed,
-  school_with_axe, small_school, weighing,
+  School, childless, household, lending, packed_school, returned_school, reweighed, school_with_axe,
+  small_school, until_home_again, weighing,
 }
 
 // Each is a limit and an own pack, which were 5 kg and 3 kg.
@@ -62,7 +62,7 @@ fn try_every_change(school: School) {
 // The stove is still owed at the end, and the tent has been ticked off.
 fn go_and_come_home(school: School) {
   (ann, stove) = (school.berg.parent, school.gear("Stove").id)
-  wait(72h)
+  wait(until_home_again)
   expect ann.send(Server.returns.errands()).size == 2
   for (id, is_returned) in [(stove, true), (stove, false), (school.gear("Tent").id, true)] {
     ann.send(Server.returns.set_returned(id, is_returned))
@@ -90,7 +90,7 @@ test "a family can't tell who carries gear that it neither lends nor carries" wi
       () => change_livs_pack(school, (9000, 3000)),
     )
     school.share_out()
-    if has_left { wait(72h) }
+    if has_left { wait(until_home_again) }
     _ = school.berg.parent.post_call(Server.returns.set_returned(tent, true))
     _ = school.berg.parent.post_call(
       Server.loans.change(tent, Edit.of(weighing(2000), weighing(1)))
@@ -115,9 +115,7 @@ test "a family can't tell which other family has taken gear home" with scenarios
       () => school.leader.post_call(Server.plan.leave_with(Seen.of(tent), other)),
     )
     _ = ann.post_call(Server.returns.set_returned(tent.id, true))
-    _ = ann.post_call(
-      Server.loans.withdraw(Seen.of(ann.send(Server.needs.list(school.trip))[3].loans[0]))
-    )
+    _ = ann.post_call(Server.loans.withdraw(Seen.of(school.loan("Tent", shown_to: ann))))
     ann.send(Server.returns.set_returned(school.gear("Stove").id, true))
   })
 }

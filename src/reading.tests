@@ -10,7 +10,7 @@ import ./loans { LoanDetails }
 import ./main { play }
 import ./needs { NeedDetails }
 import ./people
-import ./school { Household, School, school_with_plan, trip_on, weighing }
+import ./school { Household, School, school_with_plan, trip_on, until_first_morning, weighing }
 import ./trips { TripDetails }
 
 const phone = 390
@@ -55,7 +55,7 @@ test "a long label is whole on each list, and in the reminder" with scenarios, t
 
     name = "Tyresta nationalpark, Stensjöns lägerplats"
     _ = school.leader.send(Server.trips.change(school.trip, Edit.of(trip_on(2), trip_on(2, name))))
-    wait(22h)
+    wait(until_first_morning)
     school.set_off()
     ann.visit("/")
     expect whole_rows(ann, "{name} · {label}") == 1
@@ -79,7 +79,7 @@ test "a map link in the message leaves every tab and the question within a phone
       }
     }
 
-    wait(22h)
+    wait(until_first_morning)
     tab = open_at(phone, school.leader, "/trips/{school.trip}")
     tab.click("We've set off")
     for part in [role(:heading, "Have you set off for Tyresta?"), "Cancel", "Yes, we've left"] {
@@ -104,7 +104,7 @@ test "with every field full, each screen, menu and question fits the window and 
     look_at_planning(leader, school.trip)
     look_at_every_tab(parent, school.trip)
 
-    wait(22h)
+    wait(until_first_morning)
     leader.visit("/")
     look_after(leader, ["We've set off"])
     school.set_off()

@@ -8,20 +8,19 @@ import ./main { play }
 import ./packs
 import ./plan
 import ./returns
-import ./school { School, packed_school, returned_school, school_with_plan }
+import ./school { School, packed_school, returned_school, school_with_plan, until_first_morning }
 import ./trips
 
 fn removing(school: School, name: Str) -> ExportCall<()> {
-  all = school.leader.send(Server.families.list()).flat_map(family => family.hikers)
-  Server.hikers.remove(Seen.of(all.first_where(hiker => hiker.details.name == name) else never))
+  Server.hikers.remove(Seen.of(school.hiker(name)))
 }
 
 fn removing_the_eks(school: School) -> ExportCall<()> {
-  Server.families.remove(Seen.of(school.leader.send(Server.families.list())[1]))
+  Server.families.remove(Seen.of(school.family("Ek")))
 }
 
 fn deleting_the_trip(school: School) -> ExportCall<()> {
-  Server.trips.remove(Seen.of(school.leader.send(Server.trips.one(school.trip))))
+  Server.trips.remove(Seen.of(school.listed_trip()))
 }
 
 test "a leader removes a hiker, then their family, and then the trip" with scenarios, test_tabs {
@@ -85,11 +84,11 @@ test "what a removed hiker carried is with their family, until a leader names an
     school = school_with_plan()
     (ann, bo) = (school.berg.parent, school.ek.parent)
     school.move("Saw", "Nils")
-    wait(22h)
+    wait(until_first_morning)
     school.set_off()
     expect school.leader.send(removing(school, "Nils")) fails e
       and e.message == "Tent has to go home to Ek first."
-    record(school, "Tent", school.pack("Cia").family_id)
+    record(school, "Tent", school.family("Falk").id)
     school.leader.send(removing(school, "Nils"))
 
     expect loans_of(ann, school.trip) == ["Stove", "For Cia Falk to carry", "Saw", "With Berg"]
@@ -108,7 +107,7 @@ test "a tick outlasts its hiker, and can still be taken back" with scenarios, te
   play(() => {
     school = school_with_plan()
     (ann, bo) = (school.berg.parent, school.ek.parent)
-    wait(22h)
+    wait(until_first_morning)
     school.set_off()
     ann.send(Server.returns.set_returned(school.gear("Saw").id, true))
     leader = school.leader.open_tab("/families")

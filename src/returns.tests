@@ -7,7 +7,9 @@ import ./main { play }
 import ./needs { NeedDetails }
 import ./packs
 import ./plan
-import ./school { lending, packed_school, returned_school, reweighed, weighing }
+import ./school {
+  lending, packed_school, returned_school, reweighed, until_first_evening, weighing,
+}
 
 test "both families are reminded until the gear is home, even weeks later"
     with scenarios, test_tabs {
@@ -114,7 +116,7 @@ test "a hiker who goes home on the first evening is warned that their gear will 
   play(() => {
     school = packed_school()
     school.share_out()
-    wait(34h)  // It's eight in the evening, and Liv has carried the Bergs' stove all day.
+    wait(until_first_evening)  // Liv has carried the Bergs' stove all day.
     bo = school.ek.parent.open_tab("/trips/{school.trip}")
     bo.click("Liv is coming")
     expect bo.screen().contains("If they've already set off with it, cancel")
@@ -130,16 +132,14 @@ test "once a trip has left, its lists can't be changed" with scenarios {
   play(() => {
     school = returned_school()
     (leader, trip, liv) = (school.leader, school.trip, school.ek.child_id)
-    saws = copy leader.send(Server.needs.list(trip))[0]
+    (saws, saw) = (school.need("Saw"), school.loan("Saw", shown_to: leader))
     replies = [
       leader.post_call(Server.needs.add(trip, NeedDetails { name: "Axe" })),
       leader.post_call(Server.needs.change(saws.id, Edit.of(saws.details, saws.details))),
       leader.post_call(Server.needs.remove(Seen.of(saws))),
       leader.post_call(lending(school.ek, saws.id, "Saw", 500)),
-      leader.post_call(
-        Server.loans.change(saws.loans[0].id, Edit.of(weighing(500), weighing(600)))
-      ),
-      leader.post_call(Server.loans.withdraw(Seen.of(saws.loans[0]))),
+      leader.post_call(Server.loans.change(saw.id, Edit.of(weighing(500), weighing(600)))),
+      leader.post_call(Server.loans.withdraw(Seen.of(saw))),
       leader.post_call(Server.packs.set_limit(liv, trip, reweighed(5000, 1))),
       leader.post_call(Server.packs.set_own_weight(liv, trip, reweighed(3000, 5000))),
       leader.post_call(Server.packs.set_coming(liv, trip, false)),

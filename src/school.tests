@@ -4,15 +4,15 @@ import time
 import server/scenarios { TestClient, wait }
 import ../share/weights { Weight }
 import ./account { signed_in }
-import ./families { FamilyDetails }
+import ./families { FamilyDetails, ListedFamily }
 import ./gear { Gear }
-import ./hikers { HikerDetails }
-import ./loans { LoanDetails }
-import ./needs { NeedDetails }
+import ./hikers { HikerDetails, ListedHiker }
+import ./loans { Loan, LoanDetails }
+import ./needs { ListedNeed, NeedDetails }
 import ./packs { ListedPack }
 import ./people { invited }
 import ./plan
-import ./trips { TripDetails }
+import ./trips { ListedTrip, TripDetails }
 
 pub data Household { parent: TestClient, id: Text, child_id: Text }
 
@@ -35,7 +35,12 @@ pub fn household(leader: TestClient, name: Str, parent_name: Str, child: Str) ->
   Household { parent, id, child_id }
 }
 
-// A scene starts on March 1, 2027, just after 10:00 in Sweden.
+// A scene starts on March 1, 2027, just after 10:00 in Sweden. These are counted from then, for a
+// trip that begins the next day.
+pub const until_first_morning = 22h  // 8:00 on March 2
+pub const until_first_evening = 34h  // 20:00 on March 2
+pub const until_home_again = 72h     // 10:00 on March 4
+
 pub fn trip_on(march_day: Int, name: Str = "Tyresta") -> TripDetails {
   TripDetails { name, starts_on: time.Date.of(2027, 3, march_day) else never }
 }
@@ -125,7 +130,7 @@ pub fn School.add_adult(self, family_id: Str, name: Str, limit: Int, own: Int) {
 pub fn returned_school() -> School {
   school = packed_school()
   school.share_out()
-  wait(72h)
+  wait(until_home_again)
   school
 }
 
@@ -136,13 +141,30 @@ pub fn School.move(self, item: Str, hiker: Str) {
 }
 
 pub fn School.set_off(self) {
-  unplaced = @leader.send(Server.trips.one(@trip)).progress.unplaced
+  unplaced = @listed_trip().progress.unplaced
   @leader.send(Server.trips.set_off(@trip, Seen.of(unplaced)))
 }
 
-pub fn School.gear(self, name: Str) -> Gear {
-  all = @leader.send(Server.plan.of_trip(@trip)).gear
-  all.first_where(item => item.name == name) else panic("it hasn't been lent")
+pub fn School.marking(self, name: Str, is_adults_only: Bool = true) -> ExportCall<Int> {
+  Server.needs.set_adults_only(@need(name).id, is_adults_only)
+}
+
+pub fn School.mark(self, names: [Str]) {
+  for name in names { _ = @leader.send(@marking(name)) }
+}
+
+// ## Finding things by name, as the leader is shown them
+
+pub fn School.listed_trip(self) -> ListedTrip { @leader.send(Server.trips.one(@trip)) }
+
+pub fn School.family(self, name: Str) -> ListedFamily {
+  all = @leader.send(Server.families.list())
+  all.first_where(family => family.details.name == name) else panic("there's no such family")
+}
+
+pub fn School.hiker(self, name: Str) -> ListedHiker {
+  all = @leader.send(Server.families.list()).flat_map(family => family.hikers)
+  all.first_where(hiker => hiker.details.name == name) else panic("there's no such hiker")
 }
 
 pub fn School.pack(self, name: Str) -> ListedPack {
@@ -150,18 +172,26 @@ pub fn School.pack(self, name: Str) -> ListedPack {
   all.first_where(pack => pack.name == name) else panic("they aren't on the trip")
 }
 
+pub fn School.need(self, name: Str) -> ListedNeed { need_shown_to(@leader, @trip, name) }
+
+// A loan says whether its reader may change it, so this gives it as that person is shown it.
+pub fn School.loan(self, name: Str, shown_to: TestClient) -> Loan {
+  [only] = need_shown_to(shown_to, @trip, name).loans else panic("there isn't just one")
+  only
+}
+
+fn need_shown_to(reader: TestClient, trip: Str, name: Str) -> ListedNeed {
+  all = reader.send(Server.needs.list(trip))
+  all.first_where(need => need.details.name == name) else panic("it isn't on the list")
+}
+
+pub fn School.gear(self, name: Str) -> Gear {
+  all = @leader.send(Server.plan.of_trip(@trip)).gear
+  all.first_where(item => item.name == name) else panic("it hasn't been lent")
+}
+
 // Gives each item and who has it, heaviest first.
 pub fn School.who_has_what(self) -> Text {
   all = @leader.send(Server.plan.of_trip(@trip)).gear
   all.map(item => Text("{item.name}: {item.holder?.name else "nobody"}")).join(", ")
-}
-
-pub fn School.marking(self, name: Str, is_adults_only: Bool = true) -> ExportCall<Int> {
-  all = @leader.send(Server.needs.list(@trip))
-  need = all.first_where(it => it.details.name == name) else panic("it isn't on the list")
-  Server.needs.set_adults_only(need.id, is_adults_only)
-}
-
-pub fn School.mark(self, names: [Str]) {
-  for name in names { _ = @leader.send(@marking(name)) }
 }

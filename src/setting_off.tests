@@ -3,29 +3,27 @@ import calls { Edit, ExportCall, Seen }
 import tasks
 import test_tabs { css }
 import server/scenarios { becomes_true, kill, start, wait }
-import ./families
 import ./hikers
 import ./loans
 import ./main { play }
-import ./needs
 import ./packs
 import ./plan
 import ./returns
-import ./school { School, packed_school, reweighed, trip_on, weighing }
+import ./school { School, packed_school, reweighed, trip_on, until_first_morning, weighing }
 import ./trips
 
 // The gear is shared out, and it's 8:00 on the trip's first day.
 fn first_morning() -> School {
   school = packed_school()
   school.share_out()
-  wait(22h)
+  wait(until_first_morning)
   school
 }
 
 // The leader has been told that only the canoe has no carrier.
 fn setting_off(school: School) -> ExportCall<()> { Server.trips.set_off(school.trip, Seen.of(1)) }
 
-fn is_open(school: School) -> Bool { school.leader.send(Server.trips.one(school.trip)).is_open }
+fn is_open(school: School) -> Bool { school.listed_trip().is_open }
 
 test "only a leader sets off, on the first day, and after being asked" with scenarios, test_tabs {
   play(() => {
@@ -57,9 +55,9 @@ test "a second press changes nothing, and nor does one after midnight" with scen
   play(() => {
     school = first_morning()
     if each(false, true) { school.leader.send(setting_off(school)) } else { wait(24h) }
-    before = school.leader.send(Server.trips.one(school.trip))
+    before = school.listed_trip()
     school.leader.send(Server.trips.set_off(school.trip, Seen.of(each(0, 1))))
-    expect school.leader.send(Server.trips.one(school.trip)) == before
+    expect school.listed_trip() == before
   })
 }
 
@@ -132,7 +130,7 @@ test "a trip that has set off is closed that evening, even after a restart or to
     bo.set_network(:ok)
     expect becomes_true(15s, () => bo.screen().contains("This trip has already left"))
 
-    stove = copy leader.send(Server.needs.list(trip))[1].loans[0]
+    stove = school.loan("Stove", shown_to: leader)
     for reply in [
       leader.post_call(Server.packs.set_own_weight(liv, trip, reweighed(3000, 5000))),
       leader.post_call(Server.packs.set_limit(liv, trip, reweighed(5000, 3000))),
@@ -145,15 +143,14 @@ test "a trip that has set off is closed that evening, even after a restart or to
     }
 
     for reply in [
-      leader.post_call(Server.trips.remove(Seen.of(leader.send(Server.trips.one(trip))))),
-      leader.post_call(
-        Server.hikers.remove(Seen.of(leader.send(Server.families.list())[1].hikers[0]))
-      ),
+      leader.post_call(Server.trips.remove(Seen.of(school.listed_trip()))),
+      leader.post_call(Server.hikers.remove(Seen.of(school.hiker("Liv")))),
     ] {
       expect reply.contains("Stove has to go home to Berg first.")
     }
 
-    expect school.berg.parent.send(Server.returns.errands())[0].gear.holder?.name == "Liv Ek"
+    errands = school.berg.parent.send(Server.returns.errands())
+    expect errands.first_where(it => it.gear.name == "Stove")?.gear.holder?.name == "Liv Ek"
     family = if each(false, true) { school.berg } else { school.ek }
     family.parent.open_tab("/").click("Stove is returned")
     expect school.gear("Stove").is_returned

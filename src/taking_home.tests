@@ -8,7 +8,7 @@ import ./main { play }
 import ./packs
 import ./plan
 import ./returns
-import ./school { School, childless, packed_school, returned_school }
+import ./school { School, childless, packed_school, returned_school, until_first_evening }
 
 fn leaving(school: School, gear: Str, family_id: Str) -> ExportCall<()> {
   Server.plan.leave_with(Seen.of(school.gear(gear)), family_id)
@@ -71,7 +71,8 @@ test "a family with nobody on the trip takes the tent, and stays until it's retu
 
     leader.send(leaving(school, "Tent", falk))
     bergs = ann.send(Server.plan.of_trip(school.trip))
-    expect bergs.packs[0].shared_grams == 500 and bergs.gear.map(it => it.name) == ["Stove", "Saw"]
+    [nils] = bergs.packs else never
+    expect nils.shared_grams == 500 and bergs.gear.map(it => it.name) == ["Stove", "Saw"]
     expect ann.send(Server.returns.errands()).map(it => it.gear.name) == ["Stove"]
     expect leader.send(removing(school, falk)) fails e
       and e.message == "Tent has to go home to Ek first."
@@ -113,7 +114,7 @@ test "gear that was forgotten on the first evening can be recorded the next day"
   play(() => {
     school = packed_school()
     school.share_out()
-    wait(34h)  // It's eight in the evening, and nobody has pressed "We've set off".
+    wait(until_first_evening)  // Nobody has pressed "We've set off".
     school.ek.parent.send(Server.packs.set_coming(school.ek.child_id, school.trip, false))
     if each(false, true) {  // With Nils at home too, there's no hiker to offer in the menu.
       school.berg.parent.send(Server.packs.set_coming(school.berg.child_id, school.trip, false))

@@ -3,16 +3,16 @@ import calls { Edit, ExportCall, Seen }
 import tasks
 import test_tabs { BrowserTab, css }
 import server/scenarios { TestClient, becomes_true, kill, start, wait }
-import ./families
 import ./hikers { HikerDetails }
 import ./loans
 import ./main { play }
 import ./packs
 import ./people { invited }
 import ./plan
-import ./school { Household, School, hand_made, reweighed, school_with_plan, trip_on, weighing }
+import ./school {
+  Household, School, hand_made, reweighed, school_with_plan, trip_on, until_first_morning, weighing,
+}
 import ./trips
-import ./needs
 
 const nothing_to_undo = `There's no "Start over" to undo.`
 
@@ -96,7 +96,7 @@ test "once the trip has set off, the button is gone and an old page is refused"
   play(() => {
     school = school_with_plan()
     start_over(school)
-    wait(22h)
+    wait(until_first_morning)
     left_open = open_plan(invited("Eva", :leader).0, school.trip)
     left_open.set_network(:offline)  // So her screen isn't brought up to date.
     tab = open_plan(school.leader, school.trip)
@@ -172,7 +172,7 @@ test "a withdrawn loan stays withdrawn, and a new one is unplaced" with scenario
   play(() => {
     school = school_with_plan()
     start_over(school)
-    saw = copy school.berg.parent.send(Server.needs.list(school.trip))[0].loans[0]
+    saw = school.loan("Saw", shown_to: school.berg.parent)
     school.berg.parent.send(Server.loans.withdraw(Seen.of(saw)))
     _ = school.borrow(school.ek, "Rope", 500)
     school.share_out()
@@ -208,7 +208,7 @@ test "a hiker who is staying home or has been removed is given nothing back" wit
   play(() => {
     school = school_with_plan()
     start_over(school)
-    liv = copy school.leader.send(Server.families.list())[1].hikers[0]
+    liv = school.hiker("Liv")
     school.leader.send(
       each(Server.packs.set_coming(liv.id, school.trip, false), Server.hikers.remove(Seen.of(liv)))
     )
