@@ -1,21 +1,17 @@
 // Gear that's marked "Adults only".
-import calls { Edit, ExportCall, Seen }
+import calls { Edit }
 import tasks
 import test_tabs { css }
 import server/scenarios { wait }
-import ./hikers { HikerDetails }
 import ./main { play }
 import ./needs { NeedDetails }
 import ./packs
 import ./people { invited }
-import ./plan
 import ./returns
 import ./rows { Age }
 import ./school {
-  School, first_weight, lending, packed_school, reweighed, school_with_axe, trip_on,
-  until_first_morning,
+  School, first_weight, lending, packed_school, reweighed, school_with_axe, until_first_morning,
 }
-import ./trips
 
 // Cia has the axe and the saw.
 fn marked_and_shared() -> School {
@@ -25,25 +21,10 @@ fn marked_and_shared() -> School {
   school
 }
 
-fn set_off(school: School) {
-  wait(until_first_morning)
-  school.leader.send(Server.trips.set_off(school.trip, Seen.of(0)))
-}
-
-fn moving(school: School, gear: Str, hiker: Str) -> ExportCall<()> {
-  Server.plan.hand_over(Seen.of(school.gear(gear)), school.pack(hiker).hiker_id)
-}
-
-fn making_cia(school: School, age: Age) -> ExportCall<HikerDetails> {
-  cia = school.pack("Cia")
-  was = HikerDetails { name: "Cia", age: cia.age }
-  Server.hikers.change(cia.hiker_id, Edit.of(was, HikerDetails { ..was, age }))
-}
-
 test "a leader marks the axe, which Liv loses and Cia is then given" with scenarios, test_tabs {
   play(() => {
     school = school_with_axe()
-    tab = school.leader.open_tab("/trips/{school.trip}?tab=plan")
+    tab = school.open_plan(school.leader)
     tab.click("Share out the gear")
     expect school.who_has_what() == "Tent: Nils Berg, Stove: Cia Falk, Axe: Liv Ek, Saw: Cia Falk"
     expect tab.is_visible("The heaviest goes first, each to whoever has the most room left.")
@@ -86,7 +67,7 @@ test "marked gear is shared out first, and waits for an adult though a child has
 
     cia = school.pack("Cia").hiker_id
     _ = school.leader.send(Server.packs.set_own_weight(cia, school.trip, reweighed(10_000, 12_200)))
-    tab = school.leader.open_tab("/trips/{school.trip}?tab=plan")
+    tab = school.open_plan(school.leader)
     tab.click("Place the rest")
     expect school.who_has_what() == "Tent: Nils Berg, Stove: Liv Ek, Axe: nobody, Saw: Cia Falk"
     expect tab.texts(css(".waiting :is(b, .badge)")) == ["Axe", "Adults only", "No adult has room"]
@@ -101,7 +82,7 @@ test "with no adult on the trip, none has room, even for what no child could lif
     school = packed_school()
     school.mark(["Canoe", "Saw"])
     school.share_out()
-    tab = school.leader.open_tab("/trips/{school.trip}?tab=plan")
+    tab = school.open_plan(school.leader)
     expect tab.texts(css(".waiting :is(b, .warning)"))
       == ["Canoe", "No adult has room", "Saw", "No adult has room"]
   })
@@ -118,7 +99,7 @@ test "a mark takes only that need's loans off children, and outlasts an edit" wi
     axes = school.need("Axe")
     more = Edit.of(axes.details, NeedDetails { name: "Axe", wanted: 2 })
     _ = school.leader.send(Server.needs.change(axes.id, more))
-    expect school.leader.send(moving(school, "Axe", "Liv")) fails e
+    expect school.move("Axe", "Liv") fails e
       and e.message == "Axe is for adults only, and Liv is a child."
   })
 }
@@ -127,8 +108,8 @@ test "an adult who is changed to a child before the trip loses only the marked g
     with scenarios {
   play(() => {
     school = marked_and_shared()
-    school.leader.send(moving(school, "Stove", "Cia"))
-    _ = school.leader.send(making_cia(school, :child))
+    school.move("Stove", "Cia")
+    _ = school.leader.send(school.changing_age("Cia", :child))
     expect school.who_has_what() == "Tent: Nils Berg, Stove: Cia Falk, Axe: nobody, Saw: nobody"
     expect school.gear("Axe").is_unplaced and school.gear("Saw").is_unplaced
   })
@@ -138,11 +119,12 @@ test "once the trip has left, their family has that gear, and ticks stay"
     with scenarios, test_tabs {
   play(() => {
     school = marked_and_shared()
-    if each(false, true) { set_off(school) } else { wait(48h) }
+    wait(until_first_morning)
+    if each(false, true) { school.set_off() } else { wait(26h) }
     school.berg.parent.send(Server.returns.set_returned(school.gear("Saw").id, true))
 
     // She also has the axe on a trip that hasn't left.
-    next = School { ..school, trip: school.leader.send(Server.trips.add(trip_on(9), school.trip)) }
+    next = school.plan_another()
     _ = next.ek.parent.send(lending(next.ek, next.need("Axe").id, "Axe", 1000))
     cia = next.pack("Cia").hiker_id
     _ = next.leader.send(Server.packs.set_own_weight(cia, next.trip, first_weight(9000)))
@@ -150,7 +132,7 @@ test "once the trip has left, their family has that gear, and ticks stay"
     expect next.who_has_what() == "Axe: Cia Falk"
 
     for age in [Age.child, :adult] {
-      _ = school.leader.send(making_cia(school, age))
+      _ = school.leader.send(school.changing_age("Cia", age))
       expect school.who_has_what() == "Tent: Nils Berg, Stove: Liv Ek, Axe: Falk, Saw: Falk"
       expect school.gear("Saw").is_returned and not school.gear("Axe").is_returned
       expect school.pack("Cia").shared_grams == 0
@@ -164,11 +146,12 @@ test "only a leader changes a mark or the switch, and only until the trip leaves
   play(() => {
     school = marked_and_shared()
     marking = each(school.marking("Axe", false), school.marking("Tent"))
-    switching = Server.trips.set_own_gear_first(school.trip, true)
+    switching = school.putting_own_gear_first()
     expect school.ek.parent.send(marking) fails e and e.kind is :forbidden
     expect school.ek.parent.send(switching) fails e and e.kind is :forbidden
 
-    set_off(school)
+    wait(until_first_morning)
+    school.set_off()
     closed = "This trip has already left, so its lists are closed."
     expect school.leader.send(marking) fails e and e.message == closed
     expect school.leader.send(switching) fails e and e.message == closed
@@ -179,11 +162,12 @@ test "after setting off, marked gear can't go to a child, but any family may hav
     with scenarios {
   play(() => {
     school = marked_and_shared()
-    set_off(school)
+    wait(until_first_morning)
+    school.set_off()
     expect school.pack("Nils").room == 1500
-    expect school.leader.send(moving(school, "Saw", "Nils")) fails e
+    expect school.move("Saw", "Nils") fails e
       and e.message == "Saw is for adults only, and Nils is a child."
-    school.leader.send(Server.plan.leave_with(Seen.of(school.gear("Axe")), school.berg.id))
+    school.leave_with("Axe", "Berg")
     expect school.who_has_what() == "Tent: Nils Berg, Stove: Liv Ek, Axe: Berg, Saw: Cia Falk"
   })
 }
@@ -194,7 +178,7 @@ test "if the axe is moved to a child just as it's marked, it ends up marked and 
     school = school_with_axe()
     school.share_out()
     (other_leader, _) = invited("Eva", :leader)
-    (move, mark) = (moving(school, "Axe", "Nils"), school.marking("Axe"))
+    (move, mark) = (school.moving("Axe", "Nils"), school.marking("Axe"))
     simulate(only: [], () => {
       _ = tasks.map_index(2, i => if i == 0 {
         expect other_leader.post_call(move).status() < 500
@@ -212,7 +196,7 @@ test "the axe ends up marked and unplaced, whether the move or the mark is saved
   play(() => {
     school = school_with_axe()
     school.share_out()
-    (move, mark) = (moving(school, "Axe", "Nils"), school.marking("Axe"))
+    (move, mark) = (school.moving("Axe", "Nils"), school.marking("Axe"))
     is_moved_first = each(false, true)
     if is_moved_first { school.leader.send(move) }
     expect school.leader.send(mark) == 1
@@ -229,7 +213,7 @@ test "if the axe is given to an adult just as she's changed to a child, it ends 
   play(() => {
     school = school_with_axe()
     school.mark(["Axe"])
-    (move, change) = (moving(school, "Axe", "Cia"), making_cia(school, :child))
+    (move, change) = (school.moving("Axe", "Cia"), school.changing_age("Cia", :child))
     simulate(only: [], () => {
       _ = tasks.map_index(2, i => if i == 0 {
         expect school.leader.post_call(move).status() < 500

@@ -4,7 +4,7 @@ import server/scenarios { wait }
 import ./main { play }
 import ./school { school_with_axe }
 
-fn start_over(tab: BrowserTab) {
+fn press_start_over(tab: BrowserTab) {
   tab.click("Start over")
   tab.click("Share again")
 }
@@ -40,13 +40,13 @@ test "the switch moves nothing, and starting over gives families their own gear 
   play(() => {
     school = school_with_axe()
     school.share_out()
-    tab = school.leader.open_tab("/trips/{school.trip}?tab=plan")
+    tab = school.open_plan(school.leader)
     expect not tab.is_checked("Own gear first")
     tab.click("Own gear first")
     expect school.who_has_what() == "Tent: Nils Berg, Stove: Cia Falk, Axe: Liv Ek, Saw: Cia Falk"
     expect tab.has_text(css(".method"), "The heaviest goes first, each to its lender's family if")
 
-    start_over(tab)
+    press_start_over(tab)
     expect school.who_has_what() == "Tent: Nils Berg, Stove: Nils Berg, Axe: Liv Ek, Saw: Cia Falk"
     expect tab.texts(css("[aria-label=Nils] .total")) == ["8 kg of 8 kg"]
     expect to_hand_over(tab) == ["2"]
@@ -59,7 +59,7 @@ test "marked gear goes to its family's own adult, until the switch is off"
     school = school_with_axe()
     school.add_adult(school.ek.id, "Bo", limit: 12_000, own: 10_800)
     school.mark(["Axe", "Saw"])
-    tab = school.leader.open_tab("/trips/{school.trip}?tab=plan")
+    tab = school.open_plan(school.leader)
     tab.click("Own gear first")
     tab.click("Share out the gear")
     expect school.who_has_what() == "Tent: Nils Berg, Stove: Nils Berg, Axe: Bo Ek, Saw: Cia Falk"
@@ -68,7 +68,7 @@ test "marked gear goes to its family's own adult, until the switch is off"
     expect tab.has_text(css(".method"), "to its lender's family if one who may carry it has room")
 
     tab.click("Own gear first")
-    start_over(tab)
+    press_start_over(tab)
     expect school.who_has_what() == "Tent: Nils Berg, Stove: Liv Ek, Axe: Cia Falk, Saw: Cia Falk"
     expect to_hand_over(tab) == ["4"]
     expect tab.has_text(css(".method"), "Adults-only gear is placed first")
@@ -80,7 +80,7 @@ test "a sharing out goes by a switch that's still on its way to the server"
     with scenarios, test_tabs {
   play(() => {
     school = school_with_axe()
-    tab = school.leader.open_tab("/trips/{school.trip}?tab=plan")
+    tab = school.open_plan(school.leader)
     tab.set_network(:late_request(5s))
     tab.click("Own gear first")
     tab.set_network(:ok)

@@ -1,26 +1,18 @@
-import calls { Edit }
 import tasks
 import test_tabs { BrowserTab, css }
 import server/scenarios { kill, start }
-import ./loans
 import ./main { play }
-import ./school { School, packed_school, reweighed, small_school, weighing }
+import ./school { packed_school, reweighed, small_school }
 
 fn carried(tab: BrowserTab, name: Str) -> List<Text> {
   tab.texts(css(".carrier[aria-label={name}] li b"))
-}
-
-// Gives the carrier of the canoe, the tent, the stove and the saw.
-fn carriers(school: School) -> Text {
-  all = school.leader.send(Server.plan.of_trip(school.trip)).gear
-  all.map(item => item.holder?.name else "nobody").join(", ")
 }
 
 test "a leader shares out the gear, and sees each load and what's unplaced"
     with scenarios, test_tabs {
   play(() => {
     school = packed_school()
-    tab = school.leader.open_tab("/trips/{school.trip}?tab=plan")
+    tab = school.open_plan(school.leader)
     expect tab.is_visible("Not shared out yet")
     tab.click("Share out the gear")
     expect tab.is_visible("1 item didn't fit.")
@@ -48,17 +40,17 @@ test "a leader moves gear by hand, and starting over undoes that" with scenarios
   play(() => {
     school = packed_school()
     school.share_out()
-    tab = school.leader.open_tab("/trips/{school.trip}?tab=plan")
+    tab = school.open_plan(school.leader)
     tab.click("Move Tent from Ek")
     expect tab.is_disabled("Liv Ek · 0.5 kg to spare")
     tab.click("Nobody for now")
     tab.click("Move Saw from Berg")
     tab.click("Liv Ek · 0.5 kg to spare")
     tab.click("Place the rest")
-    expect carriers(school) == "nobody, Nils Berg, Liv Ek, Liv Ek"
+    expect school.who_has_what() == "Canoe: nobody, Tent: Nils Berg, Stove: Liv Ek, Saw: Liv Ek"
     tab.click("Start over")
     tab.click("Share again")
-    expect carriers(school) == "nobody, Nils Berg, Liv Ek, Nils Berg"
+    expect school.who_has_what() == "Canoe: nobody, Tent: Nils Berg, Stove: Liv Ek, Saw: Nils Berg"
   })
 }
 
@@ -67,8 +59,8 @@ test "a plan that was made wholly by hand can still be shared out" with scenario
     school = small_school()
     school.weigh_in(school.ek, limit: 5000, own: 3000)
     _ = school.borrow(school.berg, "Saw", 500)
-    school.leader.send(Server.plan.hand_over(Seen.of(school.gear("Saw")), school.ek.child_id))
-    tab = school.leader.open_tab("/trips/{school.trip}?tab=plan")
+    school.move("Saw", "Liv")
+    tab = school.open_plan(school.leader)
     tab.click("Share out the gear")
     expect tab.is_visible("Shared out") and tab.is_disabled("Place the rest")
   })
@@ -80,8 +72,8 @@ test "a hiker whose limit and pack aren't entered is given nothing" with scenari
     school.weigh_in(school.ek, limit: 5000, own: 4900)
     _ = school.borrow(school.ek, "Saw", 500)
     school.share_out()
-    tab = school.leader.open_tab("/trips/{school.trip}?tab=plan")
-    expect carriers(school) == "nobody"
+    tab = school.open_plan(school.leader)
+    expect school.who_has_what() == "Saw: nobody"
     expect tab.has_text(css(".alert"), "Nothing goes to Nils until")
   })
 }
@@ -89,12 +81,11 @@ test "a hiker whose limit and pack aren't entered is given nothing" with scenari
 test "a move is refused if there's no room, or the item has moved since" with scenarios {
   play(() => {
     school = packed_school()
-    (leader, liv, stale) = (school.leader, school.ek.child_id, Seen.of(school.gear("Saw")))
+    stale = school.moving("Saw", "Liv")
     school.share_out()
-    expect leader.send(Server.plan.hand_over(Seen.of(school.gear("Tent")), liv)) fails e
-      and e.message == "Liv doesn't have room for that."
-    expect leader.send(Server.plan.hand_over(stale, liv)) fails e and e.code == "changed_elsewhere"
-    expect carriers(school) == "nobody, Nils Berg, Liv Ek, Nils Berg"
+    expect school.move("Tent", "Liv") fails e and e.message == "Liv doesn't have room for that."
+    expect school.leader.send(stale) fails e and e.code == "changed_elsewhere"
+    expect school.who_has_what() == "Canoe: nobody, Tent: Nils Berg, Stove: Liv Ek, Saw: Nils Berg"
   })
 }
 
@@ -103,12 +94,12 @@ test "a lower limit, a heavier pack or staying home leaves gear unplaced" with s
     school = packed_school()
     school.share_out()
     (trip, nils) = (school.trip, school.berg.child_id)
-    _ = school.leader.send(Server.packs.set_limit(nils, trip, reweighed(8000, 6900)))
-    expect carriers(school) == "nobody, Nils Berg, Liv Ek, nobody"
+    school.change_limit("Nils", 6900)
+    expect school.who_has_what() == "Canoe: nobody, Tent: Nils Berg, Stove: Liv Ek, Saw: nobody"
     _ = school.berg.parent.send(Server.packs.set_own_weight(nils, trip, reweighed(4000, 4401)))
-    expect carriers(school) == "nobody, nobody, Liv Ek, nobody"
+    expect school.who_has_what() == "Canoe: nobody, Tent: nobody, Stove: Liv Ek, Saw: nobody"
     school.ek.parent.send(Server.packs.set_coming(school.ek.child_id, trip, false))
-    expect carriers(school) == "nobody, nobody, nobody, nobody"
+    expect school.who_has_what() == "Canoe: nobody, Tent: nobody, Stove: nobody, Saw: nobody"
   })
 }
 
@@ -116,11 +107,10 @@ test "a lighter item stays put, and a heavier one is unplaced though it fits" wi
   play(() => {
     school = packed_school()
     school.share_out()
-    (ann, stove) = (school.berg.parent, school.gear("Stove").id)
-    _ = ann.send(Server.loans.change(stove, Edit.of(weighing(1500), weighing(1400))))
+    school.reweigh(school.berg, "Stove", 1400)
     [liv] = school.ek.parent.send(Server.packs.list(school.trip)) else never
     expect liv.room == 600
-    _ = ann.send(Server.loans.change(stove, Edit.of(weighing(1400), weighing(1401))))
+    school.reweigh(school.berg, "Stove", 1401)
     expect school.gear("Stove").is_unplaced
   })
 }
@@ -152,6 +142,6 @@ test "the plan survives a crash while it's saved, and a restart" with scenarios 
     expect same_call.send(sharing) == 1
     kill()
     start([])
-    expect carriers(school) == "nobody, Nils Berg, Liv Ek, Nils Berg"
+    expect school.who_has_what() == "Canoe: nobody, Tent: Nils Berg, Stove: Liv Ek, Saw: Nils Berg"
   })
 }

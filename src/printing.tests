@@ -87,7 +87,7 @@ test "after a restart, a new trip copies the marks and the switch, and prints it
     school = school_with_axe()
     leader = school.leader
     school.mark(["Axe"])
-    leader.send(Server.trips.set_own_gear_first(school.trip, true))
+    school.put_own_gear_first()
     kill()
     start([])
 

@@ -165,7 +165,7 @@ test "a family isn't told which of two adults has another's axe, under either co
     (leader, trip) = (school.leader, school.trip)
     school.add_adult(school.ek.id, "Bo", limit: 12_000, own: 10_800)
     school.mark(["Axe", "Saw"])
-    leader.send(Server.trips.set_own_gear_first(trip, true))
+    school.put_own_gear_first()
     bo = school.pack("Bo").hiker_id
     _ = worlds.secretly_either(
       owner: school.ek.parent,

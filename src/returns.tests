@@ -83,14 +83,13 @@ test "a leader ticks gear off, including what changed hands on the trail"
     with scenarios, test_tabs {
   play(() => {
     school = returned_school()
-    school.leader.send(Server.plan.hand_over(Seen.of(school.gear("Saw")), school.ek.child_id))
+    school.move("Saw", "Liv")
     tab = school.leader.open_tab("/trips/{school.trip}")
     expect tab.texts(css(".returns b")).join(", ")
       == "Stove, Liv Ek, Berg, Saw, Liv Ek, Berg, Tent, Nils Berg, Ek"
     tab.click("Saw is back with Berg")
     expect tab.is_visible("2 still to go home")
-    moving = Server.plan.hand_over(Seen.of(school.gear("Saw")), school.berg.child_id)
-    expect school.leader.send(moving) fails e and e.message == "That has already gone home."
+    expect school.move("Saw", "Nils") fails e and e.message == "That has already gone home."
   })
 }
 

@@ -1,5 +1,6 @@
-// The people and the trip that the scenes share.
+// The people, the trip and the requests that the scenes share.
 import calls { Edit, ExportCall, Seen }
+import test_tabs { BrowserTab, css }
 import time
 import server/scenarios { TestClient, wait }
 import ../share/weights { Weight }
@@ -12,6 +13,7 @@ import ./needs { ListedNeed, NeedDetails }
 import ./packs { ListedPack }
 import ./people { invited }
 import ./plan
+import ./rows { Age }
 import ./trips { ListedTrip, TripDetails }
 
 pub data Household { parent: TestClient, id: Text, child_id: Text }
@@ -134,24 +136,91 @@ pub fn returned_school() -> School {
   school
 }
 
+// ## Requests
+// Those whose names have an "-ing" only make the request, for a scene to send as it likes. The
+// others send it too, as the leader unless they're given someone else.
+
+// Gives the same school, going on a trip that's planned from this one.
+pub fn School.plan_another(self, details: TripDetails = trip_on(9)) -> School {
+  School { ..self, trip: @leader.send(Server.trips.add(details, @trip)) }
+}
+
 pub fn School.share_out(self) { _ = @leader.send(Server.plan.share_out(@trip, :the_rest)) }
+pub fn School.start_over(self) { _ = @leader.send(Server.plan.share_out(@trip, :everything)) }
 
-pub fn School.move(self, item: Str, hiker: Str) {
-  @leader.send(Server.plan.hand_over(Seen.of(@gear(item)), @pack(hiker).hiker_id))
+pub fn School.undoing(self) -> ExportCall<Int> { Server.plan.undo_start_over(@trip) }
+pub fn School.undo(self) -> Int { @leader.send(@undoing()) }
+
+pub fn School.moving(self, gear: Str, hiker: Str) -> ExportCall<()> {
+  Server.plan.hand_over(Seen.of(@gear(gear)), @hiker(hiker).id)
 }
 
-pub fn School.set_off(self) {
-  unplaced = @listed_trip().progress.unplaced
-  @leader.send(Server.trips.set_off(@trip, Seen.of(unplaced)))
+pub fn School.move(self, gear: Str, hiker: Str) { @leader.send(@moving(gear, hiker)) }
+
+pub fn School.leaving_with(self, gear: Str, family: Str) -> ExportCall<()> {
+  Server.plan.leave_with(Seen.of(@gear(gear)), @family(family).id)
 }
 
-pub fn School.marking(self, name: Str, is_adults_only: Bool = true) -> ExportCall<Int> {
-  Server.needs.set_adults_only(@need(name).id, is_adults_only)
+pub fn School.leave_with(self, gear: Str, family: Str) { @leader.send(@leaving_with(gear, family)) }
+
+pub fn School.marking(self, need: Str, is_adults_only: Bool = true) -> ExportCall<Int> {
+  Server.needs.set_adults_only(@need(need).id, is_adults_only)
 }
 
 pub fn School.mark(self, names: [Str]) {
   for name in names { _ = @leader.send(@marking(name)) }
 }
+
+pub fn School.putting_own_gear_first(self) -> ExportCall<()> {
+  Server.trips.set_own_gear_first(@trip, true)
+}
+
+pub fn School.put_own_gear_first(self) { @leader.send(@putting_own_gear_first()) }
+
+// The leader has been told that this many items have no carrier.
+pub fn School.setting_off(self, without_carrier: Int = 0) -> ExportCall<()> {
+  Server.trips.set_off(@trip, Seen.of(without_carrier))
+}
+
+pub fn School.set_off(self, without_carrier: Int = 0) {
+  @leader.send(@setting_off(without_carrier))
+}
+
+pub fn School.change_limit(self, hiker: Str, grams: Int) {
+  pack = @pack(hiker)
+  change = Edit.of(pack.limit, some(Weight { grams }))
+  _ = @leader.send(Server.packs.set_limit(pack.hiker_id, @trip, change))
+}
+
+pub fn School.reweigh(self, lender: Household, gear: Str, grams: Int) {
+  item = @gear(gear)
+  change = Edit.of(weighing(item.grams), weighing(grams))
+  _ = lender.parent.send(Server.loans.change(item.id, change))
+}
+
+pub fn School.changing_age(self, hiker: Str, age: Age) -> ExportCall<HikerDetails> {
+  ListedHiker { id, details } = @hiker(hiker)
+  Server.hikers.change(id, Edit.of(details, HikerDetails { ..details, age }))
+}
+
+pub fn School.removing_hiker(self, name: Str) -> ExportCall<()> {
+  Server.hikers.remove(Seen.of(@hiker(name)))
+}
+
+pub fn School.removing_family(self, name: Str) -> ExportCall<()> {
+  Server.families.remove(Seen.of(@family(name)))
+}
+
+pub fn School.removing_trip(self) -> ExportCall<()> { Server.trips.remove(Seen.of(@listed_trip())) }
+
+// ## Screens
+
+// Opens "Who carries".
+pub fn School.open_plan(self, reader: TestClient) -> BrowserTab {
+  reader.open_tab("/trips/{@trip}?tab=plan")
+}
+
+pub fn Household.reminders(self) -> List<Text> { @parent.open_tab("/").texts(css(".errands b")) }
 
 // ## Finding things by name, as the leader is shown them
 

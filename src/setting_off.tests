@@ -1,9 +1,8 @@
 // A leader says that a trip has set off.
-import calls { Edit, ExportCall, Seen }
+import calls { Edit, Seen }
 import tasks
 import test_tabs { css }
 import server/scenarios { becomes_true, kill, start, wait }
-import ./hikers
 import ./loans
 import ./main { play }
 import ./packs
@@ -12,18 +11,13 @@ import ./returns
 import ./school { School, packed_school, reweighed, trip_on, until_first_morning, weighing }
 import ./trips
 
-// The gear is shared out, and it's 8:00 on the trip's first day.
+// The gear is shared out, so only the canoe has no carrier, and the trip is due to leave.
 fn first_morning() -> School {
   school = packed_school()
   school.share_out()
   wait(until_first_morning)
   school
 }
-
-// The leader has been told that only the canoe has no carrier.
-fn setting_off(school: School) -> ExportCall<()> { Server.trips.set_off(school.trip, Seen.of(1)) }
-
-fn is_open(school: School) -> Bool { school.listed_trip().is_open }
 
 test "only a leader sets off, on the first day, and after being asked" with scenarios, test_tabs {
   play(() => {
@@ -33,18 +27,19 @@ test "only a leader sets off, on the first day, and after being asked" with scen
     wait(13h + 58m)  // It's two minutes to midnight in Sweden.
     leader = school.leader.open_tab(address)
     expect not leader.is_visible("We've set off")
-    expect school.leader.send(setting_off(school)) fails e
+    expect school.set_off(without_carrier: 1) fails e
       and e.message == "A trip can't set off before its first day."
 
     expect becomes_true(3m, () => leader.is_visible("We've set off"))
     expect not school.ek.parent.open_tab(address).is_visible("We've set off")
-    expect school.ek.parent.send(setting_off(school)) fails e and e.kind is :forbidden
+    expect school.ek.parent.send(school.setting_off(without_carrier: 1)) fails e
+      and e.kind is :forbidden
 
     leader.click("We've set off")
     expect leader.has_text(css("dialog"), "1 item has no carrier.")
     expect leader.has_text(css("dialog"), "This can't be undone.")
     leader.click("Cancel")
-    expect is_open(school)
+    expect school.listed_trip().is_open
     leader.click("We've set off")
     leader.click("Yes, we've left")
     expect leader.is_visible("In the forest") and not leader.is_visible("We've set off")
@@ -54,9 +49,9 @@ test "only a leader sets off, on the first day, and after being asked" with scen
 test "a second press changes nothing, and nor does one after midnight" with scenarios {
   play(() => {
     school = first_morning()
-    if each(false, true) { school.leader.send(setting_off(school)) } else { wait(24h) }
+    if each(false, true) { school.set_off(without_carrier: 1) } else { wait(24h) }
     before = school.listed_trip()
-    school.leader.send(Server.trips.set_off(school.trip, Seen.of(each(0, 1))))
+    school.set_off(without_carrier: each(0, 1))
     expect school.listed_trip() == before
   })
 }
@@ -70,11 +65,11 @@ test "a leader is asked again if gear loses its carrier while they're deciding"
     school.ek.parent.send(Server.packs.set_coming(school.ek.child_id, school.trip, false))
     wait(4s)
     leader.click("Yes, we've left")
-    expect is_open(school) and leader.screen().contains("has just changed")
+    expect school.listed_trip().is_open and leader.screen().contains("has just changed")
     leader.click("We've set off")
     expect leader.has_text(css("dialog"), "2 items have no carrier.")
     leader.click("Yes, we've left")
-    expect not is_open(school)
+    expect not school.listed_trip().is_open
   })
 }
 
@@ -85,12 +80,12 @@ test "if a hiker stays home just as the trip sets off, only one of the two is sa
     staying = Server.packs.set_coming(school.ek.child_id, school.trip, false)
     simulate(only: [], () => {
       _ = tasks.map_index(2, i => if i == 0 {
-        school.leader.post_call(setting_off(school))
+        school.leader.post_call(school.setting_off(without_carrier: 1))
       } else {
         school.ek.parent.post_call(staying)
       })
 
-      expect is_open(school) == school.gear("Stove").is_unplaced
+      expect school.listed_trip().is_open == school.gear("Stove").is_unplaced
     })
   })
 }
@@ -105,8 +100,7 @@ test "gear isn't forgotten when its carrier goes home on the first evening"
     leader.close()
     wait(12h)
     _ = school.ek.parent.post_call(Server.packs.set_coming(school.ek.child_id, school.trip, false))
-    expect school.berg.parent.open_tab("/").texts(css(".errands b"))
-      == ["Stove: get it back from Liv Ek", "Tent: give it back to Ek"]
+    expect school.berg.reminders() == ["Stove: get it back from Liv Ek", "Tent: give it back to Ek"]
   })
 }
 
@@ -120,7 +114,7 @@ test "a trip that has set off is closed that evening, even after a restart or to
     bo.set_network(:offline)  // So his screen isn't brought up to date.
     bo.hide()
     wait(1h)
-    leader.send(setting_off(school))
+    school.set_off(without_carrier: 1)
     kill()
     start([])
     wait(11h)
@@ -143,8 +137,8 @@ test "a trip that has set off is closed that evening, even after a restart or to
     }
 
     for reply in [
-      leader.post_call(Server.trips.remove(Seen.of(school.listed_trip()))),
-      leader.post_call(Server.hikers.remove(Seen.of(school.hiker("Liv")))),
+      leader.post_call(school.removing_trip()),
+      leader.post_call(school.removing_hiker("Liv")),
     ] {
       expect reply.contains("Stove has to go home to Berg first.")
     }

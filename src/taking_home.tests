@@ -1,5 +1,5 @@
 // A leader records that a family has taken an item home.
-import calls { ExportCall, Seen }
+import calls
 import tasks
 import test_tabs { css }
 import server/scenarios { kill, start, wait }
@@ -8,23 +8,14 @@ import ./main { play }
 import ./packs
 import ./plan
 import ./returns
-import ./school { School, childless, packed_school, returned_school, until_first_evening }
-
-fn leaving(school: School, gear: Str, family_id: Str) -> ExportCall<()> {
-  Server.plan.leave_with(Seen.of(school.gear(gear)), family_id)
-}
-
-fn removing(school: School, family_id: Str) -> ExportCall<()> {
-  all = school.leader.send(Server.families.list())
-  Server.families.remove(Seen.of(all.first_where(family => family.id == family_id) else never))
-}
+import ./school { childless, packed_school, returned_school, until_first_evening }
 
 test "a family takes home a canoe that no hiker has room for, and both are reminded"
     with scenarios, test_tabs {
   play(() => {
     school = returned_school()
     (falk, _) = childless(school.leader, "Falk", "Cia")
-    leader = school.leader.open_tab("/trips/{school.trip}?tab=plan")
+    leader = school.open_plan(school.leader)
     leader.click("Move Canoe from Ek")
     leader.click("A family has it")
     leader.click(css("[role=menuitem]", text: "Berg"))
@@ -51,8 +42,7 @@ test "a family takes home a canoe that no hiker has room for, and both are remin
     expect falk.send(Server.plan.of_trip(school.trip)).gear.is_empty()
     expect falk.send(Server.returns.errands()).is_empty()
 
-    moving = Server.plan.hand_over(Seen.of(school.gear("Canoe")), school.berg.child_id)
-    expect school.leader.send(moving) fails e and e.message == "Nils doesn't have room for that."
+    expect school.move("Canoe", "Nils") fails e and e.message == "Nils doesn't have room for that."
     kill()
     start([])
     expect school.gear("Canoe").holder?.name == "Berg"
@@ -64,17 +54,17 @@ test "a family with nobody on the trip takes the tent, and stays until it's retu
   play(() => {
     school = returned_school()
     (leader, ann) = (school.leader, school.berg.parent)
-    (cia, falk) = childless(leader, "Falk", "Cia")
+    (cia, _) = childless(leader, "Falk", "Cia")
     for parent in [ann, cia, school.ek.parent] {
-      expect parent.send(leaving(school, "Tent", falk)) fails e and e.kind is :forbidden
+      expect parent.send(school.leaving_with("Tent", "Falk")) fails e and e.kind is :forbidden
     }
 
-    leader.send(leaving(school, "Tent", falk))
+    school.leave_with("Tent", "Falk")
     bergs = ann.send(Server.plan.of_trip(school.trip))
     [nils] = bergs.packs else never
     expect nils.shared_grams == 500 and bergs.gear.map(it => it.name) == ["Stove", "Saw"]
     expect ann.send(Server.returns.errands()).map(it => it.gear.name) == ["Stove"]
-    expect leader.send(removing(school, falk)) fails e
+    expect leader.send(school.removing_family("Falk")) fails e
       and e.message == "Tent has to go home to Ek first."
 
     tab = cia.open_tab("/")
@@ -82,12 +72,11 @@ test "a family with nobody on the trip takes the tent, and stays until it's retu
     tab.click("Undo")
     expect tab.texts(css(".errands b")) == ["Tent: give it back to Ek"]
     tab.click("Tent is returned")
-    expect leader.send(leaving(school, "Tent", school.berg.id)) fails e
-      and e.message == "That has already gone home."
+    expect school.leave_with("Tent", "Berg") fails e and e.message == "That has already gone home."
 
-    leader.send(leaving(school, "Stove", school.berg.id))
+    school.leave_with("Stove", "Berg")
     expect leader.open_tab("/").is_visible("Nothing left to return")
-    leader.send(removing(school, falk))
+    leader.send(school.removing_family("Falk"))
     expect school.gear("Tent").is_returned and not school.gear("Tent").is_unplaced
   })
 }
@@ -96,8 +85,8 @@ test "a leader names another family, and then moves the item to a hiker who has 
     with scenarios, test_tabs {
   play(() => {
     school = returned_school()
-    school.leader.send(leaving(school, "Tent", school.ek.id))
-    tab = school.leader.open_tab("/trips/{school.trip}?tab=plan")
+    school.leave_with("Tent", "Ek")
+    tab = school.open_plan(school.leader)
     tab.click("Move Tent from Ek")
     tab.click("A family has it")
     tab.click(css("[role=menuitem]", text: "Berg"))
@@ -121,11 +110,11 @@ test "gear that was forgotten on the first evening can be recorded the next day"
     }
 
     expect school.gear("Stove").is_unplaced
-    expect school.leader.send(leaving(school, "Stove", school.ek.id)) fails e
+    expect school.leave_with("Stove", "Ek") fails e
       and e.message == "Who has an item can be recorded once the trip has left."
 
     wait(4h)
-    tab = school.leader.open_tab("/trips/{school.trip}?tab=plan")
+    tab = school.open_plan(school.leader)
     tab.click("Move Stove from Berg")
     tab.click("A family has it")
     tab.click(css("[role=menuitem]", text: "Ek"))
@@ -137,8 +126,8 @@ test "gear that was forgotten on the first evening can be recorded the next day"
 test "if a family is removed just as it's given gear, only one of the two is saved" with scenarios {
   play(() => {
     school = returned_school()
-    (_, falk) = childless(school.leader, "Falk", "Cia")
-    requests = [leaving(school, "Canoe", falk), removing(school, falk)]
+    _ = childless(school.leader, "Falk", "Cia")
+    requests = [school.leaving_with("Canoe", "Falk"), school.removing_family("Falk")]
     simulate(only: [], () => {
       statuses = tasks.map_index(2, i => school.leader.post_call(requests[i]).status())
       expect statuses.count(status => status < 300) == 1 and statuses.all(status => status < 500)
