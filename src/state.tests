@@ -31,9 +31,13 @@ fn sample_state() -> State {
   db
 }
 
-// `later` is how long after the trip's first day began.
-fn is_allowed(user_id: Str, later: Duration = 0s, make_edit: fn(edit State)) -> Bool {
-  before = sample_state()
+// Makes one change, and runs the rules on it. `later` is how long after the trip's first day began.
+fn is_allowed(
+  user_id: Str,
+  later: Duration = 0s,
+  before: State = sample_state(),
+  make_edit: fn(edit State),
+) -> Bool {
   role = if user_id == "leader" { Role.leader } else { Role.parent }
   var after = copy before, tx = saved_state.fake_tx(user_id, Moment.epoch() + later, role.rank())
   make_edit(edit after)
@@ -153,13 +157,10 @@ test "gear that has left isn't forgotten until it's home" {
 
 test "a trip that has set off has left that same day, and can't be called back" {
   var before = sample_state()
-  var tx = saved_state.fake_tx("leader", Moment.epoch(), Role.leader.rank())
   waiting = before.trip("lake")
   before.trips.put("lake", Trip { ..waiting, has_set_off: true })
-  var after = copy before
-  if each(false, true) { after.trips.put("lake", waiting) } else { after.take_off("stove") }
-  saved_state.run_rules(before, after, edit tx)
-  expect tx.broken_rule is not none
+  expect not is_allowed("leader", before: before, db => db.trips.put("lake", waiting))
+  expect not is_allowed("leader", before: before, db => db.take_off("stove"))
 }
 
 test "nothing that a reminder names is removed until the gear is home" {
@@ -168,12 +169,8 @@ test "nothing that a reminder names is removed until the gear is home" {
   expect not is_allowed("leader", 24h, db => force_removal(edit db, removed))
 
   var before = sample_state()
-  var tx = saved_state.fake_tx("leader", Moment.epoch() + 24h, Role.leader.rank())
   force_stove(edit before, Item { ..stove, is_returned: true })
-  var after = copy before
-  force_removal(edit after, removed)
-  saved_state.run_rules(before, after, edit tx)
-  expect tx.broken_rule is none
+  expect is_allowed("leader", 24h, before, db => force_removal(edit db, removed))
 }
 
 test "gear is only back home by a tick, which changes nothing else" {
@@ -197,15 +194,11 @@ test "gear is only back home by a tick, which changes nothing else" {
 
 test "a family isn't removed while it has another's gear" {
   var before = sample_state()
-  var tx = saved_state.fake_tx("leader", Moment.epoch() + 24h, Role.leader.rank())
   before.families.insert("falk", Family { name: "Falk" })
   is_returned = each(false, true)
   taken = Item { ..stove, is_returned, carrier: Carrier { hiker_id: none, family_id: "falk" } }
   force_stove(edit before, taken)
-  var after = copy before
-  after.families.remove("falk")
-  saved_state.run_rules(before, after, edit tx)
-  expect (tx.broken_rule is none) == is_returned
+  expect is_allowed("leader", 24h, before, db => db.families.remove("falk")) == is_returned
 }
 
 fn force_removal(edit db: State, id: Str) {
@@ -239,15 +232,11 @@ test "no more is lent than is needed" {
 test "no child carries adults-only gear" {
   (is_marked, age, is_carried) = (each(false, true), each(Age.child, :adult), each(false, true))
   var before = sample_state()
-  var tx = saved_state.fake_tx("leader", Moment.epoch(), Role.leader.rank())
   force_risk(edit before, is_marked, age, is_carried)
   if is_marked and age is :child and is_carried { return }
 
   // Whichever of the three is changed last, that change is refused.
-  var after = copy before
-  force_risk(edit after, true, :child, true)
-  saved_state.run_rules(before, after, edit tx)
-  expect tx.broken_rule is not none
+  expect not is_allowed("leader", before: before, db => force_risk(edit db, true, :child, true))
   expect is_allowed("leader", db => force_risk(edit db, is_marked, age, is_carried))
 }
 
@@ -322,16 +311,14 @@ test "whatever is done in whatever order, nobody's gear takes them over their li
   db.items.insert("saw", Item { ..stove, need_id: "saws", grams: 500, carrier: none })
 
   for step in steps {
-    var after = copy db, tx = saved_state.fake_tx("leader", Moment.epoch(), Role.leader.rank())
+    var after = copy db
     take_step(edit after, step) catch refusal {
       expect refusal.message.contains("doesn't have room")
       continue
     }
 
-    saved_state.run_rules(db, after, edit tx)
-    expect tx.broken_rule is none
-      and is_light_enough(after, "liv")
-      and is_light_enough(after, "nils")
+    expect is_allowed("leader", before: db, changed => take_step(edit changed, step))
+    expect is_light_enough(after, "liv") and is_light_enough(after, "nils")
     db = after
   }
 }

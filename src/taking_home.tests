@@ -1,5 +1,4 @@
 // A leader records that a family has taken an item home.
-import calls
 import tasks
 import test_tabs { css }
 import server/scenarios { kill, start, wait }
