@@ -2,11 +2,13 @@ import tasks
 import test_tabs { BrowserTab, css }
 import server/scenarios { kill, start }
 import ./main { play }
-import ./school { packed_school, reweighed, small_school }
+import ./school { hand_made, packed_school, reweighed, school_with_plan, small_school }
 
 fn carried(tab: BrowserTab, name: Str) -> List<Text> {
   tab.texts(css(".carrier[aria-label={name}] li b"))
 }
+
+fn method(tab: BrowserTab) -> Text { tab.texts(css(".method")).join(" ") }
 
 test "a leader shares out the gear, and sees each load and what's unplaced"
     with scenarios, test_tabs {
@@ -33,6 +35,52 @@ test "a leader shares out the gear, and sees each load and what's unplaced"
 
     parents = school.ek.parent.open_tab("/trips/{school.trip}?tab=gear")
     expect parents.texts(css(".need .status + .number")) == ["20 kg"]
+  })
+}
+
+test "an unplaced item is only said not to fit if it's heavier than anyone's room"
+    with scenarios, test_tabs {
+  play(() => {
+    school = school_with_plan()
+    tab = school.open_plan(school.leader)
+    tab.click("Move Tent from Ek")
+    tab.click("Nobody for now")
+
+    school.change_limit("Nils", 6500)
+    tab.reload()
+    expect tab.texts(css(".waiting :is(h2, b, .badge, p)"))
+      == ["Unplaced", "Tent", "The most that anyone has to spare is 2.5 kg."]
+
+    school.change_limit("Nils", 6499)
+    tab.reload()
+    expect tab.texts(css(".waiting :is(h2, b, .badge, p)"))
+      == ["Unplaced", "Tent", "Doesn't fit", "The most that anyone has to spare is 2.499 kg."]
+  })
+}
+
+test "the method is explained for each setting of the mark and the switch, which move nothing"
+    with scenarios, test_tabs {
+  play(() => {
+    school = school_with_plan()
+    tab = school.open_plan(school.leader)
+    expect method(tab) == "The heaviest goes first, each to whoever has the most room left."
+    tab.click("Own gear first")
+    expect method(tab)
+      == "The heaviest goes first, each to its lender's family if one of them has room, or else "
+        + "to whoever has the most room left."
+
+    tab.click("Own gear first")
+    school.mark(["Stove"])
+    tab.reload()
+    expect method(tab)
+      == "Adults-only gear is placed first, with adults, and then the rest. In each group the "
+        + "heaviest goes first, to whoever may carry it and has the most room left."
+    tab.click("Own gear first")
+    expect method(tab)
+      == "Adults-only gear is placed first, with adults, and then the rest. In each group the "
+        + "heaviest goes first, to its lender's family if one who may carry it has room, or else "
+        + "to whoever may and has the most room left."
+    expect school.who_has_what() == hand_made
   })
 }
 

@@ -2,13 +2,16 @@ import calls { Edit, Seen }
 import random
 import test_tabs { css }
 import server/scenarios { becomes_true, kill, start, wait }
+import ./families { FamilyDetails }
+import ./hikers { HikerDetails }
 import ./loans
 import ./main { play }
 import ./needs { NeedDetails }
 import ./packs
 import ./plan
 import ./school {
-  lending, packed_school, returned_school, reweighed, until_first_evening, weighing,
+  lending, packed_school, returned_school, reweighed, school_with_plan, until_first_evening,
+  until_first_morning, weighing,
 }
 
 test "both families are reminded until the gear is home, even weeks later"
@@ -32,6 +35,37 @@ test "both families are reminded until the gear is home, even weeks later"
     )
     bo.click("Tent is returned")
     expect bo.is_visible("Nothing left to return") and not bo.is_visible("Still to go home")
+  })
+}
+
+test "a parent in both families is reminded once of each item, as its lender"
+    with scenarios, test_tabs {
+  play(() => {
+    school = school_with_plan()
+    [ann_id] = school.family("Berg").details.parent_ids else never
+    school.leader.send(Server.families.add_parent(school.ek.id, ann_id))
+    wait(until_first_morning)
+    school.set_off()
+    expect school.berg.reminders() == [
+      "Saw: get it back from Liv Ek",
+      "Stove: get it back from Cia Falk",
+      "Tent: get it back from Nils Berg",
+    ]
+  })
+}
+
+test "a reminder follows a change of name or phone number" with scenarios, test_tabs {
+  play(() => {
+    school = school_with_plan()
+    wait(until_first_morning)
+    school.set_off()
+    (cia, falk) = (school.hiker("Cia"), school.family("Falk"))
+    cecilia = HikerDetails { ..cia.details, name: "Cecilia" }
+    falk_lund = FamilyDetails { name: "Falk-Lund", phone: "070-174 06 99" }
+    _ = school.leader.send(Server.hikers.change(cia.id, Edit.of(cia.details, cecilia)))
+    _ = school.leader.send(Server.families.change(falk.id, Edit.of(falk.details, falk_lund)))
+    expect school.berg.parent.open_tab("/").texts(css(".errands li:nth-child(2) :is(b, .phone)"))
+      == ["Stove: get it back from Cecilia Falk-Lund", "070-174 06 99"]
   })
 }
 

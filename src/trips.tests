@@ -1,8 +1,9 @@
 import test_tabs { css }
 import server/scenarios { wait }
 import ./account { signed_in }
+import ./hikers { HikerDetails }
 import ./main { play }
-import ./school { trip_on }
+import ./school { school_with_plan, trip_on, until_first_morning }
 
 test "a leader plans a trip, but not in the past, and then edits it" with scenarios, test_tabs {
   play(() => {
@@ -51,5 +52,24 @@ test "the next trip is listed first, and those that are over come last" with sce
     tab = leader.open_tab("/")
     expect tab.texts(css(".trip-card h2")) == ["Next", "Later"]
     expect tab.texts(css(".earlier a")) == ["Over"]
+  })
+}
+
+// ## Planning a trip from an earlier one
+
+test "a hiker who joined after the earlier trip left has no limit to copy"
+    with scenarios, test_tabs {
+  play(() => {
+    school = school_with_plan()
+    wait(until_first_morning)
+    school.set_off()
+    _ = school.leader.send(Server.hikers.add(school.ek.id, HikerDetails { name: "Per" }))
+    expect school.leader.open_tab("/trips/{school.trip}?tab=limits").texts(css(".hiker-name"))
+      == ["Cia Falk", "Liv Ek", "Nils Berg"]
+
+    tab = school.leader.open_tab("/trips/{school.plan_another().trip}?tab=limits")
+    expect tab.texts(css(".hiker-name")) == ["Cia Falk", "Liv Ek", "Nils Berg", "Per Ek"]
+    expect tab.texts(css(".room"))
+      == ["Pack not weighed", "Pack not weighed", "Pack not weighed", "No limit set yet"]
   })
 }

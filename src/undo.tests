@@ -1,14 +1,15 @@
 // A leader undoes a "Start over".
-import calls { Seen }
+import calls { Edit, Seen }
 import tasks
 import test_tabs { css }
 import server/scenarios { TestClient, becomes_true, kill, start, wait }
 import ./loans
 import ./main { play }
+import ./needs
 import ./packs
 import ./people { invited }
 import ./plan
-import ./school { hand_made, school_with_plan, until_first_morning }
+import ./school { hand_made, school_with_plan, trip_on, until_first_morning }
 import ./trips
 
 const nothing_to_undo = `There's no "Start over" to undo.`
@@ -160,6 +161,18 @@ test "a withdrawn loan stays withdrawn, and a new one is unplaced" with scenario
     expect school.gear("Rope").holder?.name == "Cia Falk" and is_offered(school.leader, school.trip)
     expect school.undo() == 1 and school.gear("Rope").is_unplaced
     expect school.who_has_what() == "Tent: Nils Berg, Stove: Cia Falk, Axe: Liv Ek, Rope: nobody"
+  })
+}
+
+test "an undo outlasts a new date, and leaves out a need that has been removed" with scenarios {
+  play(() => {
+    school = school_with_plan()
+    school.start_over()
+    _ = school.leader.send(Server.trips.change(school.trip, Edit.of(trip_on(2), trip_on(9))))
+    school.leader.send(Server.needs.remove(Seen.of(school.need("Axe"))))
+    expect school.undo() == 1
+    expect school.who_has_what() == "Tent: Nils Berg, Stove: Cia Falk, Saw: Liv Ek"
+    expect school.pack("Liv").room == 1500
   })
 }
 
