@@ -6,8 +6,7 @@ import ./account { joined, signed_in }
 import ./main { play }
 import ./people { invited }
 import ./school {
-  Household, first_weight, household, lending, packed_school, reweighed, trip_on, until_home_again,
-  weighing,
+  Household, first_weight, household, lending, packed_school, trip_on, until_home_again, weighing,
 }
 import ./families { FamilyDetails }
 import ./hikers { HikerDetails }
@@ -32,7 +31,8 @@ test "each route keeps users apart" with scenarios {
 }
 
 // The test above lets a `:shared` route send anything. This one plays a scene twice, changing only
-// a secret, and fails if any route then sends an outsider something different.
+// a secret, and fails if any route then sends an outsider something different. privacy.tests does
+// the same for limits and packs.
 test "only a leader can tell what a member's email address is" with scenarios {
   set_time_limit(5m)
   two_worlds.run(play, worlds => {
@@ -55,26 +55,6 @@ test "only a leader can tell what a member's email address is" with scenarios {
     bo.send(Server.loans.withdraw(Seen.of(school.loan("Canoe", shown_to: bo))))
     wait(until_home_again)
     bo.send(Server.returns.set_returned(school.gear("Tent").id, true))
-  })
-}
-
-// Liv is given Ann's stove under either limit.
-test "another family can't tell what a child's limit is" with scenarios {
-  set_time_limit(5m)
-  two_worlds.run(play, worlds => {
-    school = packed_school()
-    (leader, trip, liv) = (school.leader, school.trip, school.ek.child_id)
-    _ = worlds.secretly_either(
-      owner: school.ek.parent,
-      outsiders: [school.berg.parent, joined("mal"), anonymous()],
-      () => leader.post_call(Server.packs.set_limit(liv, trip, reweighed(5000, 4600))),
-      () => leader.post_call(Server.packs.set_limit(liv, trip, reweighed(5000, 5900))),
-    )
-    school.share_out()
-
-    // Ann tries a weight that Liv has room for in only one of the worlds.
-    heavier = Edit.of(weighing(1500), weighing(2000))
-    _ = school.berg.parent.send(Server.loans.change(school.gear("Stove").id, heavier))
   })
 }
 

@@ -142,19 +142,13 @@ test "once the trip has left, their family has that gear, and ticks stay"
   })
 }
 
-test "only a leader changes a mark or the switch, and only until the trip leaves" with scenarios {
+test "only a leader changes a mark or the switch" with scenarios {
   play(() => {
     school = marked_and_shared()
     marking = each(school.marking("Axe", false), school.marking("Tent"))
     switching = school.putting_own_gear_first()
     expect school.ek.parent.send(marking) fails e and e.kind is :forbidden
     expect school.ek.parent.send(switching) fails e and e.kind is :forbidden
-
-    wait(until_first_morning)
-    school.set_off()
-    closed = "This trip has already left, so its lists are closed."
-    expect school.leader.send(marking) fails e and e.message == closed
-    expect school.leader.send(switching) fails e and e.message == closed
   })
 }
 

@@ -2,9 +2,7 @@ import test_tabs { css }
 import server/scenarios
 import ./hikers { HikerDetails }
 import ./main { play }
-import ./needs
-import ./school { first_weight, small_school, trip_on }
-import ./trips
+import ./school { first_weight, small_school }
 
 test "a leader sets limits, and sees each hiker's room" with scenarios, test_tabs {
   play(() => {
@@ -52,18 +50,5 @@ test "a limit from a screen that's out of date doesn't replace a newer one" with
     school.weigh_in(school.ek, limit: 4000, own: 3000)
     late = Server.packs.set_limit(school.ek.child_id, school.trip, first_weight(9000))
     expect school.leader.send(late) fails e and e.code == "changed_elsewhere"
-  })
-}
-
-test "a new trip can copy a gear list and limits, but not loans or pack weights" with scenarios {
-  play(() => {
-    school = small_school()
-    school.weigh_in(school.ek, limit: 4000, own: 3000)
-    _ = school.borrow(school.ek, "Stove", 900)
-    next = school.leader.send(Server.trips.add(trip_on(9), school.trip))
-    [liv] = school.ek.parent.send(Server.packs.list(next)) else never
-    [stove] = school.ek.parent.send(Server.needs.list(next)) else never
-    expect liv.limit?.grams == 4000 and liv.own is none
-    expect stove.details.name == "Stove" and stove.loans.is_empty()
   })
 }

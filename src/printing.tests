@@ -1,10 +1,9 @@
 // What the families' lists say on paper. test/sheets.mjs checks how they're split into sheets.
 import calls { Edit }
 import test_tabs { BrowserTab, css }
-import server/scenarios { kill, start, wait }
+import server/scenarios { wait }
 import ./families { FamilyDetails }
 import ./main { play }
-import ./needs
 import ./school { childless, packed_school, school_with_axe, trip_on }
 import ./trips { TripDetails }
 
@@ -80,26 +79,15 @@ test "the mark is printed beside what's brought, carried and given back" with sc
   })
 }
 
-test "after a restart, a new trip copies the marks and the switch, and prints its own message"
+test "a trip that's planned from another prints its own message, on each family's sheet in order"
     with scenarios, test_tabs {
   set_time_limit(2m)
   play(() => {
-    school = school_with_axe()
-    leader = school.leader
-    school.mark(["Axe"])
-    school.put_own_gear_first()
-    kill()
-    start([])
-
-    details = TripDetails { ..trip_on(9), message: "Meet at the gate at 9" }
-    next = leader.send(Server.trips.add(details, school.trip))
-    marked = leader.send(Server.needs.list(next)).filter(need => need.is_adults_only)
-    expect marked.map(need => Text(need.details.name)) == ["Axe"]
-    expect leader.open_tab("/trips/{next}?tab=plan").is_checked("Own gear first")
-
-    _ = leader.send(Server.families.add(FamilyDetails { name: "Édling" }))
-    tab = leader.open_tab("/trips/{next}?tab=lists")
+    message = "Meet at the gate at 9"
+    next = school_with_axe().plan_another(TripDetails { ..trip_on(9), message })
+    _ = next.leader.send(Server.families.add(FamilyDetails { name: "Édling" }))
+    tab = next.leader.open_tab("/trips/{next.trip}?tab=lists")
     expect tab.texts(css(".family-list h2")) == ["Berg", "Édling", "Ek", "Falk"]
-    expect printed_sheets(tab).map(sheet => times_in(sheet, details.message)) == [1, 1, 1, 1]
+    expect printed_sheets(tab).map(sheet => times_in(sheet, message)) == [1, 1, 1, 1]
   })
 }

@@ -18,16 +18,19 @@ fn change_livs_pack(school: School, to: (Int, Int)) -> Reply {
   school.ek.parent.post_call(Server.packs.set_own_weight(liv, trip, reweighed(3000, to.1)))
 }
 
+// What follows the sharing out.
+type Sequel = heavier_stove | every_change | homecoming
+
 // In each of these worlds, Liv is given Ann's stove and Nils is given the rest.
 test "another family can't tell a limit or a pack's weight, before or after the trip"
     with scenarios {
-  set_time_limit(5m)
+  set_time_limit(10m)
   (one, other) = each(
     ((4600, 3000), (5900, 3000)),
     ((5000, 3400), (5000, 2100)),
     ((2000, 0), (9000, 7000)),  // The room is the same.
   )
-  has_left = each(false, true)
+  sequel = each(Sequel.heavier_stove, :every_change, :homecoming)
   two_worlds.run(play, worlds => {
     school = packed_school()
     _ = worlds.secretly_either(
@@ -37,7 +40,11 @@ test "another family can't tell a limit or a pack's weight, before or after the 
       () => change_livs_pack(school, other),
     )
     school.share_out()
-    if has_left { go_and_come_home(school) } else { try_every_change(school) }
+    match sequel {
+      :heavier_stove => school.reweigh(school.berg, "Stove", 2000)  // It may or may not still fit.
+      :every_change => try_every_change(school)
+      :homecoming => go_and_come_home(school)
+    }
   })
 }
 

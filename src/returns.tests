@@ -1,17 +1,12 @@
-import calls { Edit, Seen }
+import calls { Edit }
 import random
 import test_tabs { css }
 import server/scenarios { becomes_true, kill, start, wait }
 import ./families { FamilyDetails }
 import ./hikers { HikerDetails }
-import ./loans
 import ./main { play }
-import ./needs { NeedDetails }
-import ./packs
-import ./plan
 import ./school {
-  lending, packed_school, returned_school, reweighed, school_with_plan, until_first_evening,
-  until_first_morning, weighing,
+  packed_school, returned_school, school_with_plan, until_first_evening, until_first_morning,
 }
 
 test "both families are reminded until the gear is home, even weeks later"
@@ -158,27 +153,5 @@ test "a hiker who goes home on the first evening is warned that their gear will 
     wait(48h)
     errands = school.berg.parent.send(Server.returns.errands())
     expect errands.any(errand => errand.gear.name == "Stove") != goes_ahead
-  })
-}
-
-test "once a trip has left, its lists can't be changed" with scenarios {
-  play(() => {
-    school = returned_school()
-    (leader, trip, liv) = (school.leader, school.trip, school.ek.child_id)
-    (saws, saw) = (school.need("Saw"), school.loan("Saw", shown_to: leader))
-    replies = [
-      leader.post_call(Server.needs.add(trip, NeedDetails { name: "Axe" })),
-      leader.post_call(Server.needs.change(saws.id, Edit.of(saws.details, saws.details))),
-      leader.post_call(Server.needs.remove(Seen.of(saws))),
-      leader.post_call(lending(school.ek, saws.id, "Saw", 500)),
-      leader.post_call(Server.loans.change(saw.id, Edit.of(weighing(500), weighing(600)))),
-      leader.post_call(Server.loans.withdraw(Seen.of(saw))),
-      leader.post_call(Server.packs.set_limit(liv, trip, reweighed(5000, 1))),
-      leader.post_call(Server.packs.set_own_weight(liv, trip, reweighed(3000, 5000))),
-      leader.post_call(Server.packs.set_coming(liv, trip, false)),
-      leader.post_call(Server.plan.share_out(trip, :everything)),
-      leader.post_call(Server.plan.take_off(Seen.of(school.gear("Tent")))),
-    ]
-    for reply in replies { expect reply.contains("This trip has already left") }
   })
 }

@@ -1,14 +1,18 @@
-// A leader says that a trip has set off.
+// A leader says that a trip has set off, and what a trip refuses once it has left.
 import calls { Edit, Seen }
 import tasks
 import test_tabs { css }
 import server/scenarios { becomes_true, kill, start, wait }
 import ./loans
 import ./main { play }
+import ./needs { NeedDetails }
 import ./packs
 import ./plan
 import ./returns
-import ./school { School, packed_school, reweighed, trip_on, until_first_morning, weighing }
+import ./school {
+  School, lending, packed_school, reweighed, trip_on, until_first_morning, until_home_again,
+  weighing,
+}
 import ./trips
 
 // The gear is shared out, so only the canoe has no carrier, and the trip is due to leave.
@@ -109,8 +113,7 @@ test "a trip that has set off is closed that evening, even after a restart or to
   set_time_limit(2m)
   play(() => {
     school = first_morning()
-    (leader, trip, liv) = (school.leader, school.trip, school.ek.child_id)
-    bo = school.ek.parent.open_tab("/trips/{trip}")
+    bo = school.ek.parent.open_tab("/trips/{school.trip}")
     bo.set_network(:offline)  // So his screen isn't brought up to date.
     bo.hide()
     wait(1h)
@@ -124,29 +127,57 @@ test "a trip that has set off is closed that evening, even after a restart or to
     bo.set_network(:ok)
     expect becomes_true(15s, () => bo.screen().contains("This trip has already left"))
 
-    stove = school.loan("Stove", shown_to: leader)
-    for reply in [
-      leader.post_call(Server.packs.set_own_weight(liv, trip, reweighed(3000, 5000))),
-      leader.post_call(Server.packs.set_limit(liv, trip, reweighed(5000, 3000))),
-      leader.post_call(Server.loans.change(stove.id, Edit.of(weighing(1500), weighing(2000)))),
-      leader.post_call(Server.loans.withdraw(Seen.of(stove))),
-      leader.post_call(Server.plan.share_out(trip, :everything)),
-      leader.post_call(Server.trips.change(trip, Edit.of(trip_on(2), trip_on(9)))),
-    ] {
-      expect reply.contains("This trip has already left")
-    }
-
-    for reply in [
-      leader.post_call(school.removing_trip()),
-      leader.post_call(school.removing_hiker("Liv")),
-    ] {
-      expect reply.contains("Stove has to go home to Berg first.")
-    }
-
     errands = school.berg.parent.send(Server.returns.errands())
     expect errands.first_where(it => it.gear.name == "Stove")?.gear.holder?.name == "Liv Ek"
     family = if each(false, true) { school.berg } else { school.ek }
     family.parent.open_tab("/").click("Stove is returned")
     expect school.gear("Stove").is_returned
+  })
+}
+
+test "a trip that has left, by the button or at midnight, refuses every change to its lists"
+    with scenarios {
+  play(() => {
+    school = packed_school()
+    school.mark(["Canoe"])
+    school.share_out()
+    if each(false, true) {
+      wait(until_first_morning)
+      school.set_off(without_carrier: 1)
+      kill()
+      start([])
+      wait(12h)
+    } else {
+      wait(until_home_again)
+    }
+
+    (leader, trip, liv) = (school.leader, school.trip, school.ek.child_id)
+    (stoves, stove) = (school.need("Stove"), school.loan("Stove", shown_to: leader))
+    before = school.who_has_what()
+    for reply in [
+      leader.post_call(Server.trips.change(trip, Edit.of(trip_on(2), trip_on(9)))),
+      leader.post_call(school.putting_own_gear_first()),
+      leader.post_call(Server.needs.add(trip, NeedDetails { name: "Axe" })),
+      leader.post_call(Server.needs.change(stoves.id, Edit.of(stoves.details, stoves.details))),
+      leader.post_call(school.marking("Tent")),
+      leader.post_call(school.marking("Canoe", false)),
+      leader.post_call(Server.needs.remove(Seen.of(stoves))),
+      leader.post_call(lending(school.ek, stoves.id, "Stove", 1500)),
+      leader.post_call(Server.loans.change(stove.id, Edit.of(weighing(1500), weighing(2000)))),
+      leader.post_call(Server.loans.withdraw(Seen.of(stove))),
+      leader.post_call(Server.packs.set_limit(liv, trip, reweighed(5000, 3000))),
+      leader.post_call(Server.packs.set_own_weight(liv, trip, reweighed(3000, 5000))),
+      leader.post_call(Server.packs.set_coming(liv, trip, false)),
+      leader.post_call(Server.plan.share_out(trip, :everything)),
+      leader.post_call(Server.plan.take_off(Seen.of(school.gear("Tent")))),
+    ] {
+      expect reply.contains("This trip has already left, so its lists are closed.")
+    }
+
+    for removal in [school.removing_trip(), school.removing_hiker("Liv")] {
+      expect leader.post_call(removal).contains("Stove has to go home to Berg first.")
+    }
+
+    expect school.who_has_what() == before
   })
 }

@@ -1,9 +1,11 @@
 import test_tabs { css }
-import server/scenarios { wait }
+import server/scenarios { kill, start, wait }
 import ./account { signed_in }
 import ./hikers { HikerDetails }
 import ./main { play }
-import ./school { school_with_plan, trip_on, until_first_morning }
+import ./needs
+import ./packs
+import ./school { school_with_axe, school_with_plan, small_school, trip_on, until_first_morning }
 
 test "a leader plans a trip, but not in the past, and then edits it" with scenarios, test_tabs {
   play(() => {
@@ -56,6 +58,34 @@ test "the next trip is listed first, and those that are over come last" with sce
 }
 
 // ## Planning a trip from an earlier one
+
+test "a new trip can copy a gear list and limits, but not loans or pack weights" with scenarios {
+  play(() => {
+    school = small_school()
+    school.weigh_in(school.ek, limit: 4000, own: 3000)
+    _ = school.borrow(school.ek, "Stove", 900)
+    next = school.plan_another().trip
+    [liv] = school.ek.parent.send(Server.packs.list(next)) else never
+    [stove] = school.ek.parent.send(Server.needs.list(next)) else never
+    expect liv.limit?.grams == 4000 and liv.own is none
+    expect stove.details.name == "Stove" and stove.loans.is_empty()
+  })
+}
+
+test "after a restart, a new trip copies the marks and the switch" with scenarios, test_tabs {
+  play(() => {
+    school = school_with_axe()
+    school.mark(["Axe"])
+    school.put_own_gear_first()
+    kill()
+    start([])
+
+    next = school.plan_another()
+    marked = next.leader.send(Server.needs.list(next.trip)).filter(need => need.is_adults_only)
+    expect marked.map(need => Text(need.details.name)) == ["Axe"]
+    expect next.open_plan(next.leader).is_checked("Own gear first")
+  })
+}
 
 test "a hiker who joined after the earlier trip left has no limit to copy"
     with scenarios, test_tabs {
