@@ -1,9 +1,14 @@
-// A slow, plain school, written from NOTES.md. season.tests compares the server with it, so it must
-// share no code with the server. Rows are in the order that they were added.
+// A slow, plain school, written from README.md and NOTES.md. season.tests compares the server with
+// it, so it must share no code with the server. Its types have names of their own, so that none is
+// taken for one in rows.stet.
 
+// A hiker.
 pub data Walker { id: Text, family: Text, name: Text, is_adult: Bool }
+
+// A need on a trip's gear list.
 pub data Want { id: Text, trip: Text, name: Text, wanted: Int, is_adults_only: Bool = false }
 
+// A trip. Its first `day` is counted from the start of the season.
 pub data Outing {
   id: Text,
   day: Int,
@@ -12,6 +17,7 @@ pub data Outing {
   is_own_gear_first: Bool = false,
 }
 
+// A hiker's place on a trip, which the server calls their pack.
 pub data Place {
   trip: Text,
   hiker: Walker,
@@ -20,6 +26,7 @@ pub data Place {
   own: Int? = none,
 }
 
+// A loan.
 pub data Thing {
   id: Text,
   trip: Text,
@@ -32,16 +39,19 @@ pub data Thing {
   is_returned: Bool = false,
 }
 
-pub data Model {
-  today: Int = 0,
-  families: List<Text> = [],
-  hikers: List<Walker> = [],
-  trips: List<Outing> = [],
-  places: List<Place> = [],
-  needs: List<Want> = [],
-  things: List<Thing> = [],
+// Rows are in the order that they were added. Only this file can change them.
+pub type Model {
+  pub readonly today: Int = 0,
+  pub readonly families: List<Text> = [],
+  pub readonly hikers: List<Walker> = [],
+  pub readonly trips: List<Outing> = [],
+  pub readonly places: List<Place> = [],
+  pub readonly needs: List<Want> = [],
+  pub readonly things: List<Thing> = [],
   undoable: Map<Text, List<Thing>> = Map(),  // A trip's things, as they were before a start over.
 }
+
+pub fn Model.new() -> Model { Model {} }
 
 pub fn Model.has_left(self, trip_id: Str) -> Bool {
   @trips.any(trip => trip.id == trip_id and (trip.has_set_off or trip.day < @today))
@@ -139,10 +149,13 @@ pub fn Model.known_to(self, family: Str) -> Model {
 }
 
 // ## Changes
+// Each is what a request does if it's accepted. season.tests says when it should be.
 
-pub fn Model.put(edit self, changed: Thing) {
-  @things = @things.map(thing => if thing.id == changed.id { copy changed } else { copy thing })
-}
+pub fn Model.pass_a_day(edit self) { @today += 1 }
+
+// ### Families and hikers
+
+pub fn Model.add_family(edit self, id: Str) { @families.push(id) }
 
 pub fn Model.add_hiker(edit self, hiker: Walker) {
   @hikers.push(hiker)
@@ -169,15 +182,6 @@ pub fn Model.change_age(edit self, hiker: Walker) {
   }
 }
 
-// Returns how many things lost their carrier.
-pub fn Model.mark(edit self, need: Want, is_adults_only: Bool) -> Int {
-  @needs[@needs.find(need) else never].is_adults_only = is_adults_only
-  if not is_adults_only { return 0 }
-  lost = @things.filter(thing => thing.need == need.id and thing.carrier?.is_adult == false)
-  for thing in lost { @put(Thing { ..thing, carrier: none }) }
-  lost.size
-}
-
 pub fn Model.remove_hiker(edit self, hiker: Walker) {
   for thing in @things.filter(thing => thing.carrier == hiker) {
     taken_by = if @has_left(thing.trip) { some(hiker.family) } else { none }
@@ -196,6 +200,91 @@ pub fn Model.remove_family(edit self, id: Str) {
 
   @families.retain(other => other != id)
 }
+
+// ### Trips
+
+// It's planned from the trip `earlier`, if there is one. `need_ids` are for the copies of its needs.
+pub fn Model.add_trip(edit self, id: Str, day: Int, earlier: Str?, need_ids: [Text]) {
+  is_own_gear_first = @trips.any(trip => trip.id == earlier and trip.is_own_gear_first)
+  @trips.push(Outing { id, day, is_own_gear_first })
+  for hiker in copy @hikers {
+    limit = @places.first_where(it => it.trip == earlier and it.hiker == hiker)?.limit
+    @places.push(Place { trip: id, hiker, limit })
+  }
+
+  for i, need in @needs.filter(need => need.trip == earlier) {
+    @needs.push(Want { ..need, id: need_ids[i], trip: id })
+  }
+}
+
+pub fn Model.move_trip(edit self, trip: Outing, day: Int) {
+  @trips[@trips.find(trip) else never].day = day
+}
+
+pub fn Model.switch(edit self, trip: Outing, is_own_gear_first: Bool) {
+  @trips[@trips.find(trip) else never].is_own_gear_first = is_own_gear_first
+}
+
+pub fn Model.set_off(edit self, trip: Outing) {
+  if trip.day == @today { @trips[@trips.find(trip) else never].has_set_off = true }
+}
+
+pub fn Model.remove_trip(edit self, trip: Outing) {
+  @things.retain(thing => thing.trip != trip.id)
+  @needs.retain(need => need.trip != trip.id)
+  @places.retain(place => place.trip != trip.id)
+  @trips.retain(other => other != trip)
+}
+
+// ### Needs and loans
+
+pub fn Model.add_need(edit self, need: Want) { @needs.push(need) }
+
+pub fn Model.change_need(edit self, need: Want, changed: Want) {
+  @needs[@needs.find(need) else never] = changed
+}
+
+// Returns how many things lost their carrier.
+pub fn Model.mark(edit self, need: Want, is_adults_only: Bool) -> Int {
+  @needs[@needs.find(need) else never].is_adults_only = is_adults_only
+  if not is_adults_only { return 0 }
+  lost = @things.filter(thing => thing.need == need.id and thing.carrier?.is_adult == false)
+  for thing in lost { @put(Thing { ..thing, carrier: none }) }
+  lost.size
+}
+
+pub fn Model.remove_need(edit self, need: Want) {
+  @things.retain(thing => thing.need != need.id)
+  @needs.retain(other => other != need)
+}
+
+pub fn Model.lend(edit self, id: Str, need: Want, lender: Str, grams: Int) {
+  @things.push(Thing { id, trip: need.trip, need: need.id, name: need.name, lender, grams })
+}
+
+pub fn Model.reweigh(edit self, thing: Thing, grams: Int) {
+  @put(Thing { ..thing, grams, carrier: if grams > thing.grams { none } else { thing.carrier } })
+}
+
+pub fn Model.withdraw(edit self, thing: Thing) { @things.retain(other => other != thing) }
+
+// ### Who has what
+
+fn Model.put(edit self, changed: Thing) {
+  @things = @things.map(thing => if thing.id == changed.id { copy changed } else { copy thing })
+}
+
+pub fn Model.hand_over(edit self, thing: Thing, hiker: Walker) {
+  @put(Thing { ..thing, carrier: hiker, taken_by: none })
+}
+
+pub fn Model.leave_with(edit self, thing: Thing, family: Str) {
+  @put(Thing { ..thing, carrier: none, taken_by: family })
+}
+
+pub fn Model.take_off(edit self, thing: Thing) { @put(Thing { ..thing, carrier: none }) }
+
+pub fn Model.tick(edit self, thing: Thing, is_returned: Bool) { @put(Thing { ..thing, is_returned }) }
 
 pub fn Model.repack(edit self, changed: Place) {
   for edit place in @places {

@@ -1,5 +1,6 @@
 // Plays drawn seasons on the real server and on the plain school in model.tests. Each request has
-// to be accepted just when the model says so, and everyone then has to be shown what the model has.
+// to be accepted just when it's valid in the model, and everyone then has to be shown what the
+// model has.
 import calls { Edit, ExportCall, Seen }
 import random
 import server/scenarios { Reply, TestClient, kill, start, wait }
@@ -70,7 +71,7 @@ type Season {
   rng: random.Rng,
   leader: TestClient,
   parents: List<Caller> = [],
-  model: Model = Model {},
+  model: Model = Model(),
   step: Step = :restart,
   answers: Set<(Step, Bool)> = Set(),
   risks: Set<Risk> = Set(),
@@ -107,7 +108,7 @@ fn play_season(seed: Int) -> Season {
     (client, id) = invited(name)
     family = season.leader.send(Server.families.add(FamilyDetails { name, parent_ids: [id] }))
     season.parents.push(Caller { client, family })
-    season.model.families.push(family)
+    season.model.add_family(family)
   }
 
   // It begins with a trip that's ready to be shared out.
@@ -234,7 +235,7 @@ fn Season.take_step(edit self, step: Step) {
     :tick => @tick(@one_of(@model.things) else return)
     :next_day => {
       wait(24h)
-      @model.today += 1
+      @model.pass_a_day()
     }
     :restart => {
       kill()
@@ -297,31 +298,22 @@ fn Season.add_trip(edit self) {
   earlier = if @rng.below(3) > 0 { @one_of(@model.trips)?.id } else { none }
   adding = Server.trips.add(trip_on_day(day), earlier)
   id = @ask(copy @leader, adding, day >= @model.today) else return
-  is_own_gear_first = @model.trips.any(trip => trip.id == earlier and trip.is_own_gear_first)
-  @model.trips.push(Outing { id, day, is_own_gear_first })
-  for hiker in copy @model.hikers {
-    limit = @model.places.first_where(it => it.trip == earlier and it.hiker == hiker)?.limit
-    @model.places.push(Place { trip: id, hiker, limit })
-  }
-
-  copies = @leader.send(Server.needs.list(id))
-  for i, need in @model.needs.filter(need => need.trip == earlier) {
-    @model.needs.push(Want { ..need, id: copies[i].id, trip: id })
-  }
+  need_ids = @leader.send(Server.needs.list(id)).map(need => copy need.id)
+  @model.add_trip(id, day, earlier, need_ids)
 }
 
 fn Season.move_trip(edit self, trip: Outing) {
   day = @near_day()
   moving = Server.trips.change(trip.id, Edit.of(trip_on_day(trip.day), trip_on_day(day)))
   if not @leader_may(moving, not @model.has_left(trip.id) and day >= @model.today) { return }
-  @model.trips[@model.trips.find(trip) else never].day = day
+  @model.move_trip(trip, day)
 }
 
 fn Season.switch(edit self, trip: Outing) {
   (caller, is_on) = (@caller_for_leaders(), @rng.below(3) > 0)
   is_valid = caller.family is none and not @model.has_left(trip.id)
   _ = @ask(caller.client, Server.trips.set_own_gear_first(trip.id, is_on), is_valid) else return
-  @model.trips[@model.trips.find(trip) else never].is_own_gear_first = is_on
+  @model.switch(trip, is_on)
 }
 
 fn Season.set_off(edit self, trip: Outing) {
@@ -329,19 +321,13 @@ fn Season.set_off(edit self, trip: Outing) {
   unplaced = @model.things.count(thing => thing.trip == trip.id and thing.carrier is none)
   is_valid = caller.family is none and trip.day <= @model.today
   _ = @ask(caller.client, Server.trips.set_off(trip.id, Seen.of(unplaced)), is_valid) else return
-  if trip.day == @model.today {
-    @model.trips[@model.trips.find(trip) else never].has_set_off = true
-  }
+  @model.set_off(trip)
 }
 
 fn Season.remove_trip(edit self, trip: Outing) {
   seen = Seen.of(@leader.send(Server.trips.one(trip.id)))
   owes = @model.things.any(thing => thing.trip == trip.id and @model.is_owed(thing))
-  if not @leader_may(Server.trips.remove(seen), not owes) { return }
-  @model.things.retain(thing => thing.trip != trip.id)
-  @model.needs.retain(need => need.trip != trip.id)
-  @model.places.retain(place => place.trip != trip.id)
-  @model.trips.retain(other => other != trip)
+  if @leader_may(Server.trips.remove(seen), not owes) { @model.remove_trip(trip) }
 }
 
 fn details_of(need: Want) -> NeedDetails { NeedDetails { name: need.name, wanted: need.wanted } }
@@ -350,7 +336,7 @@ fn Season.add_need(edit self, trip: Outing) {
   need = Want { id: "", trip: trip.id, name: "Stove", wanted: 1 + @rng.below(4) }
   adding = Server.needs.add(trip.id, details_of(need))
   id = @ask(copy @leader, adding, not @model.has_left(trip.id)) else return
-  @model.needs.push(Want { ..need, id })
+  @model.add_need(Want { ..need, id })
 }
 
 fn Season.change_need(edit self, need: Want) {
@@ -360,7 +346,7 @@ fn Season.change_need(edit self, need: Want) {
   is_valid = not @model.has_left(need.trip)
     and changed.wanted >= @model.lent(need)
     and (name == need.name or @model.lent(need) == 0)
-  if @leader_may(changing, is_valid) { @model.needs[@model.needs.find(need) else never] = changed }
+  if @leader_may(changing, is_valid) { @model.change_need(need, changed) }
 }
 
 fn Season.mark(edit self, need: Want) {
@@ -378,8 +364,7 @@ fn Season.listed_need(self, trip: Str, id: Str) -> ListedNeed {
 fn Season.remove_need(edit self, need: Want) {
   seen = Seen.of(@listed_need(need.trip, need.id))
   if not @leader_may(Server.needs.remove(seen), not @model.has_left(need.trip)) { return }
-  @model.things.retain(thing => thing.need != need.id)
-  @model.needs.retain(other => other != need)
+  @model.remove_need(need)
 }
 
 fn Season.may_edit(self, caller: Caller, family: Str, trip: Str) -> Bool {
@@ -392,7 +377,7 @@ fn Season.lend(edit self, need: Want) {
   is_valid = @may_edit(caller, lender, need.trip) and @model.lent(need) < need.wanted
   lending = Server.loans.lend(need.id, Seen.of(need.name), weighing(grams), lender)
   id = @ask(caller.client, lending, is_valid) else return
-  @model.things.push(Thing { id, trip: need.trip, need: need.id, name: need.name, lender, grams })
+  @model.lend(id, need, lender, grams)
 }
 
 // Half the time it's just a gram more, which would usually still fit.
@@ -401,8 +386,7 @@ fn Season.reweigh(edit self, thing: Thing) {
   grams = if @rng.below(2) == 0 { thing.grams + 1 } else { @grams(1, 4) }
   changing = Server.loans.change(thing.id, Edit.of(weighing(thing.grams), weighing(grams)))
   _ = @ask(caller.client, changing, @may_edit(caller, thing.lender, thing.trip)) else return
-  carrier = if grams > thing.grams { none } else { thing.carrier }
-  @model.put(Thing { ..thing, grams, carrier })
+  @model.reweigh(thing, grams)
 }
 
 fn Season.withdraw(edit self, thing: Thing) {
@@ -410,7 +394,7 @@ fn Season.withdraw(edit self, thing: Thing) {
   loan = @listed_need(thing.trip, thing.need).loans.first_where(it => it.id == thing.id) else never
   is_valid = @may_edit(caller, thing.lender, thing.trip)
   _ = @ask(caller.client, Server.loans.withdraw(Seen.of(loan)), is_valid) else return
-  @model.things.retain(other => other != thing)
+  @model.withdraw(thing)
 }
 
 fn weight(grams: Int?) -> Weight? { Weight { grams: try grams } }
@@ -475,7 +459,7 @@ fn Season.seen_gear(self, thing: Thing) -> Seen<Gear> {
 fn Season.hand_over(edit self, thing: Thing) {
   hiker = @one_of(@model.hikers) else return
   var after = copy @model
-  after.put(Thing { ..thing, carrier: hiker, taken_by: none })
+  after.hand_over(thing, hiker)
   fits = after.places_on(thing.trip).any(place => place.hiker == hiker and after.room(place) >= 0)
   moving = Server.plan.hand_over(@seen_gear(thing), hiker.id)
   if fits and not @model.may_carry(hiker, thing) { @risks.add(:moved) }
@@ -491,12 +475,12 @@ fn Season.leave_with(edit self, thing: Thing) {
     and not thing.is_returned
     and @model.families.has(family)
   _ = @ask(caller.client, Server.plan.leave_with(@seen_gear(thing), family), is_valid) else return
-  @model.put(Thing { ..thing, carrier: none, taken_by: family })
+  @model.leave_with(thing, family)
 }
 
 fn Season.take_off(edit self, thing: Thing) {
   if @leader_may(Server.plan.take_off(@seen_gear(thing)), not @model.has_left(thing.trip)) {
-    @model.put(Thing { ..thing, carrier: none })
+    @model.take_off(thing)
   }
 }
 
@@ -505,7 +489,7 @@ fn Season.tick(edit self, thing: Thing) {
   (caller, is_returned) = (@caller_for(family), @rng.below(3) > 0)
   is_valid = caller.may_trace(thing) and @model.has_left(thing.trip) and thing.family() is not none
   _ = @ask(caller.client, Server.returns.set_returned(thing.id, is_returned), is_valid) else return
-  @model.put(Thing { ..thing, is_returned })
+  @model.tick(thing, is_returned)
 }
 
 // ## What's shown
