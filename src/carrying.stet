@@ -117,12 +117,18 @@ pub fn State.enroll(edit self, key: PackKey, family_id: Str, limit: Grams?) {
 pub fn State.save_pack(edit self, key: PackKey, pack: Pack) {
   carrier = @carrier(key)
   @packs.put(key, Private(carrier.family_id, pack))
-  while @load(key) > @allowance(key) {
+  excess = @load(key) - @allowance(key)
+  if excess <= 0 { return }
+
+  carried = @items_on(key.0).filter(((_, item)) => item.carrier == carrier)
+  shed = shedding.split(carried, excess).shed
+  for done, (item_id, _) in shed {
     invariant @lends_no_more(old self) and @adds_no_load(old self)
     invariant @keeps_true_loads(old self)
+    invariant @load(key) == (old self).load(key) - weight_of(shed[..done])
+    invariant every i in done..shed.size { @items.row(shed[i].0) == shed[i].1 }
 
-    carried = @items_on(key.0).filter(((_, item)) => item.carrier == carrier)
-    @take_off(carried[next_to_drop(carried, excess: @load(key) - @allowance(key))].0)
+    @take_off(item_id)
   }
 }
 
@@ -147,7 +153,8 @@ pub fn State.give_back(edit self, key: PackKey, gear: [(Text, Item)]) {
   claim every other: PackKey { other == key or @load(other) == (old self).load(other) }
 
   allowed = gear.filter(((_, item)) => @may_carry(key.1, item))
-  kept = after_shedding(allowed, room: @allowance(key) - @load(key))
+  excess = @load(key) + allowed.sum(((_, item)) => item.grams) - @allowance(key)
+  kept = shedding.split(allowed, excess).kept
   for done, (item_id, _) in kept {
     invariant @only_moves_gear(old self)
     invariant every i in 0..done { @items.row(kept[i].0)?.carrier?.hiker_id == key.1 }
@@ -167,38 +174,4 @@ pub fn State.give_back(edit self, key: PackKey, gear: [(Text, Item)]) {
 pub fn State.carrier(self, key: PackKey) -> Carrier {
   pack = @packs.get(key) else fail calls.not_found("That hiker isn't on this trip.")
   Carrier { hiker_id: key.1, family_id: pack.owner }
-}
-
-fn after_shedding(gear: [(Text, Item)], room: Int) -> List<(Text, Item)> {
-  claim if gear.all_distinct(row => row.0) { result.all_distinct(row => row.0) }
-  claim weight_of(result) <= room and every row in result { gear.has(row) }
-
-  // Nothing is shed that there would be room for in the end.
-  claim every row in gear { result.has(row) or weight_of(result) + row.1.grams > room }
-
-  var kept = gear.list()
-  loop {
-    invariant if gear.all_distinct(row => row.0) { kept.all_distinct(row => row.0) }
-    invariant every row in kept { gear.has(row) }
-    invariant every row in gear {
-      kept.has(row)
-        or (weight_of(kept) + row.1.grams > room
-          and (weight_of(kept) <= room or every other in kept { other.1.grams <= row.1.grams }))
-    }
-
-    excess = kept.sum(((_, item)) => item.grams) - room
-    if excess <= 0 { return kept }
-    _ = kept.remove(next_to_drop(kept, excess))
-  }
-}
-
-spec fn weight_of(gear: [(Text, Item)]) -> Int { gear.sum(((_, item)) => item.grams) }
-
-// Gives the position of the lightest item that makes up the excess by itself, or else the heaviest.
-fn next_to_drop(gear: [(Text, Item)], excess: Int) -> Int {
-  claim 0 <= result < gear.size
-  claim gear[result].1.grams >= excess or every row in gear { row.1.grams <= gear[result].1.grams }
-
-  best = gear.min_by(((_, item)) => (item.grams < excess, (item.grams - excess).abs()))
-  gear.find(best else panic("a load is made of items")) else never
 }

@@ -203,7 +203,8 @@ pub fn Model.remove_family(edit self, id: Str) {
 
 // ### Trips
 
-// It's planned from the trip `earlier`, if there is one. `need_ids` are for the copies of its needs.
+// It's planned from the trip `earlier`, if there is one. `need_ids` are for the copies of its
+// needs.
 pub fn Model.add_trip(edit self, id: Str, day: Int, earlier: Str?, need_ids: [Text]) {
   is_own_gear_first = @trips.any(trip => trip.id == earlier and trip.is_own_gear_first)
   @trips.push(Outing { id, day, is_own_gear_first })
@@ -284,7 +285,9 @@ pub fn Model.leave_with(edit self, thing: Thing, family: Str) {
 
 pub fn Model.take_off(edit self, thing: Thing) { @put(Thing { ..thing, carrier: none }) }
 
-pub fn Model.tick(edit self, thing: Thing, is_returned: Bool) { @put(Thing { ..thing, is_returned }) }
+pub fn Model.tick(edit self, thing: Thing, is_returned: Bool) {
+  @put(Thing { ..thing, is_returned })
+}
 
 pub fn Model.repack(edit self, changed: Place) {
   for edit place in @places {

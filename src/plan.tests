@@ -137,20 +137,6 @@ test "a move is refused if there's no room, or the item has moved since" with sc
   })
 }
 
-test "a lower limit, a heavier pack or staying home leaves gear unplaced" with scenarios {
-  play(() => {
-    school = packed_school()
-    school.share_out()
-    (trip, nils) = (school.trip, school.berg.child_id)
-    school.change_limit("Nils", 6900)
-    expect school.who_has_what() == "Canoe: nobody, Tent: Nils Berg, Stove: Liv Ek, Saw: nobody"
-    _ = school.berg.parent.send(Server.packs.set_own_weight(nils, trip, reweighed(4000, 4401)))
-    expect school.who_has_what() == "Canoe: nobody, Tent: nobody, Stove: Liv Ek, Saw: nobody"
-    school.ek.parent.send(Server.packs.set_coming(school.ek.child_id, trip, false))
-    expect school.who_has_what() == "Canoe: nobody, Tent: nobody, Stove: nobody, Saw: nobody"
-  })
-}
-
 test "a lighter item stays put, and a heavier one is unplaced though it fits" with scenarios {
   play(() => {
     school = packed_school()

@@ -13,6 +13,7 @@ import server/store
 import ../share/weights { Grams }
 import ./roles { Role }
 import ./rows { Carrier, EarlierPlan, Family, Hiker, Item, Need, Pack, Trip }
+import ./shedding { weight_of }
 
 // A form shows the message that follows each `where`.
 pub type UserName = Text

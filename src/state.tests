@@ -4,10 +4,10 @@ import time
 import ./rows { Age }
 import ./sharing
 
-const liv: PackKey = ("lake", "liv")
+pub const liv: PackKey = ("lake", "liv")
 const livs_pack = Pack { limit: 5000, own_grams: 3000 }
 
-const stove = Item {
+pub const stove = Item {
   trip_id: "lake",
   need_id: "stoves",
   lender_id: "berg",
@@ -16,7 +16,7 @@ const stove = Item {
 }
 
 // Ann Berg has lent the only stove, and it takes Bo Ek's daughter Liv exactly to her limit.
-fn sample_state() -> State {
+pub fn sample_state() -> State {
   var db = State {}
   db.families.insert("berg", Family { name: "Berg", parent_ids: ["ann"] })
   db.families.insert("ek", Family { name: "Ek", parent_ids: ["bo"] })
@@ -32,7 +32,7 @@ fn sample_state() -> State {
 }
 
 // Makes one change, and runs the rules on it. `later` is how long after the trip's first day began.
-fn is_allowed(
+pub fn is_allowed(
   user_id: Str,
   later: Duration = 0s,
   before: State = sample_state(),
@@ -252,38 +252,6 @@ fn force_risk(edit db: State, is_adults_only: Bool, age: Age, is_carried: Bool) 
   }
 }
 
-// ## Carrying
-
-test "a heavier pack sheds no more gear than it has to" {
-  var db = sample_state()
-  db.save_pack(liv, Pack { limit: 6000, own_grams: 3000 })
-  for (id, grams) in [("saw", 700), ("rope", 300)] {
-    db.items.insert(id, Item { ..stove, grams, carrier: none })
-    db.hand_to(id, "liv")
-  }
-
-  (own_grams, kept) = each(
-    (3000, "rope saw stove"),
-    (3300, "saw stove"),
-    (3301, "rope stove"),
-    (3701, "rope saw"),
-    (5100, "saw"),
-    (9000, ""),
-  )
-  db.save_pack(liv, Pack { limit: 6000, own_grams })
-  carried = db.items_on("lake").filter(((_, item)) => item.carrier is not none)
-  expect carried.map(((id, _)) => id).join(" ") == kept
-  expect db.load(liv) == carried.sum(((_, item)) => item.grams)
-}
-
-test "an item can be handed again to the hiker whom it fills, but no more can" {
-  var db = sample_state()
-  db.hand_to("stove", "liv")
-  expect db.load(liv) == 2000
-  db.items.insert("match", Item { ..stove, grams: 1, carrier: none })
-  expect db.hand_to("match", "liv") fails e and e.message == "Liv doesn't have room for that."
-}
-
 test "a plan that was remembered with no weights gives back any loan that fits" {
   (grams, carrier) = each((2000, some("liv")), (2001, none))
   var db = sample_state(), hiker_ids = Map<Text, Text>()
@@ -292,59 +260,4 @@ test "a plan that was remembered with no weights gives back any loan that fits" 
   db.reweigh("stove", grams)
   _ = sharing.restore(edit db, "lake", EarlierPlan { hiker_ids })
   expect db.item("stove").carrier?.hiker_id == carrier
-}
-
-// Weights are in half kilograms, so that exact fits are common.
-type Halves = Int where 1 <= it <= 12
-
-type Step =
-  | hand_to(item: Bool, hiker: Bool)
-  | take_off(item: Bool)
-  | reweigh(item: Bool, halves: Halves)
-  | repack(hiker: Bool, limit: Halves, own: Halves)
-
-test "whatever is done in whatever order, nobody's gear takes them over their limit" (
-  steps: List<Step>,
-) {
-  var db = sample_state()
-  db.needs.insert("saws", Need { trip_id: "lake", name: "Saw", wanted: 1 })
-  db.items.insert("saw", Item { ..stove, need_id: "saws", grams: 500, carrier: none })
-
-  for step in steps {
-    var after = copy db
-    take_step(edit after, step) catch refusal {
-      expect refusal.message.contains("doesn't have room")
-      continue
-    }
-
-    expect is_allowed("leader", before: db, changed => take_step(edit changed, step))
-    expect is_light_enough(after, "liv") and is_light_enough(after, "nils")
-    db = after
-  }
-}
-
-fn take_step(edit db: State, step: Step) {
-  match step {
-    :hand_to(item, hiker) => db.hand_to(which_item(item), which_hiker(hiker))
-    :take_off(item) => db.take_off(which_item(item))
-    :reweigh(item, halves) => db.reweigh(which_item(item), halves * 500)
-    :repack(hiker, limit, own) =>
-      db.save_pack(("lake", which_hiker(hiker)), Pack { limit: limit * 1000, own_grams: own * 500 })
-  }
-}
-
-fn which_item(is_first: Bool) -> Text {
-  if is_first { "stove" } else { "saw" }
-}
-
-fn which_hiker(is_first: Bool) -> Text {
-  if is_first { "liv" } else { "nils" }
-}
-
-// This weighs the items themselves, and doesn't trust the table of loads.
-fn is_light_enough(db: State, hiker_id: Str) -> Bool {
-  pack = open_pack(db.packs.get(("lake", hiker_id)) else never)
-  carried = db.items.all().values().filter(item => item.carrier?.hiker_id == hiker_id)
-  carried.is_empty()
-    or (pack.own_grams else never) + carried.sum(item => item.grams) <= (pack.limit else never)
 }

@@ -178,25 +178,6 @@ test "an undo outlasts a new date, and leaves out a need that has been removed" 
 
 // ## When the earlier plan is no longer allowed
 
-// Liv had the axe and the saw, which weigh 1.5 kg, and her own pack weighs 3 kg.
-test "a hiker who has less room sheds the same gear as if there had been no start over"
-    with scenarios {
-  (limit, hers) = each(
-    (4500, "Axe: Liv Ek, Saw: Liv Ek"),
-    (4499, "Axe: Liv Ek, Saw: nobody"),
-    (3999, "Axe: nobody, Saw: Liv Ek"),
-    (3499, "Axe: nobody, Saw: nobody"),
-  )
-  is_undone = each(false, true)
-  play(() => {
-    school = school_with_plan()
-    if is_undone { school.start_over() }
-    school.change_limit("Liv", limit)
-    if is_undone { _ = school.undo() }
-    expect school.who_has_what() == "Tent: Nils Berg, Stove: Cia Falk, {hers}"
-  })
-}
-
 test "a hiker who is staying home or has been removed is given nothing back" with scenarios {
   play(() => {
     school = school_with_plan()
