@@ -59,6 +59,25 @@ pub fn State.take_off(edit self, item_id: Str) {
   @items.put(item_id, Item { ..item, carrier: none })
 }
 
+// The same for all of a trip's gear.
+pub fn State.take_all_off(edit self, trip_id: Str) {
+  claim succeeds
+  claim every id: Text {
+    if @items.row(id) is some(item) and item.trip_id == trip_id { item.carrier is none }
+  }
+
+  claim @only_moves_gear(old self) and @keeps_other_trips_gear(old self, trip_id)
+
+  items = @items_on(trip_id)
+  for done, (item_id, _) in items {
+    invariant @only_moves_gear(old self)
+    invariant every i in 0..done { @items.row(items[i].0)?.carrier is none }
+    invariant @keeps_other_trips_gear(old self, trip_id)
+
+    @take_off(item_id)
+  }
+}
+
 // Unplaces an item, unless its trip has left. It mustn't be forgotten then, so its carrier's family
 // has it. That goes for what's ticked off too, since a tick can be taken back.
 fn State.take_out_of_pack(edit self, item_id: Str, now: Moment) {

@@ -1,6 +1,4 @@
 // The changes in carrying.stet, made straight on the small State in state.tests.
-import ./rows { Item, Need, Pack }
-import ./state { State, is_allowed, liv, sample_state, stove }
 
 test "an item can be handed again to the hiker whom it fills, but no more can" {
   var db = sample_state()

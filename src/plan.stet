@@ -8,6 +8,7 @@ import ./roles { Role }
 import ./rows { Carrier, Item, Trip }
 import ./sharing
 import ./state { State }
+import ./undo
 
 pub data Plan { packs: List<ListedPack>, gear: List<Gear> }
 
@@ -56,7 +57,7 @@ export mutation share_out(
     }
   }
 
-  claim if succeeds and scope is :everything { sharing.take_all_off(trip_id: trip_id) returned _ }
+  claim if succeeds and scope is :everything { State.take_all_off(trip_id: trip_id) returned _ }
 
   // "Start over" remembers the plan that it replaces, and "Place the rest" remembers nothing.
   claim if succeeds and scope is :everything {
@@ -74,8 +75,8 @@ export mutation share_out(
 
   trip = db.open_trip(trip_id, tx.now)
   if scope is :everything {
-    db.earlier_plans.put(trip_id, sharing.plan_to_remember(db, trip_id))
-    sharing.take_all_off(edit db, trip_id)
+    db.earlier_plans.put(trip_id, undo.plan_to_remember(db, trip_id))
+    db.take_all_off(trip_id)
   }
 
   hikers = packs.visible(db, access.actor(db, tx), trip_id)
@@ -119,7 +120,7 @@ export mutation undo_start_over(_: Staff, edit db: State, edit tx: Tx, trip_id: 
   earlier =
     db.earlier_plans.get(trip_id) else fail calls.invalid(`There's no "Start over" to undo.`)
   db.earlier_plans.remove(trip_id)
-  sharing.restore(edit db, trip_id, earlier)
+  undo.restore(edit db, trip_id, earlier)
 }
 
 // Gear changes hands on the trail too, so this still works once the trip has left.

@@ -89,10 +89,3 @@ pub data EarlierPlan {
   hiker_ids: Map<Text, Text>,       // By item id. An item that had no carrier isn't here.
   grams: Map<Text, Grams> = Map(),  // By item id. It's empty in a plan that an older release saved.
 }
-
-// Gives the hiker whom an undo offers the item to. One that has got heavier stays unplaced, as the
-// edit itself left it, so that its lender can't measure that hiker's room.
-pub fn EarlierPlan.hiker_for(self, item_id: Str, item: Item) -> Text? {
-  if @grams.get(item_id) is some(was) and item.grams > was { return none }
-  @hiker_ids.get(item_id)
-}

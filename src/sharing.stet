@@ -1,87 +1,7 @@
 // Gives a trip's gear to the placing, and saves its answer.
 import ./packs { ListedPack }
 import ./placing { Bearer, Piece, Placement }
-import ./rows { EarlierPlan }
 import ./state { State }
-
-pub fn plan_to_remember(db: State, trip_id: Str) -> EarlierPlan {
-  claim db.has_plan(trip_id, result)
-
-  var hiker_ids = Map<Text, Text>()
-  items = db.items_on(trip_id)
-  for done, (item_id, item) in items {
-    invariant every i in 0..done { hiker_ids.get(items[i].0) == items[i].1.carrier?.hiker_id }
-    invariant every id: Text {
-      if hiker_ids.get(id) is some(hiker_id) {
-        db.items.row(id) is some(row)
-          and row.trip_id == trip_id
-          and row.carrier?.hiker_id == hiker_id
-      }
-    }
-
-    if item.carrier?.hiker_id is some(hiker_id) { hiker_ids[item_id] = hiker_id }
-  }
-
-  EarlierPlan { hiker_ids, grams: Map.of(items, ((id, item)) => (id, item.grams)) }
-}
-
-// Returns how many items changed carrier.
-pub fn restore(edit db: State, trip_id: Str, earlier: EarlierPlan) -> Int {
-  claim succeeds and db.only_moves_gear(old db)
-  claim db.keeps_other_trips_gear(old db, trip_id)
-    and db.has_only_earlier_carriers(trip_id, earlier)
-  claim every hiker_id: Text {
-    db.packs.row((trip_id, hiker_id)) is none or db.has_all_back((trip_id, hiker_id), earlier)
-  }
-
-  items = db.items_on(trip_id)
-  prove every (id, item) in items { item.trip_id == trip_id and db.items.row(id) == item }
-  take_all_off(edit db, trip_id)
-  keys = db.packs.keys_in(:under(trip_id))
-  prove keys.all_distinct(key => key.1)
-  for done, key in keys {
-    invariant db.only_moves_gear(old db) and db.keeps_other_trips_gear(old db, trip_id)
-    invariant db.has_only_earlier_carriers(trip_id, earlier)
-    invariant every i in 0..done { db.has_all_back(keys[i], earlier) }
-    invariant every id: Text {
-      if db.items.row(id) is some(item) and item.trip_id == trip_id {
-        every i in done..keys.size { item.carrier?.hiker_id != keys[i].1 }
-      }
-    }
-
-    theirs = items.filter(((id, item)) => earlier.hiker_for(id, item) == key.1)
-    prove key.0 == trip_id
-    prove every id: Text {
-      if (old db).items.row(id) is some(item) and item.trip_id == trip_id {
-        earlier.hiker_ids.get(id) != key.1
-          or db.has_got_heavier(id, earlier)
-          or theirs.has((id, item))
-      }
-    }
-
-    db.give_back(key, theirs)
-  }
-
-  items.count(((id, was)) => db.items.get(id)?.carrier != was.carrier)
-}
-
-pub fn take_all_off(edit db: State, trip_id: Str) {
-  claim succeeds
-  claim every id: Text {
-    if db.items.row(id) is some(item) and item.trip_id == trip_id { item.carrier is none }
-  }
-
-  claim db.only_moves_gear(old db) and db.keeps_other_trips_gear(old db, trip_id)
-
-  items = db.items_on(trip_id)
-  for done, (item_id, _) in items {
-    invariant db.only_moves_gear(old db)
-    invariant every i in 0..done { db.items.row(items[i].0)?.carrier is none }
-    invariant db.keeps_other_trips_gear(old db, trip_id)
-
-    db.take_off(item_id)
-  }
-}
 
 // Places whatever has no carrier, and returns how many items didn't fit.
 pub fn place_waiting(edit db: State, trip_id: Str, hikers: [ListedPack]) -> Int {

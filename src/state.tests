@@ -2,7 +2,6 @@
 // rule were weakened or removed.
 import time
 import ./rows { Age }
-import ./sharing
 
 pub const liv: PackKey = ("lake", "liv")
 const livs_pack = Pack { limit: 5000, own_grams: 3000 }
@@ -32,7 +31,7 @@ pub fn sample_state() -> State {
 }
 
 // Makes one change, and runs the rules on it. `later` is how long after the trip's first day began.
-pub fn is_allowed(
+fn is_allowed(
   user_id: Str,
   later: Duration = 0s,
   before: State = sample_state(),
@@ -73,13 +72,6 @@ test "only a leader changes the plan that an undo brings back" {
   user = each("bo", "leader")
   expect is_allowed(user, db => db.earlier_plans.put("lake", EarlierPlan { hiker_ids: Map() }))
     == (user == "leader")
-}
-
-test "a trip's earlier plan is removed with it" {
-  var db = sample_state()
-  db.earlier_plans.put("lake", EarlierPlan { hiker_ids: Map() })
-  db.remove_trip("lake", Moment.epoch())
-  expect db.earlier_plans.size() == 0
 }
 
 test "a parent changes only their own family's packs, and never a limit" {
@@ -250,14 +242,4 @@ fn force_risk(edit db: State, is_adults_only: Bool, age: Age, is_carried: Bool) 
   if (db.item("stove").carrier is not none) != is_carried {
     force_stove(edit db, if is_carried { stove } else { Item { ..stove, carrier: none } })
   }
-}
-
-test "a plan that was remembered with no weights gives back any loan that fits" {
-  (grams, carrier) = each((2000, some("liv")), (2001, none))
-  var db = sample_state(), hiker_ids = Map<Text, Text>()
-  hiker_ids["stove"] = "liv"
-  db.reweigh("stove", 1000)
-  db.reweigh("stove", grams)
-  _ = sharing.restore(edit db, "lake", EarlierPlan { hiker_ids })
-  expect db.item("stove").carrier?.hiker_id == carrier
 }

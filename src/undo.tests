@@ -10,6 +10,7 @@ import ./packs
 import ./people { invited }
 import ./plan
 import ./school { hand_made, school_with_plan, trip_on, until_first_morning }
+import ./state { sample_state }
 import ./trips
 
 const nothing_to_undo = `There's no "Start over" to undo.`
@@ -176,6 +177,13 @@ test "an undo outlasts a new date, and leaves out a need that has been removed" 
   })
 }
 
+test "a trip's earlier plan is removed with it" {
+  var db = sample_state()
+  db.earlier_plans.put("lake", EarlierPlan { hiker_ids: Map() })
+  db.remove_trip("lake", Moment.epoch())
+  expect db.earlier_plans.size() == 0
+}
+
 // ## When the earlier plan is no longer allowed
 
 test "a hiker who is staying home or has been removed is given nothing back" with scenarios {
@@ -261,6 +269,16 @@ test "a loan that weighs the same again, or less, goes back" with scenarios {
     school.reweigh(school.berg, "Saw", grams)
     expect school.undo() == 1 and school.who_has_what() == hand_made
   })
+}
+
+test "a plan that was remembered with no weights gives back any loan that fits" {
+  (grams, carrier) = each((2000, some("liv")), (2001, none))
+  var db = sample_state(), hiker_ids = Map<Text, Text>()
+  hiker_ids["stove"] = "liv"
+  db.reweigh("stove", 1000)
+  db.reweigh("stove", grams)
+  _ = restore(edit db, "lake", EarlierPlan { hiker_ids })
+  expect db.item("stove").carrier?.hiker_id == carrier
 }
 
 // ## Races and crashes
