@@ -107,7 +107,7 @@ test "with every field full, each screen, menu and question fits the window and 
     wait(until_first_morning)
     leader.visit("/")
     look_after(leader, ["We've set off"])
-    school.set_off(without_carrier: 1)
+    school.set_off(waiting: 1)
     look_at_every_tab(leader, school.trip)
     leader.click("Who carries")
     look_after(leader, [css(".waiting button"), "A family has it"])

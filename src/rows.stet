@@ -64,6 +64,9 @@ pub data Need {
 // their car. It then has no hiker, and counts toward nobody's limit.
 pub data Carrier { hiker_id: Text?, family_id: Text }
 
+// Whether "a family has it", as the page puts it.
+pub fn Carrier.is_family(self) -> Bool { @hiker_id is none }
+
 // One thing that a family has lent to fill a need.
 pub data Item {
   trip_id: Text,
@@ -80,8 +83,9 @@ pub fn Item.is_owed(self) -> Bool {
   @carrier is some(carrier) and carrier.family_id != @lender_id and not @is_returned
 }
 
-// An item that's home again may have outlasted its carrier's time at the school.
-pub fn Item.needs_carrier(self) -> Bool { @carrier is none and not @is_returned }
+// Whether it needs a carrier. One that's home again doesn't, even if its carrier has since left the
+// school. A waiting item is only called unplaced once the trip's gear has been shared out.
+pub fn Item.is_waiting(self) -> Bool { @carrier is none and not @is_returned }
 
 // Who carried what just before a "Start over", and what it weighed. It may name loans and hikers
 // that have since gone.

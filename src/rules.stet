@@ -70,7 +70,7 @@ fn leaves_with_families_only_afterward(before: State, after: State, now: Moment)
   after.items.all_changes(before.items, (_, old_item, new_item) => {
     item = new_item else return true
     carrier = item.carrier else return true
-    carrier.hiker_id is not none
+    not carrier.is_family()
       or old_item?.carrier == carrier
       or (after.has_left(item.trip_id, now) and after.families.has(carrier.family_id))
   })
@@ -142,7 +142,7 @@ fn any_owed(before: State, after: State, now: Moment, is_named: fn(Item) -> Bool
 
 fn State.concerns(self, item: Item, family_id: Str) -> Bool {
   item.lender_id == family_id
-    or item.carrier == Carrier { hiker_id: none, family_id }
+    or (item.carrier is some(carrier) and carrier.is_family() and carrier.family_id == family_id)
     or (item.carrier?.hiker_id is some(id) and @hikers.get(id)?.family_id == family_id)
 }
 

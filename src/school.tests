@@ -177,14 +177,12 @@ pub fn School.putting_own_gear_first(self) -> ExportCall<()> {
 
 pub fn School.put_own_gear_first(self) { @leader.send(@putting_own_gear_first()) }
 
-// The leader has been told that this many items have no carrier.
-pub fn School.setting_off(self, without_carrier: Int = 0) -> ExportCall<()> {
-  Server.trips.set_off(@trip, Seen.of(without_carrier))
+// The leader has been told that this many items are waiting for a carrier.
+pub fn School.setting_off(self, waiting: Int = 0) -> ExportCall<()> {
+  Server.trips.set_off(@trip, Seen.of(waiting))
 }
 
-pub fn School.set_off(self, without_carrier: Int = 0) {
-  @leader.send(@setting_off(without_carrier))
-}
+pub fn School.set_off(self, waiting: Int = 0) { @leader.send(@setting_off(waiting)) }
 
 pub fn School.change_limit(self, hiker: Str, grams: Int) {
   pack = @pack(hiker)

@@ -598,7 +598,7 @@ fn Season.check_progress(self, caller: Caller, trip_id: Str) {
   expect caller.client.send(Server.trips.one(trip_id)).progress == Progress {
     wanted: @model.needs.sum(need => if need.trip == trip_id { need.wanted } else { 0 }),
     lent: things.size,
-    unplaced: things.count(thing => thing.family() is none and not thing.is_returned),
+    waiting: things.count(thing => thing.family() is none and not thing.is_returned),
     owed: things.count(thing => caller.may_trace(thing) and thing.is_with_others()),
   }
 }

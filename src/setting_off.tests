@@ -31,13 +31,12 @@ test "only a leader sets off, on the first day, and after being asked" with scen
     wait(13h + 58m)  // It's two minutes to midnight in Sweden.
     leader = school.leader.open_tab(address)
     expect not leader.is_visible("We've set off")
-    expect school.set_off(without_carrier: 1) fails e
+    expect school.set_off(waiting: 1) fails e
       and e.message == "A trip can't set off before its first day."
 
     expect becomes_true(3m, () => leader.is_visible("We've set off"))
     expect not school.ek.parent.open_tab(address).is_visible("We've set off")
-    expect school.ek.parent.send(school.setting_off(without_carrier: 1)) fails e
-      and e.kind is :forbidden
+    expect school.ek.parent.send(school.setting_off(waiting: 1)) fails e and e.kind is :forbidden
 
     leader.click("We've set off")
     expect leader.has_text(css("dialog"), "1 item has no carrier.")
@@ -53,9 +52,9 @@ test "only a leader sets off, on the first day, and after being asked" with scen
 test "a second press changes nothing, and nor does one after midnight" with scenarios {
   play(() => {
     school = first_morning()
-    if each(false, true) { school.set_off(without_carrier: 1) } else { wait(24h) }
+    if each(false, true) { school.set_off(waiting: 1) } else { wait(24h) }
     before = school.listed_trip()
-    school.set_off(without_carrier: each(0, 1))
+    school.set_off(waiting: each(0, 1))
     expect school.listed_trip() == before
   })
 }
@@ -84,7 +83,7 @@ test "if a hiker stays home just as the trip sets off, only one of the two is sa
     staying = Server.packs.set_coming(school.ek.child_id, school.trip, false)
     simulate(only: [], () => {
       _ = tasks.map_index(2, i => if i == 0 {
-        school.leader.post_call(school.setting_off(without_carrier: 1))
+        school.leader.post_call(school.setting_off(waiting: 1))
       } else {
         school.ek.parent.post_call(staying)
       })
@@ -117,7 +116,7 @@ test "a trip that has set off is closed that evening, even after a restart or to
     bo.set_network(:offline)  // So his screen isn't brought up to date.
     bo.hide()
     wait(1h)
-    school.set_off(without_carrier: 1)
+    school.set_off(waiting: 1)
     kill()
     start([])
     wait(11h)
@@ -143,7 +142,7 @@ test "a trip that has left, by the button or at midnight, refuses every change t
     school.share_out()
     if each(false, true) {
       wait(until_first_morning)
-      school.set_off(without_carrier: 1)
+      school.set_off(waiting: 1)
       kill()
       start([])
       wait(12h)

@@ -75,7 +75,7 @@ fn waiting_pieces(db: State, trip_id: Str) -> List<Piece> {
   }
 
   is_own_gear_first = db.trips.get(trip_id)?.is_own_gear_first == true
-  waiting = db.items_on(trip_id).filter(((_, item)) => item.needs_carrier())
+  waiting = db.items_on(trip_id).filter(((_, item)) => item.is_waiting())
   waiting.map(((id, item)) => Piece {
     id,
     grams: item.grams,

@@ -243,7 +243,7 @@ pub fn State.adults_gear_of(self, hiker_id: Str) -> List<Text> {
 
 // Until the gear is first shared out, nothing is called unplaced.
 pub fn State.is_unplaced(self, item: Item) -> Bool {
-  item.needs_carrier() and @trip(item.trip_id).is_shared_out
+  item.is_waiting() and @trip(item.trip_id).is_shared_out
 }
 
 // ## Facts that the rules rest on

@@ -1,5 +1,6 @@
 // The school's trips.
 import calls { Edit, Seen }
+import json { Json }
 import time
 import server/backend { Now, Staff, Tx, User }
 import ./access
@@ -14,7 +15,10 @@ pub type Stage = gathering | shared_out | away | home
 
 // How many items the trip needs, and how many are at each step. `owed` depends on who carries
 // what, so for a parent it counts only what their own families lend, carry or have.
-pub data Progress { wanted: Int, lent: Int, unplaced: Int, owed: Int }
+pub data Progress { wanted: Int, lent: Int, waiting: Int, owed: Int }
+
+// Pages that are already open read and send `waiting` under its older name.
+pub Progress is Json { waiting as "unplaced" }
 
 pub data ListedTrip {
   key id: Text,
@@ -44,7 +48,7 @@ fn listed(db: State, viewer: Viewer, id: Str, now: Moment) -> ListedTrip {
   progress = Progress {
     wanted: gear_list.sum(((_, need)) => need.wanted),
     lent: items.size,
-    unplaced: items.count(((_, item)) => item.needs_carrier()),
+    waiting: items.count(((_, item)) => item.is_waiting()),
     owed: access.traceable_items(db, viewer, id).count(((_, item)) => item.is_owed()),
   }
 
@@ -145,7 +149,8 @@ export mutation set_own_gear_first(_: Staff, edit db: State, edit tx: Tx, id: Te
   db.trips.put(id, Trip { ..db.open_trip(id, tx.now), is_own_gear_first: is_on })
 }
 
-// This can't be undone, so the leader has to have been told how many items have no carrier.
+// This can't be undone, so the leader has to have been told how many items are waiting. Requests
+// call that number `unplaced`.
 export mutation set_off(_: Staff, edit db: State, edit tx: Tx, id: Text, unplaced: Seen<Int>) {
   // The trip has then left, which is all that the rules about owed gear go by.
   claim if succeeds {
@@ -164,7 +169,7 @@ export mutation set_off(_: Staff, edit db: State, edit tx: Tx, id: Text, unplace
   }
 
   unplaced.check_unchanged(
-    db.items_on(id).count(((_, item)) => item.needs_carrier()),
+    db.items_on(id).count(((_, item)) => item.is_waiting()),
     message: "The number of items with no carrier has just changed. Please look again.",
   )
   db.trips.put(id, Trip { ..trip, has_set_off: true })

@@ -57,6 +57,16 @@ test "the next trip is listed first, and those that are over come last" with sce
   })
 }
 
+test "what's waiting is counted before any sharing out, under the name that open pages know"
+    with scenarios {
+  play(() => {
+    school = school_with_axe()
+    expect school.leader.post_call(Server.trips.one(school.trip))
+      .contains(`"progress":{"wanted":4,"lent":4,"unplaced":4,"owed":0}`)
+    expect not school.gear("Axe").is_unplaced
+  })
+}
+
 // ## Planning a trip from an earlier one
 
 test "a new trip can copy a gear list and limits, but not loans or pack weights" with scenarios {

@@ -6,8 +6,9 @@ import ../../src/gear { Gear }
 import ../../src/packs { ListedPack }
 import ../../src/plan { Plan }
 import ../../src/trips { ListedTrip }
+import ./gear_parts { GearRow, carried_by, is_family }
 import ./pack_forms { ComingSwitch, WeightForm }
-import ./pack_parts { GearRow, PackHeading, carried_by }
+import ./pack_parts { PackHeading }
 import ./parts { AdultsOnly, PhoneLink }
 import ./trip_parts { dates }
 
@@ -94,7 +95,7 @@ view BringRow(item: Gear) {
       <p class.warning={item.is_unplaced}>
         match item.holder {
           _ if item.is_returned => "Back home"
-          some(holder) if holder.hiker_id is none => "With {holder.name}"
+          some(holder) if is_family(holder) => "With {holder.name}"
           some(holder) => "For {holder.name} to carry"
           none if item.is_unplaced => "Unplaced, so ask a leader"
           none => "Not shared out yet"

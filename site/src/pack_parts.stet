@@ -1,8 +1,6 @@
 // What's in a hiker's pack, and how full it is.
 import ../../share/weights { kg }
-import ../../src/gear { Gear }
 import ../../src/packs { ListedPack }
-import ./parts { AdultsOnly }
 
 pub view RoomLeft(pack: ListedPack) {
   match (pack.limit?.grams, pack.own?.grams) {
@@ -58,21 +56,4 @@ view Rucksack(own: Int, total: Int) {
     <rect class="seam" width="76" height="100" rx="16"/>
     <path class="seam" d="M18 62h40v18q0 6-6 6H24q-6 0-6-6zM38 62v9"/>
   </svg>
-}
-
-pub fn carried_by(pack: ListedPack, all: [Gear]) -> List<Gear> {
-  all.filter(item => item.holder?.hiker_id == pack.hiker_id)
-}
-
-pub view GearRow(item: Gear, children: view()) {
-  <li>
-    <div>
-      <b>{item.name}</b> <AdultsOnly is_marked={item.is_adults_only}/>
-      <small>
-        "From {item.lender.name}" if not item.label.is_blank() { " · {item.label}" }
-      </small>
-    </div>
-    <span class="number">{kg(item.grams)}</span>
-    children()
-  </li>
 }

@@ -11,15 +11,16 @@ import ../../src/gear { Gear }
 import ../../src/packs { ListedPack }
 import ../../src/plan { Plan, Scope }
 import ../../src/trips { ListedTrip }
-import ./pack_parts { GearRow, PackHeading, carried_by }
+import ./gear_parts { GearRow, carried_by, is_family, is_waiting }
+import ./pack_parts { PackHeading }
 
 pub view PlanTab(trip: ListedTrip, families: List<ListedFamily>) {
   live loaded = Server.plan.of_trip(trip.id)
 
   whole = @loaded else return
   coming = whole.packs.filter(pack => pack.is_coming)
-  waiting = whole.gear.filter(item => item.holder is none and not item.is_returned)
-  taken = whole.gear.filter(item => item.holder is some(holder) and holder.hiker_id is none)
+  waiting = whole.gear.filter(is_waiting)
+  taken = whole.gear.filter(item => item.holder is some(holder) and is_family(holder))
 
   <Totals trip={trip} whole={whole}/>
   if trip.is_open {
@@ -64,7 +65,7 @@ pub view PlanTab(trip: ListedTrip, families: List<ListedFamily>) {
 }
 
 view Totals(trip: ListedTrip, whole: Plan) {
-  placed = whole.gear.count(item => item.holder is not none or item.is_returned)
+  placed = whole.gear.count(item => not is_waiting(item))
 
   <dl class="stats">
     <div><dt>"Hikers"</dt><dd>"{whole.packs.count(pack => pack.is_coming)}"</dd></div>
@@ -112,7 +113,7 @@ view ShareButtons(trip: ListedTrip) {
     }
   }
 
-  is_done = trip.stage is :shared_out and trip.progress.unplaced == 0
+  is_done = trip.stage is :shared_out and trip.progress.waiting == 0
 
   <div class="row no-print">
     <button

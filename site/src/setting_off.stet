@@ -8,13 +8,13 @@ pub view SetOff(trip: ListedTrip) {
   action set_off() {
     skip if running
 
-    unplaced = trip.progress.unplaced
+    waiting = trip.progress.waiting
     question: Text = "Have you set off for {trip.details.name}?"
-    detail = "{unplaced.with_noun("item has", "items have")} no carrier. "
+    detail = "{waiting.with_noun("item has", "items have")} no carrier. "
       + "The lists close and the reminders begin. This can't be undone."
     if await dialog.confirm(question, detail: detail, accept: "Yes, we've left") {
       // allow(unchecked-edit): This is the number that the question gave, and no refresh changes it.
-      await Server.trips.set_off(trip.id, Seen.of(unplaced))
+      await Server.trips.set_off(trip.id, Seen.of(waiting))
     }
   }
 

@@ -11,8 +11,8 @@ pub view StageBadge(trip: ListedTrip) {
 
   match trip.stage {
     :gathering => <span class="badge">"Gathering gear"</span>
-    :shared_out if progress.unplaced > 0 => <span class="badge warning">
-      "{progress.unplaced} unplaced"
+    :shared_out if progress.waiting > 0 => <span class="badge warning">
+      "{progress.waiting} unplaced"
     </span>
     :shared_out => <span class="badge success">"Shared out"</span>
     :away => <span class="badge primary">"In the forest"</span>
