@@ -27,7 +27,7 @@ pub fn State.hand_to(edit self, item_id: Str, hiker_id: Str) {
     id == item_id or identical(@items.row(id), (old self).items.row(id))
   }
 
-  @take_off(item_id)
+  @forget_carrier(item_id)
   item = @item(item_id)
   key: PackKey = (item.trip_id, hiker_id)
   carrier = @carrier(key)
@@ -48,19 +48,20 @@ pub fn State.hand_to(edit self, item_id: Str, hiker_id: Str) {
 // Records that a family has an item, which nobody then carries.
 pub fn State.leave_with(edit self, item_id: Str, family_id: Str) {
   _ = @family(family_id)
-  @take_off(item_id)
+  @forget_carrier(item_id)
   @items.put(item_id, Item { ..@item(item_id), carrier: Carrier { hiker_id: none, family_id } })
 }
 
-// Leaves an item unplaced.
-pub fn State.take_off(edit self, item_id: Str) {
+// Leaves an item unplaced. Once its trip has left, that isn't safe for gear that's owed, unless the
+// same change gives it a new carrier.
+pub fn State.forget_carrier(edit self, item_id: Str) {
   item = @item(item_id)
   @lighten_carrier(item, item.grams)
   @items.put(item_id, Item { ..item, carrier: none })
 }
 
 // The same for all of a trip's gear.
-pub fn State.take_all_off(edit self, trip_id: Str) {
+pub fn State.forget_all_carriers(edit self, trip_id: Str) {
   claim succeeds
   claim every id: Text {
     if @items.row(id) is some(item) and item.trip_id == trip_id { item.carrier is none }
@@ -74,19 +75,19 @@ pub fn State.take_all_off(edit self, trip_id: Str) {
     invariant every i in 0..done { @items.row(items[i].0)?.carrier is none }
     invariant @keeps_other_trips_gear(old self, trip_id)
 
-    @take_off(item_id)
+    @forget_carrier(item_id)
   }
 }
 
-// Unplaces an item, unless its trip has left. It mustn't be forgotten then, so its carrier's family
+// Takes an item out of its pack, and is safe on any trip. If that has left, its carrier's family
 // has it. That goes for what's ticked off too, since a tick can be taken back.
-fn State.take_out_of_pack(edit self, item_id: Str, now: Moment) {
+fn State.unplace_or_leave_with_family(edit self, item_id: Str, now: Moment) {
   item = @item(item_id)
   carrier = item.carrier else return
   if @has_left(item.trip_id, now) {
     @leave_with(item_id, carrier.family_id)
   } else {
-    @take_off(item_id)
+    @forget_carrier(item_id)
   }
 }
 
@@ -101,7 +102,12 @@ fn State.lighten_carrier(edit self, item: Item, grams: Size) {
 // a gram at a time, and so measure the room of someone else's child.
 pub fn State.reweigh(edit self, item_id: Str, grams: Grams) {
   was = @item(item_id)
-  if grams > was.grams { @take_off(item_id) } else { @lighten_carrier(was, was.grams - grams) }
+  if grams > was.grams {
+    @forget_carrier(item_id)
+  } else {
+    @lighten_carrier(was, was.grams - grams)
+  }
+
   @items.put(item_id, Item { ..@item(item_id), grams })
 }
 
@@ -120,7 +126,7 @@ pub fn State.take_off_children(edit self, item_ids: [Text], now: Moment) -> Int 
     invariant every id: Text { item_ids[..done].has(id) or @keeps_item(old self, id) }
 
     if not @is_with_child(@item(item_id)) { continue }
-    @take_out_of_pack(item_id, now)
+    @unplace_or_leave_with_family(item_id, now)
     count += 1
   }
 
@@ -147,7 +153,7 @@ pub fn State.save_pack(edit self, key: PackKey, pack: Pack) {
     invariant @load(key) == (old self).load(key) - weight_of(shed[..done])
     invariant every i in done..shed.size { @items.row(shed[i].0) == shed[i].1 }
 
-    @take_off(item_id)
+    @forget_carrier(item_id)
   }
 }
 

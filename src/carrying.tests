@@ -13,7 +13,7 @@ type Halves = Int where 1 <= it <= 12
 
 type Step =
   | hand_to(item: Bool, hiker: Bool)
-  | take_off(item: Bool)
+  | forget_carrier(item: Bool)
   | reweigh(item: Bool, halves: Halves)
   | repack(hiker: Bool, limit: Halves, own: Halves)
 
@@ -40,7 +40,7 @@ test "whatever is done in whatever order, nobody's gear takes them over their li
 fn take_step(edit db: State, step: Step) {
   match step {
     :hand_to(item, hiker) => db.hand_to(which_item(item), which_hiker(hiker))
-    :take_off(item) => db.take_off(which_item(item))
+    :forget_carrier(item) => db.forget_carrier(which_item(item))
     :reweigh(item, halves) => db.reweigh(which_item(item), halves * 500)
     :repack(hiker, limit, own) =>
       db.save_pack(("lake", which_hiker(hiker)), Pack { limit: limit * 1000, own_grams: own * 500 })

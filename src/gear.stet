@@ -20,7 +20,7 @@ pub data Gear {
 }
 
 pub fn describe(db: State, id: Str, item: Item) -> Gear {
-  claim if succeeds { is_true(db, id, item, result) }
+  claim if succeeds { shows_item(db, id, item, result) }
 
   need = db.need(item.need_id)
   Gear {
@@ -38,7 +38,7 @@ pub fn describe(db: State, id: Str, item: Item) -> Gear {
 
 // It's shown with its mark and its tick, and with its carrier or else as unplaced once the trip's
 // gear has been shared out.
-pub spec fn is_true(db: State, id: Str, item: Item, shown: Gear) -> Bool {
+pub spec fn shows_item(db: State, id: Str, item: Item, shown: Gear) -> Bool {
   is_shared_out = db.trips.row(item.trip_id)?.is_shared_out == true
   shown.id == id
     and shown.is_adults_only == db.is_adults_only(item.need_id)

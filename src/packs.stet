@@ -29,7 +29,7 @@ export query list(user: User, db: State, trip_id: Text) -> List<ListedPack> {
 
 // A leader gets every pack on the trip, which is what the placing goes by.
 pub fn visible(db: State, viewer: Viewer, trip_id: Str) -> List<ListedPack> {
-  claim if succeeds { are_true(db, trip_id, result) }
+  claim if succeeds { are_as_saved(db, trip_id, result) }
   claim if succeeds and viewer.is_leader {
     every id: Text {
       if db.packs.row((trip_id, id)) is not none {
@@ -50,43 +50,45 @@ fn in_order(db: State, opened: [(PackKey, Pack)]) -> List<ListedPack> {
 
   claim if succeeds {
     every shown in result {
-      any (key, pack) in opened { shows(db, key, pack, shown) }
+      any (key, pack) in opened { shows_pack(db, key, pack, shown) }
     }
   }
 
   claim if succeeds {
     every (key, pack) in opened {
-      any shown in result { shows(db, key, pack, shown) }
+      any shown in result { shows_pack(db, key, pack, shown) }
     }
   }
 
   packs = opened.map(((key, pack)) => listed(db, key, pack))
   prove packs.size == opened.size
-    and every i in 0..packs.size { shows(db, opened[i].0, opened[i].1, packs[i]) }
+    and every i in 0..packs.size { shows_pack(db, opened[i].0, opened[i].1, packs[i]) }
   packs.sorted_by(pack => (pack.age is :child, alphabet.sort_key(pack.name)))
 }
 
-spec fn shows(db: State, key: PackKey, pack: Pack, shown: ListedPack) -> Bool {
-  shown.hiker_id == key.1 and shown.room == pack.allowance() - db.load(key) and is_who(db, shown)
+spec fn shows_pack(db: State, key: PackKey, pack: Pack, shown: ListedPack) -> Bool {
+  shown.hiker_id == key.1
+    and shown.room == pack.allowance() - db.load(key)
+    and shows_age_and_family(db, shown)
 }
 
-spec fn is_who(db: State, shown: ListedPack) -> Bool {
+spec fn shows_age_and_family(db: State, shown: ListedPack) -> Bool {
   db.hikers.row(shown.hiker_id) is some(hiker)
     and shown.age == hiker.age
     and shown.family_id == hiker.family_id
 }
 
 // Each is on the trip, is listed once, and has the room, the age and the family that are shown.
-pub spec fn are_true(db: State, trip_id: Str, packs: [ListedPack]) -> Bool {
+pub spec fn are_as_saved(db: State, trip_id: Str, packs: [ListedPack]) -> Bool {
   packs.all_distinct(pack => pack.hiker_id) and every pack in packs {
     db.packs.row((trip_id, pack.hiker_id)) is not none
       and pack.room == db.room((trip_id, pack.hiker_id))
-      and is_who(db, pack)
+      and shows_age_and_family(db, pack)
   }
 }
 
 fn listed(db: State, key: PackKey, pack: Pack) -> ListedPack {
-  claim if succeeds { shows(db, key, pack, result) }
+  claim if succeeds { shows_pack(db, key, pack, result) }
 
   hiker = db.hiker(key.1)
   ListedPack {

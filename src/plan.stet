@@ -18,7 +18,7 @@ export query of_trip(user: User, db: State, trip_id: Text) -> Plan {
   claim if succeeds and user.role >= Role.leader.rank() {
     every id: Text {
       if db.items.row(id) is some(item) and item.trip_id == trip_id {
-        any shown in result.gear { gear.is_true(db, id, item, shown) }
+        any shown in result.gear { gear.shows_item(db, id, item, shown) }
       }
     }
   }
@@ -57,7 +57,9 @@ export mutation share_out(
     }
   }
 
-  claim if succeeds and scope is :everything { State.take_all_off(trip_id: trip_id) returned _ }
+  claim if succeeds and scope is :everything {
+    State.forget_all_carriers(trip_id: trip_id) returned _
+  }
 
   // "Start over" remembers the plan that it replaces, and "Place the rest" remembers nothing.
   claim if succeeds and scope is :everything {
@@ -76,7 +78,7 @@ export mutation share_out(
   trip = db.open_trip(trip_id, tx.now)
   if scope is :everything {
     db.earlier_plans.put(trip_id, undo.plan_to_remember(db, trip_id))
-    db.take_all_off(trip_id)
+    db.forget_all_carriers(trip_id)
   }
 
   hikers = packs.visible(db, access.actor(db, tx), trip_id)
@@ -165,5 +167,5 @@ export mutation take_off(_: Staff, edit db: State, edit tx: Tx, seen: Seen<Gear>
   item = db.item(id)
   _ = db.open_trip(item.trip_id, tx.now)
   seen.check_unchanged(gear.describe(db, id, item))
-  db.take_off(id)
+  db.forget_carrier(id)
 }

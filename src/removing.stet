@@ -62,7 +62,7 @@ pub fn State.remove_hiker(edit self, hiker_id: Str, now: Moment) {
     item = @item(item_id)
     if item.carrier?.hiker_id != hiker_id { continue }
     @check_is_home(item, now)
-    @take_out_of_pack(item_id, now)
+    @unplace_or_leave_with_family(item_id, now)
   }
 
   for key in @packs.all().keys() {
@@ -97,7 +97,7 @@ pub fn State.remove_family(edit self, family_id: Str, now: Moment) {
       @remove_item(item_id, now)
     } else if item.carrier?.family_id == family_id {
       @check_is_home(item, now)
-      @take_off(item_id)
+      @forget_carrier(item_id)
     }
   }
 

@@ -5,7 +5,7 @@ import ./state { State }
 
 // Places whatever has no carrier, and returns how many items didn't fit.
 pub fn place_waiting(edit db: State, trip_id: Str, hikers: [ListedPack]) -> Int {
-  proved require packs.are_true(db, trip_id, hikers)
+  proved require packs.are_as_saved(db, trip_id, hikers)
 
   // The placing never chooses someone whom hand_to then refuses, and all of its answer is saved.
   claim succeeds
@@ -26,7 +26,7 @@ pub fn place_waiting(edit db: State, trip_id: Str, hikers: [ListedPack]) -> Int 
   prove placements.map(placement => placement.piece).all_distinct(piece => piece.id)
   prove placements.all_distinct(placement => placement.piece.id)
   prove every placement in placements { pieces.has(placement.piece) }
-  prove every placement in placements { is_true(db, trip_id, placement.piece) }
+  prove every placement in placements { is_waiting_piece(db, trip_id, placement.piece) }
   prove every piece in pieces {
     any placement in placements { placement.piece == piece }
   }
@@ -67,7 +67,7 @@ fn bearers(hikers: [ListedPack]) -> List<Bearer> {
 
 fn waiting_pieces(db: State, trip_id: Str) -> List<Piece> {
   claim result.all_distinct(piece => piece.id)
-  claim every piece in result { is_true(db, trip_id, piece) }
+  claim every piece in result { is_waiting_piece(db, trip_id, piece) }
   claim every id: Text {
     if db.is_waiting(id, trip_id) {
       any piece in result { piece.id == id }
@@ -84,7 +84,8 @@ fn waiting_pieces(db: State, trip_id: Str) -> List<Piece> {
   })
 }
 
-spec fn is_true(db: State, trip_id: Str, piece: Piece) -> Bool {
+// It stands for one of the trip's waiting items, with that item's weight, mark and first family.
+spec fn is_waiting_piece(db: State, trip_id: Str, piece: Piece) -> Bool {
   is_switched_on = db.trips.row(trip_id)?.is_own_gear_first == true
   db.is_waiting(piece.id, trip_id)
     and db.items.row(piece.id) is some(item)

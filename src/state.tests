@@ -152,7 +152,7 @@ test "a trip that has set off has left that same day, and can't be called back" 
   waiting = before.trip("lake")
   before.trips.put("lake", Trip { ..waiting, has_set_off: true })
   expect not is_allowed("leader", before: before, db => db.trips.put("lake", waiting))
-  expect not is_allowed("leader", before: before, db => db.take_off("stove"))
+  expect not is_allowed("leader", before: before, db => db.forget_carrier("stove"))
 }
 
 test "nothing that a reminder names is removed until the gear is home" {

@@ -36,7 +36,7 @@ pub fn restore(edit db: State, trip_id: Str, earlier: EarlierPlan) -> Int {
 
   items = db.items_on(trip_id)
   prove every (id, item) in items { item.trip_id == trip_id and db.items.row(id) == item }
-  db.take_all_off(trip_id)
+  db.forget_all_carriers(trip_id)
   keys = db.packs.keys_in(:under(trip_id))
   prove keys.all_distinct(key => key.1)
   for done, key in keys {
