@@ -134,6 +134,8 @@ pub fn State.take_off_children(edit self, item_ids: [Text], now: Moment) -> Int 
 }
 
 pub fn State.enroll(edit self, key: PackKey, family_id: Str, limit: Grams?) {
+  // The trip or the hiker is new, so this can't happen. But a new pack has no room, and the proof
+  // of the limits rests on this check.
   if @load(key) > 0 { panic("someone who is new to a trip carries nothing on it") }
   @packs.insert(key, Private(family_id, Pack { limit }))
 }

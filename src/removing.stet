@@ -105,11 +105,15 @@ pub fn State.remove_family(edit self, family_id: Str, now: Moment) {
 }
 
 fn State.remove_unfilled_need(edit self, need_id: Str) {
+  // Callers remove its loans first, so this can't happen, but that's only tested. The proof that no
+  // more is lent than is needed rests on this check.
   if @lent_count(need_id) > 0 { panic("its loans are removed first") }
   @needs.remove(need_id)
 }
 
 fn State.remove_empty_pack(edit self, key: PackKey) {
+  // Callers empty it first, so this can't happen, but that's only tested. A hiker with no pack has
+  // no room, so the proof of the limits rests on this check.
   if @load(key) > 0 { panic("its gear is taken off first") }
   @packs.remove(key)
 }

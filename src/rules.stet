@@ -146,6 +146,8 @@ fn State.concerns(self, item: Item, family_id: Str) -> Bool {
     or (item.carrier?.hiker_id is some(id) and @hikers.get(id)?.family_id == family_id)
 }
 
+// totals_match needs a key for every item. So one that's in nobody's pack adds 0 grams under the
+// hiker "", which is nobody's id and has no row in the loads.
 fn loads_add_up(before: State, after: State) -> Bool {
   after.items.totals_match(
     before.items,

@@ -3,6 +3,7 @@ import calls { Edit, Seen }
 import json { Json }
 import time
 import server/backend { Now, Staff, Tx, User }
+import ../share/weights { Grams }
 import ./access
 import ./access { Viewer }
 import ./calendar
@@ -107,11 +108,15 @@ export mutation add(
   for (hiker_id, hiker) in db.hikers.all().to_list() {
     invariant db.overloads_nobody_new(old db) and db.only_enrolls(old db)
 
-    limit = access.pack(db, leader, (model_id else "", hiker_id))?.limit
-    db.enroll((id, hiker_id), hiker.family_id, limit)
+    db.enroll((id, hiker_id), hiker.family_id, limit_to_copy(db, leader, model_id, hiker_id))
   }
 
   id
+}
+
+// Gives none if no trip is being copied, or if the hiker wasn't on it.
+fn limit_to_copy(db: State, leader: Viewer, model_id: Str?, hiker_id: Str) -> Grams? {
+  access.pack(db, leader, (try model_id, hiker_id))?.limit
 }
 
 fn copy_needs(edit db: State, edit tx: Tx, from_id: Str, to_id: Str) {
@@ -120,6 +125,9 @@ fn copy_needs(edit db: State, edit tx: Tx, from_id: Str, to_id: Str) {
     invariant db.marks_no_loan(old db)
 
     id = tx.new_id()
+
+    // No loan can name an id that was just made, but the prover doesn't know that. This check is
+    // how it knows that a copied mark puts no adults-only gear on a child.
     if db.lent_count(id) > 0 { panic("a new need has no loans") }
     needs.save(edit db, id, Need { ..need, trip_id: to_id })
   }
