@@ -144,19 +144,26 @@ pub fn State.enroll(edit self, key: PackKey, family_id: Str, limit: Grams?) {
 pub fn State.save_pack(edit self, key: PackKey, pack: Pack) {
   carrier = @carrier(key)
   @packs.put(key, Private(carrier.family_id, pack))
-  excess = @load(key) - @allowance(key)
-  if excess <= 0 { return }
-
-  carried = @items_on(key.0).filter(((_, item)) => item.carrier == carrier)
-  shed = shedding.split(carried, excess).shed
+  shed = @gear_to_shed(key, carrier)
   for done, (item_id, _) in shed {
-    invariant @lends_no_more(old self) and @adds_no_load(old self)
+    invariant @only_unplaces(old self, key.0, carrier) and @adds_no_load(old self)
     invariant @keeps_true_loads(old self)
     invariant @load(key) == (old self).load(key) - weight_of(shed[..done])
     invariant every i in done..shed.size { @items.row(shed[i].0) == shed[i].1 }
 
     @forget_carrier(item_id)
   }
+}
+
+fn State.gear_to_shed(self, key: PackKey, carrier: Carrier) -> List<(Text, Item)> {
+  claim result.all_distinct(row => row.0) and weight_of(result) >= -@room(key)
+  claim every (id, item) in result {
+    @items.row(id) == item and item.trip_id == key.0 and item.carrier == carrier
+  }
+
+  excess = @load(key) - @allowance(key)
+  if excess <= 0 { return [] }
+  shedding.split(@items_on(key.0).filter(((_, item)) => item.carrier == carrier), excess).shed
 }
 
 // Hands a hiker the items that they once carried. A lot may have changed since, so this leaves out

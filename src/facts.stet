@@ -131,6 +131,17 @@ spec fn State.adds_no_load(self, was: State) -> Bool {
   every key: PackKey { @load(key) <= was.load(key) }
 }
 
+// Each item is as it was, or was with this carrier on this trip and is now with nobody.
+spec fn State.only_unplaces(self, was: State, trip_id: Str, carrier: Carrier) -> Bool {
+  every id: Text {
+    @keeps_item(was, id)
+      or (was.items.row(id) is some(item)
+        and item.trip_id == trip_id
+        and item.carrier == carrier
+        and @items.row(id) == Item { ..item, carrier: none })
+  }
+}
+
 // ## Adults only
 
 // Whoever carries marked gear is an adult, even if it's ticked off. This reads the rows themselves,
