@@ -1,25 +1,40 @@
 # Who Carries the Stove
 
-A forest school divides its shared camping gear by what each hiker can carry, and gets it all home again.
+This web app divides a forest school's shared camping gear by what each hiker can carry, and gets it all home again.
 
-A leader lists the gear and sets each hiker's limit. Parents say what they can lend and what their child's own pack weighs. The app places the heaviest items first, each with whoever has the most room left, and lists what doesn't fit. Each family gets a list, which prints, of what to bring, carry and give back, and is reminded until everything is home. [NOTES.md](NOTES.md) has the rules.
+A leader lists the gear and sets each hiker's limit. Parents say what they can lend and what their child's own pack weighs. The app places the heaviest items first, each with whoever has the most room left, and lists what doesn't fit. Each family gets a list of what to bring, carry and give back, and is reminded until everything is home. [NOTES.md](NOTES.md) has the finer rules.
 
-Until a trip leaves, a leader has two controls over who gets what. **"Adults only"**, in a need's menu on the gear list, keeps that gear off children and has it placed before the rest. **"Own gear first"**, beside the buttons for sharing out, gives an item to its lender's own family if one of them may carry it and has room. "To hand over" counts the items that another family carries, so that plans can be compared.
+## A first trip
+You need Stet, and Node 22.15 or later. Start the server from this folder:
 
-If a new plan is worse, **"Undo start over"** brings back the one from just before the latest "Start over", with the moves that had been made by hand. It goes back one step, and is offered until it's used or the trip leaves. The limits and the marks still hold, so an item that its earlier carrier can no longer take is left unplaced. So is a loan that has got heavier.
+    ADMIN_EMAIL=you@example.com ADMIN_PASSWORD=pine-cone-kettle stet run --watch
 
-On a trip's first day, a leader presses "We've set off", which closes the lists and begins the reminders. From then on, under "Who carries", they can also record that a family has an item, as when it goes home in their car. If a hiker is removed, what they carried is recorded as being with their family.
+Open http://127.0.0.1:8081 and sign in with that address and password. The admin is a leader and can act for any family, so you can do all of this alone.
 
-**If nobody presses the button, the trip only leaves at midnight, and until then who has an item can be forgotten.** Staying home takes gear off its carrier, after a warning. So can a heavier pack or loan, a lower limit, a withdrawn loan, "Start over" or undoing it, a new "Adults only" mark, changing an adult to a child or a removal, with no such warning. Once the trip has left, a leader can record who has it, if the loan is still there.
+1. Under **Families**, press **Add a family** and save Berg. Press **Add a hiker** and save Nils. Add the family Ek and their child Liv in the same way.
+2. Under **Trips**, press **Plan a trip**. Call it Tyresta, make today in Sweden its first day, and press **Save**.
+3. Under **Gear**, type Tent and press **Add to the list**. Press **We can lend one**, enter 2.5 kg, choose Ek and press **Lend it**. In the same way, add a Stove of 1.5 kg, lent by Berg.
+4. Under **Limits**, give Nils a limit of 8 kg and an own pack of 4 kg, and give Liv 5 kg and 3 kg. Press Enter after each.
+5. Under **Who carries**, press **Share out the gear**. Nils has the most room, so he gets the tent, and carries "6.5 kg of 8 kg". Liv then has the most, so she gets the stove.
+6. Under **Packing list**, choose Berg. They bring the stove "For Liv Ek to carry", Nils carries the tent, and afterward they give back "Tent to Ek". **Print** puts the list on paper.
+7. Press **We've set off** and then **Yes, we've left**. That closes the lists and begins the reminders.
+8. Under **Going home**, tick **Returned** for both items. The packing lists now say "Back home".
 
-## Starting it
-You need Stet, and Node 22.15 or later.
+Parents create their own accounts or are invited under **Accounts**, and see nothing until a leader puts them in a family. Their reminders are on their first screen. Until mail is set up, the server prints it. Any admin can demote or disable the others.
 
-    ADMIN_EMAIL=you@example.com ADMIN_PASSWORD=… stet run --watch
+## Changing the plan
+The menu beside an item moves it to another hiker. Once the trip has left, it can also record that **A family has it**, as when it goes home in their car.
 
-Open http://127.0.0.1:8081 and sign in as that admin, who is also a leader. Add the families, and plan a trip. Parents create their own accounts or are invited under Accounts, and see nothing until you put them in a family. Until mail is set up, the server prints it. Any admin can demote or disable the others.
+Until then, **Place the rest** places what has no carrier, **Start over** shares everything out again, and **Undo start over** brings back the plan from before that. **Mark as adults only**, in a need's menu, keeps that gear off children. **Own gear first** gives each item to its lender's family if they can carry it.
 
-To check a change, run `stet prove --thorough` and `stet test --thorough --scripts`. After changing a saved type, run `stet accept`.
+## What to watch for
+**If nobody presses "We've set off", the trip only leaves at midnight after its first day, and until then who has an item can be forgotten.** Staying home takes gear off its carrier, after a warning. So can a heavier pack or loan, a lower limit, a withdrawn loan, "Start over" or undoing it, a new "Adults only" mark, changing an adult to a child or a removal, with no such warning. Once the trip has left, a leader can record who has it, if the loan is still there.
+
+- "Who carries" and "We've set off" don't say that a need is unfilled, so look under "Gear" before you leave.
+- A typed own pack isn't saved until Enter is pressed or the field is left. A slip such as 35 for 3.5 sheds gear, and correcting it doesn't bring the gear back.
+- A second "Start over" loses the hand-made plan, since an undo goes back only one step.
+- A trip that's rained off still leaves at midnight, unless its date is changed by then.
+- A stray space in a family's name upsets the order of names, and lets two names look alike.
 
 ## What another family can learn about a hiker
 They're never shown the hiker's limit, what their own pack weighs, or their room, which is the one less the other. Nor are they told who has gear that they don't lend, carry or have, or whether it's home.
@@ -47,74 +62,31 @@ Parents aren't sent the plan that's remembered for **"Undo start over"**, or tol
 
 Of a hiker's figures, the plan goes by room alone, so it doesn't tell a 5 kg limit with a 3 kg pack from a 9 kg limit with a 7 kg one. But the limit is at least the room, and someone who knows what the pack weighs can add the two.
 
-## What's proved, and what isn't
-The proofs are about the server. They trust Stet's store to keep the data, and its sign-in to say who is calling. Most say what a request does if it's accepted, and not that it will be. They go by the limits and weights as they were saved.
+## What's proved, and what's only tested
+The proofs are about the server, and go by the limits and weights as they were saved. They trust Stet's store and sign-in, and most say what a request does if it's accepted. A rule that *always* holds is proved of every change, even one that's added later, and is also checked before each is saved. Each rule below is proved, apart from what's said to be only tested or checked.
 
-So these are only tested, for all the rules below:
-- That valid requests are accepted, and that a limit or a weight is read and saved as it was typed.
-- Every count that's shown, such as "To hand over", or how many items didn't fit, have no carrier or changed carrier.
-- Working out the date in Sweden, and looking up who is a parent in a family.
+**Limits.** Shared gear always leaves a hiker within their limit, counting their own pack, and one who is staying home carries none. That assumes that a loan weighs something. Refusing one that doesn't, and which items a hiker sheds, are only tested.
 
-**Proved of every change,** including any that's added later. Each is also checked before a change is saved.
-- Nobody is given gear that takes them over their limit, counting their own pack, and a hiker who is staying home carries none. A loan that weighed nothing would escape this, and refusing one is only tested.
-- The load that's recorded for a hiker is the weight of their gear.
-- No child has adults-only gear in their pack, on any trip, even if it's ticked off.
-- No more is lent than is needed, so two families can't both fill the last need.
-- A loan stays with its need, and a need that has loans keeps its name.
-- A trip that has left, by the button or at midnight, can't be reopened.
-- From then on, gear that's owed keeps its lender, and is with a hiker or a family until it's ticked off. Meanwhile the trip, that hiker and the two families can't be removed. A leader can change who has it, and if that's the lender's own family, nothing is owed. Which gear counts as owed, and the reminders, are only tested.
-- A change that ticks gear off, or takes a tick back, changes nothing else about the families, hikers, trips, packs or gear. So a removal, a move or an edit can't make anything "Back home". That the request for a tick changes just the one that was asked for is only tested.
-- Gear can be with a family, and on nobody's back, only once its trip has left.
-- A hiker and their pack always belong to the same family, and gear that's handed to the hiker is recorded as being with that family.
-- A parent can't set a limit, hand out gear, say that a family has it, or set off. Nor can they change a family, a trip, a need, "Adults only", "Own gear first" or the plan that an undo brings back.
-- A parent can't change another family's pack or loan. The exception is an item that their own family carries or has, which can lose its carrier, or gain or lose its tick.
+**Needs.** There are always at most as many loans as are needed, so two families can't both fill the last need. A loan always keeps its need, and that need keeps its name.
 
-Four changes keep these rules by checking first, and panic and save nothing if the check fails. A need must have no loans when it's copied or removed, and a hiker must carry nothing on a trip when they join it or are removed from it. That those checks pass is only tested. Data that another release saved isn't covered by the proofs, though its limits, needs, marks and loads are checked when the server starts.
+**Adults only.** Marked gear is always off children's backs. A new mark, or changing an adult to a child, moves only the gear that it has to. Removing a mark or switching "Own gear first" moves nothing. Neither the mark nor the switch can be changed once the trip has left.
 
-**Proved of setting off and taking gear home**
-- "We've set off" is refused before the first day. When it's accepted, the trip has left and no item has changed. For a trip that has already left, it's accepted and changes nothing.
-- When a leader records that a family has an item, it's with that family and no hiker, and every loan is otherwise as it was. Refusing an item that's ticked off is only tested.
-- Removing a hiker takes all that they carry out of their packs, and changes no other loan. Each item is then with their family if its trip has left, and otherwise unplaced, and its tick is as it was.
+**Sharing out.** It keeps every loan, leaves other trips alone, and leaves an item unplaced only if nobody who may carry it has room. "Place the rest" moves nothing that has a carrier. The step that places and saves the gear follows rule 2 in NOTES.md, and a leader's plan lists every loan with whoever has it. That the buttons give that step all of the hikers at once, how ties are broken, and the families' lists are only tested.
 
-**Proved of "Adults only" and "Own gear first"**
-- Neither can be changed once the trip has left. A change that's accepted is saved as asked. Copying them to a new trip is only tested.
-- Marking a need takes its loans off children, and changes no other loan. Removing the mark changes no loan, and nor does switching "Own gear first".
-- Changing an adult to a child takes just their adults-only items out of their packs. Each is then unplaced, or with their family if its trip has left, and its tick is as it was. No other edit of a hiker changes a loan.
+**Undoing.** "Start over" remembers who carried each item and what it weighed. A leader's undo is accepted just when there's such a plan and the trip hasn't left. It uses the plan up, and changes nothing else but that trip's carriers. An item goes back unless it had no carrier, it has got heavier, or its hiker has gone, may not carry it or has no room left. Then it's unplaced. A plan that an older release saved has no weights to compare. That a leader's other edits leave the plan alone is only tested.
 
-**Proved of sharing out**
-- A hiker's room for shared gear is their limit less their own pack. They have none if either is missing, or if they're staying home.
-- After "Place the rest" or "Start over", every loan is still there, and only its carrier may have changed. An item is unplaced only if nobody who may carry it has room.
-- "Place the rest" leaves alone what has a carrier, "Start over" first takes everything off, and neither touches another trip's gear.
-- Adults-only items are placed first and then the rest, each group heaviest first. Each goes to whoever has the most room left of those who may carry it. With "Own gear first", that's chosen among the lender's family, if one of them may carry it and has room. This is proved of the step that places the gear and saves it. That the buttons run that step with all of the trip's hikers at once, and how ties are broken, are only tested.
-- The plan that a leader is sent has every loan, with its mark and its tick, and with whoever has it or as unplaced. The families' lists are only tested.
+**Getting gear home.** A trip can't set off before its first day, and setting off changes no loan. A trip that has left always stays so, and only then can gear be with a family and in nobody's pack. From then on, gear is always with a hiker or a family for as long as it's owed, and its trip, that hiker and the two families can't be removed. A removed hiker's gear is with their family if the trip has left, and is otherwise unplaced. A change to a tick always leaves the rest of the school alone, so no removal or move makes anything "Back home". Which gear is owed, the reminders, and that a tick changes just the item that was asked for are only tested.
 
-**Proved of undoing "Start over"**
-- "Start over" remembers just who carried each of the trip's items, and what each weighed, in place of any earlier plan. "Place the rest" leaves what's remembered alone. That a leader's other changes do too, and that a new trip has nothing to undo, are only tested.
-- A leader's undo is accepted just when a plan is remembered and the trip hasn't left, and it uses that plan up. Who is offered the button is only tested.
-- It changes nothing else but who carries what, and only on its own trip. Every loan is still there, with its earlier carrier or with nobody.
-- A loan that weighs more than the plan remembers is left with nobody. A plan that an older release saved remembers no weights, so this says nothing of it.
-- Any other item that had a carrier is left without one only if that hiker is no longer on the trip, may not carry it, or has no room for it beside what they got back. Which items a hiker sheds is only tested.
+**Who may change what.** It's always a leader who sets a limit, hands out gear, or changes a family, a hiker, a trip or a need. A parent always leaves other families' packs and loans alone, except that an item which their own family carries or has may lose its carrier or change its tick. That only a leader sets someone else's name is checked on every change, and not proved.
 
-**Proved of privacy**
-- A hiker's limit, their pack's weight and whether they're coming reach other families only through the plan. While who carries what stays the same, changing those makes no difference to what another family gets from the seven queries about the school. src/privacy.stet lists them, and a new one has to be added there. How long a reply takes isn't covered.
-- A parent's plan and reminders list only items that their own family lends, carries or has. That no other reply gives away who has an item is only tested.
-- None of the six changes that a parent can make to packs, loans and ticks looks at another family's limit or pack weight.
-- One function gives out those figures, and only to leaders and that family's parents. No other code can read them, except the module that holds the rules.
+**Privacy.** While who carries what stays the same, a hiker's limit, their pack's weight and whether they're coming make no difference to another family's replies from the seven queries in src/privacy.stet. How long a reply takes isn't covered. None of a parent's six requests about packs, loans and ticks reads another family's figures. A parent's plan and reminders list only what their own family lends, carries or has. It's only tested that no other reply says who has an item, and that a whole trip gives away no more than the section above says.
 
-**Only checked on every change:** that only a leader sets someone else's name.
+These proofs rest on four checks, which panic and save nothing if they fail. A need has no loans when it's copied or removed, and a hiker carries nothing on a trip when they join it or are removed from it. That those checks pass is only tested. Data that another release saved isn't covered, though its limits, needs, marks and loads are checked when the server starts.
 
-**Also only tested**
-- That each valid request has the right effect. src/season.tests plays drawn seasons of lending, withdrawing, weighing, staying home, renaming, marking, switching, changes of age, sharing out, undoing, setting off, moves, taking gear home, ticks, removals, restarts and trips that leave at midnight. After each request it compares what a leader and a parent are shown with the plain school in src/model.tests.
-- That a whole trip tells another family no more than the section above says. Tests compare all that they're sent under different limits and pack weights, before a trip and during its reminders and ticks.
-- That a family isn't told where other families' gear is. In the drawn seasons, a request that changes nothing that a family may know has to leave its replies from those seven queries just as they were.
-- Accounts, dates, races, lost replies, crashes and screens that are out of date.
-- The order of names.
-- Everything on the page. Its layout is measured in Chromium, which the tests therefore need, and in no other browser.
-- That typed text is shown whole and fits the screen. src/reading.tests fills every field, and measures the screens, menus and questions at 390 and 1440 px. A one-line field scrolls while it's edited.
-- How the lists are split into sheets. test/sheets.mjs prints them to A4 from the built server, and reads each sheet. A browser that doesn't repeat a table's header on paper would name the family on its first sheet only.
+**Take everything else as only tested.** That includes accepting valid requests, reading a typed weight, the counts that are shown, copying a trip, dates, the order of names, who is a parent in a family, accounts, races, crashes and the whole page. src/season.tests plays drawn seasons and compares the server with the plain school in src/model.tests. Layout and printing are measured in Chromium alone, which the tests need. A browser that doesn't repeat a table's header on paper would name a family only on its first sheet.
 
-## Reading the code
-Start in src/ with rows.stet (what's saved), state.stet and rules.stet (what every change is held to), access.stet (who may see what) and placing.stet (who carries what). facts.stet and privacy.stet are only for the proofs. The screens are in site/src/. The .tests files share the small school in src/school.tests.
+## Changing the code
+Start in src/ with rows.stet (what's saved), state.stet and rules.stet (what every change is held to), access.stet (who may see what) and placing.stet (who carries what). The screens are in site/src/, and [AGENTS.md](AGENTS.md) has the conventions. To check a change, run `stet prove --thorough` and `stet test --thorough --scripts`. After changing a saved type, run `stet accept`.
 
 The page uses Stet's look, icons, avatar, data_table, dialog, toasts, tabs, menus, tooltips and MultiSelect. It leaves these parts:
 - data_table's grid, for the limits. A field in each row suits a phone, and asks what to keep if two people change it at once.
